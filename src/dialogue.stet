@@ -1,0 +1,46 @@
+// The writers' side: a conversation's lines, and the file that they're written in.
+import json { Json }
+import unicode
+
+// All that decides what a line means. Lines share a translation only if their sources are equal.
+pub data Source { speaker: Text, text: Text, context: Text = "" }
+
+// The most characters that a translation may have.
+pub type MaxLength = Int where it >= 1
+
+pub data Line { id: Text, source: Source, max_length: MaxLength? = none }
+
+// Counts words as translators charge for them.
+pub fn Source.words(self) -> Size { unicode.words(@text).size }
+
+pub fn is_blank(text: Str) -> Bool { unicode.trim(text).is_empty() }
+
+data WrittenLine {
+  id: Text,
+  speaker: Text,
+  text: Text,
+  context: Text = "",
+  max_length: MaxLength? = none,
+}
+
+data WrittenConversation is Json { lines: List<WrittenLine> }
+
+pub data RepeatedId { id: Text }
+
+pub RepeatedId is Shown {
+  fn text(self) -> LogLine { "two lines have the id {@id}" }
+}
+
+// Reads a conversation's file, and leaves out the lines that have no text yet. An unknown field is
+// refused, since a misspelled "context" would otherwise let the wrong translation be reused.
+pub fn parse(contents: [u8]) -> List<Line> {
+  var lines = List<Line>(), ids = Set<Text>()
+  for written in json.decode_strict<WrittenConversation>(contents).lines {
+    WrittenLine { id, speaker, text, context, max_length } = written
+    if not ids.add(id) { fail RepeatedId { id } }
+    if is_blank(text) { continue }
+    lines.push(Line { id, source: Source { speaker, text, context }, max_length })
+  }
+
+  lines
+}
