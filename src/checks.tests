@@ -1,0 +1,54 @@
+import ./samples { said }
+
+expect placeholders(`Hej {name}, ta {mängd} av {0}{0}`) == [`{name}`, `{mängd}`, `{0}`, `{0}`]
+expect placeholders(`{{name}} } {`) == [`{`, `{name}`, `}`, `}`, `{`]
+
+test "placeholders may move, but not be lost, added, repeated or renamed" {
+  line = said(`{name} har {count} mynt`)
+  expect faults(line, `{count} coins for {name}`).is_empty()
+  expect faults(line, `{name} has coins`) == [:missing_placeholder(`{count}`)]
+  expect faults(line, `{name}, {name} has {count}`) == [:extra_placeholder(`{name}`)]
+  expect faults(line, `{name} has {count}}`) == [:extra_placeholder(`}`)]
+  expect faults(line, `{Name} has {count}`)
+    == [:missing_placeholder(`{name}`), :extra_placeholder(`{Name}`)]
+  expect faults(said(`{a} {a} {b}`), `{a} {b} {b}`)
+    == [:missing_placeholder(`{a}`), :extra_placeholder(`{b}`)]
+}
+
+test "length is counted in the characters that a player sees" {
+  expect faults(said("Sommar", 3), each("été", "e\u{301}te\u{301}", "夏です")).is_empty()
+  expect faults(said("Sommar", 3), "étés") == [:too_long(4, 3)]
+}
+
+test "every fault is reported" {
+  expect faults(said(`Hej {name}`, 1), "  ").map(fault => fault.reason()) == [
+    `it has fewer of {name} than the source`,
+    "it has 2 characters, but the limit is 1",
+    "the translation is blank",
+  ]
+}
+
+table Piece | text: Str {
+  open      | `{`
+  close     | `}`
+  letter    | "ö"
+  space     | " "
+}
+
+test "placeholders match a model that cuts the text at each closing brace" (pieces: List<Piece>) {
+  text = pieces.map(piece => piece.text).join("")
+  parts = text.split('}').list()
+  var expected = List<Text>()
+  for index, part in parts {
+    opened = part.count(`{`)
+    for _ in 0..opened { expected.push(`{`) }
+    if index == parts.size - 1 { break }
+    if opened == 0 {
+      expected.push(`}`)
+    } else {
+      expected[expected.size - 1] += part.split('{').list()[opened] + `}`
+    }
+  }
+
+  expect placeholders(text) == expected
+}
