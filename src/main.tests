@@ -1,11 +1,23 @@
 // These tests run the real main on a simulated machine.
 import json
-import server/scenarios { HostProcess, remove_file, run_command, start_command, wait, write_file }
+import server/scenarios {
+  HostProcess, read_file, remove_file, run_command, start_command, wait, write_file,
+}
+import ./publication { Publication }
 
-const arguments = "--dialogue dialogue --data data"
+const arguments = "--dialogue dialogue --translators team.json --published out --data data"
+
+const team_file = `{"translators": [`
+  + `{"name": "anna", "languages": ["de"], "capacity": 10},`
+  + `{"name": "luc", "languages": ["fr"], "capacity": 10}]}`
 
 fn in_studio(story: fn()) {
-  scenarios.run(main, autostart: false, files: [("dialogue/notes.txt", "not dialogue")], story)
+  scenarios.run(
+    main,
+    autostart: false,
+    files: [("dialogue/notes.txt", "not dialogue"), ("team.json", team_file)],
+    story,
+  )
 }
 
 fn start_worker() -> HostProcess { start_command(arguments) }
@@ -18,6 +30,15 @@ fn write_lines(name: Str, texts: [Str]) {
   }
 
   write_file("dialogue/{name}.json", "\{\"lines\": [{lines.join(",")}]}")
+}
+
+// Returns a conversation's published translations, with "-" for a line that has none.
+fn published(language: Str, name: Str) -> Text? {
+  file = json.decode<Publication>(try read_file("out/{language}/{name}.json")) catch e {
+    panic("{e}")
+  }
+
+  file.lines.map(line => copy (line.translation else "-")).join(" / ")
 }
 
 test "an edit or a removal is a change, but saving again or restarting isn't" with scenarios {
@@ -56,5 +77,55 @@ test "a second worker can't use the same data" with scenarios {
     wait(1s)
     expect run_command(arguments).exit_code == 3
     expect first.exit_code() is none
+  })
+}
+
+test "the published files follow the conversation, and go if it's broken or removed"
+    with scenarios {
+  in_studio(() => {
+    _ = start_worker()
+    write_lines("gate", ["Hej", "Halt"])
+    wait(5s)
+    expect published("de", "gate") == "- / -" and published("fr", "gate") == "- / -"
+
+    if each(true, false) {
+      remove_file("dialogue/gate.json")
+    } else {
+      write_file("dialogue/gate.json", "")
+    }
+
+    wait(5s)
+    expect published("de", "gate") is none and published("fr", "gate") is none
+  })
+}
+
+test "a language whose translators have left is still kept current" with scenarios {
+  in_studio(() => {
+    write_lines("gate", ["Hej", "Halt"])
+    first = start_worker()
+    wait(5s)
+    first.signal(:kill)
+
+    write_file("team.json", `{"translators": []}`)
+    write_lines("gate", ["Nej"])
+    _ = start_worker()
+    wait(5s)
+    expect published("fr", "gate") == "-"
+  })
+}
+
+test "a mistake in the translators' file stops the start" with scenarios {
+  in_studio(() => {
+    (right, wrong) = each(("luc", "anna"), ("fr", "../fr"), ("10", "-1"), ("capacity", "words"))
+    write_file("team.json", team_file.replace(right, wrong))
+    expect run_command(arguments).exit_code == 2
+  })
+}
+
+test "translations can't be published over the writers' files" with scenarios {
+  in_studio(() => {
+    (apart, overlapping) = each((" out", " dialogue/out"), (" dialogue", " out/de"))
+    ended = run_command(arguments.replace(apart, overlapping))
+    expect ended.exit_code == 2 and ended.stderr.contains("overlap")
   })
 }

@@ -1,6 +1,7 @@
 // The translation memory. Work is filed under what a line says, and not under the line's id. So an
 // edited line can't find its old translation, and one that's edited back finds it again.
 import sha256
+import server/store
 import ./checks
 import ./dialogue { Line, Source }
 
@@ -25,6 +26,8 @@ pub type Entry {
   claim every method {
     @source == old @source and keeps_all(old @translations, @translations)
   }
+
+pub Entry is store.Row
 
 pub fn keeps_all(before: [Translation], after: [Translation]) -> Bool {
   before.all(translation => after.has(translation))

@@ -2,12 +2,19 @@
 import server/rules
 import server/saved_state
 import server/store
-import ./dialogue { Line }
+import ./dialogue { Line, Source }
+import ./memory { Entry }
 
 // A conversation as its file was last read.
 pub data Conversation { lines: List<Line>, changed_at: Moment }
 
-pub type State { pub readonly conversations: store.Table<Text, Conversation> = store.Table() }
+pub type State {
+  pub readonly conversations: store.Table<Text, Conversation> = store.Table(),
+  pub readonly memory: store.Table<memory.Key, Entry> = store.Table(),
+
+  // A language stays here when its last translator leaves, so that its files don't go stale.
+  pub readonly published_languages: List<Text> = [],
+}
 
 pub State is store.Tables
 
@@ -32,3 +39,11 @@ pub fn State.record_edit(edit self, name: Str, lines: [Line], now: Moment) {
 }
 
 pub fn State.forget(edit self, name: Str) { @conversations.remove(name) }
+
+pub fn State.publish_in(edit self, languages: [Text]) {
+  for language in languages { @published_languages.push_unique(language) }
+}
+
+pub fn State.entry(self, source: Source) -> Entry {
+  @memory.get(memory.key(source)) else Entry(source)
+}

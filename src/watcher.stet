@@ -1,8 +1,10 @@
-// The task that follows the writers' edits.
+// The task that follows the writers' edits, and keeps the published files in step with them.
 import io
 import tasks
 import ./alerts
 import ./dialogue { Line }
+import ./memory { Entry }
+import ./publication
 import ./state { database }
 
 const scan_interval = 2s
@@ -14,7 +16,7 @@ const refreshes_at_once = 32
 // contents once two scans have read the file with that Stat.
 data Sighting { stat: io.Stat, is_confirmed: Bool }
 
-pub data Folders { dialogue: Path }
+pub data Folders { dialogue: Path, published: Path }
 
 pub fn run(folders: Folders) {
   var seen = Map<Text, Sighting>()
@@ -53,19 +55,62 @@ fn visit(folders: Folders, name: Str, last: Sighting?) -> Sighting? {
   Sighting { stat: try stat, is_confirmed: is_same }
 }
 
-// Brings a conversation up to date with its file. Returns false if it has to be tried again.
+// Brings a conversation and its published files up to date. Returns false if it has to be tried
+// again.
 fn refresh(folders: Folders, name: Str) -> Bool {
-  found = read_lines(folders, name)
-  if tasks.is_canceled() { return false }
+  loop {
+    found = read_lines(folders, name)
+    if tasks.is_canceled() { return false }
 
-  lines = found else []
-  if not database.state().has_lines(name, lines) {
+    // If the file can't be read, no translation is known to be current, so all are withdrawn.
+    lines = found else []
+    if database.state().has_lines(name, lines) {
+      return publish(folders, name) and found is not none
+    }
+
+    // The file may be edited again while this waits for the disk, so it's read once more.
     state.change((saved, tx) => saved.record_edit(name, lines, tx.now))
     alerts.note("{name} has changed")
   }
+}
 
-  if lines.is_empty() { state.change((saved, _) => saved.forget(name)) }
-  found is not none
+// A conversation is known for as long as it may have published files, so a crash orphans none.
+fn publish(folders: Folders, name: Str) -> Bool {
+  conversation = database.state().conversations.get(name) else return true
+  lines = conversation.lines.map(line => (copy line, database.state().entry(line.source)))
+  languages = copy database.state().published_languages
+  var is_done = true
+  for language in languages {
+    subject = "publishing {name} in {language}"
+    write_publication("{folders.published}/{language}", name, lines, language) catch e {
+      alerts.raise(subject, e.unquoted())
+      is_done = false
+      continue
+    }
+
+    alerts.clear(subject)
+  }
+
+  if is_done and lines.is_empty() { state.change((saved, _) => saved.forget(name)) }
+  is_done
+}
+
+fn write_publication(folder: Path, name: Str, lines: [(Line, Entry)], language: Str) {
+  claim before io.save(_, contents, _) { contents == publication.render(lines, language).bytes }
+
+  file: Path = "{folder}/{name}.json"
+  if lines.is_empty() { return io.remove(file) }
+
+  rendered = publication.render(lines, language)
+  is_current = (io.read(file) == rendered.bytes) catch _ { false }
+  if is_current { return }
+
+  // These files needn't be synced, since each start checks and mends them all.
+  io.make_folders(folder, durable: false)
+  io.save(file, rendered, durable: false) catch e {
+    io.remove(file)  // On a full disk, no file is better than an outdated one.
+    fail e
+  }
 }
 
 fn Folders.source_file(self, name: Str) -> Path { "{@dialogue}/{name}.json" }

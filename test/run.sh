@@ -15,10 +15,11 @@ wait_for() {
 
 mkdir dialogue
 echo '{"lines": [{"id": "halt", "speaker": "Vakt", "text": "Halt!"}]}' > dialogue/gate.json
-"$PROGRAM" --dialogue dialogue --data data 2> log &
+echo '{"translators": [{"name": "anna", "languages": ["de"], "capacity": 10}]}' > translators.json
+"$PROGRAM" --dialogue dialogue --translators translators.json --published published --data data 2> log &
 worker=$!
 trap 'kill $worker 2> /dev/null || true' EXIT
-wait_for grep -q 'gate has changed' log
+wait_for grep -qs 'Halt!' published/de/gate.json
 
 kill -TERM $worker
 wait $worker

@@ -1,0 +1,29 @@
+// The translators whom the studio works with.
+import json { Json }
+
+// A name that's used in addresses and for folders, such as "anna" or "pt-BR".
+pub type Name = Text where is_name(it), "must be ASCII letters, digits, - or _"
+
+fn is_name(text: Str) -> Bool {
+  not text.is_empty() and text.bytes.all(b => b.is_letter() or b.is_digit() or b is '-' | '_')
+}
+
+// `capacity` is the most words that they may have on order at once, in all languages together.
+pub data Translator { name: Name, languages: List<Name>, capacity: Size }
+
+pub data Roster is Json { translators: List<Translator> }
+  where has_unique_names(translators), "two translators have the same name"
+
+fn has_unique_names(translators: [Translator]) -> Bool {
+  Set.of(translators.map(it => copy it.name)).size == translators.size
+}
+
+// The game is translated into every language that someone offers.
+pub fn Roster.languages(self) -> List<Text> {
+  var languages = List<Text>()
+  for translator in @translators {
+    for language in translator.languages { languages.push_unique(language) }
+  }
+
+  languages
+}
