@@ -4,13 +4,29 @@ import server/saved_state
 import server/store
 import ./dialogue { Line, Source }
 import ./memory { Entry }
+import ./orders { Order }
 
 // A conversation as its file was last read.
 pub data Conversation { lines: List<Line>, changed_at: Moment }
 
+pub fn Conversation.has_settled(self, quiet_since: Moment) -> Bool { @changed_at <= quiet_since }
+
+pub data ConversationIndexes { source: store.Index<memory.Key> }
+
+pub ConversationIndexes is store.Indexes<Text, Conversation> {
+  fn add_keys(edit self, _name: Text, conversation: Conversation) {
+    for line in conversation.lines { @source.add(memory.key(line.source)) }
+  }
+}
+
+// The translator's name, and the order's id.
+pub type OrderKey = (Text, Text)
+
 pub type State {
-  pub readonly conversations: store.Table<Text, Conversation> = store.Table(),
+  pub readonly conversations: store.Table<Text, Conversation, store.InMemory, ConversationIndexes> =
+    store.Table(),
   pub readonly memory: store.Table<memory.Key, Entry> = store.Table(),
+  pub readonly orders: store.Table<OrderKey, Order> = store.Table(),
 
   // A language stays here when its last translator leaves, so that its files don't go stale.
   pub readonly published_languages: List<Text> = [],
@@ -18,8 +34,22 @@ pub type State {
 
 pub State is store.Tables
 
+pub fn State.new() -> State { State {} }
+
 pub State is saved_state.Stored {
-  fn rules(_before: State, _after: State, edit _tx: saved_state.Tx) {}
+  fn rules(before: State, after: State, edit tx: saved_state.Tx) {
+    tx.guard_rule("nothing is ordered twice", orders_only_what_is_needed(before, after))
+  }
+}
+
+fn orders_only_what_is_needed(before: State, after: State) -> Bool {
+  after.orders.all_changes(before.orders, (_, earlier, later) => match (earlier, later) {
+    (none, some(order)) => order.open_items.all(item => {
+      before.entry(item.line.source).needs_order(item.line, order.language)
+        and after.entry(item.line.source).is_on_order(order.language)
+    })
+    else => true
+  })
 }
 
 pub const database = saved_state.Database<State>.new()
@@ -46,4 +76,40 @@ pub fn State.publish_in(edit self, languages: [Text]) {
 
 pub fn State.entry(self, source: Source) -> Entry {
   @memory.get(memory.key(source)) else Entry(source)
+}
+
+pub fn State.with_entries(self, lines: [Line]) -> List<(Line, Entry)> {
+  lines.map(line => (copy line, @entry(line.source)))
+}
+
+fn State.edit_entry<T: Owned>(edit self, source: Source, edits: fn(edit Entry) -> T) -> T {
+  var entry = @entry(source)
+  outcome = edits(edit entry)
+  @memory.put(memory.key(source), entry)
+  outcome
+}
+
+// One translation serves every line with this source, so it has to fit them all.
+pub fn State.with_tightest_limit(self, line: Line) -> Line {
+  var sharing: List<Line> = [line]
+  for row in @conversations.all_with_key(it => it.source, memory.key(line.source)) {
+    sharing += row.value().lines.filter(other => other.source == line.source)
+  }
+
+  Line { ..line, max_length: sharing.filter_map(other => other.max_length).min() }
+}
+
+// Returns false, and orders nothing, if a conversation has changed since the order was drafted.
+pub fn State.place(edit self, id: Str, order: Order, quiet_since: Moment) -> Bool {
+  is_current = order.open_items.all(item => {
+    @conversations.read(item.conversation, it => it.has_settled(quiet_since)) == true
+  })
+
+  if not is_current { return false }
+  for item in order.open_items {
+    @edit_entry(item.line.source, entry => entry.mark_ordered(order.language))
+  }
+
+  @orders.insert((order.translator, id), order)
+  true
 }

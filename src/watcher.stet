@@ -77,7 +77,7 @@ fn refresh(folders: Folders, name: Str) -> Bool {
 // A conversation is known for as long as it may have published files, so a crash orphans none.
 fn publish(folders: Folders, name: Str) -> Bool {
   conversation = database.state().conversations.get(name) else return true
-  lines = conversation.lines.map(line => (copy line, database.state().entry(line.source)))
+  lines = database.state().with_entries(conversation.lines)
   languages = copy database.state().published_languages
   var is_done = true
   for language in languages {

@@ -1,0 +1,56 @@
+import ./samples { at_minute, said }
+
+const team = Roster { translators: [Translator { name: "anna", languages: ["de"], capacity: 4 }] }
+
+fn drafts(saved: State) -> List<Order> { draft_batch(saved, team, at_minute(10), 48h).orders }
+
+fn texts(order: Order) -> List<Text> { order.open_items.map(item => copy item.line.source.text) }
+
+test "settled conversations share an order, oldest first" {
+  var saved = State.new()
+  saved.record_edit("busy", [said("Vänta")], at_minute(11))
+  saved.record_edit("gate", [said("Halt")], at_minute(10))
+  saved.record_edit("inn", [said("Öl")], at_minute(1))
+  expect drafts(saved).map(texts) == [["Öl", "Halt"]]
+}
+
+test "an edit orders one line, and shows the rest of its conversation" {
+  var saved = State.new()
+  saved.record_edit("gate", [said("Hej"), said("Halt")], at_minute(0))
+  expect saved.place("first", drafts(saved)[0], at_minute(10))
+  expect drafts(saved).is_empty()
+
+  saved.record_edit("gate", [said("Hej"), said("Stå still", 12)], at_minute(1))
+  expect drafts(saved)[0].stage == :unsent(
+    `{"language":"de","words":2,"turnaround_seconds":172800,"conversations":[{"name":"gate",`
+      + `"lines":[{"id":"Hej","source":{"speaker":"Liv","text":"Hej","context":""}},`
+      + `{"id":"Stå still","source":{"speaker":"Liv","text":"Stå still","context":""},`
+      + `"max_length":12,"item":1}]}]}`
+  )
+}
+
+test "words that are on order take up room" {
+  var saved = State.new()
+  saved.record_edit("gate", [said("ett två tre")], at_minute(0))
+  expect saved.place("first", drafts(saved)[0], at_minute(10))
+  saved.record_edit("inn", [said("fyra fem")], at_minute(0))
+  expect drafts(saved).is_empty()
+}
+
+test "a source that several lines share is ordered once, with their tightest limit" {
+  var saved = State.new()
+  saved.record_edit("gate", [said("Hej")], at_minute(0))
+  saved.record_edit("inn", [said("Hej", 5)], at_minute(1))
+  saved.record_edit("mill", [said("Hej", 9)], at_minute(2))
+  expect drafts(saved)[0].open_items
+    == [Item { number: 1, conversation: "gate", line: said("Hej", 5) }]
+}
+
+test "a draft is dropped if one of its conversations is edited before it's placed" {
+  var saved = State.new()
+  saved.record_edit("gate", [said("Hej")], at_minute(0))
+  order = drafts(saved)[0]
+  saved.record_edit("gate", [said("Nej")], at_minute(20))
+  expect not saved.place("late", order, at_minute(10))
+  expect saved.orders.size() == 0 and saved.memory.size() == 0
+}

@@ -1,0 +1,12 @@
+// An order, from when it's made until its last line has come back.
+import ./dialogue { Line }
+
+// One ordered line, as it was when it was ordered. The translator refers to it by `number`.
+pub data Item { number: Int, conversation: Text, line: Line }
+
+// An order is saved with its document before it's sent, so that every try sends the same one.
+pub type Stage = unsent(document: Text) | sent
+
+pub data Order { translator: Text, language: Text, open_items: List<Item>, stage: Stage }
+
+pub fn Order.open_words(self) -> Size { @open_items.sum(item => item.line.source.words()) }
