@@ -4,17 +4,27 @@ import io
 import settings
 import tasks
 import server/saved_state
+import ./courier
+import ./dispatcher
+import ./portal { Portal }
 import ./roster { Roster }
 import ./state { database }
+import ./timing { Timing }
 import ./watcher
 
 // Turns writers' edits into translation orders, and publishes what comes back.
 data Options {
-  dialogue: cli.File,     // the writers' folder, with a file for each conversation
-  translators: cli.File,  // the translators, with their languages and capacities
-  published: cli.File,    // where to put the translations, in a folder for each language
-  data: cli.File,         // where to keep the orders and the translation memory
+  dialogue: cli.File,           // the writers' folder, with a file for each conversation
+  translators: cli.File,        // the translators, with their languages and capacities
+  published: cli.File,          // where to put the translations, in a folder for each language
+  data: cli.File,               // where to keep the orders and the translation memory
+  settle: Interval = 15m,       // how long a conversation has to go unedited before it's ordered
+  batch_every: Interval = 10m,  // how often to make orders
+  poll_every: Interval = 30s,   // how often to call the portal about each order
+  turnaround: Interval = 48h,   // how long a translator has for an order
 }
+
+type Interval = Duration where it > 0s, "must be more than 0s"
 
 Options is cli.Cli {
   dialogue as "--dialogue FOLDER"
@@ -32,11 +42,28 @@ fn until_stopped<E>(work: fn() fails E) {
   )
 }
 
+fn run_tasks(folders: watcher.Folders, team: Roster, agency: Portal, times: Timing) {
+  // Someone who has left the team may still have orders to finish.
+  var names = Set<Text>()
+  for translator in team.translators { names.add(translator.name) }
+  for (translator, _) in database.state().orders.all().keys() { names.add(translator) }
+
+  translators = names.keys()
+  _ = tasks.all(
+    () => watcher.run(folders),
+    () => dispatcher.run(team, times),
+    () => tasks.map(translators, translator => courier.run(agency, translator, times)),
+  )
+}
+
 fn overlap(a: Path, b: Path) -> Bool { io.is_within(a, b) or io.is_within(b, a) }
 
 fn main() -> u8 {
   options = cli.read<Options>("dispatcher") catch e { return cli.report(e) }
   team = settings.json_file<Roster>(options.translators.path())
+  agency = Portal.from_env()
+  Options { settle, batch_every, poll_every, turnaround, .. } = options
+  times = Timing { settle, batch_every, poll_every, turnaround }
   folders = watcher.Folders {
     dialogue: options.dialogue.path(),
     published: options.published.path(),
@@ -48,7 +75,7 @@ fn main() -> u8 {
 
   with saved_state.Store = database.open_in(options.data.path()) {
     state.change((saved, _) => saved.publish_in(team.languages()))
-    database.upkeep().run(() => until_stopped(() => watcher.run(folders)))
+    database.upkeep().run(() => until_stopped(() => run_tasks(folders, team, agency, times)))
   }
 
   0

@@ -1,11 +1,19 @@
 // These tests run the real main on a simulated machine.
 import json
 import server/scenarios {
-  HostProcess, read_file, remove_file, run_command, start_command, wait, write_file,
+  HostProcess, Peers, peer_address, read_file, remove_file, run_command, set_peer, start_command,
+  wait, write_file,
 }
+import ./fake_portal { FakePortal }
 import ./publication { Publication }
 
+with Peers = FakePortal {}
+
 const arguments = "--dialogue dialogue --translators team.json --published out --data data"
+  + " --settle 20s --batch-every 4s --poll-every 4s --turnaround 2m"
+
+// Long enough for an edit to settle, and for its order to be sent.
+const a_while = 35s
 
 const team_file = `{"translators": [`
   + `{"name": "anna", "languages": ["de"], "capacity": 10},`
@@ -15,6 +23,7 @@ fn in_studio(story: fn()) {
   scenarios.run(
     main,
     autostart: false,
+    settings: ["PORTAL_URL={peer_address("portal")}", "PORTAL_TOKEN=sesame"],
     files: [("dialogue/notes.txt", "not dialogue"), ("team.json", team_file)],
     story,
   )
@@ -127,5 +136,50 @@ test "translations can't be published over the writers' files" with scenarios {
     (apart, overlapping) = each((" out", " dialogue/out"), (" dialogue", " out/de"))
     ended = run_command(arguments.replace(apart, overlapping))
     expect ended.exit_code == 2 and ended.stderr.contains("overlap")
+  })
+}
+
+test "a conversation is ordered once its edits stop, and holds up no other" with scenarios {
+  in_studio(() => {
+    _ = start_worker()
+    write_lines("inn", ["Öl"])
+    for draft in 1..=5 {
+      write_lines("gate", ["Hej", "Utkast {draft}"])
+      wait(15s)
+    }
+
+    expect Peers.billed_in("de") == ["Öl"]
+    wait(a_while)
+    for language in ["de", "fr"] {
+      expect Peers.billed_in(language) == ["Öl", "Hej", "Utkast 5"]
+    }
+  })
+}
+
+test "text that was edited while the worker was stopped isn't ordered" with scenarios {
+  in_studio(() => {
+    write_lines("gate", ["Hej"])
+    first = start_worker()
+    wait(5s)
+    first.signal(:kill)
+    wait(a_while)
+
+    write_lines("gate", ["Nej"])
+    _ = start_worker()
+    wait(a_while)
+    expect Peers.billed_in("de") == ["Nej"]
+  })
+}
+
+test "an order outlasts the portal's troubles, and is billed once" with scenarios {
+  in_studio(() => {
+    set_peer("portal", each(:down, :status(503), :late(1s), :stall))
+    write_lines("gate", ["Hej"])
+    worker = start_worker()
+    wait(a_while * 2)
+    set_peer("portal", :ok)
+    wait(a_while)
+    expect Peers.billed_in("de") == ["Hej"] and Peers.billed_in("fr") == ["Hej"]
+    expect worker.stderr().count("the problem is over") == 2
   })
 }

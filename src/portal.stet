@@ -1,7 +1,9 @@
 // The translators' portal. README.md describes its calls.
 import json { Json }
 import time
+import web
 import ./dialogue { MaxLength, Source }
+import ./orders { OrderKey }
 
 // A line with an `item` is ordered. The others are there to be read, with any translation they
 // have.
@@ -21,3 +23,23 @@ pub data OrderDocument is Json {
   turnaround_seconds: time.Seconds,
   conversations: List<Script>,
 }
+
+pub type Portal { api: web.Client }
+
+// A call that failed, though the portal may have acted on it.
+pub data Trouble { message: Text }
+
+pub fn Portal.from_env() -> Portal {
+  api = web.from_env(url: "PORTAL_URL", bearer: "PORTAL_TOKEN")
+  Portal { api: web.Client { ..api, timeout: 30s } }
+}
+
+fn address(key: OrderKey) -> Url { "/translators/{key.0}/orders/{key.1}" }
+
+fn Portal.put(self, path: Url, body: Str) {
+  _ = @api.request(path, web.Request { method: "PUT", body: :json(body) }) catch e {
+    fail Trouble { message: e.operator_message() }
+  }
+}
+
+pub fn Portal.send_order(self, key: OrderKey, document: Str) { @put(address(key), document) }

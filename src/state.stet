@@ -4,7 +4,7 @@ import server/saved_state
 import server/store
 import ./dialogue { Line, Source }
 import ./memory { Entry }
-import ./orders { Order }
+import ./orders { Order, OrderKey }
 
 // A conversation as its file was last read.
 pub data Conversation { lines: List<Line>, changed_at: Moment }
@@ -18,9 +18,6 @@ pub ConversationIndexes is store.Indexes<Text, Conversation> {
     for line in conversation.lines { @source.add(memory.key(line.source)) }
   }
 }
-
-// The translator's name, and the order's id.
-pub type OrderKey = (Text, Text)
 
 pub type State {
   pub readonly conversations: store.Table<Text, Conversation, store.InMemory, ConversationIndexes> =
@@ -112,4 +109,8 @@ pub fn State.place(edit self, id: Str, order: Order, quiet_since: Moment) -> Boo
 
   @orders.insert((order.translator, id), order)
   true
+}
+
+pub fn State.edit_order(edit self, key: OrderKey, edits: fn(edit Order)) {
+  if not @orders.update(key, edits) { panic("the order is still open") }
 }

@@ -4,6 +4,7 @@ import tasks
 import ./alerts
 import ./dialogue { Line }
 import ./memory { Entry }
+import ./progress { Progress }
 import ./publication
 import ./state { database }
 
@@ -28,8 +29,10 @@ pub fn run(folders: Folders) {
 
 // Returns the files that have been dealt with. The next scan tries any other again.
 fn scan(folders: Folders, seen: Map<Text, Sighting>) -> Map<Text, Sighting> {
+  started_at = Clock.now()
   files = io.list_names(folders.dialogue) catch e {
     alerts.raise("listing the dialogue", e.unquoted())
+    Progress.report_scan(none)
     return Map()
   }
 
@@ -43,6 +46,7 @@ fn scan(folders: Folders, seen: Map<Text, Sighting>) -> Map<Text, Sighting> {
     visit(folders, name, seen.get(name)).map(sighting => (copy name, sighting))
   })
 
+  Progress.report_scan(started_at)
   Map.of_pairs(sightings.filter_map(it => it))
 }
 

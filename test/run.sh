@@ -13,6 +13,7 @@ wait_for() {
   exit 1
 }
 
+export PORTAL_URL="$URL" PORTAL_TOKEN=sesame
 mkdir dialogue
 echo '{"lines": [{"id": "halt", "speaker": "Vakt", "text": "Halt!"}]}' > dialogue/gate.json
 echo '{"translators": [{"name": "anna", "languages": ["de"], "capacity": 10}]}' > translators.json

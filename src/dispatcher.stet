@@ -1,0 +1,39 @@
+// The task that turns settled conversations into orders. It only saves them, and couriers send
+// them.
+import cores
+import tasks
+import ./alerts
+import ./drafting
+import ./progress { Progress }
+import ./roster { Roster }
+import ./state { database }
+import ./timing { Timing }
+
+pub fn run(team: Roster, times: Timing) {
+  while progress.scan_reported.wait_until(forever, () => Progress.scanned_at() is not none) {
+    // Quiet time counts up to the last scan and not up to now, since a later edit isn't known yet.
+    if Progress.scanned_at() is some(scanned_at) {
+      order_batch(team, scanned_at - times.settle, times.turnaround)
+    }
+
+    if tasks.sleep(times.batch_every) is not :woke { return }
+  }
+}
+
+// Other tasks run during the drafting. But only this one orders lines or uses up room, so a draft
+// holds unless a conversation is edited, which `place` checks.
+fn order_batch(team: Roster, quiet_since: Moment, turnaround: Duration) {
+  snapshot = database.state()
+  batch =
+    cores.compute(() => drafting.draft_batch(snapshot, team, quiet_since, turnaround)) else return
+  for order in batch.orders {
+    _ = state.change((saved, tx) => saved.place(tx.new_id(), order, quiet_since))
+  }
+
+  // Someone has to act on these, so they're logged with every batch.
+  for job in batch.too_large {
+    alerts.note(
+      "{job.conversation} is held: no translator of {job.language} can take its {job.words()} words"
+    )
+  }
+}
