@@ -4,8 +4,9 @@
 // whatever fails is tried again in the next round.
 import tasks
 import ./alerts
-import ./orders { OrderKey }
+import ./orders { Delivery, OrderKey }
 import ./portal { Portal }
+import ./progress { Progress }
 import ./state { database }
 import ./timing { Timing }
 
@@ -29,12 +30,31 @@ pub fn run(agency: Portal, translator: Str, times: Timing) {
 fn subject(key: OrderKey) -> Text { "{key.0}'s order {key.1}" }
 
 fn attend(agency: Portal, key: OrderKey, times: Timing) {
-  order = database.state().orders.get(key) else panic("only its courier closes an order")
+  order = database.state().open_order(key)
   if order.stage is :unsent(document) {
     agency.send_order(key, document)
     state.change(
       (saved, tx) => saved.edit_order(key, it => it.mark_sent(tx.now + times.turnaround))
     )
     alerts.note("{subject(key)}: sent, with {order.open_words()} words for {order.language}")
+    return
   }
+
+  status = agency.status(key)
+  if not order.new_deliveries(status.deliveries).is_empty() {
+    collect(agency, key, status.deliveries)
+  }
+}
+
+fn collect(agency: Portal, key: OrderKey, deliveries: [Delivery]) {
+  receipt = state.change((saved, _) => saved.receive(key, deliveries))
+  Progress.report_translated(receipt.conversations_to_publish)
+  if receipt.accepted > 0 {
+    alerts.note("{subject(key)}: {receipt.accepted} accepted, {receipt.outdated} of them outdated")
+  }
+
+  if receipt.rejections.is_empty() { return }
+  agency.send_back(key, receipt.rejections)
+  state.change((saved, _) => saved.edit_order(key, it => it.mark_sent_back(receipt.rejections)))
+  alerts.note("{subject(key)}: {receipt.rejections.size} sent back")
 }

@@ -2,16 +2,18 @@
 import json
 import server/scenarios { FakeResponse, PeerRequest, Peers }
 import ./dialogue { Source }
-import ./portal { OrderDocument }
+import ./orders { Delivery }
+import ./portal { OrderDocument, OrderStatus }
 
 // Every translator's, in these tests.
 const capacity = 10
 
-pub data TakenOrder { translator: Text, document: OrderDocument }
+pub data TakenOrder { translator: Text, document: OrderDocument, deliveries: List<Delivery> = [] }
 
 pub shared type FakePortal {
   pub orders: Map<Text, TakenOrder> = Map(),
   pub billed: List<(Text, Source)> = [],
+  pub sent_back: List<Text> = [],
 }
 
 pub FakePortal is Peers {
@@ -21,6 +23,13 @@ pub FakePortal is Peers {
       ["PUT", "translators", translator, "orders", id] => {
         document = json.try_decode<OrderDocument>(request.body) else panic("that isn't an order")
         @take_order(id, TakenOrder { translator, document })
+        FakeResponse {}
+      }
+      ["GET", "translators", _, "orders", id] => {
+        FakeResponse { body: json.encode(OrderStatus { deliveries: @orders[id].deliveries }) }
+      }
+      ["POST", "translators", _, "orders", _, "rejections"] => {
+        @sent_back.push(request.body)
         FakeResponse {}
       }
       else => FakeResponse { status: 404 }
@@ -34,7 +43,11 @@ fn TakenOrder.items(self) -> List<(Int, Source)> {
   })
 }
 
-fn TakenOrder.open_words(self) -> Int { @items().sum(((_, source)) => source.text.words().count()) }
+fn TakenOrder.attempts_at(self, item: Int) -> Int { @deliveries.count(it => it.item == item) }
+
+fn TakenOrder.open_words(self) -> Int {
+  @items().filter(it => @attempts_at(it.0) == 0).sum(it => it.1.text.words().count())
+}
 
 fn FakePortal.take_order(edit self, id: Str, order: TakenOrder) {
   if @orders.get(id) is some(earlier) {
@@ -54,4 +67,18 @@ fn FakePortal.take_order(edit self, id: Str, order: TakenOrder) {
 
 pub fn FakePortal.billed_in(self, language: Str) -> List<Text> {
   @billed.filter(it => it.0 == language).map(it => copy it.1.text)
+}
+
+// A translator hands in a translation of this text, if it has been ordered in their language.
+pub fn FakePortal.deliver(edit self, language: Str, text: Str, translation: Str) {
+  for _, edit order in @orders {
+    for (item, source) in order.items() {
+      if order.document.language != language or source.text != text { continue }
+      order.deliveries.push(Delivery {
+        item,
+        attempt: order.attempts_at(item) + 1,
+        text: translation,
+      })
+    }
+  }
 }

@@ -1,8 +1,8 @@
 // These tests run the real main on a simulated machine.
 import json
 import server/scenarios {
-  HostProcess, Peers, peer_address, read_file, remove_file, run_command, set_peer, start_command,
-  wait, write_file,
+  HostProcess, Peers, consistently, peer_address, read_file, remove_file, run_command, set_peer,
+  start_command, wait, write_file,
 }
 import ./fake_portal { FakePortal }
 import ./publication { Publication }
@@ -14,6 +14,9 @@ const arguments = "--dialogue dialogue --translators team.json --published out -
 
 // Long enough for an edit to settle, and for its order to be sent.
 const a_while = 35s
+
+// Long enough for a delivery to be fetched and published.
+const a_moment = 7s
 
 const team_file = `{"translators": [`
   + `{"name": "anna", "languages": ["de"], "capacity": 10},`
@@ -39,6 +42,14 @@ fn write_lines(name: Str, texts: [Str]) {
   }
 
   write_file("dialogue/{name}.json", "\{\"lines\": [{lines.join(",")}]}")
+}
+
+// Starts the worker, and lets it order a conversation called gate.
+fn start_with_order(texts: [Str]) -> HostProcess {
+  write_lines("gate", texts)
+  worker = start_worker()
+  wait(a_while)
+  worker
 }
 
 // Returns a conversation's published translations, with "-" for a line that has none.
@@ -181,5 +192,80 @@ test "an order outlasts the portal's troubles, and is billed once" with scenario
     wait(a_while)
     expect Peers.billed_in("de") == ["Hej"] and Peers.billed_in("fr") == ["Hej"]
     expect worker.stderr().count("the problem is over") == 2
+  })
+}
+
+test "a good line is published, and a faulty one is sent back until it's mended" with scenarios {
+  in_studio(() => {
+    _ = start_with_order(["Halt", `Hej {name}`])
+    Peers.deliver("de", "Halt", "Stopp")
+    Peers.deliver("de", `Hej {name}`, "Hallo")
+    wait(a_while)
+    expect published("de", "gate") == "Stopp / -" and published("fr", "gate") == "- / -"
+    expect Peers.sent_back == [
+      `{"rejections":[{"item":2,"attempt":1,`
+        + `"reasons":["it has fewer of {name} than the source"]}]}`,
+    ]
+
+    Peers.deliver("de", `Hej {name}`, `Hallo {name}`)
+    wait(a_moment)
+    expect published("de", "gate") == `Stopp / Hallo {name}`
+  })
+}
+
+test "an edit withdraws a translation, and editing back restores it for free" with scenarios {
+  in_studio(() => {
+    delivered = each("before the edit", "after the edit", "after the edit back")
+    _ = start_with_order(["Hej"])
+    if delivered == "before the edit" { Peers.deliver("de", "Hej", "Hallo") }
+    wait(a_moment)
+
+    write_lines("gate", ["Nej"])
+    if delivered == "after the edit" { Peers.deliver("de", "Hej", "Hallo") }
+    wait(3s)
+    expect consistently(a_while, () => published("de", "gate") == "-")
+
+    write_lines("gate", ["Hej"])
+    wait(a_while)
+    if delivered == "after the edit back" { Peers.deliver("de", "Hej", "Hallo") }
+    wait(a_moment)
+    expect published("de", "gate") == "Hallo" and Peers.billed_in("de") == ["Hej", "Nej"]
+  })
+}
+
+test "one translation serves every conversation that has the line" with scenarios {
+  in_studio(() => {
+    write_lines("inn", ["Hej"])
+    _ = start_with_order(["Hej"])
+    Peers.deliver("de", "Hej", "Hallo")
+    wait(a_moment)
+    write_lines("mill", ["Hej", "Hej"])
+    wait(a_while)
+    expect published("de", "gate") == "Hallo" and published("de", "inn") == "Hallo"
+    expect published("de", "mill") == "Hallo / Hallo" and Peers.billed_in("de") == ["Hej"]
+  })
+}
+
+test "a conversation waits for room, which a delivery makes" with scenarios {
+  in_studio(() => {
+    long = "1 2 3 4 5 6 7 8 9"
+    _ = start_with_order([long])
+    write_lines("inn", ["Öl", "Mjöd"])
+    wait(a_while)
+    Peers.deliver("de", long, "Neun")
+    wait(a_while)
+    expect Peers.billed_in("de") == [long, "Öl", "Mjöd"] and Peers.billed_in("fr") == [long]
+  })
+}
+
+test "someone who has left the team can still finish an order" with scenarios {
+  in_studio(() => {
+    start_with_order(["Hej"]).signal(:kill)
+    write_file("team.json", team_file.replace("anna", "bert"))
+    _ = start_worker()
+    wait(a_while)
+    Peers.deliver("de", "Hej", "Hallo")
+    wait(a_moment)
+    expect published("de", "gate") == "Hallo"
   })
 }

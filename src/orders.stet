@@ -5,7 +5,13 @@ import ./dialogue { Line }
 pub type OrderKey = (Text, Text)
 
 // One ordered line, as it was when it was ordered. The translator refers to it by `number`.
-pub data Item { number: Int, conversation: Text, line: Line }
+pub data Item { number: Int, conversation: Text, line: Line, last_sent_back: Attempt? = none }
+
+// Translators number their tries at each item, which tells a new one from one that's been seen.
+pub type Attempt = Int where it >= 1
+
+pub data Delivery { item: Int, attempt: Attempt, text: Text }
+pub data Rejection { item: Int, attempt: Attempt, reasons: List<Text> }
 
 // An order is saved with its document before it's sent, so that every try sends the same one.
 pub type Stage = unsent(document: Text) | sent(due: Moment)
@@ -15,3 +21,22 @@ pub data Order { translator: Text, language: Text, open_items: List<Item>, stage
 pub fn Order.open_words(self) -> Size { @open_items.sum(item => item.line.source.words()) }
 
 pub fn Order.mark_sent(edit self, due: Moment) { @stage = :sent(due) }
+
+// Pairs each open item with its latest delivery, unless that has been sent back already.
+pub fn Order.new_deliveries(self, deliveries: [Delivery]) -> List<(Item, Delivery)> {
+  var latest = Map<Int, Delivery>()
+  for delivery in deliveries.sorted_by(it => it.attempt) { latest[delivery.item] = delivery }
+
+  @open_items.filter_map(item => {
+    delivery = try latest.get(item.number)
+    if item.last_sent_back is some(attempt) and delivery.attempt <= attempt { return none }
+    (copy item, copy delivery)
+  })
+}
+
+pub fn Order.mark_sent_back(edit self, rejections: [Rejection]) {
+  attempts = Map.of(rejections, it => (it.item, it.attempt))
+  for edit item in @open_items {
+    if attempts.get(item.number) is some(attempt) { item.last_sent_back = attempt }
+  }
+}

@@ -3,7 +3,7 @@ import json { Json }
 import time
 import web
 import ./dialogue { MaxLength, Source }
-import ./orders { OrderKey }
+import ./orders { Delivery, OrderKey, Rejection }
 
 // A line with an `item` is ordered. The others are there to be read, with any translation they
 // have.
@@ -24,6 +24,9 @@ pub data OrderDocument is Json {
   conversations: List<Script>,
 }
 
+pub data OrderStatus is Json { deliveries: List<Delivery> }
+data Rejections is Json { rejections: List<Rejection> }
+
 pub type Portal { api: web.Client }
 
 // A call that failed, though the portal may have acted on it.
@@ -36,10 +39,22 @@ pub fn Portal.from_env() -> Portal {
 
 fn address(key: OrderKey) -> Url { "/translators/{key.0}/orders/{key.1}" }
 
-fn Portal.put(self, path: Url, body: Str) {
-  _ = @api.request(path, web.Request { method: "PUT", body: :json(body) }) catch e {
+fn Portal.write(self, method: Str, path: Url, body: Str) {
+  _ = @api.request(path, web.Request { method, body: :json(body) }) catch e {
     fail Trouble { message: e.operator_message() }
   }
 }
 
-pub fn Portal.send_order(self, key: OrderKey, document: Str) { @put(address(key), document) }
+pub fn Portal.send_order(self, key: OrderKey, document: Str) {
+  @write("PUT", address(key), document)
+}
+
+pub fn Portal.status(self, key: OrderKey) -> OrderStatus {
+  @api.get_json<OrderStatus>(address(key)) catch e {
+    fail Trouble { message: e.operator_message() }
+  }
+}
+
+pub fn Portal.send_back(self, key: OrderKey, rejections: [Rejection]) {
+  @write("POST", "{address(key)}/rejections", json.encode(Rejections { rejections }))
+}

@@ -4,7 +4,7 @@ import server/saved_state
 import server/store
 import ./dialogue { Line, Source }
 import ./memory { Entry }
-import ./orders { Order, OrderKey }
+import ./orders { Delivery, Order, OrderKey, Rejection }
 
 // A conversation as its file was last read.
 pub data Conversation { lines: List<Line>, changed_at: Moment }
@@ -36,6 +36,7 @@ pub fn State.new() -> State { State {} }
 pub State is saved_state.Stored {
   fn rules(before: State, after: State, edit tx: saved_state.Tx) {
     tx.guard_rule("nothing is ordered twice", orders_only_what_is_needed(before, after))
+    tx.guard_rule("no translation is lost", keeps_translations(before, after))
   }
 }
 
@@ -46,6 +47,12 @@ fn orders_only_what_is_needed(before: State, after: State) -> Bool {
         and after.entry(item.line.source).is_on_order(order.language)
     })
     else => true
+  })
+}
+
+fn keeps_translations(before: State, after: State) -> Bool {
+  after.memory.all_old_rows(before.memory, entry => {
+    memory.keeps_all(entry.translations, after.entry(entry.source).translations)
   })
 }
 
@@ -111,6 +118,45 @@ pub fn State.place(edit self, id: Str, order: Order, quiet_since: Moment) -> Boo
   true
 }
 
+pub fn State.open_order(self, key: OrderKey) -> Order {
+  @orders.get(key) else panic("an order stays open until its own courier closes it")
+}
+
+// An order is closed once it has no open items.
 pub fn State.edit_order(edit self, key: OrderKey, edits: fn(edit Order)) {
-  if not @orders.update(key, edits) { panic("the order is still open") }
+  var order = @open_order(key)
+  edits(edit order)
+  if order.open_items.is_empty() { @orders.remove(key) } else { @orders.put(key, order) }
+}
+
+// `outdated` counts the accepted translations whose source no line has any more.
+pub data Receipt {
+  accepted: Int = 0,
+  outdated: Int = 0,
+  conversations_to_publish: Set<Text> = Set(),
+  rejections: List<Rejection> = [],
+}
+
+// A translation is kept under the source that was ordered, even if the line has changed since. It
+// has been paid for, and the line may be edited back.
+pub fn State.receive(edit self, key: OrderKey, deliveries: [Delivery]) -> Receipt {
+  order = @open_order(key)
+  var receipt = Receipt {}, finished = Set<Int>()
+  for (item, delivery) in order.new_deliveries(deliveries) {
+    line = @with_tightest_limit(item.line)
+    faults = @edit_entry(line.source, entry => entry.receive(line, order.language, delivery.text))
+    if not faults.is_empty() {
+      reasons = faults.map(fault => fault.reason())
+      receipt.rejections.push(Rejection { item: item.number, attempt: delivery.attempt, reasons })
+      continue
+    }
+
+    finished.add(item.number)
+    users = @conversations.all_with_key(it => it.source, memory.key(line.source)).keys()
+    if users.is_empty() { receipt.outdated += 1 }
+    receipt.conversations_to_publish.extend(users)
+  }
+
+  @edit_order(key, it => it.open_items.retain(item => not finished.has(item.number)))
+  Receipt { ..receipt, accepted: finished.size }
 }

@@ -22,6 +22,7 @@ pub data Folders { dialogue: Path, published: Path }
 pub fn run(folders: Folders) {
   var seen = Map<Text, Sighting>()
   loop {
+    for name in Progress.take_translated() { seen.swap_remove(name) }
     seen = scan(folders, seen)
     if tasks.sleep(scan_interval) is not :woke { return }
   }
