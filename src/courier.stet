@@ -4,7 +4,7 @@
 // whatever fails is tried again in the next round.
 import tasks
 import ./alerts
-import ./orders { Delivery, OrderKey }
+import ./orders { Delivery, Order, OrderKey }
 import ./portal { Portal }
 import ./progress { Progress }
 import ./state { database }
@@ -32,18 +32,22 @@ fn subject(key: OrderKey) -> Text { "{key.0}'s order {key.1}" }
 fn attend(agency: Portal, key: OrderKey, times: Timing) {
   order = database.state().open_order(key)
   if order.stage is :unsent(document) {
-    agency.send_order(key, document)
-    state.change(
-      (saved, tx) => saved.edit_order(key, it => it.mark_sent(tx.now + times.turnaround))
-    )
-    alerts.note("{subject(key)}: sent, with {order.open_words()} words for {order.language}")
-    return
+    return send(agency, key, order, document, times.turnaround)
   }
 
   status = agency.status(key)
   if not order.new_deliveries(status.deliveries).is_empty() {
     collect(agency, key, status.deliveries)
   }
+
+  chase(agency, key, times.remind_every)
+}
+
+// The translator's time starts once the portal has the order.
+fn send(agency: Portal, key: OrderKey, order: Order, document: Str, turnaround: Duration) {
+  agency.send_order(key, document)
+  state.change((saved, tx) => saved.edit_order(key, it => it.mark_sent(tx.now + turnaround)))
+  alerts.note("{subject(key)}: sent, with {order.open_words()} words for {order.language}")
 }
 
 fn collect(agency: Portal, key: OrderKey, deliveries: [Delivery]) {
@@ -57,4 +61,14 @@ fn collect(agency: Portal, key: OrderKey, deliveries: [Delivery]) {
   agency.send_back(key, receipt.rejections)
   state.change((saved, _) => saved.edit_order(key, it => it.mark_sent_back(receipt.rejections)))
   alerts.note("{subject(key)}: {receipt.rejections.size} sent back")
+}
+
+fn chase(agency: Portal, key: OrderKey, interval: Duration) {
+  order = database.state().orders.get(key) else return  // It may have just been finished.
+  reminder = order.reminder_to_send(Clock.now()) else return
+  agency.remind(key, reminder, order.open_items)
+  state.change(
+    (saved, tx) => saved.edit_order(key, it => it.mark_reminded(reminder, tx.now + interval))
+  )
+  alerts.note("{subject(key)}: overdue, so reminder {reminder.number} was sent")
 }

@@ -14,6 +14,7 @@ pub shared type FakePortal {
   pub orders: Map<Text, TakenOrder> = Map(),
   pub billed: List<(Text, Source)> = [],
   pub sent_back: List<Text> = [],
+  pub reminders: List<Text> = [],
 }
 
 pub FakePortal is Peers {
@@ -30,6 +31,10 @@ pub FakePortal is Peers {
       }
       ["POST", "translators", _, "orders", _, "rejections"] => {
         @sent_back.push(request.body)
+        FakeResponse {}
+      }
+      ["PUT", "translators", translator, "orders", _, "reminders", number] => {
+        @reminders.push("{translator} #{number}: {request.int_at("items.size")} open")
         FakeResponse {}
       }
       else => FakeResponse { status: 404 }

@@ -14,14 +14,15 @@ import ./watcher
 
 // Turns writers' edits into translation orders, and publishes what comes back.
 data Options {
-  dialogue: cli.File,           // the writers' folder, with a file for each conversation
-  translators: cli.File,        // the translators, with their languages and capacities
-  published: cli.File,          // where to put the translations, in a folder for each language
-  data: cli.File,               // where to keep the orders and the translation memory
-  settle: Interval = 15m,       // how long a conversation has to go unedited before it's ordered
-  batch_every: Interval = 10m,  // how often to make orders
-  poll_every: Interval = 30s,   // how often to call the portal about each order
-  turnaround: Interval = 48h,   // how long a translator has for an order
+  dialogue: cli.File,            // the writers' folder, with a file for each conversation
+  translators: cli.File,         // the translators, with their languages and capacities
+  published: cli.File,           // where to put the translations, in a folder for each language
+  data: cli.File,                // where to keep the orders and the translation memory
+  settle: Interval = 15m,        // how long a conversation has to go unedited before it's ordered
+  batch_every: Interval = 10m,   // how often to make orders
+  poll_every: Interval = 30s,    // how often to call the portal about each order
+  turnaround: Interval = 48h,    // how long a translator has for an order
+  remind_every: Interval = 24h,  // how often to chase an overdue order
 }
 
 type Interval = Duration where it > 0s, "must be more than 0s"
@@ -62,8 +63,8 @@ fn main() -> u8 {
   options = cli.read<Options>("dispatcher") catch e { return cli.report(e) }
   team = settings.json_file<Roster>(options.translators.path())
   agency = Portal.from_env()
-  Options { settle, batch_every, poll_every, turnaround, .. } = options
-  times = Timing { settle, batch_every, poll_every, turnaround }
+  Options { settle, batch_every, poll_every, turnaround, remind_every, .. } = options
+  times = Timing { settle, batch_every, poll_every, turnaround, remind_every }
   folders = watcher.Folders {
     dialogue: options.dialogue.path(),
     published: options.published.path(),

@@ -10,7 +10,7 @@ import ./publication { Publication }
 with Peers = FakePortal {}
 
 const arguments = "--dialogue dialogue --translators team.json --published out --data data"
-  + " --settle 20s --batch-every 4s --poll-every 4s --turnaround 2m"
+  + " --settle 20s --batch-every 4s --poll-every 4s --turnaround 2m --remind-every 1m"
 
 // Long enough for an edit to settle, and for its order to be sent.
 const a_while = 35s
@@ -267,5 +267,24 @@ test "someone who has left the team can still finish an order" with scenarios {
     Peers.deliver("de", "Hej", "Hallo")
     wait(a_moment)
     expect published("de", "gate") == "Hallo"
+  })
+}
+
+test "an overdue order is chased at intervals, across a restart, until it's done" with scenarios {
+  in_studio(() => {
+    first = start_with_order(["Hej", "Halt"])
+    for text in ["Hej", "Halt"] { Peers.deliver("fr", text, "Oui") }
+    Peers.deliver("de", "Hej", "Hallo")
+    wait(100s)
+    expect Peers.reminders.is_empty()
+    wait(20s)
+    expect Peers.reminders == ["anna #1: 1 open"]
+
+    first.signal(:kill)
+    _ = start_worker()
+    wait(70s)
+    Peers.deliver("de", "Halt", "Stopp")
+    wait(3m)
+    expect Peers.reminders == ["anna #1: 1 open", "anna #2: 1 open"]
   })
 }

@@ -14,13 +14,26 @@ pub data Delivery { item: Int, attempt: Attempt, text: Text }
 pub data Rejection { item: Int, attempt: Attempt, reasons: List<Text> }
 
 // An order is saved with its document before it's sent, so that every try sends the same one.
-pub type Stage = unsent(document: Text) | sent(due: Moment)
+pub type Stage = unsent(document: Text) | sent(next: Reminder)
+
+// A reminder is sent `at` that time, if the order is still open.
+pub data Reminder { number: Int, due: Moment, at: Moment }
 
 pub data Order { translator: Text, language: Text, open_items: List<Item>, stage: Stage }
 
 pub fn Order.open_words(self) -> Size { @open_items.sum(item => item.line.source.words()) }
 
-pub fn Order.mark_sent(edit self, due: Moment) { @stage = :sent(due) }
+pub fn Order.mark_sent(edit self, due: Moment) {
+  @stage = :sent(Reminder { number: 1, due, at: due })
+}
+
+pub fn Order.reminder_to_send(self, now: Moment) -> Reminder? {
+  if @stage is :sent(next) and next.at <= now { next } else { none }
+}
+
+pub fn Order.mark_reminded(edit self, sent: Reminder, again_at: Moment) {
+  @stage = :sent(Reminder { number: sent.number + 1, due: sent.due, at: again_at })
+}
 
 // Pairs each open item with its latest delivery, unless that has been sent back already.
 pub fn Order.new_deliveries(self, deliveries: [Delivery]) -> List<(Item, Delivery)> {

@@ -3,7 +3,7 @@ import json { Json }
 import time
 import web
 import ./dialogue { MaxLength, Source }
-import ./orders { Delivery, OrderKey, Rejection }
+import ./orders { Delivery, Item, OrderKey, Rejection, Reminder }
 
 // A line with an `item` is ordered. The others are there to be read, with any translation they
 // have.
@@ -26,6 +26,7 @@ pub data OrderDocument is Json {
 
 pub data OrderStatus is Json { deliveries: List<Delivery> }
 data Rejections is Json { rejections: List<Rejection> }
+data Overdue is Json { due: Moment, items: List<Int> }
 
 pub type Portal { api: web.Client }
 
@@ -57,4 +58,9 @@ pub fn Portal.status(self, key: OrderKey) -> OrderStatus {
 
 pub fn Portal.send_back(self, key: OrderKey, rejections: [Rejection]) {
   @write("POST", "{address(key)}/rejections", json.encode(Rejections { rejections }))
+}
+
+pub fn Portal.remind(self, key: OrderKey, reminder: Reminder, open_items: [Item]) {
+  overdue = Overdue { due: reminder.due, items: open_items.map(item => item.number) }
+  @write("PUT", "{address(key)}/reminders/{reminder.number}", json.encode(overdue))
 }

@@ -4,4 +4,5 @@ pub data Timing {
   batch_every: Duration,
   poll_every: Duration,
   turnaround: Duration,
+  remind_every: Duration,
 }
