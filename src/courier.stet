@@ -4,7 +4,7 @@
 // whatever fails is tried again in the next round.
 import tasks
 import ./alerts
-import ./orders { Delivery, Order, OrderKey }
+import ./orders { Delivery, Order, OrderKey, Rejection }
 import ./portal { Portal }
 import ./progress { Progress }
 import ./state { database }
@@ -15,7 +15,7 @@ pub fn run(agency: Portal, translator: Str, times: Timing) {
     keys = database.state().orders.all().under(translator).keys()
     for key in keys {
       if tasks.is_canceled() { return }
-      attend(agency, key, times) catch portal.Trouble { message } {
+      attend(agency, key, times) catch portal.Trouble { message, .. } {
         alerts.raise(subject(key), message)
         continue
       }
@@ -36,31 +36,42 @@ fn attend(agency: Portal, key: OrderKey, times: Timing) {
   }
 
   status = agency.status(key)
-  if not order.new_deliveries(status.deliveries).is_empty() {
-    collect(agency, key, status.deliveries)
-  }
+  rejections = collect(key, order, status.deliveries)
+  if status.canceled { return release(key, "canceled") }
 
+  send_back(agency, key, rejections)
   chase(agency, key, times.remind_every)
 }
 
 // The translator's time starts once the portal has the order.
 fn send(agency: Portal, key: OrderKey, order: Order, document: Str, turnaround: Duration) {
-  agency.send_order(key, document)
+  agency.send_order(key, document) catch portal.Trouble { is_refusal: true, .. } {
+    return release(key, "refused")
+  }
+
   state.change((saved, tx) => saved.edit_order(key, it => it.mark_sent(tx.now + turnaround)))
   alerts.note("{subject(key)}: sent, with {order.open_words()} words for {order.language}")
 }
 
-fn collect(agency: Portal, key: OrderKey, deliveries: [Delivery]) {
+// Keeps the good deliveries, and returns what's wrong with the others.
+fn collect(key: OrderKey, order: Order, deliveries: [Delivery]) -> List<Rejection> {
+  if order.new_deliveries(deliveries).is_empty() { return [] }
+
   receipt = state.change((saved, _) => saved.receive(key, deliveries))
   Progress.report_translated(receipt.conversations_to_publish)
   if receipt.accepted > 0 {
     alerts.note("{subject(key)}: {receipt.accepted} accepted, {receipt.outdated} of them outdated")
   }
 
-  if receipt.rejections.is_empty() { return }
-  agency.send_back(key, receipt.rejections)
-  state.change((saved, _) => saved.edit_order(key, it => it.mark_sent_back(receipt.rejections)))
-  alerts.note("{subject(key)}: {receipt.rejections.size} sent back")
+  receipt.rejections
+}
+
+fn send_back(agency: Portal, key: OrderKey, rejections: [Rejection]) {
+  if rejections.is_empty() { return }
+
+  agency.send_back(key, rejections)
+  state.change((saved, _) => saved.edit_order(key, it => it.mark_sent_back(rejections)))
+  alerts.note("{subject(key)}: {rejections.size} sent back")
 }
 
 fn chase(agency: Portal, key: OrderKey, interval: Duration) {
@@ -71,4 +82,9 @@ fn chase(agency: Portal, key: OrderKey, interval: Duration) {
     (saved, tx) => saved.edit_order(key, it => it.mark_reminded(reminder, tx.now + interval))
   )
   alerts.note("{subject(key)}: overdue, so reminder {reminder.number} was sent")
+}
+
+fn release(key: OrderKey, why: Str) {
+  state.change((saved, _) => saved.release(key))
+  alerts.note("{subject(key)}: {why} by the portal, so its open lines can be ordered again")
 }

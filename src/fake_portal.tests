@@ -8,7 +8,12 @@ import ./portal { OrderDocument, OrderStatus }
 // Every translator's, in these tests.
 const capacity = 10
 
-pub data TakenOrder { translator: Text, document: OrderDocument, deliveries: List<Delivery> = [] }
+pub data TakenOrder {
+  translator: Text,
+  document: OrderDocument,
+  deliveries: List<Delivery> = [],
+  canceled: Bool = false,
+}
 
 pub shared type FakePortal {
   pub orders: Map<Text, TakenOrder> = Map(),
@@ -27,7 +32,8 @@ pub FakePortal is Peers {
         FakeResponse {}
       }
       ["GET", "translators", _, "orders", id] => {
-        FakeResponse { body: json.encode(OrderStatus { deliveries: @orders[id].deliveries }) }
+        TakenOrder { deliveries, canceled, .. } = @orders[id]
+        FakeResponse { body: json.encode(OrderStatus { deliveries, canceled }) }
       }
       ["POST", "translators", _, "orders", _, "rejections"] => {
         @sent_back.push(request.body)
@@ -66,7 +72,7 @@ fn FakePortal.take_order(edit self, id: Str, order: TakenOrder) {
   }
 
   @orders[id] = order
-  theirs = @orders.values().filter(it => it.translator == order.translator)
+  theirs = @orders.values().filter(it => it.translator == order.translator and not it.canceled)
   expect theirs.sum(it => it.open_words()) <= capacity
 }
 
@@ -84,6 +90,18 @@ pub fn FakePortal.deliver(edit self, language: Str, text: Str, translation: Str)
         attempt: order.attempts_at(item) + 1,
         text: translation,
       })
+    }
+  }
+}
+
+// What hasn't been delivered isn't billed.
+pub fn FakePortal.cancel_all(edit self) {
+  for _, edit order in @orders {
+    order.canceled = true
+    for (item, source) in order.items() {
+      if order.attempts_at(item) == 0 {
+        @billed.retain(it => it != (order.document.language, source))
+      }
     }
   }
 }

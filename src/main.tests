@@ -288,3 +288,29 @@ test "an overdue order is chased at intervals, across a restart, until it's done
     expect Peers.reminders == ["anna #1: 1 open", "anna #2: 1 open"]
   })
 }
+
+test "a canceled order's finished lines are kept, and the rest are ordered again" with scenarios {
+  in_studio(() => {
+    _ = start_with_order(["Hej", "Halt"])
+    Peers.deliver("de", "Hej", "Hallo")
+    Peers.cancel_all()
+    expect Peers.billed_in("de") == ["Hej"]
+    wait(a_while)
+    expect Peers.billed_in("de") == ["Hej", "Halt"] and published("de", "gate") == "Hallo / -"
+  })
+}
+
+test "an order moves to another translator only if the portal has refused it" with scenarios {
+  in_studio(() => {
+    (status, translator) = each((422, "bert"), (404, "anna"), (401, "anna"))
+    set_peer("portal", :status(status))
+    start_with_order(["Hej"]).signal(:kill)
+    write_file("team.json", team_file.replace("anna", "bert"))
+    _ = start_worker()
+    wait(a_moment)
+
+    set_peer("portal", :ok)
+    wait(a_while)
+    expect Peers.orders.values().map(order => copy order.translator).sorted() == [translator, "luc"]
+  })
+}

@@ -1,4 +1,5 @@
 // The translators' portal. README.md describes its calls.
+import error
 import json { Json }
 import time
 import web
@@ -24,14 +25,20 @@ pub data OrderDocument is Json {
   conversations: List<Script>,
 }
 
-pub data OrderStatus is Json { deliveries: List<Delivery> }
+pub data OrderStatus is Json { deliveries: List<Delivery>, canceled: Bool = false }
 data Rejections is Json { rejections: List<Rejection> }
 data Overdue is Json { due: Moment, items: List<Int> }
 
 pub type Portal { api: web.Client }
 
-// A call that failed, though the portal may have acted on it.
-pub data Trouble { message: Text }
+// A call that failed. The portal may have acted on it, unless it answered with a refusal.
+pub data Trouble { message: Text, is_refusal: Bool }
+
+// Only 422 is a refusal. A 401 or a 404 may come from a wrong setting, and says nothing of whether
+// an earlier try got through.
+fn trouble(cause: error.Error) -> Trouble {
+  Trouble { message: cause.operator_message(), is_refusal: cause.code == "422" }
+}
 
 pub fn Portal.from_env() -> Portal {
   api = web.from_env(url: "PORTAL_URL", bearer: "PORTAL_TOKEN")
@@ -41,9 +48,7 @@ pub fn Portal.from_env() -> Portal {
 fn address(key: OrderKey) -> Url { "/translators/{key.0}/orders/{key.1}" }
 
 fn Portal.write(self, method: Str, path: Url, body: Str) {
-  _ = @api.request(path, web.Request { method, body: :json(body) }) catch e {
-    fail Trouble { message: e.operator_message() }
-  }
+  _ = @api.request(path, web.Request { method, body: :json(body) }) catch e { fail trouble(e) }
 }
 
 pub fn Portal.send_order(self, key: OrderKey, document: Str) {
@@ -51,9 +56,7 @@ pub fn Portal.send_order(self, key: OrderKey, document: Str) {
 }
 
 pub fn Portal.status(self, key: OrderKey) -> OrderStatus {
-  @api.get_json<OrderStatus>(address(key)) catch e {
-    fail Trouble { message: e.operator_message() }
-  }
+  @api.get_json<OrderStatus>(address(key)) catch e { fail trouble(e) }
 }
 
 pub fn Portal.send_back(self, key: OrderKey, rejections: [Rejection]) {

@@ -160,3 +160,13 @@ pub fn State.receive(edit self, key: OrderKey, deliveries: [Delivery]) -> Receip
   @edit_order(key, it => it.open_items.retain(item => not finished.has(item.number)))
   Receipt { ..receipt, accepted: finished.size }
 }
+
+// Gives up on an order's open items, so that the next batch can order them again.
+pub fn State.release(edit self, key: OrderKey) {
+  order = @orders.get(key) else return  // Its last delivery may have finished it.
+  for item in order.open_items {
+    @edit_entry(item.line.source, entry => entry.end_order(order.language))
+  }
+
+  @orders.remove(key)
+}
