@@ -2,6 +2,7 @@
 // what's needed is whatever the settled lines lack.
 import json
 import ./batching { Desk, Job }
+import ./hints { Finder }
 import ./orders { Item, Order }
 import ./portal { OrderDocument, Script, ScriptLine }
 import ./roster { Roster, Translator }
@@ -69,8 +70,9 @@ fn draft_order(
   jobs: [Job],
   turnaround: Duration,
 ) -> Order {
+  finder = hint_finder(saved, language)
   var items = List<Item>(), scripts = List<Script>()
-  for job in jobs { scripts.push(draft_script(saved, job, edit items)) }
+  for job in jobs { scripts.push(draft_script(saved, finder, job, edit items)) }
 
   document = OrderDocument {
     language,
@@ -82,8 +84,19 @@ fn draft_order(
   Order { translator, language, open_items: items, stage: :unsent(json.encode(document)) }
 }
 
+fn hint_finder(saved: State, language: Str) -> Finder {
+  var finder = Finder.new()
+  for row in saved.memory.all() {
+    entry = row.value()
+    latest = entry.translations.last_where(it => it.language == language) else continue
+    finder.add(entry.source, latest.text)
+  }
+
+  finder
+}
+
 // Lays out the job's whole conversation, and adds an item for each line that's ordered.
-fn draft_script(saved: State, job: Job, edit items: List<Item>) -> Script {
+fn draft_script(saved: State, finder: Finder, job: Job, edit items: List<Item>) -> Script {
   conversation = saved.conversations.get(job.conversation) else panic("a job has a conversation")
   ordered_ids = Set.of(job.lines.map(line => copy line.id))
   var lines = List<ScriptLine>()
@@ -93,6 +106,7 @@ fn draft_script(saved: State, job: Job, edit items: List<Item>) -> Script {
       number = items.size + 1
       ordered = saved.with_tightest_limit(line)
       (shown.item, shown.max_length) = (number, ordered.max_length)
+      shown.hints = finder.hints_for(line.source)
       items.push(Item { number, conversation: job.conversation, line: ordered })
     } else {
       shown.translation = saved.entry(line.source).reusable(line, job.language)

@@ -1,3 +1,4 @@
+import ./dialogue { Line, Source }
 import ./samples { at_minute, said }
 
 const team = Roster { translators: [Translator { name: "anna", languages: ["de"], capacity: 4 }] }
@@ -25,7 +26,7 @@ test "an edit orders one line, and shows the rest of its conversation" {
     `{"language":"de","words":2,"turnaround_seconds":172800,"conversations":[{"name":"gate",`
       + `"lines":[{"id":"Hej","source":{"speaker":"Liv","text":"Hej","context":""}},`
       + `{"id":"Stå still","source":{"speaker":"Liv","text":"Stå still","context":""},`
-      + `"max_length":12,"item":1}]}]}`
+      + `"max_length":12,"item":1,"hints":[]}]}]}`
   )
 }
 
@@ -53,4 +54,24 @@ test "a draft is dropped if one of its conversations is edited before it's place
   saved.record_edit("gate", [said("Nej")], at_minute(20))
   expect not saved.place("late", order, at_minute(10))
   expect saved.orders.size() == 0 and saved.memory.size() == 0
+}
+
+test "earlier work that can't be reused is ordered again, and attached as a hint" {
+  var saved = State.new()
+  saved.record_edit("gate", [said("God dag")], at_minute(0))
+  expect saved.place("first", drafts(saved)[0], at_minute(10))
+  _ = saved.receive(("anna", "first"), [orders.Delivery { item: 1, attempt: 1, text: "Guten Tag" }])
+
+  similar = each(
+    said("God kväll"),
+    Line { id: "b", source: Source { speaker: "Ulf", text: "God dag" } },
+    Line { id: "b", source: Source { speaker: "Liv", text: "God dag", context: "hånfullt" } },
+    Line { ..said("God dag", 5), id: "b" },
+  )
+
+  saved.record_edit("gate", [said("God dag"), similar], at_minute(1))
+  :unsent(document) = drafts(saved)[0].stage else panic("a draft is unsent")
+  lines = json.decode<OrderDocument>(document).conversations[0].lines
+  expect lines[0].item is none and lines[0].translation == "Guten Tag"
+  expect lines[1].item == 1 and lines[1].hints is some([hint]) and hint.translation == "Guten Tag"
 }

@@ -4,15 +4,17 @@ import json { Json }
 import time
 import web
 import ./dialogue { MaxLength, Source }
+import ./hints { Hint }
 import ./orders { Delivery, Item, OrderKey, Rejection, Reminder }
 
-// A line with an `item` is ordered. The others are there to be read, with any translation they
-// have.
+// A line with an `item` is ordered, and has hints. The others are there to be read, with any
+// translation they have.
 pub data ScriptLine {
   id: Text,
   source: Source,
   max_length: MaxLength?,
   item: Int? = none,
+  hints: List<Hint>? = none,
   translation: Text? = none,
 }
 
