@@ -105,3 +105,14 @@ pub fn FakePortal.cancel_all(edit self) {
     }
   }
 }
+
+// Every translator hands in all that they haven't yet, as "de:Hej" for "Hej".
+pub fn FakePortal.deliver_all(edit self) {
+  for _, edit order in @orders {
+    for (item, source) in order.items() {
+      if order.attempts_at(item) > 0 { continue }
+      text = "{order.document.language}:{source.text}"
+      order.deliveries.push(Delivery { item, attempt: 1, text })
+    }
+  }
+}

@@ -1,8 +1,8 @@
 // These tests run the real main on a simulated machine.
 import json
 import server/scenarios {
-  HostProcess, Peers, consistently, peer_address, read_file, remove_file, run_command, set_peer,
-  start_command, wait, write_file,
+  HostProcess, Peers, consistently, peer_address, power_loss, read_file, remove_file, run_command,
+  set_disk_fault, set_peer, start_command, wait, write_file,
 }
 import ./fake_portal { FakePortal }
 import ./publication { Publication }
@@ -312,5 +312,101 @@ test "an order moves to another translator only if the portal has refused it" wi
     set_peer("portal", :ok)
     wait(a_while)
     expect Peers.orders.values().map(order => copy order.translator).sorted() == [translator, "luc"]
+  })
+}
+
+test "a conversation that's too large for everyone is held, and the log says so" with scenarios {
+  in_studio(() => {
+    worker = start_with_order(["1 2 3 4 5 6 7 8 9 10", "11"])
+    expect worker.stderr().contains("gate is held: no translator of de can take its 11 words")
+    expect Peers.orders.is_empty()
+  })
+}
+
+test "a worker that can't save an order stops without sending it" with scenarios {
+  in_studio(() => {
+    write_lines("gate", ["Hej"])
+    worker = start_worker()
+    wait(a_moment)
+    set_disk_fault(:error)
+    wait(a_while)
+    expect worker.exit_code() == 1 and Peers.orders.is_empty()
+  })
+}
+
+test "whatever fails, each line is billed once and published" with scenarios {
+  set_time_limit(120s)
+  in_studio(() => {
+    var worker = start_with_order(["Hej"])
+    write_lines("gate", ["Hej", "Halt"])
+    wait(16s)
+    Peers.deliver_all()
+
+    // Both couriers collect one order and send the next, while the watcher publishes.
+    simulate(() => wait(16s))
+
+    worker.signal(:kill)
+    worker = start_worker()
+    wait(a_while)
+    Peers.deliver_all()
+    wait(a_moment)
+    for language in ["de", "fr"] {
+      expect Peers.billed_in(language) == ["Hej", "Halt"]
+      expect published(language, "gate") == "{language}:Hej / {language}:Halt"
+    }
+  })
+}
+
+type Place = gate | inn
+
+// Any two fit a translator's capacity, but not all of them.
+table Phrase | text: Str {
+  greeting   | "Hej"
+  question   | `Vad vill du, {name}?`
+  threat     | "Ett steg till, och dö"
+  offer      | `Ta {count} mynt`
+}
+
+type Step = write(Place, Phrase, Phrase) | pause | deliver | power_cut
+
+test "no history of edits publishes an outdated line, or pays twice" (steps: [Step; 10])
+    with scenarios {
+  set_time_limit(120s)
+  in_studio(() => {
+    _ = start_worker()
+    var current = Map<Place, List<Str>>()
+    for step in steps {
+      match step {
+        :write(place, first, second) => {
+          current[place] = [first.text, second.text]
+          write_lines(place.name, current[place])
+        }
+        :pause => wait(a_while)
+        :deliver => Peers.deliver_all()
+        :power_cut => {
+          power_loss()
+          _ = start_worker()
+        }
+      }
+
+      wait(3s)
+      for place, texts in current {
+        shown = published("de", place.name) else panic("every conversation is published")
+        for index, translation in shown.split_text(" / ").list() {
+          expect translation == "-" or translation == "de:{texts[index]}"
+        }
+      }
+    }
+
+    // Old orders, and then each conversation, may have to take turns at a translator's room.
+    for _ in 0..3 {
+      wait(a_while)
+      Peers.deliver_all()
+    }
+
+    wait(a_moment)
+    for place, texts in current {
+      expect published("de", place.name) == texts.map(text => "de:{text}").join(" / ")
+    }
   })
 }
