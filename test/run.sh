@@ -1,5 +1,5 @@
 #!/bin/sh
-# Runs the built program, $PROGRAM, with real files and signals. It starts in an empty folder.
+# Runs the built program, $PROGRAM, on the demo, with real files and signals.
 set -eu
 
 # wait_for TEST...: waits up to thirty seconds for the test to pass.
@@ -13,14 +13,25 @@ wait_for() {
   exit 1
 }
 
-export PORTAL_URL="$URL" PORTAL_TOKEN=sesame
-mkdir dialogue
-echo '{"lines": [{"id": "halt", "speaker": "Vakt", "text": "Halt!"}]}' > dialogue/gate.json
-echo '{"translators": [{"name": "anna", "languages": ["de"], "capacity": 10}]}' > translators.json
-"$PROGRAM" --dialogue dialogue --translators translators.json --published published --data data 2> log &
+cp -R "$(dirname "$0")/../demo/." .
+python3 portal.py "$PORT" > bills &
+portal=$!
+PORTAL_URL=$URL PORTAL_TOKEN=demo "$PROGRAM" --dialogue dialogue --translators translators.json \
+  --published published --data data --settle 1s --batch-every 200ms --poll-every 200ms 2> log &
 worker=$!
-trap 'kill $worker 2> /dev/null || true' EXIT
-wait_for grep -qs 'Halt!' published/de/gate.json
+trap 'kill $portal $worker 2> /dev/null || true' EXIT
+
+# This line is sent back once, for its placeholders.
+wait_for grep -qsF '[de] Det är {name}, med {count} hästar.' published/de/gate.json
+grep -q '1 sent back' log
+
+cp dialogue/gate.json original
+sed 's/Vem där/Stå still/' original > dialogue/gate.json
+wait_for grep -qsF '[de] Halt! Stå still?' published/de/gate.json
+cp original dialogue/gate.json
+wait_for grep -qsF '[de] Halt! Vem där?' published/de/gate.json
 
 kill -TERM $worker
 wait $worker
+printf 'billed 9 words for de\nbilled 3 words for de\n' > expected
+grep 'for de' bills | diff expected -
