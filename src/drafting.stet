@@ -8,7 +8,9 @@ import ./portal { OrderDocument, Script, ScriptLine }
 import ./roster { Roster, Translator }
 import ./state { State }
 
-// At most one order for each translator and language.
+// More than this makes several orders. A whole game in one would be too large to save or send.
+const conversations_per_order = 50
+
 pub data Batch { orders: List<Order>, too_large: List<Job> }
 
 // Drafts orders for the conversations that haven't changed since `quiet_since`.
@@ -24,7 +26,11 @@ pub fn draft_batch(saved: State, team: Roster, quiet_since: Moment, turnaround: 
       })
 
       if jobs.is_empty() { continue }
-      drafted.push(draft_order(saved, translator.name, language, jobs, turnaround))
+
+      finder = hint_finder(saved, language)
+      for portion in jobs.chunks(conversations_per_order) {
+        drafted.push(draft_order(saved, finder, translator.name, language, portion, turnaround))
+      }
     }
   }
 
@@ -65,12 +71,12 @@ fn settled_jobs(saved: State, languages: [Text], quiet_since: Moment) -> List<Jo
 
 fn draft_order(
   saved: State,
+  finder: Finder,
   translator: Str,
   language: Str,
   jobs: [Job],
   turnaround: Duration,
 ) -> Order {
-  finder = hint_finder(saved, language)
   var items = List<Item>(), scripts = List<Script>()
   for job in jobs { scripts.push(draft_script(saved, finder, job, edit items)) }
 

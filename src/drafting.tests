@@ -75,3 +75,14 @@ test "earlier work that can't be reused is ordered again, and attached as a hint
   expect lines[0].item is none and lines[0].translation == "Guten Tag"
   expect lines[1].item == 1 and lines[1].hints is some([hint]) and hint.translation == "Guten Tag"
 }
+
+test "a large batch is several orders" {
+  var saved = State.new()
+  for number in 0..101 {
+    saved.record_edit("{number}", [said("{number}")], at_minute(0))
+  }
+
+  agency = Roster { translators: [Translator { name: "big", languages: ["de"], capacity: 999 }] }
+  batch = draft_batch(saved, agency, at_minute(10), 48h)
+  expect batch.orders.map(order => order.open_items.size) == [50, 50, 1]
+}
