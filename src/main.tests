@@ -410,3 +410,32 @@ test "no history of edits publishes an outdated line, or pays twice" (steps: [St
     }
   })
 }
+
+test "nothing is ordered or withdrawn while the writers' folder is out of reach" with scenarios {
+  in_studio(() => {
+    write_lines("gate", ["Hej"])
+    first = start_worker()
+    wait(a_moment)
+    first.signal(:kill)
+
+    second = start_command(arguments.replace(" dialogue", " unmounted"))
+    wait(a_while)
+    expect second.stderr().count("listing the dialogue: ") == 1
+    expect Peers.orders.is_empty() and published("de", "gate") == "-"
+  })
+}
+
+test "an outdated file is removed if there's no room to replace it" with scenarios {
+  in_studio(() => {
+    _ = start_with_order(["Hej"])
+    write_file("out/de/gate.json", `{"lines": []}`)
+    write_lines("gate", ["Hej", ""])  // This has the file looked at again, with nothing to save.
+    set_disk_fault(:full)
+    wait(a_moment)
+    expect published("de", "gate") is none
+
+    set_disk_fault(:ok)
+    wait(a_moment)
+    expect published("de", "gate") == "-"
+  })
+}
