@@ -5,3 +5,4 @@ limits src/main.stet
   may read $--dialogue, $--translators, $BACKUP_SENT
   may edit $--data, $--published
   may connect to $PORTAL_URL with PORTAL_TOKEN
+  only src/portal may use network
