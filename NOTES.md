@@ -17,3 +17,30 @@
    order met a crash or a lost reply.
 5. No translator is given more words than they have room for.
 6. A conversation's lines are ordered together, and only once its writers have left it alone.
+
+## Other rules
+- Text, speaker and context match only byte for byte. Earlier work is published at once, without
+  waiting for the conversation to settle.
+- A line is ordered again in two cases: the portal canceled or refused its order, or it now has a
+  limit that none of its translations fits.
+- An overdue order is never moved to someone else, since both might charge. Cancel it in the portal.
+- An order is final once it's saved, even if its lines are edited before the portal can be reached.
+  A good translation of outdated text is kept, and a faulty one is still sent back.
+- Only an item's latest attempt counts, and any that follow an accepted one are ignored.
+- A line that several conversations share is ordered with the first of them, and has to fit the
+  tightest of their limits, both when it's ordered and when it comes back.
+- Length is in the characters that a player sees, with a placeholder counted as it's written.
+  Placeholders may change places. Braces have no escape, and a stray one counts as a placeholder.
+- Words are what spaces separate. A line takes up its translator's room until it's accepted.
+- The conversation that settled first goes first, to whoever has the most room. If it doesn't fit
+  yet, that translator gets no later one meanwhile.
+- While part of a conversation is with a translator, the rest waits for them, unless it's more than
+  their whole capacity or they no longer offer the language.
+- An order has at most 50 conversations, and a larger batch is several orders.
+- A line gets up to three hints, which share at least half of the two lines' words.
+- A line with blank text is left out. Hidden files, and those not named NAME.json, are ignored.
+- If a conversation's file is removed or can't be read, its published files are removed. An unknown
+  field or a repeated id makes a file unreadable. Its translations come back free once it's mended.
+- While the dialogue folder can't be listed, no order is made, and published files stay as they are.
+- A translator who's taken off the list still finishes their orders, and their language's files are
+  still kept current.
