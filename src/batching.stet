@@ -66,7 +66,6 @@ pub fn plan(jobs: [Job], desks: [Desk]) -> Plan {
   var assignments = List<Assignment>(), too_large = List<Job>(), taken = Set<(Text, Source)>()
   var rooms: List<Size> = desks.map(desk => desk.room)
   for wanted in jobs {
-    invariant rooms.size == desks.size
     invariant every at in 0..desks.size {
       words_given(assignments, at) + rooms[at] <= desks[at].room
     }
