@@ -78,9 +78,11 @@ An order shows each of its conversations whole. Only the lines with an `item` ar
   memory has one in that language, for the same text, speaker and context, that passes the checks.
   Noticing edits, looking up the entry and matching a delivery to its line are only tested.
 - A translation passes the checks exactly if it has each placeholder as often as its source does,
-  fits the line's limit and isn't blank. Finding a text's placeholders is only tested.
+  fits the line's limit and isn't blank. Finding a text's placeholders, and telling that it's
+  blank, are only tested.
 - A line needs an order exactly if it isn't on order and has no such translation. No delivery, good
-  or bad, makes the line that was ordered need another, and an entry never drops a translation.
+  or bad, makes the line that it's checked against need a second order, and an entry never drops a
+  translation.
 - A batch's plan gives nobody more words than they have room for, or a language that they don't
   offer. Counting words, working out the room, turning the plan into orders, and that work is handed
   out at all are only tested.
