@@ -4,6 +4,7 @@ import server/scenarios {
   HostProcess, Peers, consistently, peer_address, power_loss, read_file, remove_file, run_command,
   set_disk_fault, set_peer, start_command, wait, write_file,
 }
+import ./dialogue { MaxLength }
 import ./fake_portal { FakePortal }
 import ./publication { Publication }
 
@@ -437,5 +438,116 @@ test "an outdated file is removed if there's no room to replace it" with scenari
     set_disk_fault(:ok)
     wait(a_moment)
     expect published("de", "gate") == "-"
+  })
+}
+
+// Saves a conversation of one line, and gives a running worker time to see it.
+fn write_limited(name: Str, max_length: MaxLength?, text: Str = "Köp") {
+  var line = json.object().put("id", "0").put("speaker", "Liv").put("text", text)
+  if max_length is some(limit) { line = line.put("max_length", limit) }
+  write_file("dialogue/{name}.json", "\{\"lines\": [{line.finish()}]}")
+  wait(3s)
+}
+
+// Starts the worker, and lets it order a conversation called shop.
+fn start_with_limit(max_length: MaxLength?, text: Str = "Köp") -> HostProcess {
+  write_limited("shop", max_length, text)
+  worker = start_worker()
+  wait(a_while)
+  worker
+}
+
+fn hand_in(translation: Str, text: Str = "Köp") {
+  Peers.deliver("de", text, translation)
+  wait(a_moment)
+}
+
+fn rejection(attempt: Int, reason: Str) -> Text {
+  `{"rejections":[{"item":1,"attempt":` + "{attempt}" + `,"reasons":["` + reason + `"]}]}`
+}
+
+test "a raised limit lets the next attempt pass, but not the one that was sent back"
+    with scenarios {
+  in_studio(() => {
+    _ = start_with_limit(4)
+    hand_in("Kaufen")
+    write_limited("shop", 10)
+    expect consistently(a_while, () => published("de", "shop") == "-")
+
+    hand_in("Kaufen")
+    expect published("de", "shop") == "Kaufen" and Peers.billed_in("de") == ["Köp"]
+    expect Peers.sent_back == [rejection(1, "it has 6 characters, but the limit is 4")]
+  })
+}
+
+test "a limit that was removed while the worker was stopped no longer counts" with scenarios {
+  in_studio(() => {
+    start_with_limit(4).signal(:term)
+    write_limited("shop", none)
+    _ = start_worker()
+    wait(a_moment)
+    hand_in("Jetzt einkaufen")
+    expect published("de", "shop") == "Jetzt einkaufen" and Peers.sent_back.is_empty()
+  })
+}
+
+test "a delivery is sent back with the current limit, whether it rose or fell" with scenarios {
+  in_studio(() => {
+    (ordered, current, long, reason, short) = each(
+      (4, 6, "Einkaufen", "it has 9 characters, but the limit is 6", "Kaufen"),
+      (10, 4, "Kaufen", "it has 6 characters, but the limit is 4", "Kauf"),
+    )
+
+    _ = start_with_limit(ordered)
+    write_limited("shop", current)
+    hand_in(long)
+    hand_in(short)
+    expect Peers.sent_back == [rejection(1, reason)] and published("de", "shop") == short
+  })
+}
+
+test "a limit that no delivery could meet can be mended on the same order" with scenarios {
+  in_studio(() => {
+    text = `{player_name}!`
+    _ = start_with_limit(10, text)
+    write_limited("shop", 20, text)
+    hand_in("Hallo!", text)
+    hand_in(text, text)
+    expect Peers.sent_back == [rejection(1, `it has fewer of {player_name} than the source`)]
+    expect published("de", "shop") == text
+  })
+}
+
+test "lines that share an item each have to make room" with scenarios {
+  in_studio(() => {
+    write_limited("inn", 5)
+    _ = start_with_limit(4)
+    write_limited("shop", 10)
+    hand_in("Kaufen")
+    write_limited("inn", 10)
+    hand_in("Kaufen")
+    expect Peers.sent_back == [rejection(1, "it has 6 characters, but the limit is 5")]
+    expect published("de", "shop") == "Kaufen" and published("de", "inn") == "Kaufen"
+  })
+}
+
+test "a reworded line keeps its limit, across a restart, so that editing it back is free"
+    with scenarios {
+  in_studio(() => {
+    write_limited("inn", 10)
+    worker = start_with_limit(4)
+    write_limited("shop", 4, "Sälj")
+    if each(false, true) {
+      worker.signal(:kill)
+      _ = start_worker()
+    }
+
+    hand_in("Kaufen")
+    hand_in("Kauf")
+    write_limited("shop", 4)
+    wait(a_while)
+    expect Peers.sent_back == [rejection(1, "it has 6 characters, but the limit is 4")]
+    expect published("de", "shop") == "Kauf" and published("de", "inn") == "Kauf"
+    expect Peers.billed_in("de").count(text => text == "Köp") == 1
   })
 }
