@@ -1,4 +1,6 @@
+import ./drafting
 import ./orders { Item }
+import ./roster { Roster, Translator }
 import ./samples { at_minute, said }
 
 fn State.write(edit self, line: Line) { @record_edit("gate", [line], at_minute(0)) }
@@ -63,4 +65,78 @@ test "the store's rule refuses to lose a translation" {
   before = copy saved
   saved.memory.remove(memory.key(said("Hej").source))
   expect not keeps_translations(before, saved)
+}
+
+type Place = shop | inn
+type Slot = top | bottom
+type SmallLimit = Int where 1 <= it <= 5
+
+// What the writers can make of one line. The same ids are used in both conversations.
+type Wording = buy(SmallLimit?) | reworded(SmallLimit?) | removed
+type Game = Map<(Place, Slot), Wording>
+
+fn State.write_game(edit self, game: Game) {
+  for place in Place.all {
+    lines = Slot.all.filter_map(slot => match try game.get((place, slot)) {
+      :buy(limit) => Line { ..said("Köp", limit), id: slot.name }
+      :reworded(limit) => Line { ..said("Sälj", limit), id: slot.name }
+      :removed => none
+    })
+
+    if lines.is_empty() {
+      @forget(place.name)
+    } else {
+      @record_edit(place.name, lines, at_minute(0))
+    }
+  }
+}
+
+// The limits that a translation of "Köp" has to fit, worked out a line at a time.
+fn limits_that_count(when_ordered: Game, now: Game) -> List<SmallLimit> {
+  now.filter_map((line, wording) => match (when_ordered.get(line), wording) {
+    (_, :buy(limit)) => limit
+    (some(:buy(limit)), _) => limit
+    else => none
+  })
+}
+
+fn State.next_orders(self) -> List<Order> {
+  team = Roster { translators: [Translator { name: "anna", languages: ["de"], capacity: 9 }] }
+  drafting.draft_batch(self, team, at_minute(0), 48h).orders
+}
+
+test "after any edits, a delivery is held to just the limits that count" (
+  first_limit: SmallLimit?,
+  before: [(Place, Slot, Wording); 4],
+  after: [(Place, Slot, Wording); 6],
+) {
+  var game = Game(), saved = State.new()
+  for (place, slot, wording) in before { game[(place, slot)] = wording }
+  game[(:shop, :top)] = :buy(first_limit)
+  when_ordered = copy game
+  saved.write_game(game)
+  order = saved.next_orders()[0]
+  expect saved.place("first", order, at_minute(0))
+  item = order.open_items.first_where(it => it.line.source.text == "Köp") else panic("it's ordered")
+
+  for (place, slot, wording) in after {
+    game[(place, slot)] = wording
+    saved.write_game(game)
+    tightest = limits_that_count(when_ordered, game).min()
+    for length in 1..=6 {
+      var tried = copy saved
+      delivery = Delivery { item: item.number, attempt: 1, text: "x".repeat(length) }
+      receipt = tried.receive(("anna", "first"), [delivery])
+      if tightest is some(limit) and length > limit {
+        expect receipt.rejections.map(it => copy it.reasons)
+          == [["it has {length} characters, but the limit is {limit}"]]
+      } else {
+        expect receipt.accepted == 1
+      }
+
+      // Whatever became of the delivery, the line isn't paid for again.
+      ordered_next = tried.next_orders().flat_map(it => copy it.open_items)
+      expect ordered_next.all(it => it.line.source.text != "Köp")
+    }
+  }
 }
