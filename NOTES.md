@@ -1,6 +1,12 @@
 # Notes
 
 ## Open questions
+- **What if a line's limit is raised, and the line is then reworded or removed?** A lifted limit
+  should never count, but a reworded line keeps the limit that it had when the order was made. Here
+  it keeps that first limit, so that undoing both edits can't have it paid for again.
+- **What if the portal's reply to a rejection is lost, and the limit is then raised?** The portal
+  doesn't say what it has sent back. Here an attempt is checked afresh until the portal confirms its
+  rejection, so that none is sent for a lifted limit. It may then be accepted after all.
 - **What is a line's context?** Here it's the writer's note on that line. The conversation's name
   and the neighboring lines aren't part of it, or one edit would have its neighbors paid for again.
   So two lines with the same speaker and text, and no note, share a translation.
@@ -17,6 +23,9 @@
    order met a crash or a lost reply.
 5. No translator is given more words than they have room for.
 6. A conversation's lines are ordered together, and only once its writers have left it alone.
+7. A delivery is never sent back for a limit that the writers have lifted from its line, unless the
+   line has since been reworded or removed.
+8. Raising or removing a limit never has a line ordered again.
 
 ## Other rules
 - Text, speaker and context match only byte for byte. Earlier work is published at once, without
@@ -27,8 +36,14 @@
 - An order is final once it's saved, even if its lines are edited before the portal can be reached.
   A good translation of outdated text is kept, and a faulty one is still sent back.
 - Only an item's latest attempt counts, and any that follow an accepted one are ignored.
-- A line that several conversations share is ordered with the first of them, and has to fit the
-  tightest of their limits, both when it's ordered and when it comes back.
+- An attempt that has been sent back stays so, even if its limit is raised. The translator delivers
+  a higher one on the same order, whose document still shows the limit that was ordered.
+- A line that several conversations share is ordered with the first of them, and with the tightest
+  of their limits.
+- A delivery has to fit the current limit of every line that has its speaker, text and context. A
+  line that had them when the order was made, and no longer does, holds it to the limit it had then.
+  A line is known by its conversation and id. A rejection names the tightest limit that counts.
+- In an order that was saved without each line's limit, the ordered limit is the ordered line's.
 - Length is in the characters that a player sees, with a placeholder counted as it's written.
   Placeholders may change places. Braces have no escape, and a stray one counts as a placeholder.
 - Words are what spaces separate. A line takes up its translator's room until it's accepted.

@@ -82,7 +82,10 @@ An order shows each of its conversations whole. Only the lines with an `item` ar
   blank, are only tested.
 - A line needs an order exactly if it isn't on order and has no such translation. No delivery, good
   or bad, makes the line that it's checked against need a second order, and an entry never drops a
-  translation.
+  translation. Raising or removing a line's limit never makes it need an order.
+- A delivery's limit is the tightest of those that count: the current ones of the lines that have
+  its source, and the ones at the time of the order of those that have lost it since. Finding those
+  lines, and passing that limit to the checks, are only tested.
 - A batch's plan gives nobody more words than they have room for, or a language that they don't
   offer. Counting words, working out the room, turning the plan into orders, and that work is handed
   out at all are only tested.

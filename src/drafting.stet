@@ -2,7 +2,9 @@
 // what's needed is whatever the settled lines lack.
 import json
 import ./batching { Desk, Job }
+import ./dialogue { Line }
 import ./hints { Finder }
+import ./limits
 import ./orders { Item, Order }
 import ./portal { OrderDocument, Script, ScriptLine }
 import ./roster { Roster, Translator }
@@ -110,10 +112,11 @@ fn draft_script(saved: State, finder: Finder, job: Job, edit items: List<Item>) 
     var shown = ScriptLine { id: line.id, source: line.source, max_length: line.max_length }
     if ordered_ids.has(line.id) {
       number = items.size + 1
-      ordered = saved.with_tightest_limit(line)
+      sharing = saved.limits_of(line.source)
+      ordered = Line { ..line, max_length: limits.tightest(sharing) }
       (shown.item, shown.max_length) = (number, ordered.max_length)
       shown.hints = finder.hints_for(line.source)
-      items.push(Item { number, conversation: job.conversation, line: ordered })
+      items.push(Item { number, conversation: job.conversation, line: ordered, limits: sharing })
     } else {
       shown.translation = saved.entry(line.source).reusable(line, job.language)
     }

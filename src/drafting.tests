@@ -1,4 +1,4 @@
-import ./dialogue { Line, Source }
+import ./dialogue { Source }
 import ./samples { at_minute, said }
 
 const team = Roster { translators: [Translator { name: "anna", languages: ["de"], capacity: 4 }] }
@@ -43,8 +43,10 @@ test "a source that several lines share is ordered once, with their tightest lim
   saved.record_edit("gate", [said("Hej")], at_minute(0))
   saved.record_edit("inn", [said("Hej", 5)], at_minute(1))
   saved.record_edit("mill", [said("Hej", 9)], at_minute(2))
+  sharing: limits.Limits =
+    Map.of_pairs([(("gate", "Hej"), none), (("inn", "Hej"), 5), (("mill", "Hej"), 9)])
   expect drafts(saved)[0].open_items
-    == [Item { number: 1, conversation: "gate", line: said("Hej", 5) }]
+    == [Item { number: 1, conversation: "gate", line: said("Hej", 5), limits: sharing }]
 }
 
 test "a draft is dropped if one of its conversations is edited before it's placed" {

@@ -3,7 +3,7 @@
 import sha256
 import server/store
 import ./checks
-import ./dialogue { Line, Source }
+import ./dialogue { Line, MaxLength, Source }
 
 pub type Key = [u8; 32]
 
@@ -65,6 +65,14 @@ pub fn Entry.needs_order(self, line: Line, language: Str) -> Bool {
   claim result == not (@is_on_order(language) or @covers(line, language))
 
   not @is_on_order(language) and @reusable(line, language) is none
+}
+
+pub proof fn more_room_needs_no_order(entry: Entry, line: Line, raised: MaxLength?, language: Str) {
+  require if raised is some(limit) { line.max_length is some(earlier) and earlier <= limit }
+
+  claim if entry.needs_order(Line { ..line, max_length: raised }, language) {
+    entry.needs_order(line, language)
+  }
 }
 
 pub fn Entry.mark_ordered(edit self, language: Str) {

@@ -1,11 +1,23 @@
 // An order, from when it's made until its last line has come back.
 import ./dialogue { Line }
+import ./limits { Limits }
 
 // The translator's name, and the order's id.
 pub type OrderKey = (Text, Text)
 
 // One ordered line, as it was when it was ordered. The translator refers to it by `number`.
-pub data Item { number: Int, conversation: Text, line: Line, last_sent_back: Attempt? = none }
+pub data Item {
+  number: Int,
+  conversation: Text,
+  line: Line,  // This has the limit that the translator was given, the tightest of `limits`.
+  last_sent_back: Attempt? = none,
+  limits: Limits? = none,
+}
+
+// An item that was saved without its `limits` takes the ordered limit as its own line's.
+pub fn Item.limits_when_ordered(self) -> Limits {
+  @limits else Map.of_pairs([((@conversation, @line.id), @line.max_length)])
+}
 
 // Translators number their tries at each item, which tells a new one from one that's been seen.
 pub type Attempt = Int where it >= 1

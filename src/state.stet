@@ -3,6 +3,7 @@ import server/rules
 import server/saved_state
 import server/store
 import ./dialogue { Line, Source }
+import ./limits { Limits }
 import ./memory { Entry }
 import ./orders { Delivery, Order, OrderKey, Rejection }
 
@@ -93,14 +94,15 @@ fn State.edit_entry<T: Owned>(edit self, source: Source, edits: fn(edit Entry) -
   outcome
 }
 
-// One translation serves every line with this source, so it has to fit them all.
-pub fn State.with_tightest_limit(self, line: Line) -> Line {
-  var sharing: List<Line> = [line]
-  for row in @conversations.all_with_key(it => it.source, memory.key(line.source)) {
-    sharing += row.value().lines.filter(other => other.source == line.source)
+pub fn State.limits_of(self, source: Source) -> Limits {
+  var found = Limits()
+  for row in @conversations.all_with_key(it => it.source, memory.key(source)) {
+    for line in row.value().lines {
+      if line.source == source { found[(row.key(), line.id)] = line.max_length }
+    }
   }
 
-  Line { ..line, max_length: sharing.filter_map(other => other.max_length).min() }
+  found
 }
 
 // Returns false, and orders nothing, if a conversation has changed since the order was drafted.
@@ -143,7 +145,8 @@ pub fn State.receive(edit self, key: OrderKey, deliveries: [Delivery]) -> Receip
   order = @open_order(key)
   var receipt = Receipt {}, finished = Set<Int>()
   for (item, delivery) in order.new_deliveries(deliveries) {
-    line = @with_tightest_limit(item.line)
+    max_length = limits.for_delivery(item.limits_when_ordered(), @limits_of(item.line.source))
+    line = Line { ..item.line, max_length }
     faults = @edit_entry(line.source, entry => entry.receive(line, order.language, delivery.text))
     if not faults.is_empty() {
       reasons = faults.map(fault => fault.reason())

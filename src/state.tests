@@ -32,12 +32,34 @@ fn State.deliver(edit self, text: Str) -> Receipt {
   @receive(("anna", "first"), [Delivery { item: 1, attempt: 1, text }])
 }
 
-test "a delivery has to fit both the limit that was ordered and the current one" {
-  (ordered, current) = each((4, 9), (9, 4))
+test "an item that was saved without its limits takes the ordered one as its line's" {
+  (ordered, current, counted) = each(
+    (3, said("Hej", 4), 4),
+    (9, said("Hej", 4), 4),
+    (3, said("Nej", 9), 3),
+    (3, Line { ..said("Hej", 9), id: "other" }, 3),
+  )
+
   var saved = with_order(said("Hej", ordered))
-  saved.write(said("Hej", current))
-  expect saved.deliver("Hallo").rejections
-    == [Rejection { item: 1, attempt: 1, reasons: ["it has 5 characters, but the limit is 4"] }]
+  expect saved.open_order(("anna", "first")).open_items[0].limits is none
+  saved.write(current)
+  reason = "it has 5 characters, but the limit is {counted}"
+  expect saved.deliver("Hallo").rejections == [Rejection { item: 1, attempt: 1, reasons: [reason] }]
+}
+
+test "an attempt is judged afresh until the portal has confirmed that it's sent back" {
+  var saved = with_order(said("Hej", 4))
+  rejections = saved.deliver("Hallo").rejections
+  expect rejections.size == 1
+
+  is_confirmed = each(true, false)
+  if is_confirmed {
+    saved.edit_order(("anna", "first"), it => it.mark_sent_back(rejections))
+  }
+
+  saved.write(said("Hej", 5))
+  receipt = saved.deliver("Hallo")
+  expect receipt.rejections.is_empty() and receipt.accepted == if is_confirmed { 0 } else { 1 }
 }
 
 test "a translation of outdated text closes its order, and is kept but not published" {

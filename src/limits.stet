@@ -1,0 +1,50 @@
+// Which length limits a translation has to fit. One translation serves every line with its source.
+import ./dialogue { MaxLength }
+
+// A conversation's name, and a line's id in it.
+pub type LineKey = (Text, Text)
+
+// The lines that had one source at one time, each with its limit.
+pub type Limits = Map<LineKey, MaxLength?>
+
+pub spec fn allows(limit: MaxLength?, length: Int) -> Bool {
+  if limit is some(most) { length <= most }
+}
+
+pub fn tightest(limits: Limits) -> MaxLength? {
+  claim every _, limit in limits {
+    if limit is some(most) { result is some(least) and least <= most }
+  }
+
+  claim result is none or any _, limit in limits { limit == result }
+
+  limits.values().filter_map(limit => limit).min()
+}
+
+// A line that has the source now counts with its current limit. One that has been reworded or
+// removed may be edited back, so it counts with the limit that it had when the order was made.
+pub fn for_delivery(when_ordered: Limits, now: Limits) -> MaxLength? {
+  claim every length: Int {
+    allows(result, length)
+      == ((every _, limit in now { allows(limit, length) })
+        and every line, limit in when_ordered { now.has(line) or allows(limit, length) })
+  }
+
+  // Nothing is sent back for a limit that its line no longer has.
+  claim if result is not none {
+    (any _, limit in now { limit == result })
+      or any line, limit in when_ordered { limit == result and not now.has(line) }
+  }
+
+  var counted = copy when_ordered
+  for line, limit in now {
+    invariant every key: LineKey {
+      counted.get(key)
+        == if now.has(key) and not _rest.has(key) { now.get(key) } else { when_ordered.get(key) }
+    }
+
+    counted[line] = limit
+  }
+
+  tightest(counted)
+}
