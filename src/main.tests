@@ -551,3 +551,29 @@ test "a reworded line keeps its limit, across a restart, so that editing it back
     expect Peers.billed_in("de").count(text => text == "Köp") == 1
   })
 }
+
+test "a delivery that waited for a restart is held to the limit that was saved meanwhile"
+    with scenarios {
+  in_studio(() => {
+    start_with_limit(4).signal(:term)
+    write_limited("shop", 10)
+    hand_in("Kaufen")
+    for number in 0..100 { write_lines("{number}", ["Hej"]) }  // The first scan takes a while.
+    _ = start_worker()
+    wait(a_moment)
+    expect Peers.sent_back.is_empty() and published("de", "shop") == "Kaufen"
+  })
+}
+
+test "a typo in the file doesn't bring back a limit that was raised" with scenarios {
+  in_studio(() => {
+    _ = start_with_limit(4)
+    write_limited("shop", 10)
+    write_file("dialogue/shop.json", `{"lines": [`)
+    wait(3s)
+    hand_in("Kaufen")
+    write_limited("shop", 10)
+    wait(a_moment)
+    expect Peers.sent_back.is_empty() and published("de", "shop") == "Kaufen"
+  })
+}
