@@ -577,3 +577,40 @@ test "a typo in the file doesn't bring back a limit that was raised" with scenar
     expect Peers.sent_back.is_empty() and published("de", "shop") == "Kaufen"
   })
 }
+
+type Outage = stopped | folder_out_of_reach | broken_file | broken_file_and_restart
+
+test "whatever hides an edit for a while, a delivery is held to the edited limit" with scenarios {
+  set_time_limit(120s)
+  in_studio(() => {
+    outage = each(Outage.all)
+    current: MaxLength? = each(3, 4, 5, 6, none)
+    var worker = start_with_limit(4)
+    if outage is :broken_file | :broken_file_and_restart {
+      write_file("dialogue/shop.json", `{"lines": [`)
+      wait(3s)
+    }
+
+    if outage is not :broken_file { worker.signal(:kill) }
+    if outage is :folder_out_of_reach {
+      worker = start_command(arguments.replace(" dialogue", " unmounted"))
+    }
+
+    if outage is :broken_file_and_restart { worker = start_worker() }
+    hand_in("Kaufen")
+    if outage is :folder_out_of_reach { worker.signal(:kill) }
+    write_limited("shop", current)
+    if outage is :stopped | :folder_out_of_reach {
+      for number in 0..100 { write_lines("{number}", ["Hej"]) }  // The first scan takes a while.
+      worker = start_worker()
+    }
+
+    wait(a_moment)
+    if current is some(limit) and limit < 6 {
+      expect Peers.sent_back == [rejection(1, "it has 6 characters, but the limit is {limit}")]
+      expect published("de", "shop") == "-"
+    } else {
+      expect Peers.sent_back.is_empty() and published("de", "shop") == "Kaufen"
+    }
+  })
+}
