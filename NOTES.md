@@ -24,7 +24,7 @@
 5. No translator is given more words than they have room for.
 6. A conversation's lines are ordered together, and only once its writers have left it alone.
 7. A delivery is never sent back for a limit that the writers have lifted from its line, unless the
-   line has since been reworded or removed.
+   line has since been reworded or removed. An edit counts from the scan that sees it.
 8. Raising or removing a limit never has a line ordered again.
 
 ## Other rules
@@ -56,6 +56,8 @@
 - A line with blank text is left out. Hidden files, and those not named NAME.json, are ignored.
 - If a conversation's file is removed or can't be read, its published files are removed. An unknown
   field or a repeated id makes a file unreadable. Its translations come back free once it's mended.
+  Meanwhile, a delivery that's too long for a limit ordered for that file isn't sent back yet.
 - While the dialogue folder can't be listed, no order is made, and published files stay as they are.
+  An order with a new delivery waits then, as it does after a start until the edits have been read.
 - A translator who's taken off the list still finishes their orders, and their language's files are
   still kept current.

@@ -92,6 +92,7 @@ An order shows each of its conversations whole. Only the lines with an `item` ar
 
 **Checked at every save:** a new order has only lines that needed one, and no translation is lost.
 
-**Only tested:** settling, keeping conversations together, hints, reminders and cancellations, and
-that nothing is billed twice through kills, power cuts, disk faults and lost replies. test/large.py
-puts 10,000 lines in four languages through the built program.
+**Only tested:** settling, keeping conversations together, hints, reminders and cancellations, that
+a delivery waits while its limit can't be read, and that nothing is billed twice through kills,
+power cuts, disk faults and lost replies. test/large.py puts 10,000 lines in four languages through
+the built program.

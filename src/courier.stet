@@ -36,7 +36,13 @@ fn attend(agency: Portal, key: OrderKey, times: Timing) {
   }
 
   status = agency.status(key)
-  rejections = collect(key, order, status.deliveries)
+  var rejections = List<Rejection>()
+  if not order.new_deliveries(status.deliveries).is_empty() {
+    // A limit may have changed while the worker was stopped, or the writers' folder out of reach.
+    if not progress.wait_for_scan(times.poll_every) { return }
+    rejections = collect(key, status.deliveries)
+  }
+
   if status.canceled { return release(key, "canceled") }
 
   send_back(agency, key, rejections)
@@ -54,9 +60,7 @@ fn send(agency: Portal, key: OrderKey, order: Order, document: Str, turnaround: 
 }
 
 // Keeps the good deliveries, and returns what's wrong with the others.
-fn collect(key: OrderKey, order: Order, deliveries: [Delivery]) -> List<Rejection> {
-  if order.new_deliveries(deliveries).is_empty() { return [] }
-
+fn collect(key: OrderKey, deliveries: [Delivery]) -> List<Rejection> {
   receipt = state.change((saved, _) => saved.receive(key, deliveries))
   Progress.report_translated(receipt.conversations_to_publish)
   if receipt.accepted > 0 {

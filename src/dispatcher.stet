@@ -10,7 +10,7 @@ import ./state { database }
 import ./timing { Timing }
 
 pub fn run(team: Roster, times: Timing) {
-  while progress.scan_reported.wait_until(forever, () => Progress.scanned_at() is not none) {
+  while progress.wait_for_scan(forever) {
     // Quiet time counts up to the last scan and not up to now, since a later edit isn't known yet.
     if Progress.scanned_at() is some(scanned_at) {
       order_batch(team, scanned_at - times.settle, times.turnaround)

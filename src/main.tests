@@ -614,3 +614,19 @@ test "whatever hides an edit for a while, a delivery is held to the edited limit
     }
   })
 }
+
+test "a broken file holds up only a rejection for its limit, and only until it's removed"
+    with scenarios {
+  in_studio(() => {
+    _ = start_with_limit(4)
+    write_file("dialogue/shop.json", "")
+    wait(3s)
+    hand_in("")
+    hand_in("Kaufen")
+    expect Peers.sent_back == [rejection(1, "the translation is blank")]
+
+    remove_file("dialogue/shop.json")
+    wait(a_moment)
+    expect Peers.sent_back[1..] == [rejection(2, "it has 6 characters, but the limit is 4")]
+  })
+}

@@ -4,7 +4,12 @@ import tasks
 pub shared port Progress = Board { scanned_at, report_scan, report_translated, take_translated }
 default Progress = Board {}
 
-pub const scan_reported = tasks.Notify.new()
+const scan_reported = tasks.Notify.new()
+
+// Returns false if no scan has caught up with the writers' edits in that time.
+pub fn wait_for_scan(timeout: Duration) -> Bool {
+  scan_reported.wait_until(timeout, () => Progress.scanned_at() is not none)
+}
 
 type Board { last_scan: Moment? = none, translated: Set<Text> = Set() }
 

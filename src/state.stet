@@ -5,10 +5,10 @@ import server/store
 import ./dialogue { Line, Source }
 import ./limits { Limits }
 import ./memory { Entry }
-import ./orders { Delivery, Order, OrderKey, Rejection }
+import ./orders { Delivery, Item, Order, OrderKey, Rejection }
 
-// A conversation as its file was last read.
-pub data Conversation { lines: List<Line>, changed_at: Moment }
+// A conversation as its file was last read. One whose file couldn't be read has no lines.
+pub data Conversation { lines: List<Line>, changed_at: Moment, is_unreadable: Bool = false }
 
 pub fn Conversation.has_settled(self, quiet_since: Moment) -> Bool { @changed_at <= quiet_since }
 
@@ -64,13 +64,19 @@ pub fn change<T: Copy + Owned>(edits: saved_state.Edit<State, T>) -> T {
   database.change(rules.no_caller(), edits)
 }
 
-// A conversation that isn't known has no lines.
-pub fn State.has_lines(self, name: Str, lines: [Line]) -> Bool {
-  @conversations.read(name, known => known.lines == lines) else lines.is_empty()
+// `found` is none for a file that can't be read. A conversation that isn't known has no lines.
+pub fn State.has_recorded(self, name: Str, found: List<Line>?) -> Bool {
+  lines = found else []
+  @conversations.read(name, it => it.lines == lines and it.is_unreadable == (found is none))
+    else lines.is_empty()
 }
 
-pub fn State.record_edit(edit self, name: Str, lines: [Line], now: Moment) {
-  @conversations.put(name, Conversation { lines, changed_at: now })
+pub fn State.record_edit(edit self, name: Str, found: List<Line>?, now: Moment) {
+  @conversations.put(name, Conversation {
+    lines: found else [],
+    changed_at: now,
+    is_unreadable: found is none,
+  })
 }
 
 pub fn State.forget(edit self, name: Str) { @conversations.remove(name) }
@@ -103,6 +109,13 @@ pub fn State.limits_of(self, source: Source) -> Limits {
   }
 
   found
+}
+
+// A file that can't be read may have had its limit lifted, as well as a typo put in.
+fn State.is_limit_in_doubt(self, item: Item, limit: Int) -> Bool {
+  item.limits_when_ordered().any(((name, _), ordered) => {
+    ordered == limit and @conversations.read(name, it => it.is_unreadable) == true
+  })
 }
 
 // Returns false, and orders nothing, if a conversation has changed since the order was drafted.
@@ -148,6 +161,10 @@ pub fn State.receive(edit self, key: OrderKey, deliveries: [Delivery]) -> Receip
     max_length = limits.for_delivery(item.limits_when_ordered(), @limits_of(item.line.source))
     line = Line { ..item.line, max_length }
     faults = @edit_entry(line.source, entry => entry.receive(line, order.language, delivery.text))
+
+    // The delivery stays new, so it's checked again in each round until the file is mended.
+    if faults.any(it => it is :too_long(_, limit) and @is_limit_in_doubt(item, limit)) { continue }
+
     if not faults.is_empty() {
       reasons = faults.map(fault => fault.reason())
       receipt.rejections.push(Rejection { item: item.number, attempt: delivery.attempt, reasons })

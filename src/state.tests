@@ -1,5 +1,4 @@
 import ./drafting
-import ./orders { Item }
 import ./roster { Roster, Translator }
 import ./samples { at_minute, said }
 

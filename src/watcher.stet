@@ -68,18 +68,18 @@ fn refresh(folders: Folders, name: Str) -> Bool {
     if tasks.is_canceled() { return false }
 
     // If the file can't be read, no translation is known to be current, so all are withdrawn.
-    lines = found else []
-    if database.state().has_lines(name, lines) {
+    if database.state().has_recorded(name, found) {
       return publish(folders, name) and found is not none
     }
 
     // The file may be edited again while this waits for the disk, so it's read once more.
-    state.change((saved, tx) => saved.record_edit(name, lines, tx.now))
+    state.change((saved, tx) => saved.record_edit(name, found, tx.now))
     alerts.note("{name} has changed")
   }
 }
 
 // A conversation is known for as long as it may have published files, so a crash orphans none.
+// It stays known while its file can't be read, which tells that from a file that was removed.
 fn publish(folders: Folders, name: Str) -> Bool {
   conversation = database.state().conversations.get(name) else return true
   lines = database.state().with_entries(conversation.lines)
@@ -96,7 +96,8 @@ fn publish(folders: Folders, name: Str) -> Bool {
     alerts.clear(subject)
   }
 
-  if is_done and lines.is_empty() { state.change((saved, _) => saved.forget(name)) }
+  is_gone = lines.is_empty() and not conversation.is_unreadable
+  if is_done and is_gone { state.change((saved, _) => saved.forget(name)) }
   is_done
 }
 
