@@ -1,8 +1,10 @@
 // These tests run the real main on a simulated machine.
+import file_details
+import io
 import json
 import server/scenarios {
-  HostProcess, Peers, consistently, peer_address, power_loss, read_file, remove_file, run_command,
-  set_disk_fault, set_peer, start_command, wait, write_file,
+  HostProcess, Peers, consistently, main_host, peer_address, power_loss, read_file, remove_file,
+  run_command, set_disk_fault, set_peer, start_command, wait, write_file,
 }
 import ./dialogue { MaxLength }
 import ./fake_portal { FakePortal }
@@ -232,6 +234,31 @@ test "an edit withdraws a translation, and editing back restores it for free" wi
     wait(a_moment)
     expect published("de", "gate") == "Hallo" and Peers.billed_in("de") == ["Hej", "Nej"]
   })
+}
+
+test "an edit is seen even if it keeps the file's size and modified time" with scenarios {
+  in_studio(() => {
+    _ = start_with_order(["Hej"])
+    Peers.deliver("de", "Hej", "Hallo")
+    wait(a_while)
+    expect published("de", "gate") == "Hallo"
+
+    main_host().run_function(() => {
+      replace_in_place("dialogue/gate.json", "Hej", "Nej") catch e { panic("{e}") }
+    })
+
+    wait(3s)
+    expect published("de", "gate") == "-"
+  })
+}
+
+// Edits a file and puts its time back, as `cp -p` may.
+fn replace_in_place(path: Path, text: Str, replacement: Str) {
+  before = io.stat(path) else panic("the file exists")
+  var file = io.open_to_write(path)
+  file.write_at(0, io.read_text(path).replace(text, replacement))
+  file_details.set_times(path, before.modified, before.modified)
+  expect io.stat(path) == before
 }
 
 test "one translation serves every conversation that has the line" with scenarios {

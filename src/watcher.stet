@@ -1,5 +1,7 @@
 // The task that follows the writers' edits, and keeps the published files in step with them.
+import file_details
 import io
+import system { FileTime }
 import tasks
 import ./alerts
 import ./dialogue { Line }
@@ -13,9 +15,13 @@ const scan_interval = 2s
 // Conversations that are refreshed together share their waits for the disk.
 const refreshes_at_once = 32
 
-// A Stat misses a second edit within one tick of the disk's clock. So it only stands for a file's
-// contents once two scans have read the file with that Stat.
-data Sighting { stat: io.Stat, is_confirmed: Bool }
+// An edit can keep a file's size and put its modified time back, as `cp -p` does. But only the
+// system can set `changed`.
+data Stamp { device: Int, inode: Int, size: Int, modified: FileTime, changed: FileTime }
+
+// A Stamp misses a second edit within one tick of the disk's clock. So it only stands for a file's
+// contents once two scans have read the file with that Stamp.
+data Sighting { stamp: Stamp, is_confirmed: Bool }
 
 pub data Folders { dialogue: Path, published: Path }
 
@@ -53,11 +59,22 @@ fn scan(folders: Folders, seen: Map<Text, Sighting>) -> Map<Text, Sighting> {
 
 fn visit(folders: Folders, name: Str, last: Sighting?) -> Sighting? {
   // If the file can't be looked up, reading it will say why.
-  stat = io.stat(folders.source_file(name)) catch _ { none }
-  is_same = last?.stat == stat
+  stamp = stamp_of(folders.source_file(name)) catch _ { none }
+  is_same = last?.stamp == stamp
   if is_same and last?.is_confirmed == true { return last }
   if not refresh(folders, name) { return none }
-  Sighting { stat: try stat, is_confirmed: is_same }
+  Sighting { stamp: try stamp, is_confirmed: is_same }
+}
+
+fn stamp_of(file: Path) -> Stamp? {
+  details = try file_details.metadata(file, follow: true)
+  Stamp {
+    device: details.device,
+    inode: details.inode,
+    size: details.size,
+    modified: details.modified,
+    changed: details.changed,
+  }
 }
 
 // Brings a conversation and its published files up to date. Returns false if it has to be tried

@@ -31,7 +31,15 @@ wait_for grep -qsF '[de] Halt! Stå still?' published/de/gate.json
 cp original dialogue/gate.json
 wait_for grep -qsF '[de] Halt! Vem där?' published/de/gate.json
 
+# An edit in place that keeps the size and the modified time, once the worker trusts the file.
+touch -r original dialogue/gate.json
+sleep 5
+sed 's/Vem där/Vad där/' original > edited
+touch -r original edited
+cp -p edited dialogue/gate.json
+wait_for grep -qsF '[de] Halt! Vad där?' published/de/gate.json
+
 kill -TERM $worker
 wait $worker
-printf 'billed 9 words for de\nbilled 3 words for de\n' > expected
+printf 'billed %s words for de\n' 9 3 3 > expected
 grep 'for de' bills | diff expected -
