@@ -28,6 +28,9 @@ test "every fault is reported" {
   ]
 }
 
+expect faults(said("Hej"), `Hallo {name}`).map(fault => fault.reason())
+  == [`it has more of {name} than the source`]
+
 table Piece | text: Str {
   open      | `{`
   close     | `}`
