@@ -7,6 +7,15 @@ pub data Job { conversation: Text, language: Text, lines: List<Line> }
 
 pub fn Job.words(self) -> Size { @lines.sum(line => line.source.words()) }
 
+// No conversation has two jobs in one language.
+pub spec fn are_distinct(jobs: [Job]) -> Bool {
+  every i in 0..jobs.size {
+    every j in 0..i {
+      jobs[i].conversation != jobs[j].conversation or jobs[i].language != jobs[j].language
+    }
+  }
+}
+
 // A translator, with the words that they have room for, and the conversations that they're working
 // on, each with its language.
 pub data Desk { translator: Translator, room: Size, working_on: Set<(Text, Text)> = Set() }

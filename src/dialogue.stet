@@ -11,7 +11,14 @@ pub type MaxLength = Int where it >= 1
 pub data Line { id: Text, source: Source, max_length: MaxLength? = none }
 
 // Counts words as translators charge for them.
-pub fn Source.words(self) -> Size { unicode.words(@text).size }
+pub fn Source.words(self) -> Size {
+  claim result == @word_count()
+
+  unicode.words(@text).size
+}
+
+// The same, for claims to add up.
+pub spec fn Source.word_count(self) -> Int { unicode.words(@text).size }
 
 pub fn is_blank(text: Str) -> Bool { unicode.trim(text).is_empty() }
 

@@ -1,6 +1,6 @@
-// Works out the orders that the saved state calls for. There's no queue of edits to keep in step:
-// what's needed is whatever the settled lines lack.
+// Works out the orders that the saved state calls for.
 import json
+import ./backlog
 import ./batching { Desk, Job }
 import ./dialogue { Line }
 import ./hints { Finder }
@@ -17,8 +17,9 @@ pub data Batch { orders: List<Order>, too_large: List<Job> }
 
 // Drafts orders for the conversations that haven't changed since `quiet_since`.
 pub fn draft_batch(saved: State, team: Roster, quiet_since: Moment, turnaround: Duration) -> Batch {
-  desks = team.translators.map(translator => desk_of(saved, translator))
-  plan = batching.plan(settled_jobs(saved, team.languages(), quiet_since), desks)
+  open_orders = saved.orders.all().values()
+  desks = team.translators.map(translator => backlog.desk_of(open_orders, translator))
+  plan = batching.plan(backlog.settled_jobs(saved, team.languages(), quiet_since), desks)
 
   var drafted = List<Order>()
   for desk, translator in team.translators {
@@ -37,38 +38,6 @@ pub fn draft_batch(saved: State, team: Roster, quiet_since: Moment, turnaround: 
   }
 
   Batch { orders: drafted, too_large: plan.too_large }
-}
-
-fn desk_of(saved: State, translator: Translator) -> Desk {
-  var open_words = 0, working_on = Set<(Text, Text)>()
-  for order in saved.orders.all().under(translator.name).values() {
-    open_words += order.open_words()
-    for item in order.open_items { working_on.add((item.conversation, order.language)) }
-  }
-
-  // A capacity may have been lowered to less than what's already on order.
-  Desk { translator, room: max(translator.capacity - open_words, 0), working_on }
-}
-
-// The conversation that has waited longest comes first.
-fn settled_jobs(saved: State, languages: [Text], quiet_since: Moment) -> List<Job> {
-  var settled = saved.conversations.all().to_list()
-  settled.retain(((_, conversation)) => conversation.has_settled(quiet_since))
-  settled.sort_by(((_, conversation)) => conversation.changed_at)
-
-  var jobs = List<Job>()
-  for (name, conversation) in settled {
-    known = saved.with_entries(conversation.lines)
-    for language in languages {
-      lines = known.filter_map(((line, entry)) => {
-        if entry.needs_order(line, language) { copy line } else { none }
-      })
-
-      if not lines.is_empty() { jobs.push(Job { conversation: name, language, lines }) }
-    }
-  }
-
-  jobs
 }
 
 fn draft_order(

@@ -33,7 +33,22 @@ pub data Reminder { number: Int, due: Moment, at: Moment }
 
 pub data Order { translator: Text, language: Text, open_items: List<Item>, stage: Stage }
 
-pub fn Order.open_words(self) -> Size { @open_items.sum(item => item.line.source.words()) }
+pub spec fn Order.word_count(self) -> Int { @open_items.sum(item => item.line.source.word_count()) }
+
+pub fn Order.open_words(self) -> Size {
+  claim result == @word_count()
+
+  @open_items.sum(item => item.line.source.words())
+}
+
+// The words that a translator has in these orders.
+pub spec fn words_with(orders: [Order], translator: Str) -> Int {
+  orders.sum(order => if order.translator == translator { order.word_count() } else { 0 })
+}
+
+pub spec fn Order.is_for(self, conversation: Str, language: Str) -> Bool {
+  @language == language and any item in @open_items { item.conversation == conversation }
+}
 
 pub fn Order.mark_sent(edit self, due: Moment) {
   @stage = :sent(Reminder { number: 1, due, at: due })

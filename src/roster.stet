@@ -18,8 +18,21 @@ fn has_unique_names(translators: [Translator]) -> Bool {
   Set.of(translators.map(it => copy it.name)).size == translators.size
 }
 
+pub spec fn has_no_repeats(names: [Text]) -> Bool {
+  every i in 0..names.size {
+    every j in 0..i { names[i] != names[j] }
+  }
+}
+
 // The game is translated into every language that someone offers.
 pub fn Roster.languages(self) -> List<Text> {
+  claim has_no_repeats(result)
+  claim every language: Text {
+    result.has(language) == any translator in @translators {
+      any it in translator.languages { it == language }
+    }
+  }
+
   var languages = List<Text>()
   for translator in @translators {
     for language in translator.languages { languages.push_unique(language) }

@@ -89,7 +89,19 @@ pub fn State.entry(self, source: Source) -> Entry {
   @memory.get(memory.key(source)) else Entry(source)
 }
 
+pub spec fn State.filed_under(self, source: Source) -> Entry {
+  @memory.row(memory.key(source)) else Entry(source)
+}
+
+pub spec fn State.needs_order(self, line: Line, language: Str) -> Bool {
+  entry = @filed_under(line.source)
+  not (entry.is_on_order(language) or entry.covers(line, language))
+}
+
 pub fn State.with_entries(self, lines: [Line]) -> List<(Line, Entry)> {
+  claim result.size == lines.size
+  claim every i, line in lines { result[i] == (line, @filed_under(line.source)) }
+
   lines.map(line => (copy line, @entry(line.source)))
 }
 
