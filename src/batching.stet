@@ -5,7 +5,13 @@ import ./roster { Translator }
 // The lines of one conversation that have to be ordered in one language. A job is never split.
 pub data Job { conversation: Text, language: Text, lines: List<Line> }
 
-pub fn Job.words(self) -> Size { @lines.sum(line => line.source.words()) }
+pub spec fn Job.word_count(self) -> Int { @lines.sum(line => line.source.word_count()) }
+
+pub fn Job.words(self) -> Size {
+  claim result == @word_count()
+
+  @lines.sum(line => line.source.words())
+}
 
 // No conversation has two jobs in one language.
 pub spec fn are_distinct(jobs: [Job]) -> Bool {
@@ -127,7 +133,7 @@ spec fn Job.stands_for(self, whole: Job, assignments: [Assignment]) -> Bool {
 }
 
 // Each of these is a whole job, at a desk that may have it. They're in the jobs' order.
-spec fn are_whole_jobs(
+pub spec fn are_whole_jobs(
   these: [Assignment],
   assignments: [Assignment],
   jobs: [Job],
@@ -188,7 +194,7 @@ pub fn plan(jobs: [Job], desks: [Desk]) -> Plan {
   claim every at, desk in desks { words_given(result.assignments, at) <= desk.room }
   claim every it in result.assignments {
     it.desk < desks.size
-      and it.words == it.job.words()
+      and it.words == it.job.word_count()
       and desks[it.desk].translator.languages.any(language => language == it.job.language)
   }
 
@@ -205,7 +211,7 @@ pub fn plan(jobs: [Job], desks: [Desk]) -> Plan {
   }
 
   claim are_whole_jobs(result.waiting, result.assignments, jobs, desks)
-  claim every it in result.waiting { it.words == it.job.words() }
+  claim every it in result.waiting { it.words == it.job.word_count() }
   claim have_to_wait(result.waiting, result.assignments, desks)
   claim are_not_overtaken(result.waiting, result.assignments)
 

@@ -1,97 +1,92 @@
 // Works out the orders that the saved state calls for.
-import json
-import ./backlog
-import ./batching { Desk, Job }
-import ./dialogue { Line }
-import ./hints { Finder }
-import ./limits
-import ./orders { Item, Order }
-import ./portal { OrderDocument, Script, ScriptLine }
-import ./roster { Roster, Translator }
-import ./state { State }
+part proofs/drafting
 
-// More than this makes several orders. A whole game in one would be too large to save or send.
-const conversations_per_order = 50
+import ./backlog
+import ./batching { Assignment, Desk, Job }
+import ./dialogue { Line }
+import ./memory
+import ./orders { Item, Order }
+import ./packing { has_job }
+import ./roster { Roster }
+import ./state { State }
 
 pub data Batch { orders: List<Order>, too_large: List<Job> }
 
+// The item is a line of a settled conversation, and that line needs an order.
+spec fn is_due(saved: State, item: Item, language: Str, quiet_since: Moment) -> Bool {
+  entry = saved.filed_under(item.line.source)
+  not entry.is_on_order(language)
+    and saved.conversations.row(item.conversation) is some(conversation)
+    and conversation.changed_at <= quiet_since
+    and any line in conversation.lines {
+      item.stands_for(item.conversation, line) and not entry.covers(line, language)
+    }
+}
+
+// The order has all that the conversation needs, but for what's ordered with other conversations.
+spec fn is_together(saved: State, name: Str, order: Order, batch: [Order]) -> Bool {
+  saved.conversations.row(name) is some(conversation) and every line in conversation.lines {
+    not saved.needs_order(line, order.language)
+      or (any item in order.open_items {
+        item.conversation == name and item.line.source == line.source
+      })
+      or is_ordered_elsewhere(batch, name, order.language, line)
+  }
+}
+
+spec fn is_ordered_elsewhere(batch: [Order], name: Str, language: Str, line: Line) -> Bool {
+  any order in batch {
+    order.language == language and any item in order.open_items {
+      item.conversation != name and item.line.source == line.source
+    }
+  }
+}
+
 // Drafts orders for the conversations that haven't changed since `quiet_since`.
 pub fn draft_batch(saved: State, team: Roster, quiet_since: Moment, turnaround: Duration) -> Batch {
+  claim every order in result.orders {
+    every item in order.open_items {
+      if memory.key(item.line.source) returns _ { is_due(saved, item, order.language, quiet_since) }
+    }
+  }
+
+  claim every order in result.orders {
+    every item in order.open_items { is_together(saved, item.conversation, order, result.orders) }
+  }
+
+  claim every order in result.orders {
+    any translator in team.translators {
+      translator.name == order.translator
+        and any it in translator.languages { it == order.language }
+    }
+  }
+
+  // Whoever is given words ends up within their capacity.
+  claim every translator in team.translators {
+    given = orders.words_with(result.orders, translator.name)
+    given <= 0
+      or given + orders.words_with(saved.orders.entries().map(row => row.1), translator.name)
+        <= translator.capacity
+  }
+
   open_orders = saved.orders.all().values()
   desks = team.translators.map(translator => backlog.desk_of(open_orders, translator))
-  plan = batching.plan(backlog.settled_jobs(saved, team.languages(), quiet_since), desks)
-
-  var drafted = List<Order>()
-  for desk, translator in team.translators {
-    for language in team.languages() {
-      jobs = plan.assignments.filter_map(it => {
-        if it.desk == desk and it.job.language == language { copy it.job } else { none }
-      })
-
-      if jobs.is_empty() { continue }
-
-      finder = hint_finder(saved, language)
-      for portion in jobs.chunks(conversations_per_order) {
-        drafted.push(draft_order(saved, finder, translator.name, language, portion, turnaround))
-      }
-    }
+  languages = team.languages()
+  jobs = backlog.settled_jobs(saved, languages, quiet_since)
+  plan = batching.plan(jobs, desks)
+  drafted = packing.pack(saved, plan.assignments, team, languages, turnaround)
+  prove every at, translator in team.translators {
+    orders.words_with(drafted, translator.name) <= desks[at].room
   }
 
+  prove every order in drafted {
+    every it in plan.assignments {
+      if has_job(order, it.job) { is_together(saved, it.job.conversation, order, drafted) }
+    }
+  } by {
+    whole_jobs_are_together(saved, jobs, desks, plan.assignments, drafted, order, it, quiet_since)
+  }
+
+  proof items_are_due(saved, jobs, desks, plan.assignments, drafted, quiet_since)
   Batch { orders: drafted, too_large: plan.too_large }
-}
-
-fn draft_order(
-  saved: State,
-  finder: Finder,
-  translator: Str,
-  language: Str,
-  jobs: [Job],
-  turnaround: Duration,
-) -> Order {
-  var items = List<Item>(), scripts = List<Script>()
-  for job in jobs { scripts.push(draft_script(saved, finder, job, edit items)) }
-
-  document = OrderDocument {
-    language,
-    words: jobs.sum(job => job.words()),
-    turnaround_seconds: turnaround,
-    conversations: scripts,
-  }
-
-  Order { translator, language, open_items: items, stage: :unsent(json.encode(document)) }
-}
-
-fn hint_finder(saved: State, language: Str) -> Finder {
-  var finder = Finder.new()
-  for row in saved.memory.all() {
-    entry = row.value()
-    latest = entry.translations.last_where(it => it.language == language) else continue
-    finder.add(entry.source, latest.text)
-  }
-
-  finder
-}
-
-// Lays out the job's whole conversation, and adds an item for each line that's ordered.
-fn draft_script(saved: State, finder: Finder, job: Job, edit items: List<Item>) -> Script {
-  conversation = saved.conversations.get(job.conversation) else panic("a job has a conversation")
-  ordered_ids = Set.of(job.lines.map(line => copy line.id))
-  var lines = List<ScriptLine>()
-  for line in conversation.lines {
-    var shown = ScriptLine { id: line.id, source: line.source, max_length: line.max_length }
-    if ordered_ids.has(line.id) {
-      number = items.size + 1
-      sharing = saved.limits_of(line.source)
-      ordered = Line { ..line, max_length: limits.tightest(sharing) }
-      (shown.item, shown.max_length) = (number, ordered.max_length)
-      shown.hints = finder.hints_for(line.source)
-      items.push(Item { number, conversation: job.conversation, line: ordered, limits: sharing })
-    } else {
-      shown.translation = saved.entry(line.source).reusable(line, job.language)
-    }
-
-    lines.push(shown)
-  }
-
-  Script { name: job.conversation, lines }
 }

@@ -1,4 +1,8 @@
+import json
 import ./dialogue { Source }
+import ./limits
+import ./portal { OrderDocument }
+import ./roster { Translator }
 import ./samples { at_minute, said }
 
 const team = Roster { translators: [Translator { name: "anna", languages: ["de"], capacity: 4 }] }

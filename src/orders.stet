@@ -14,6 +14,10 @@ pub data Item {
   limits: Limits? = none,
 }
 
+pub spec fn Item.stands_for(self, conversation: Str, line: Line) -> Bool {
+  @conversation == conversation and @line.id == line.id and @line.source == line.source
+}
+
 // An item that was saved without its `limits` takes the ordered limit as its own line's.
 pub fn Item.limits_when_ordered(self) -> Limits {
   @limits else Map.of_pairs([((@conversation, @line.id), @line.max_length)])

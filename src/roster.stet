@@ -15,7 +15,9 @@ pub data Roster is Json { translators: List<Translator> }
   where has_unique_names(translators), "two translators have the same name"
 
 fn has_unique_names(translators: [Translator]) -> Bool {
-  Set.of(translators.map(it => copy it.name)).size == translators.size
+  every i in 0..translators.size {
+    every j in 0..i { translators[i].name != translators[j].name }
+  }
 }
 
 pub spec fn has_no_repeats(names: [Text]) -> Bool {
