@@ -168,7 +168,7 @@ pub fn settled_jobs(saved: State, languages: [Text], quiet_since: Moment) -> Lis
   jobs
 }
 
-spec fn has_jobs_for(
+pub spec fn has_jobs_for(
   saved: State,
   jobs: [Job],
   name: Str,

@@ -168,6 +168,12 @@ spec fn have_to_wait(waiting: [Assignment], assignments: [Assignment], desks: [D
   }
 }
 
+// This desk has words on order, so it'll have more room once they're delivered.
+pub spec fn is_busy(desks: [Desk], at: Int, assignments: [Assignment]) -> Bool {
+  0 <= at < desks.size
+    and desks[at].room - words_given(assignments, at) < desks[at].translator.capacity
+}
+
 spec fn are_not_overtaken(waiting: [Assignment], assignments: [Assignment]) -> Bool {
   every it in waiting {
     every other in assignments {
@@ -177,7 +183,7 @@ spec fn are_not_overtaken(waiting: [Assignment], assignments: [Assignment]) -> B
 }
 
 // The job is assigned, waiting or too large.
-spec fn is_dealt_with(
+pub spec fn is_dealt_with(
   job: Job,
   turn: Int,
   assignments: [Assignment],
@@ -213,6 +219,7 @@ pub fn plan(jobs: [Job], desks: [Desk]) -> Plan {
   claim are_whole_jobs(result.waiting, result.assignments, jobs, desks)
   claim every it in result.waiting { it.words == it.job.word_count() }
   claim have_to_wait(result.waiting, result.assignments, desks)
+  claim every it in result.waiting { is_busy(desks, it.desk, result.assignments) }
   claim are_not_overtaken(result.waiting, result.assignments)
 
   var assignments = List<Assignment>(), waiting = List<Assignment>(), too_large = List<Job>()
@@ -243,6 +250,8 @@ pub fn plan(jobs: [Job], desks: [Desk]) -> Plan {
     invariant share_no_source(assignments)
     invariant every i in 0..turn { is_dealt_with(jobs[i], i, assignments, waiting, too_large) }
     invariant have_to_wait(waiting, assignments, desks)
+    invariant every at in 0..desks.size { words_given(assignments, at) >= 0 }
+    invariant every it in waiting { is_busy(desks, it.desk, assignments) }
     invariant are_not_overtaken(waiting, assignments)
 
     job = wanted.without_repeats(taken)

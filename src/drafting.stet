@@ -2,7 +2,7 @@
 part proofs/drafting
 
 import ./backlog
-import ./batching { Assignment, Desk, Job }
+import ./batching { Assignment, Desk, Job, Plan }
 import ./dialogue { Line }
 import ./memory
 import ./orders { Item, Order }
@@ -42,6 +42,37 @@ spec fn is_ordered_elsewhere(batch: [Order], name: Str, language: Str, line: Lin
   }
 }
 
+// The words that a translator has on order, once the batch is placed.
+spec fn workload(saved: State, batch: [Order], translator: Str) -> Int {
+  orders.words_with(saved.orders.entries().map(row => row.1), translator)
+    + orders.words_with(batch, translator)
+}
+
+spec fn has_busy_translator(saved: State, team: Roster, language: Str, batch: [Order]) -> Bool {
+  any translator in team.translators {
+    (any it in translator.languages { it == language })
+      and workload(saved, batch, translator.name) > 0
+  }
+}
+
+// All that the conversation needs is ordered, or else it's reported as too large.
+spec fn is_provided_for(
+  saved: State,
+  name: Str,
+  lines: [Line],
+  language: Str,
+  batch: [Order],
+  too_large: [Job],
+) -> Bool {
+  (any job in too_large { job.conversation == name and job.language == language })
+    or every line in lines {
+      not saved.needs_order(line, language) or any order in batch {
+        order.language == language
+          and any item in order.open_items { item.line.source == line.source }
+      }
+    }
+}
+
 // Drafts orders for the conversations that haven't changed since `quiet_since`.
 pub fn draft_batch(saved: State, team: Roster, quiet_since: Moment, turnaround: Duration) -> Batch {
   claim every order in result.orders {
@@ -63,10 +94,19 @@ pub fn draft_batch(saved: State, team: Roster, quiet_since: Moment, turnaround: 
 
   // Whoever is given words ends up within their capacity.
   claim every translator in team.translators {
-    given = orders.words_with(result.orders, translator.name)
-    given <= 0
-      or given + orders.words_with(saved.orders.entries().map(row => row.1), translator.name)
-        <= translator.capacity
+    orders.words_with(result.orders, translator.name) <= 0
+      or workload(saved, result.orders, translator.name) <= translator.capacity
+  }
+
+  // Work is never left waiting while all who could do it are idle.
+  claim every name: Text {
+    if saved.conversations.row(name) is some(conversation)
+        and conversation.changed_at <= quiet_since {
+      every language in team.languages() {
+        is_provided_for(saved, name, conversation.lines, language, result.orders, result.too_large)
+          or has_busy_translator(saved, team, language, result.orders)
+      }
+    }
   }
 
   open_orders = saved.orders.all().values()
@@ -85,6 +125,26 @@ pub fn draft_batch(saved: State, team: Roster, quiet_since: Moment, turnaround: 
     }
   } by {
     whole_jobs_are_together(saved, jobs, desks, plan.assignments, drafted, order, it, quiet_since)
+  }
+
+  prove every it in plan.waiting { has_busy_translator(saved, team, it.job.language, drafted) } by {
+    prove workload(saved, drafted, team.translators[it.desk].name) > 0
+  }
+
+  prove every language in languages {
+    every name: Text {
+      if saved.conversations.row(name) is some(conversation)
+          and conversation.changed_at <= quiet_since {
+        is_provided_for(saved, name, conversation.lines, language, drafted, plan.too_large)
+          or any it in plan.waiting { it.job.language == language }
+      }
+    }
+  } by {
+    if saved.conversations.row(name) is some(settled) {
+      only_waiting_jobs_are_left(
+        saved, jobs, desks, plan, drafted, name, settled.lines, languages, language,
+      )
+    }
   }
 
   proof items_are_due(saved, jobs, desks, plan.assignments, drafted, quiet_since)

@@ -44,3 +44,32 @@ proof fn items_are_due(
     }
   }
 }
+
+proof fn only_waiting_jobs_are_left(
+  saved: State,
+  jobs: [Job],
+  desks: [Desk],
+  plan: Plan,
+  batch: [Order],
+  name: Str,
+  lines: [Line],
+  languages: [Text],
+  language: Text,
+) {
+  require backlog.has_jobs_for(saved, jobs, name, lines, languages), languages.has(language)
+  require every job in jobs {
+    if job.conversation == name { backlog.has_what_is_needed(saved, job, lines) }
+  }
+
+  require every turn, job in jobs {
+    batching.is_dealt_with(job, turn, plan.assignments, plan.waiting, plan.too_large)
+  }
+
+  require batching.are_whole_jobs(plan.waiting, plan.assignments, jobs, desks)
+  require every it in plan.assignments {
+    any order in batch { has_job(order, it.job) }
+  }
+
+  claim is_provided_for(saved, name, lines, language, batch, plan.too_large)
+    or any it in plan.waiting { it.job.language == language }
+}
