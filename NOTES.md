@@ -56,7 +56,8 @@
 - A line with blank text is left out. Hidden files, and those not named NAME.json, are ignored.
 - If a conversation's file is removed or can't be read, its published files are removed. An unknown
   field or a repeated id makes a file unreadable. Its translations come back free once it's mended.
-  Meanwhile, a delivery that's too long for a limit ordered for that file isn't sent back yet.
+  Meanwhile, a delivery that's too long for a limit ordered for that file isn't sent back yet,
+  and its line stays on order even if the order is canceled.
 - While the dialogue folder can't be listed, no order is made, and published files stay as they are.
   An order with a new delivery waits then, as it does after a start until the edits have been read.
 - A translator who's taken off the list still finishes their orders, and their language's files are

@@ -7,7 +7,7 @@ import ./alerts
 import ./orders { Delivery, Order, OrderKey, Rejection }
 import ./portal { Portal }
 import ./progress { Progress }
-import ./state { database }
+import ./state { Receipt, database }
 import ./timing { Timing }
 
 pub fn run(agency: Portal, translator: Str, times: Timing) {
@@ -36,16 +36,17 @@ fn attend(agency: Portal, key: OrderKey, times: Timing) {
   }
 
   status = agency.status(key)
-  var rejections = List<Rejection>()
+  var receipt = Receipt {}
   if not order.new_deliveries(status.deliveries).is_empty() {
     // A limit may have changed while the worker was stopped, or the writers' folder out of reach.
     if not progress.wait_for_scan(times.poll_every) { return }
-    rejections = collect(key, status.deliveries)
+    receipt = collect(key, status.deliveries)
   }
 
-  if status.canceled { return release(key, "canceled") }
+  // An undecided delivery may turn out to be good, and then it has been paid for.
+  if status.canceled { return release(key, "canceled", kept: receipt.undecided) }
 
-  send_back(agency, key, rejections)
+  send_back(agency, key, receipt.rejections)
   chase(agency, key, times.remind_every)
 }
 
@@ -60,14 +61,14 @@ fn send(agency: Portal, key: OrderKey, order: Order, document: Str, turnaround: 
 }
 
 // Keeps the good deliveries, and returns what's wrong with the others.
-fn collect(key: OrderKey, deliveries: [Delivery]) -> List<Rejection> {
+fn collect(key: OrderKey, deliveries: [Delivery]) -> Receipt {
   receipt = state.change((saved, _) => saved.receive(key, deliveries))
   Progress.report_translated(receipt.conversations_to_publish)
   if receipt.accepted > 0 {
     alerts.note("{subject(key)}: {receipt.accepted} accepted, {receipt.outdated} of them outdated")
   }
 
-  receipt.rejections
+  receipt
 }
 
 fn send_back(agency: Portal, key: OrderKey, rejections: [Rejection]) {
@@ -88,7 +89,10 @@ fn chase(agency: Portal, key: OrderKey, interval: Duration) {
   alerts.note("{subject(key)}: overdue, so reminder {reminder.number} was sent")
 }
 
-fn release(key: OrderKey, why: Str) {
-  state.change((saved, _) => saved.release(key))
+fn release(key: OrderKey, why: Str, kept: Set<Int> = Set()) {
+  order = database.state().orders.get(key) else return  // Its last delivery may have finished it.
+  if order.open_items.all(item => kept.has(item.number)) { return }
+
+  state.change((saved, _) => saved.release(key, kept))
   alerts.note("{subject(key)}: {why} by the portal, so its open lines can be ordered again")
 }

@@ -328,6 +328,16 @@ test "a canceled order's finished lines are kept, and the rest are ordered again
   })
 }
 
+test "an order that's canceled after its last delivery is simply finished" with scenarios {
+  in_studio(() => {
+    worker = start_with_order(["Hej"])
+    Peers.deliver_all()
+    Peers.cancel_all()
+    wait(a_while)
+    expect published("de", "gate") == "de:Hej" and not worker.stderr().contains("canceled")
+  })
+}
+
 test "an order moves to another translator only if the portal has refused it" with scenarios {
   in_studio(() => {
     (status, translator) = each((422, "bert"), (404, "anna"), (401, "anna"))
@@ -655,5 +665,23 @@ test "a broken file holds up only a rejection for its limit, and only until it's
     remove_file("dialogue/shop.json")
     wait(a_moment)
     expect Peers.sent_back[1..] == [rejection(2, "it has 6 characters, but the limit is 4")]
+  })
+}
+
+test "a delivery that waits for a broken file outlasts its order's cancellation" with scenarios {
+  in_studio(() => {
+    write_lines("gate", ["Hej"])
+    worker = start_with_limit(4)
+    write_file("dialogue/shop.json", `{"lines": [`)
+    wait(3s)
+    hand_in("Kaufen")
+    Peers.cancel_all()
+    wait(a_while)
+    expect Peers.billed_in("de") == ["Köp", "Hej"]  // The order's other line doesn't wait.
+
+    write_limited("shop", 10)
+    wait(a_while)
+    expect published("de", "shop") == "Kaufen" and Peers.billed_in("de") == ["Köp", "Hej"]
+    expect worker.stderr().count("canceled by the portal") == 2  // Once for each language.
   })
 }

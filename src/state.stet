@@ -156,12 +156,14 @@ pub fn State.edit_order(edit self, key: OrderKey, edits: fn(edit Order)) {
   if order.open_items.is_empty() { @orders.remove(key) } else { @orders.put(key, order) }
 }
 
-// `outdated` counts the accepted translations whose source no line has any more.
+// `outdated` counts the accepted translations whose source no line has any more. `undecided` has
+// the items whose deliveries can't be judged until a file is mended.
 pub data Receipt {
   accepted: Int = 0,
   outdated: Int = 0,
   conversations_to_publish: Set<Text> = Set(),
   rejections: List<Rejection> = [],
+  undecided: Set<Int> = Set(),
 }
 
 // A translation is kept under the source that was ordered, even if the line has changed since. It
@@ -175,7 +177,10 @@ pub fn State.receive(edit self, key: OrderKey, deliveries: [Delivery]) -> Receip
     faults = @edit_entry(line.source, entry => entry.receive(line, order.language, delivery.text))
 
     // The delivery stays new, so it's checked again in each round until the file is mended.
-    if faults.any(it => it is :too_long(_, limit) and @is_limit_in_doubt(item, limit)) { continue }
+    if faults.any(it => it is :too_long(_, limit) and @is_limit_in_doubt(item, limit)) {
+      receipt.undecided.add(item.number)
+      continue
+    }
 
     if not faults.is_empty() {
       reasons = faults.map(fault => fault.reason())
@@ -193,12 +198,13 @@ pub fn State.receive(edit self, key: OrderKey, deliveries: [Delivery]) -> Receip
   Receipt { ..receipt, accepted: finished.size }
 }
 
-// Gives up on an order's open items, so that the next batch can order them again.
-pub fn State.release(edit self, key: OrderKey) {
-  order = @orders.get(key) else return  // Its last delivery may have finished it.
+// Gives up on an order's open items, other than `kept`, so that the next batch can order them.
+pub fn State.release(edit self, key: OrderKey, kept: Set<Int>) {
+  order = @open_order(key)
   for item in order.open_items {
+    if kept.has(item.number) { continue }
     @edit_entry(item.line.source, entry => entry.end_order(order.language))
   }
 
-  @orders.remove(key)
+  @edit_order(key, it => it.open_items.retain(item => kept.has(item.number)))
 }
