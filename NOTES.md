@@ -58,6 +58,7 @@
   field or a repeated id makes a file unreadable. Its translations come back free once it's mended.
   Meanwhile, a delivery that's too long for a limit ordered for that file isn't sent back yet,
   and its line stays on order even if the order is canceled.
+- If an edit can't be saved, its conversation's published files are removed until the next start.
 - While the dialogue folder can't be listed, no order is made, and published files stay as they are.
   An order with a new delivery waits then, as it does after a start until the edits have been read.
 - A translator who's taken off the list still finishes their orders, and their language's files are

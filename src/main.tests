@@ -478,6 +478,27 @@ test "an outdated file is removed if there's no room to replace it" with scenari
   })
 }
 
+test "an edit withdraws a translation even if there's no room to record it" with scenarios {
+  in_studio(() => {
+    write_lines("inn", ["Hej", "Öl"])
+    worker = start_with_order(["Hej", "Halt"])
+    Peers.deliver_all()
+    wait(a_moment)
+    for name in ["gate", "inn"] { write_lines(name, ["Hej", "Nej"]) }
+    set_disk_fault(:full)
+    wait(a_moment)
+    expect worker.exit_code() == 1
+    for name in ["gate", "inn"] {
+      expect published("de", name) is none and published("fr", name) is none
+    }
+
+    set_disk_fault(:ok)
+    _ = start_worker()
+    wait(a_moment)
+    expect published("de", "gate") == "de:Hej / -"
+  })
+}
+
 // Saves a conversation of one line, and gives a running worker time to see it.
 fn write_limited(name: Str, max_length: MaxLength?, text: Str = "Köp") {
   var line = json.object().put("id", "0").put("speaker", "Liv").put("text", text)

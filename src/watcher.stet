@@ -90,8 +90,22 @@ fn refresh(folders: Folders, name: Str) -> Bool {
     }
 
     // The file may be edited again while this waits for the disk, so it's read once more.
-    state.change((saved, tx) => saved.record_edit(name, found, tx.now))
+    state.change((saved, tx) => saved.record_edit(name, found, tx.now)) catch e {
+      as_cleanup(() => withdraw(folders, name))
+      fail e
+    }
+
     alerts.note("{name} has changed")
+  }
+}
+
+// The worker stops if it can't save an edit, and mustn't leave behind what it knows to be outdated.
+fn withdraw(folders: Folders, name: Str) {
+  languages = copy database.state().published_languages
+  for language in languages {
+    io.remove("{folders.published}/{language}/{name}.json") catch e {
+      alerts.note("withdrawing {name} in {language}: {e.unquoted()}")
+    }
   }
 }
 
