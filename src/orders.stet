@@ -68,6 +68,12 @@ pub fn Order.mark_reminded(edit self, sent: Reminder, again_at: Moment) {
 
 // Pairs each open item with its latest delivery, unless that has been sent back already.
 pub fn Order.new_deliveries(self, deliveries: [Delivery]) -> List<(Item, Delivery)> {
+  claim every (item, delivery) in result {
+    delivery.item == item.number
+      and deliveries.has(delivery)
+      and any open in @open_items { identical(open, item) }
+  }
+
   var latest = Map<Int, Delivery>()
   for delivery in deliveries.sorted_by(it => it.attempt) { latest[delivery.item] = delivery }
 

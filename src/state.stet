@@ -16,6 +16,12 @@ pub data ConversationIndexes { source: store.Index<memory.Key> }
 
 pub ConversationIndexes is store.Indexes<Text, Conversation> {
   fn add_keys(edit self, _name: Text, conversation: Conversation) {
+    claim every key: memory.Key {
+      @source.has(key)
+        == ((old @source).has(key)
+          or any line in conversation.lines { memory.key(line.source) == key })
+    }
+
     for line in conversation.lines { @source.add(memory.key(line.source)) }
   }
 }
@@ -37,7 +43,8 @@ pub fn State.new() -> State { State {} }
 pub State is saved_state.Stored {
   fn rules(before: State, after: State, edit tx: saved_state.Tx) {
     tx.guard_rule("nothing is ordered twice", orders_only_what_is_needed(before, after))
-    tx.guard_rule("no translation is lost", keeps_translations(before, after))
+    kept_translations = tx.keeps_rule("no translation is lost", keeps_translations(before, after))
+    proved require kept_translations
   }
 }
 
@@ -52,9 +59,23 @@ fn orders_only_what_is_needed(before: State, after: State) -> Bool {
 }
 
 fn keeps_translations(before: State, after: State) -> Bool {
-  after.memory.all_old_rows(before.memory, entry => {
-    memory.keeps_all(entry.translations, after.entry(entry.source).translations)
+  after.memory.all_changes(before.memory, (_, earlier, later) => match (earlier, later) {
+    (some(had), some(has)) =>
+      has.source == had.source and memory.keeps_all(had.translations, has.translations)
+    (some(had), none) => had.translations.is_empty()
+    (none, _) => true
   })
+}
+
+// The same rule, over every row.
+spec fn keeps_work(before: State, after: State) -> Bool {
+  every key: memory.Key {
+    if before.memory.row(key) is some(had) {
+      after.memory.row(key) is some(has)
+        and has.source == had.source
+        and memory.keeps_all(had.translations, has.translations)
+    }
+  }
 }
 
 pub const database = saved_state.Database<State>.new()
@@ -66,12 +87,19 @@ pub fn change<T: Copy + Owned>(edits: saved_state.Edit<State, T>) -> T {
 
 // `found` is none for a file that can't be read. A conversation that isn't known has no lines.
 pub fn State.has_recorded(self, name: Str, found: List<Line>?) -> Bool {
+  claim if result { (@conversations.row(name)?.lines else []) == (found else []) }
+
   lines = found else []
   @conversations.read(name, it => it.lines == lines and it.is_unreadable == (found is none))
     else lines.is_empty()
 }
 
 pub fn State.record_edit(edit self, name: Str, found: List<Line>?, now: Moment) {
+  // Every edit starts the wait for its conversation to settle again.
+  claim @conversations.row(name) is some(it)
+    and it.lines == (found else [])
+    and it.changed_at == now
+
   @conversations.put(name, Conversation {
     lines: found else [],
     changed_at: now,
@@ -113,9 +141,31 @@ fn State.edit_entry<T: Owned>(edit self, source: Source, edits: fn(edit Entry) -
 }
 
 pub fn State.limits_of(self, source: Source) -> Limits {
+  claim every (name, id), limit in result {
+    @conversations.row(name) is some(it) and it.lines.has(Line { id, source, max_length: limit })
+  }
+
+  claim every name: Text {
+    if @conversations.row(name) is some(it) {
+      every line in it.lines { line.source != source or result.has((name, line.id)) }
+    }
+  }
+
   var found = Limits()
   for row in @conversations.all_with_key(it => it.source, memory.key(source)) {
-    for line in row.value().lines {
+    invariant every name: Text {
+      if @conversations.row(name) is some(it) and not _rest.rows_left().has(name) {
+        every line in it.lines { line.source != source or found.has((name, line.id)) }
+      }
+    }
+
+    spec earlier = found
+    for at, line in row.value().lines {
+      invariant every known, _ in earlier { found.has(known) }
+      invariant every done in row.value().lines[..at] {
+        done.source != source or found.has((row.key(), done.id))
+      }
+
       if line.source == source { found[(row.key(), line.id)] = line.max_length }
     }
   }
@@ -132,12 +182,26 @@ fn State.is_limit_in_doubt(self, item: Item, limit: Int) -> Bool {
 
 // Returns false, and orders nothing, if a conversation has changed since the order was drafted.
 pub fn State.place(edit self, id: Str, order: Order, quiet_since: Moment) -> Bool {
+  claim result == every item in order.open_items {
+    (old @conversations).row(item.conversation) is some(it) and it.changed_at <= quiet_since
+  }
+
+  claim if result {
+    identical(@orders.row((order.translator, id)), some(order))
+  } else {
+    identical(self, old self)
+  }
+
+  claim keeps_work(old self, self)
+
   is_current = order.open_items.all(item => {
     @conversations.read(item.conversation, it => it.has_settled(quiet_since)) == true
   })
 
   if not is_current { return false }
   for item in order.open_items {
+    invariant keeps_work(old self, self)
+
     @edit_entry(item.line.source, entry => entry.mark_ordered(order.language))
   }
 
@@ -166,12 +230,40 @@ pub data Receipt {
   undecided: Set<Int> = Set(),
 }
 
+// Each new translation was delivered for an item with that very source, in the order's language.
+spec fn adds_only_deliveries(
+  before: State,
+  after: State,
+  order: Order,
+  deliveries: [Delivery],
+) -> Bool {
+  every key: memory.Key {
+    if after.memory.row(key) is some(entry) {
+      every it in entry.translations {
+        (before.memory.row(key) is some(had) and had.translations.has(it))
+          or (it.language == order.language and any item in order.open_items {
+            item.line.source == entry.source and any delivery in deliveries {
+              delivery.item == item.number and delivery.text == it.text
+            }
+          })
+      }
+    }
+  }
+}
+
 // A translation is kept under the source that was ordered, even if the line has changed since. It
 // has been paid for, and the line may be edited back.
 pub fn State.receive(edit self, key: OrderKey, deliveries: [Delivery]) -> Receipt {
+  claim keeps_work(old self, self)
+  claim (old @orders).row(key) is some(open)
+    and adds_only_deliveries(old self, self, open, deliveries)
+
   order = @open_order(key)
   var receipt = Receipt {}, finished = Set<Int>()
   for (item, delivery) in order.new_deliveries(deliveries) {
+    invariant keeps_work(old self, self)
+    invariant adds_only_deliveries(old self, self, order, deliveries)
+
     max_length = limits.for_delivery(item.limits_when_ordered(), @limits_of(item.line.source))
     line = Line { ..item.line, max_length }
     faults = @edit_entry(line.source, entry => entry.receive(line, order.language, delivery.text))
@@ -200,8 +292,12 @@ pub fn State.receive(edit self, key: OrderKey, deliveries: [Delivery]) -> Receip
 
 // Gives up on an order's open items, other than `kept`, so that the next batch can order them.
 pub fn State.release(edit self, key: OrderKey, kept: Set<Int>) {
+  claim keeps_work(old self, self)
+
   order = @open_order(key)
   for item in order.open_items {
+    invariant keeps_work(old self, self)
+
     if kept.has(item.number) { continue }
     @edit_entry(item.line.source, entry => entry.end_order(order.language))
   }

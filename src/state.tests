@@ -84,7 +84,13 @@ test "the store's rule refuses to lose a translation" {
   var saved = with_order(said("Hej"))
   _ = saved.deliver("Hallo")
   before = copy saved
-  saved.memory.remove(memory.key(said("Hej").source))
+  key = memory.key(said("Hej").source)
+  if each(true, false) {
+    saved.memory.remove(key)
+  } else {
+    saved.memory.put(key, Entry(said("Hej").source))
+  }
+
   expect not keeps_translations(before, saved)
 }
 
