@@ -5,4 +5,5 @@ limits src/main.stet
   may read $--dialogue, $--translators, $BACKUP_SENT
   may edit $--data, $--published
   may connect to $PORTAL_URL with PORTAL_TOKEN
+  only src/watcher may use io.save
   only src/portal may use network

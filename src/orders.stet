@@ -54,6 +54,19 @@ pub spec fn Order.is_for(self, conversation: Str, language: Str) -> Bool {
   @language == language and any item in @open_items { item.conversation == conversation }
 }
 
+pub fn Order.repeats_a_source(self) -> Bool {
+  Set.of(@open_items.map(item => copy item.line.source)).size < @open_items.size
+}
+
+// Items may be closed and the document sent, but nothing may be added or reworded.
+pub fn Order.is_what_is_left_of(self, earlier: Order) -> Bool {
+  lines = Map.of(earlier.open_items, item => (item.number, copy item.line))
+  @translator == earlier.translator
+    and @language == earlier.language
+    and (@stage is :sent(_) or @stage == earlier.stage)
+    and @open_items.all(item => lines.get(item.number) == item.line)
+}
+
 pub fn Order.mark_sent(edit self, due: Moment) {
   @stage = :sent(Reminder { number: 1, due, at: due })
 }

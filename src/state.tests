@@ -27,6 +27,33 @@ fn with_order(line: Line) -> State {
   saved
 }
 
+test "the store's rule refuses an order that has a source twice" {
+  var saved = State.new()
+  saved.write(said("Hej"))
+  before = copy saved
+  open_items = [1, 2].map(number => Item { number, conversation: "gate", line: said("Hej") })
+  order = Order { translator: "anna", language: "de", open_items, stage: :unsent("") }
+  expect saved.place("first", order, at_minute(0))
+  expect not orders_only_what_is_needed(before, saved)
+}
+
+type Alteration = translator | language | document | number | text
+
+test "the store's rule refuses to alter a saved order" {
+  alteration = each(Alteration.all)
+  var saved = with_order(said("Hej"))
+  before = copy saved
+  saved.edit_order(("anna", "first"), order => match alteration {
+    :translator => order.translator = "bert"
+    :language => order.language = "fr"
+    :document => order.stage = :unsent("other")
+    :number => order.open_items[0].number = 2
+    :text => order.open_items[0].line.source.text = "Nej"
+  })
+
+  expect not orders_are_final(before, saved)
+}
+
 fn State.deliver(edit self, text: Str) -> Receipt {
   @receive(("anna", "first"), [Delivery { item: 1, attempt: 1, text }])
 }
