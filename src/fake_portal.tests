@@ -1,9 +1,9 @@
 // The portal on a good day. It fails the test as soon as the worker breaks a rule about orders.
-import json
+import json { Json }
 import server/scenarios { FakeResponse, PeerRequest, Peers }
-import ./dialogue { Source }
-import ./orders { Delivery }
-import ./portal { OrderDocument, OrderStatus }
+import ./dialogue { MaxLength, Source }
+import ./orders { Delivery, Rejection }
+import ./portal { OrderDocument, OrderStatus, ScriptLine }
 
 // Every translator's, in these tests.
 const capacity = 10
@@ -12,12 +12,17 @@ pub data TakenOrder {
   translator: Text,
   document: OrderDocument,
   deliveries: List<Delivery> = [],
+  rejected: List<Delivery> = [],
   canceled: Bool = false,
 }
 
+pub data Bill { order: Text, item: Int, language: Text, source: Source }
+
+data SentBack is Json { rejections: List<Rejection> }
+
 pub shared type FakePortal {
   pub orders: Map<Text, TakenOrder> = Map(),
-  pub billed: List<(Text, Source)> = [],
+  pub billed: List<Bill> = [],
   pub sent_back: List<Text> = [],
   pub reminders: List<Text> = [],
 }
@@ -35,7 +40,13 @@ pub FakePortal is Peers {
         TakenOrder { deliveries, canceled, .. } = @orders[id]
         FakeResponse { body: json.encode(OrderStatus { deliveries, canceled }) }
       }
-      ["POST", "translators", _, "orders", _, "rejections"] => {
+      ["POST", "translators", _, "orders", id, "rejections"] => {
+        sent = json.try_decode<SentBack>(request.body) else panic("those aren't rejections")
+        edit order = @orders[id]
+        order.rejected += order.deliveries.filter(delivery => {
+          sent.rejections.any(it => it.item == delivery.item and it.attempt == delivery.attempt)
+        })
+
         @sent_back.push(request.body)
         FakeResponse {}
       }
@@ -48,16 +59,41 @@ pub FakePortal is Peers {
   }
 }
 
-fn TakenOrder.items(self) -> List<(Int, Source)> {
+pub fn TakenOrder.items(self) -> List<(Int, ScriptLine)> {
   @document.conversations.flat_map(script => {
-    script.lines.filter_map(line => line.item.map(item => (item, copy line.source)))
+    script.lines.filter_map(line => line.item.map(item => (item, copy line)))
   })
 }
 
 fn TakenOrder.attempts_at(self, item: Int) -> Int { @deliveries.count(it => it.item == item) }
 
-fn TakenOrder.open_words(self) -> Int {
-  @items().filter(it => @attempts_at(it.0) == 0).sum(it => it.1.text.words().count())
+// Returns the item's latest attempt, unless that has been sent back.
+pub fn TakenOrder.standing(self, item: Int) -> Text? {
+  latest = try @deliveries.last_where(it => it.item == item)
+  if @rejected.has(latest) { none } else { latest.text }
+}
+
+fn TakenOrder.open_items(self) -> List<(Int, ScriptLine)> {
+  @items().filter(((item, _)) => not @canceled and @standing(item) is none)
+}
+
+fn TakenOrder.hand_in(edit self, item: Int, text: Str) {
+  @deliveries.push(Delivery { item, attempt: @attempts_at(item) + 1, text })
+}
+
+fn words_in(items: [(Int, ScriptLine)]) -> Int { items.sum(it => it.1.source.text.words().count()) }
+
+pub fn fits(translation: Str, max_length: MaxLength?) -> Bool {
+  limit = max_length else return true
+  translation.char_count() <= limit
+}
+
+fn slots(text: Str) -> List<Text> {
+  text.split('{').list()[1..].map(it => copy it.cut('}').0).sorted()
+}
+
+pub fn is_sound(translation: Str, source: Source) -> Bool {
+  not translation.is_blank() and slots(translation) == slots(source.text)
 }
 
 fn FakePortal.take_order(edit self, id: Str, order: TakenOrder) {
@@ -66,53 +102,68 @@ fn FakePortal.take_order(edit self, id: Str, order: TakenOrder) {
     return
   }
 
-  for (_, source) in order.items() {
-    expect not @billed.has((order.document.language, source))
-    @billed.push((order.document.language, source))
+  @orders[id] = order
+  language = order.document.language
+  for (item, line) in order.items() {
+    // A source is paid for again only if all its translations are too long for the line.
+    for bill in @billed.filter(it => it.language == language and it.source == line.source) {
+      expect @orders[bill.order].standing(bill.item) is some(paid_for)
+        and not fits(paid_for, line.max_length)
+    }
+
+    @billed.push(Bill { order: id, item, language, source: line.source })
   }
 
-  @orders[id] = order
-  theirs = @orders.values().filter(it => it.translator == order.translator and not it.canceled)
-  expect theirs.sum(it => it.open_words()) <= capacity
+  expect order.document.words == words_in(order.items())
+  theirs = @orders.values().filter(it => it.translator == order.translator)
+  expect theirs.sum(it => words_in(it.open_items())) <= capacity
 }
 
 pub fn FakePortal.billed_in(self, language: Str) -> List<Text> {
-  @billed.filter(it => it.0 == language).map(it => copy it.1.text)
+  @billed.filter(it => it.language == language).map(it => copy it.source.text)
 }
 
 // A translator hands in a translation of this text, if it has been ordered in their language.
 pub fn FakePortal.deliver(edit self, language: Str, text: Str, translation: Str) {
   for _, edit order in @orders {
-    for (item, source) in order.items() {
-      if order.document.language != language or source.text != text { continue }
-      order.deliveries.push(Delivery {
-        item,
-        attempt: order.attempts_at(item) + 1,
-        text: translation,
-      })
-    }
-  }
-}
-
-// What hasn't been delivered isn't billed.
-pub fn FakePortal.cancel_all(edit self) {
-  for _, edit order in @orders {
-    order.canceled = true
-    for (item, source) in order.items() {
-      if order.attempts_at(item) == 0 {
-        @billed.retain(it => it != (order.document.language, source))
+    for (item, line) in order.items() {
+      if order.document.language == language and line.source.text == text {
+        order.hand_in(item, translation)
       }
     }
   }
 }
 
-// Every translator hands in all that they haven't yet, as "de:Hej" for "Hej".
-pub fn FakePortal.deliver_all(edit self) {
-  for _, edit order in @orders {
-    for (item, source) in order.items() {
-      if order.attempts_at(item) > 0 { continue }
-      text = "{order.document.language}:{source.text}"
-      order.deliveries.push(Delivery { item, attempt: 1, text })
+// What's still to be delivered isn't billed.
+pub fn FakePortal.cancel_all(edit self) {
+  for id, edit order in @orders {
+    for (item, _) in order.open_items() { @billed.retain(it => it.order != id or it.item != item) }
+    order.canceled = true
+  }
+}
+
+// Nor need a canceled order's faulty lines be, since they can no longer be sent back.
+pub fn FakePortal.waive_faulty_lines(edit self) {
+  for id, order in @orders {
+    for (item, line) in order.items() {
+      text = order.standing(item) else continue
+      if order.canceled and not (is_sound(text, line.source) and fits(text, line.max_length)) {
+        @billed.retain(it => it.order != id or it.item != item)
+      }
     }
   }
+}
+
+// Every translator hands in all that they still owe, given the language and the source.
+pub fn FakePortal.deliver_each(edit self, translate: fn(Str, Source) -> Text) {
+  for _, edit order in @orders {
+    for (item, line) in order.open_items() {
+      order.hand_in(item, translate(order.document.language, line.source))
+    }
+  }
+}
+
+// The same, with "de:Hej" for "Hej".
+pub fn FakePortal.deliver_all(edit self) {
+  @deliver_each((language, source) => "{language}:{source.text}")
 }

@@ -395,6 +395,35 @@ test "whatever fails, each line is billed once and published" with scenarios {
   })
 }
 
+test "whatever fails, a faulty line is sent back, and a canceled one is ordered just once more"
+    with scenarios {
+  set_time_limit(120s)
+  in_studio(() => {
+    write_file("team.json", team_file.replace(`"fr"`, ""))
+    worker = start_with_order(["Halt", `Hej {name}`])
+    Peers.deliver("de", "Halt", "de:Halt")
+    Peers.deliver("de", `Hej {name}`, "de:Hej")
+    is_canceled = each(false, true)
+    if is_canceled {
+      Peers.cancel_all()
+      Peers.waive_faulty_lines()
+    }
+
+    simulate(() => wait(12s))
+
+    worker.signal(:kill)
+    _ = start_worker()
+    wait(a_while)
+    expect published("de", "gate") == "de:Halt / -"
+    expect Peers.sent_back.is_empty() == is_canceled
+
+    Peers.deliver_all()
+    wait(a_moment)
+    expect published("de", "gate") == `de:Halt / de:Hej {name}`
+    expect Peers.billed_in("de") == ["Halt", `Hej {name}`]
+  })
+}
+
 type Place = gate | inn
 
 // Any two fit a translator's capacity, but not all of them.
@@ -561,6 +590,22 @@ test "a delivery is sent back with the current limit, whether it rose or fell" w
     hand_in(long)
     hand_in(short)
     expect Peers.sent_back == [rejection(1, reason)] and published("de", "shop") == short
+  })
+}
+
+test "a lowered limit has a line ordered again only if its translation no longer fits"
+    with scenarios {
+  in_studio(() => {
+    _ = start_with_limit(none)
+    hand_in("Kaufen")
+    write_limited("shop", 6)
+    wait(a_while)
+    expect published("de", "shop") == "Kaufen" and Peers.billed_in("de") == ["Köp"]
+
+    write_limited("shop", 5)
+    expect consistently(a_while, () => published("de", "shop") == "-")
+    hand_in("Kauf")
+    expect published("de", "shop") == "Kauf" and Peers.billed_in("de") == ["Köp", "Köp"]
   })
 }
 
