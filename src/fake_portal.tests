@@ -11,6 +11,7 @@ const capacity = 10
 pub data TakenOrder {
   translator: Text,
   document: OrderDocument,
+  taken_at: Moment,
   deliveries: List<Delivery> = [],
   rejected: List<Delivery> = [],
   canceled: Bool = false,
@@ -33,7 +34,7 @@ pub FakePortal is Peers {
     match request.route {
       ["PUT", "translators", translator, "orders", id] => {
         document = json.try_decode<OrderDocument>(request.body) else panic("that isn't an order")
-        @take_order(id, TakenOrder { translator, document })
+        @take_order(id, TakenOrder { translator, document, taken_at: Clock.now() })
         FakeResponse {}
       }
       ["GET", "translators", _, "orders", id] => {

@@ -9,6 +9,7 @@ import server/scenarios {
 import ./dialogue { MaxLength }
 import ./fake_portal { FakePortal }
 import ./publication { Publication }
+import ./studio { Edit, Limit, Quality, Studio }
 
 with Peers = FakePortal {}
 
@@ -475,6 +476,67 @@ test "no history of edits publishes an outdated line, or pays twice" (steps: [St
     for place, texts in current {
       expect published("de", place.name) == texts.map(text => "de:{text}").join(" / ")
     }
+  })
+}
+
+fn hand_in_all(writers: Studio, quality: Quality) {
+  earlier = copy Peers.orders
+  Peers.deliver_each((language, source) => studio.translate(quality, language, source))
+  wait(a_moment)
+  for id, order in earlier { writers.check_verdicts(order, Peers.orders[id]) }
+}
+
+// The writers make an edit, perhaps let it settle, and then hear from the translators.
+data Round {
+  place: studio.Place,
+  change: Edit,
+  has_power_cut: Bool,
+  settles: Bool,
+  delivered: Quality?,
+  is_canceled: Bool,
+}
+
+test "every rule holds through any edits, faulty deliveries, cancellations and power cuts" (
+  first_limit: Limit?,
+  rounds: [Round; 8],
+) with scenarios {
+  set_time_limit(120s)
+  in_studio(() => {
+    write_file("team.json", studio.team_file)
+    var writers = Studio.open(first_limit)
+    var worker = start_worker()
+    wait(a_while)
+    for round in rounds {
+      writers.apply(round.place, round.change)
+      if round.has_power_cut {
+        power_loss()
+        worker = start_worker()
+      }
+
+      wait(3s)
+      _ = writers.check_published()
+      if round.settles { wait(a_while) }
+      if round.delivered is some(quality) { hand_in_all(writers, quality) }
+      if round.is_canceled {
+        Peers.cancel_all()
+        Peers.waive_faulty_lines()
+      }
+
+      _ = writers.check_published()
+      expect worker.exit_code() is none
+    }
+
+    // Old orders, and then each job, may have to take turns at a translator's room.
+    writers.mend_files()
+    wait(a_moment)
+    for _ in 0..5 {
+      if writers.check_published() { break }
+      wait(a_while)
+      hand_in_all(writers, :brief)
+    }
+
+    expect writers.check_published()
+    for _, order in Peers.orders { writers.check_order(order, settle: 20s) }
   })
 }
 
