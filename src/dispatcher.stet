@@ -10,6 +10,10 @@ import ./state { database }
 import ./timing { Timing }
 
 pub fn run(team: Roster, times: Timing) {
+  claim before order_batch(_, quiet_since, _) {
+    last Progress.scanned_at returned scan and scan is some(at) and quiet_since == at - times.settle
+  }
+
   while progress.wait_for_scan(forever) {
     // Quiet time counts up to the last scan and not up to now, since a later edit isn't known yet.
     if Progress.scanned_at() is some(scanned_at) {
@@ -23,6 +27,8 @@ pub fn run(team: Roster, times: Timing) {
 // Other tasks run during the drafting. But only this one orders lines or uses up room, so a draft
 // holds unless a conversation is edited, which `place` checks.
 fn order_batch(team: Roster, quiet_since: Moment, turnaround: Duration) {
+  claim before state.State.place(_, _, _, since) { since == quiet_since }
+
   snapshot = database.state()
   batch =
     cores.compute(() => drafting.draft_batch(snapshot, team, quiet_since, turnaround)) else return

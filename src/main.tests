@@ -554,6 +554,84 @@ test "nothing is ordered or withdrawn while the writers' folder is out of reach"
   })
 }
 
+test "an edit during a slow scan isn't taken for quiet time" with scenarios {
+  in_studio(() => {
+    for name in ["gate", "inn"] { write_lines(name, [name]) }
+    _ = start_worker()
+    wait(5s)
+    set_disk_fault(:stalled("dialogue/inn.json"))
+    wait(5s)
+    write_lines("gate", ["Nej"])
+    wait(a_while)
+    set_disk_fault(:ok)
+    wait(a_while)
+    expect Peers.billed_in("de") == ["inn", "Nej"]
+  })
+}
+
+fn deny(paths: [Text]) {
+  main_host().edit_disk(disk => { disk.denied = paths })
+}
+
+test "a delivery waits if the writers' folder goes out of reach while the worker runs"
+    with scenarios {
+  in_studio(() => {
+    _ = start_with_limit(4)
+    deny(["dialogue"])
+    wait(3s)
+    hand_in("Kaufen")
+    deny([])
+    write_limited("shop", 10)
+    wait(a_moment)
+    expect Peers.sent_back.is_empty() and published("de", "shop") == "Kaufen"
+  })
+}
+
+test "a removed conversation is withdrawn as soon as that's possible, even after a restart"
+    with scenarios {
+  in_studio(() => {
+    first = start_with_order(["Hej"])
+    deny(["out/de/gate.json"])
+    remove_file("dialogue/gate.json")
+    wait(a_moment)
+    expect first.stderr().contains("publishing gate in de: ")
+    first.signal(:kill)
+
+    deny([])
+    _ = start_worker()
+    wait(a_moment)
+    expect published("de", "gate") is none
+  })
+}
+
+test "a second edit within one tick of the disk's clock is seen" with scenarios {
+  in_studio(() => {
+    path = "dialogue/gate.json"
+    write_lines("gate", ["Hej"])
+    edited = (read_file(path) else panic("it was just written")).replace("Hej", "Nej")
+    _ = start_worker()
+    wait(1s)
+    main_host().edit_disk(disk => { disk.files[path] = edited.bytes })  // This keeps all its times.
+    wait(a_while)
+    expect Peers.billed_in("de") == ["Nej"]
+  })
+}
+
+test "a linked file's edits are seen, and a hidden file is ignored" with scenarios {
+  in_studio(() => {
+    write_lines(".draft", ["Hej"])
+    main_host().run_function(() => {
+      file_details.make_symlink(".draft.json", "dialogue/gate.json") catch e { panic("{e}") }
+    })
+
+    _ = start_worker()
+    wait(a_while)
+    write_lines(".draft", ["Nej"])
+    wait(a_while)
+    expect Peers.billed_in("de") == ["Hej", "Nej"] and published("de", ".draft") is none
+  })
+}
+
 test "an outdated file is removed if there's no room to replace it" with scenarios {
   in_studio(() => {
     _ = start_with_order(["Hej"])
