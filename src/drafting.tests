@@ -1,7 +1,7 @@
 import json
 import ./dialogue { Source }
 import ./limits
-import ./portal { OrderDocument }
+import ./portal { OrderDocument, ScriptLine }
 import ./roster { Translator }
 import ./samples { at_minute, said }
 
@@ -91,4 +91,51 @@ test "a large batch is several orders" {
   agency = Roster { translators: [Translator { name: "big", languages: ["de"], capacity: 999 }] }
   batch = draft_batch(saved, agency, at_minute(10), 48h)
   expect batch.orders.map(order => order.open_items.size) == [50, 50, 1]
+}
+
+fn document_of(order: Order) -> OrderDocument {
+  :unsent(document) = order.stage else panic("a draft is unsent")
+  json.decode<OrderDocument>(document)
+}
+
+test "a hint is the latest translation in the order's own language" {
+  var saved = State.new()
+  french = Roster { translators: [Translator { name: "anna", languages: ["fr"], capacity: 4 }] }
+  for (agency, limit, text) in [(team, 9, "Guten Tag"), (team, 5, "Moin"), (french, 9, "Bonjour")] {
+    saved.record_edit("gate", [said("God dag", limit)], at_minute(0))
+    expect saved.place(text, draft_batch(saved, agency, at_minute(0), 48h).orders[0], at_minute(0))
+    _ = saved.receive(("anna", text), [orders.Delivery { item: 1, attempt: 1, text }])
+  }
+
+  saved.record_edit("gate", [said("God kväll")], at_minute(0))
+  shown = document_of(drafts(saved)[0]).conversations[0].lines[0]
+  expect shown.hints is some([hint]) and hint.translation == "Moin"
+}
+
+type Few = Int where 1 <= it <= 4
+
+// If it didn't, a delivery would be published for a line that the translator never saw.
+test "a document shows each item under its own number, with the tightest limit" (
+  conversations: [[(Few, Few?); 3]; 3],
+) {
+  var saved = State.new(), all_lines = List<Line>()
+  for number, drawn in conversations {
+    var lines = List<Line>()
+    for id, (text, limit) in drawn { lines.push(Line { ..said("{text}", limit), id: "{id}" }) }
+    saved.record_edit("{number}", lines, at_minute(0))
+    all_lines += lines
+  }
+
+  [order] = drafts(saved) else panic("four words fit in one order")
+  var shown = List<(Int, Text, Line)>()
+  for script in document_of(order).conversations {
+    for ScriptLine { id, source, max_length, item, .. } in script.lines {
+      number = item else continue
+      shown.push((number, script.name, Line { id, source, max_length }))
+      expect max_length
+        == all_lines.filter(it => it.source == source).filter_map(it => it.max_length).min()
+    }
+  }
+
+  expect shown == order.open_items.map(it => (it.number, copy it.conversation, copy it.line))
 }

@@ -15,6 +15,7 @@ pub data TakenOrder {
   deliveries: List<Delivery> = [],
   rejected: List<Delivery> = [],
   canceled: Bool = false,
+  is_unavailable: Bool = false,
 }
 
 pub data Bill { order: Text, item: Int, language: Text, source: Source }
@@ -38,7 +39,8 @@ pub FakePortal is Peers {
         FakeResponse {}
       }
       ["GET", "translators", _, "orders", id] => {
-        TakenOrder { deliveries, canceled, .. } = @orders[id]
+        TakenOrder { deliveries, canceled, is_unavailable, .. } = @orders[id]
+        if is_unavailable { return FakeResponse { status: 404 } }
         FakeResponse { body: json.encode(OrderStatus { deliveries, canceled }) }
       }
       ["POST", "translators", _, "orders", id, "rejections"] => {
@@ -133,6 +135,11 @@ pub fn FakePortal.deliver(edit self, language: Str, text: Str, translation: Str)
       }
     }
   }
+}
+
+// From now on, the portal can't show the orders that it has taken so far.
+pub fn FakePortal.mislay_orders(edit self) {
+  for _, edit order in @orders { order.is_unavailable = true }
 }
 
 // What's still to be delivered isn't billed.

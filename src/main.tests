@@ -199,6 +199,18 @@ test "an order outlasts the portal's troubles, and is billed once" with scenario
   })
 }
 
+test "an order that the portal can't show holds up no other, and isn't made again" with scenarios {
+  in_studio(() => {
+    _ = start_with_order(["Hej"])
+    Peers.mislay_orders()
+    write_lines("inn", ["Öl"])
+    wait(a_while)
+    Peers.deliver_all()
+    wait(a_moment)
+    expect published("de", "inn") == "de:Öl" and Peers.billed_in("de") == ["Hej", "Öl"]
+  })
+}
+
 test "a good line is published, and a faulty one is sent back until it's mended" with scenarios {
   in_studio(() => {
     _ = start_with_order(["Halt", `Hej {name}`])
