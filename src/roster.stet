@@ -37,7 +37,21 @@ pub fn Roster.languages(self) -> List<Text> {
 
   var languages = List<Text>()
   for translator in @translators {
-    for language in translator.languages { languages.push_unique(language) }
+    invariant every known in languages {
+      any other in @translators {
+        any it in other.languages { it == known }
+      }
+    }
+
+    for language in translator.languages {
+      invariant every known in languages {
+        any other in @translators {
+          any it in other.languages { it == known }
+        }
+      }
+
+      languages.push_unique(language)
+    }
   }
 
   languages
