@@ -568,16 +568,19 @@ test "nothing is ordered or withdrawn while the writers' folder is out of reach"
 
 test "an edit during a slow scan isn't taken for quiet time" with scenarios {
   in_studio(() => {
-    for name in ["gate", "inn"] { write_lines(name, [name]) }
-    _ = start_worker()
+    write_lines("gate", ["Hej"])
+    _ = start_command(arguments.replace("--batch-every 4s", "--batch-every 1s"))
     wait(5s)
+    write_lines("inn", ["Öl"])
     set_disk_fault(:stalled("dialogue/inn.json"))
     wait(5s)
     write_lines("gate", ["Nej"])
     wait(a_while)
+    expect Peers.orders.is_empty()
+
     set_disk_fault(:ok)
     wait(a_while)
-    expect Peers.billed_in("de") == ["inn", "Nej"]
+    expect Peers.billed_in("de") == ["Öl", "Nej"]
   })
 }
 
