@@ -17,7 +17,6 @@ pub fn desk_of(open_orders: [Order], translator: Translator) -> Desk {
 
   var open_words = 0, working_on = Set<(Text, Text)>()
   for at, order in open_orders {
-    invariant open_words == orders.words_with(open_orders[..at], translator.name)
     invariant every work: (Text, Text) {
       working_on.has(work) == any i in 0..at {
         open_orders[i].translator == translator.name and open_orders[i].is_for(work.0, work.1)
@@ -74,16 +73,11 @@ fn jobs_of(saved: State, name: Str, lines: [Line], languages: [Text]) -> List<Jo
       }
     }
 
-    invariant if roster.has_no_repeats(languages) { batching.are_distinct(jobs) }
-
     needed = known.filter_map(((line, entry)) => {
       if entry.needs_order(line, language) { copy line } else { none }
     })
 
     prove every line in needed { lines.has(line) and saved.needs_order(line, language) }
-    prove every i in 0..lines.size {
-      known[i].0 == lines[i] and if saved.needs_order(lines[i], language) { needed.has(lines[i]) }
-    }
 
     if not needed.is_empty() {
       jobs.push(Job { conversation: name, language, lines: needed })
@@ -113,14 +107,8 @@ fn settled(saved: State, quiet_since: Moment) -> List<(Text, Conversation)> {
   }
 
   var found = saved.conversations.all().to_list()
-  prove every i in 0..found.size {
-    every j in 0..i { found[j].0 != found[i].0 }
-  }
 
   found.retain(((_, conversation)) => conversation.has_settled(quiet_since))
-  prove every i in 0..found.size {
-    every j in 0..i { found[j].0 != found[i].0 }
-  }
 
   found.sort_by(((_, conversation)) => conversation.changed_at)
   found
@@ -150,14 +138,9 @@ pub fn settled_jobs(saved: State, languages: [Text], quiet_since: Moment) -> Lis
   conversations = settled(saved, quiet_since)
   for at, (name, conversation) in conversations {
     invariant every job in jobs {
-      languages.has(job.language) and is_due(saved, job, quiet_since)
-    }
-
-    invariant every job in jobs {
       any i in 0..at { conversations[i].0 == job.conversation }
     }
 
-    invariant if roster.has_no_repeats(languages) { batching.are_distinct(jobs) }
     invariant every i in 0..at {
       has_jobs_for(saved, jobs, conversations[i].0, conversations[i].1.lines, languages)
     }

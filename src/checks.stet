@@ -61,7 +61,6 @@ pub fn placeholders(text: Str) -> List<Text> {
       }
     }
 
-    invariant every it in found { is_slot(it) or it == `{` or it == `}` }
     invariant every slot: Text {
       if is_slot(slot) { found.count_of(slot) == appearances(text, slot, at) }
     }

@@ -115,9 +115,6 @@ pub fn draft_batch(saved: State, team: Roster, quiet_since: Moment, turnaround: 
   jobs = backlog.settled_jobs(saved, languages, quiet_since)
   plan = batching.plan(jobs, desks)
   drafted = packing.pack(saved, plan.assignments, team, languages, turnaround)
-  prove every at, translator in team.translators {
-    orders.words_with(drafted, translator.name) <= desks[at].room
-  }
 
   prove every order in drafted {
     every it in plan.assignments {
@@ -127,9 +124,7 @@ pub fn draft_batch(saved: State, team: Roster, quiet_since: Moment, turnaround: 
     whole_jobs_are_together(saved, jobs, desks, plan.assignments, drafted, order, it, quiet_since)
   }
 
-  prove every it in plan.waiting { has_busy_translator(saved, team, it.job.language, drafted) } by {
-    prove workload(saved, drafted, team.translators[it.desk].name) > 0
-  }
+  prove every it in plan.waiting { has_busy_translator(saved, team, it.job.language, drafted) }
 
   prove every language in languages {
     every name: Text {

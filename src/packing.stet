@@ -66,13 +66,6 @@ pub fn pack(
 
   var drafted = List<Order>()
   for desk, translator in team.translators {
-    invariant every order in drafted { is_made_of(order, assignments) }
-    invariant every order in drafted {
-      any it in assignments {
-        order.translator == team.translators[it.desk].name and order.language == it.job.language
-      }
-    }
-
     invariant every it in assignments {
       it.desk >= desk or any order in drafted {
         order.translator == team.translators[it.desk].name and has_job(order, it.job)
@@ -88,10 +81,6 @@ pub fn pack(
     prove theirs.sum(it => it.job.word_count()) == batching.words_given(assignments, desk)
     more = orders_for(saved, translator.name, theirs, languages, turnaround)
     prove every order in more { is_made_of(order, assignments) }
-    prove every at, other in team.translators {
-      orders.words_with(more, other.name)
-        == if at == desk { batching.words_given(assignments, at) } else { 0 }
-    }
 
     drafted += more
   }
@@ -139,7 +128,6 @@ fn orders_for(
       })
 
     these = assignments.filter(it => it.job.language == language)
-    prove not languages[..at].has(language)
     prove these.sum(it => it.job.word_count())
       == assignments.sum(it => if it.job.language == language { it.job.word_count() } else { 0 })
     drafted += orders_in(saved, translator, language, these, turnaround)
@@ -172,11 +160,6 @@ fn orders_in(
   finder = documents.hint_finder(saved, language)
   var drafted = List<Order>(), start = 0
   while start < assignments.size {
-    invariant 0 <= start <= assignments.size
-    invariant every order in drafted {
-      order.translator == translator and is_made_of(order, assignments)
-    }
-
     invariant every i in 0..start {
       any order in drafted { has_job(order, assignments[i].job) }
     }
@@ -189,9 +172,6 @@ fn orders_in(
     items = draft_items(saved, portion)
     document = documents.render(saved, finder, language, portion, items, turnaround)
     order = Order { translator, language, open_items: items, stage: :unsent(document) }
-    prove every i in start..end {
-      portion[i - start] == assignments[i] and has_job(order, assignments[i].job)
-    }
 
     prove is_made_of(order, assignments)
     drafted.push(order)
@@ -215,18 +195,7 @@ fn draft_items(saved: State, assignments: [Assignment]) -> List<Item> {
   claim every at, item in result { item.number == at + 1 }
 
   var items = List<Item>()
-  for at, it in assignments {
-    invariant every i in 0..at { has_lines(items, assignments[i].job) }
-    invariant every item in items {
-      any other in assignments { is_from(item, other.job) }
-    }
-
-    invariant items.sum(item => item.line.source.word_count())
-      == assignments[..at].sum(other => other.job.word_count())
-    invariant every i, item in items { item.number == i + 1 }
-
-    add_items(saved, it.job, edit items)
-  }
+  for it in assignments { add_items(saved, it.job, edit items) }
 
   items
 }

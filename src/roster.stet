@@ -36,22 +36,15 @@ pub fn Roster.languages(self) -> List<Text> {
   }
 
   var languages = List<Text>()
-  for translator in @translators {
-    invariant every known in languages {
-      any other in @translators {
-        any it in other.languages { it == known }
+  for at, translator in @translators {
+    // The proof is slow without this.
+    invariant every language: Text {
+      languages.has(language) == any i in 0..at {
+        any it in @translators[i].languages { it == language }
       }
     }
 
-    for language in translator.languages {
-      invariant every known in languages {
-        any other in @translators {
-          any it in other.languages { it == known }
-        }
-      }
-
-      languages.push_unique(language)
-    }
+    for language in translator.languages { languages.push_unique(language) }
   }
 
   languages

@@ -209,8 +209,6 @@ pub fn State.place(edit self, id: Str, order: Order, quiet_since: Moment) -> Boo
 
   if not is_current { return false }
   for item in order.open_items {
-    invariant keeps_work(old self, self)
-
     @edit_entry(item.line.source, entry => entry.mark_ordered(order.language))
   }
 
