@@ -30,7 +30,11 @@ pub data Desk { translator: Translator, room: Size, working_on: Set<(Text, Text)
 pub data Assignment { turn: Size, desk: Size, job: Job, words: Size }
 
 // A job that's in no list has only lines that are ordered with other conversations.
-pub data Plan { assignments: List<Assignment>, waiting: List<Assignment>, too_large: List<Job> }
+pub data Plan {
+  assignments: List<Assignment>,
+  waiting: ProofOnly<List<Assignment>>,
+  too_large: List<Job>,
+}
 
 fn Desk.could_ever_take(self, language: Str, words: Size) -> Bool {
   claim result
@@ -222,7 +226,8 @@ pub fn plan(jobs: [Job], desks: [Desk]) -> Plan {
   claim every it in result.waiting { is_busy(desks, it.desk, result.assignments) }
   claim are_not_overtaken(result.waiting, result.assignments)
 
-  var assignments = List<Assignment>(), waiting = List<Assignment>(), too_large = List<Job>()
+  var assignments = List<Assignment>(), too_large = List<Job>()
+  spec var waiting: List<Assignment> = []
   var rooms: List<Size> = desks.map(desk => desk.room), taken = Set<(Text, Source)>()
   for turn, wanted in jobs {
     invariant every at in 0..desks.size {
@@ -269,11 +274,11 @@ pub fn plan(jobs: [Job], desks: [Desk]) -> Plan {
       assignments.push(Assignment { turn, desk, job, words })
     } else {
       rooms[desk] = 0  // Keep the room for this job, or smaller ones could overtake it forever.
-      waiting.push(Assignment { turn, desk, job, words })
+      spec waiting += [Assignment { turn, desk, job, words }]
     }
   }
 
-  Plan { assignments, waiting, too_large }
+  Plan { assignments, waiting: proof_only(waiting), too_large }
 }
 
 fn Job.add_sources_to(self, edit taken: Set<(Text, Source)>) {

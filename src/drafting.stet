@@ -112,10 +112,10 @@ pub fn draft_batch(saved: State, team: Roster, quiet_since: Moment, turnaround: 
   open_orders = saved.orders.all().values()
   desks = team.translators.map(translator => backlog.desk_of(open_orders, translator))
   languages = team.languages()
-  jobs = backlog.settled_jobs(saved, languages, quiet_since)
-  plan = batching.plan(jobs, desks)
+  plan = batching.plan(backlog.settled_jobs(saved, languages, quiet_since), desks)
   drafted = packing.pack(saved, plan.assignments, team, languages, turnaround)
 
+  spec jobs = backlog.settled_jobs(saved, languages, quiet_since)
   prove every order in drafted {
     every it in plan.assignments {
       if has_job(order, it.job) { is_together(saved, it.job.conversation, order, drafted) }
