@@ -51,6 +51,9 @@ current translation.
 The worker looks for edits every two seconds, and withdraws a translation when it sees one. It can't
 while it's stopped, so a game build should compare each `source` with its own text.
 
+An edit that keeps a file's size and modified time is seen too, if the disk records when a file last
+changed (its ctime). FAT disks and some network mounts don't.
+
 ## The portal
 
 Each call has PORTAL_TOKEN as its bearer token. ORDER is PORTAL_URL/translators/NAME/orders/ID.
@@ -73,26 +76,46 @@ An order shows each of its conversations whole. Only the lines with an `item` ar
 
 ## What's proved, and what's tested
 
-**Proved:**
+**Proved, about translations:**
 - The file that's written for a conversation gives a line a translation exactly if its entry in the
   memory has one in that language, for the same text, speaker and context, that passes the checks.
-  Noticing edits, looking up the entry and matching a delivery to its line are only tested.
-- A translation passes the checks exactly if it has each placeholder as often as its source does,
-  fits the line's limit and isn't blank. Finding a text's placeholders, and telling that it's
-  blank, are only tested.
+  Noticing edits, reading the writers' files and rewriting a file when it's due are only tested.
+- A translation passes the checks exactly if it has each placeholder, and each kind of brace, as
+  often as its source does, fits the line's limit and isn't blank. That includes finding the
+  placeholders. Counting characters, and telling that a text is blank, are only tested.
+- A delivery is only ever filed under the source of the item that it names, in its order's language.
+  That the portal is shown each item under that number is only tested.
+- No change to the saved data loses a translation.
 - A line needs an order exactly if it isn't on order and has no such translation. No delivery, good
-  or bad, makes the line that it's checked against need a second order, and an entry never drops a
-  translation. Raising or removing a line's limit never makes it need an order.
+  or bad, makes the line that it's checked against need a second order. Raising or removing a line's
+  limit never makes it need an order.
 - A delivery's limit is the tightest of those that count: the current ones of the lines that have
-  its source, and the ones at the time of the order of those that have lost it since. Finding those
-  lines, and passing that limit to the checks, are only tested.
-- A batch's plan gives nobody more words than they have room for, or a language that they don't
-  offer. Counting words, working out the room, turning the plan into orders, and that work is handed
-  out at all are only tested.
+  its source, and the ones at the time of the order of those that have lost it since. Every line
+  that has the source is found. Keeping the limits with the order, and passing the tightest to the
+  checks, are only tested.
 
-**Checked at every save:** a new order has only lines that needed one, and no translation is lost.
+**Proved, about the orders that a batch drafts from the saved data:**
+- They have only lines that need an order, from conversations with no recorded edit after the
+  cutoff, which is `--settle` before the last scan. An order is dropped if such an edit is recorded
+  before it's saved. That edits and scans are given the right times is only tested.
+- An order that has one line of a conversation has all that it needs in that language, but for lines
+  that are ordered with other conversations.
+- Whoever is given words stays within their capacity, counting their open orders, and offers the
+  language. Splitting a text into words is only tested.
+- A settled line that needs an order gets one, unless its conversation is too large for everyone,
+  or someone who offers the language has words on order.
+- The plan that they're made from has no source twice in a language. It gives a conversation to
+  someone who's working on it, if they could ever take it. It has one wait only if all who may have
+  it lack the room or are keeping it for an earlier one, and then lets no later one take the room
+  that it's waiting for. That the conversation which settled first comes first is only tested.
 
-**Only tested:** settling, keeping conversations together, hints, reminders and cancellations, that
-a delivery waits while its limit can't be read, and that nothing is billed twice through kills,
-power cuts, disk faults and lost replies. test/large.py puts 10,000 lines in four languages through
-the built program.
+The proofs take Stet's store on trust, and cover the calls that return.
+
+**Checked at every save:** a new order has only lines that needed one, and no source twice. A saved
+order's translator, language, document and lines never change, though items are closed.
+
+**Only tested:** hints, reminders, rejections and cancellations, that a delivery waits while its
+limit can't be read, and that nothing is billed twice through kills, power cuts, disk faults and
+lost replies. src/studio.tests holds the whole worker to its rules through drawn histories of texts,
+speakers, contexts, limits, broken files, faulty deliveries, cancellations and power cuts.
+test/large.py puts 10,000 lines in four languages through the built program.
