@@ -889,6 +889,17 @@ test "a broken file holds up only a rejection for its limit, and only until it's
   })
 }
 
+test "a broken file holds up no rejection for a limit that another line still has" with scenarios {
+  in_studio(() => {
+    write_limited("inn", 4)
+    _ = start_with_limit(4)
+    write_file("dialogue/inn.json", "")
+    wait(3s)
+    hand_in("Kaufen")
+    expect Peers.sent_back == [rejection(1, "it has 6 characters, but the limit is 4")]
+  })
+}
+
 test "a delivery that waits for a broken file outlasts its order's cancellation" with scenarios {
   in_studio(() => {
     write_lines("gate", ["Hej"])

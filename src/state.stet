@@ -184,7 +184,8 @@ pub fn State.limits_of(self, source: Source) -> Limits {
 
 // A file that can't be read may have had its limit lifted, as well as a typo put in.
 fn State.is_limit_in_doubt(self, item: Item, limit: Int) -> Bool {
-  item.limits_when_ordered().any(((name, _), ordered) => {
+  is_current = @limits_of(item.line.source).any((_, current) => current == limit)
+  not is_current and item.limits_when_ordered().any(((name, _), ordered) => {
     ordered == limit and @conversations.read(name, it => it.is_unreadable) == true
   })
 }
