@@ -917,3 +917,17 @@ test "a delivery that waits for a broken file outlasts its order's cancellation"
     expect worker.stderr().count("canceled by the portal") == 2  // Once for each language.
   })
 }
+
+test "a typo in the file doesn't hide a limit that was lowered" with scenarios {
+  in_studio(() => {
+    _ = start_with_limit(none)
+    write_limited("shop", 4)
+    write_file("dialogue/shop.json", `{"lines": [`)
+    wait(3s)
+    hand_in("Kaufen")
+    write_limited("shop", 4)
+    wait(a_while)
+    expect Peers.billed_in("de") == ["Köp"]
+    expect Peers.sent_back == [rejection(1, "it has 6 characters, but the limit is 4")]
+  })
+}
