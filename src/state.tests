@@ -194,3 +194,34 @@ test "after any edits, a delivery is held to just the limits that count" (
     }
   }
 }
+
+test "a typo may put off a delivery's verdict, but never changes it" (
+  first_limit: SmallLimit?,
+  edits: [(Place, Slot, Wording); 4],
+  broken: [Place; 2],
+) {
+  var game = Game(), saved = State.new()
+  game[(:shop, :top)] = :buy(first_limit)
+  when_ordered = copy game
+  saved.write_game(game)
+  expect saved.place("first", saved.next_orders()[0], at_minute(0))
+  for (place, slot, wording) in edits { game[(place, slot)] = wording }
+  saved.write_game(game)
+  for place in broken {
+    if not saved.has_recorded(place.name, none) {
+      saved.record_edit(place.name, none, at_minute(0))
+    }
+  }
+
+  for length in 1..=6 {
+    var tried = copy saved
+    receipt = tried.deliver("x".repeat(length))
+    if limits_that_count(when_ordered, game).any(limit => length > limit) {
+      expect receipt.accepted == 0
+    } else if first_limit is some(ordered) and length > ordered {
+      expect receipt.rejections.is_empty()
+    } else {
+      expect receipt.accepted == 1
+    }
+  }
+}
