@@ -58,8 +58,9 @@
 - If a conversation's file is removed or can't be read, its published files are removed. An unknown
   field or a repeated id makes a file unreadable. Its translations come back free once it's mended.
   Meanwhile, a delivery that's too long for a limit ordered for that file isn't sent back yet,
-  unless another line with its source has that limit now. Its line stays on order until then, even
-  if the order is canceled.
+  unless another line with its source has that limit now. One that's too long for a limit that the
+  file had when it was last read isn't accepted yet. Either line stays on order until the file is
+  mended or removed, even if the order is canceled.
 - If an edit can't be saved, its conversation's published files are removed until the next start.
 - While the dialogue folder can't be listed, no order is made, and published files stay as they are.
   An order with a new delivery waits then, as it does after a start until the edits have been read.

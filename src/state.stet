@@ -2,17 +2,28 @@
 import server/rules
 import server/saved_state
 import server/store
+import ./checks
 import ./dialogue { Line, Source }
 import ./limits { Limits }
 import ./memory { Entry }
 import ./orders { Delivery, Item, Order, OrderKey, Rejection }
 
 // A conversation as its file was last read. One whose file couldn't be read has no lines.
-pub data Conversation { lines: List<Line>, changed_at: Moment, is_unreadable: Bool = false }
+pub data Conversation {
+  lines: List<Line>,
+  changed_at: Moment,
+  is_unreadable: Bool = false,
+
+  // While it's unreadable, the lines that it had before, which mending it is likely to bring back.
+  hidden_lines: List<Line> = [],
+}
 
 pub fn Conversation.has_settled(self, quiet_since: Moment) -> Bool { @changed_at <= quiet_since }
 
-pub data ConversationIndexes { source: store.Index<memory.Key> }
+pub data ConversationIndexes {
+  source: store.Index<memory.Key>,
+  hidden_source: store.Index<memory.Key>,
+}
 
 pub ConversationIndexes is store.Indexes<Text, Conversation> {
   fn add_keys(edit self, _name: Text, conversation: Conversation) {
@@ -23,6 +34,7 @@ pub ConversationIndexes is store.Indexes<Text, Conversation> {
     }
 
     for line in conversation.lines { @source.add(memory.key(line.source)) }
+    for line in conversation.hidden_lines { @hidden_source.add(memory.key(line.source)) }
   }
 }
 
@@ -109,10 +121,16 @@ pub fn State.record_edit(edit self, name: Str, found: List<Line>?, now: Moment) 
     and it.lines == (found else [])
     and it.changed_at == now
 
+  if found is some(lines) {
+    return @conversations.put(name, Conversation { lines, changed_at: now })
+  }
+
+  hidden_lines = @conversations.read(name, it => it.lines + it.hidden_lines) else []
   @conversations.put(name, Conversation {
-    lines: found else [],
+    lines: [],
     changed_at: now,
-    is_unreadable: found is none,
+    is_unreadable: true,
+    hidden_lines,
   })
 }
 
@@ -188,6 +206,21 @@ fn State.is_limit_in_doubt(self, item: Item, limit: Int) -> Bool {
   not is_current and item.limits_when_ordered().any(((name, _), ordered) => {
     ordered == limit and @conversations.read(name, it => it.is_unreadable) == true
   })
+}
+
+// Accepting such a translation would have its source ordered again once the file is mended.
+fn State.is_unfit_for_a_hidden_line(self, source: Source, translation: Str) -> Bool {
+  unreadable = @conversations.all_with_key(it => it.hidden_source, memory.key(source)).values()
+  unreadable.any(it => it.hidden_lines.any(line => {
+    line.source == source and not checks.faults(line, translation).is_empty()
+  }))
+}
+
+// Returns whether the verdict depends on a file that can't be read.
+fn State.is_verdict_in_doubt(self, item: Item, line: Line, translation: Str) -> Bool {
+  faults = checks.faults(line, translation)
+  if faults.is_empty() { return @is_unfit_for_a_hidden_line(line.source, translation) }
+  faults.any(it => it is :too_long(_, limit) and @is_limit_in_doubt(item, limit))
 }
 
 // Returns false, and orders nothing, if a conversation has changed since the order was drafted.
@@ -274,14 +307,14 @@ pub fn State.receive(edit self, key: OrderKey, deliveries: [Delivery]) -> Receip
 
     max_length = limits.for_delivery(item.limits_when_ordered(), @limits_of(item.line.source))
     line = Line { ..item.line, max_length }
-    faults = @edit_entry(line.source, entry => entry.receive(line, order.language, delivery.text))
 
     // The delivery stays new, so it's checked again in each round until the file is mended.
-    if faults.any(it => it is :too_long(_, limit) and @is_limit_in_doubt(item, limit)) {
+    if @is_verdict_in_doubt(item, line, delivery.text) {
       receipt.undecided.add(item.number)
       continue
     }
 
+    faults = @edit_entry(line.source, entry => entry.receive(line, order.language, delivery.text))
     if not faults.is_empty() {
       reasons = faults.map(fault => fault.reason())
       receipt.rejections.push(Rejection { item: item.number, attempt: delivery.attempt, reasons })
