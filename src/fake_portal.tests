@@ -3,7 +3,7 @@ import json { Json }
 import server/scenarios { FakeResponse, PeerRequest, Peers }
 import ./dialogue { MaxLength, Source }
 import ./orders { Delivery, Rejection }
-import ./portal { OrderDocument, OrderStatus, ScriptLine }
+import ./portal { OrderDocument, ScriptLine }
 
 // Every translator's, in these tests.
 const capacity = 10
@@ -16,6 +16,7 @@ pub data TakenOrder {
   rejected: List<Delivery> = [],
   canceled: Bool = false,
   is_unavailable: Bool = false,
+  garbled: List<Text> = [],  // JSON that's listed before the deliveries, but isn't one.
 }
 
 pub data Bill { order: Text, item: Int, language: Text, source: Source }
@@ -39,9 +40,17 @@ pub FakePortal is Peers {
         FakeResponse {}
       }
       ["GET", "translators", _, "orders", id] => {
-        TakenOrder { deliveries, canceled, is_unavailable, .. } = @orders[id]
+        TakenOrder { deliveries, canceled, is_unavailable, garbled, .. } = @orders[id]
         if is_unavailable { return FakeResponse { status: 404 } }
-        FakeResponse { body: json.encode(OrderStatus { deliveries, canceled }) }
+        listed = garbled + deliveries.map(it => {
+          json.object()
+            .put("item", it.item)
+            .put("attempt", it.attempt)
+            .put("text", it.text)
+            .finish()
+        })
+
+        FakeResponse { body: "\{\"deliveries\": [{listed.join(",")}], \"canceled\": {canceled}}" }
       }
       ["POST", "translators", _, "orders", id, "rejections"] => {
         sent = json.try_decode<SentBack>(request.body) else panic("those aren't rejections")
@@ -140,6 +149,10 @@ pub fn FakePortal.deliver(edit self, language: Str, text: Str, translation: Str)
 // From now on, the portal can't show the orders that it has taken so far.
 pub fn FakePortal.mislay_orders(edit self) {
   for _, edit order in @orders { order.is_unavailable = true }
+}
+
+pub fn FakePortal.list_garbled(edit self, entry: Str) {
+  for _, edit order in @orders { order.garbled.push(entry) }
 }
 
 // What's still to be delivered isn't billed.

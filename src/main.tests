@@ -229,6 +229,16 @@ test "a good line is published, and a faulty one is sent back until it's mended"
   })
 }
 
+test "a delivery with no text holds up neither its own line nor another" with scenarios {
+  in_studio(() => {
+    _ = start_with_order(["Hej", "Halt"])
+    Peers.list_garbled(`{"item": 1, "attempt": 1, "text": null}`)
+    Peers.deliver_all()
+    wait(a_moment)
+    expect published("de", "gate") == "de:Hej / de:Halt"
+  })
+}
+
 test "an edit withdraws a translation, and editing back restores it for free" with scenarios {
   in_studio(() => {
     delivered = each("before the edit", "after the edit", "after the edit back")
