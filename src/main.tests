@@ -239,6 +239,30 @@ test "a delivery with no text holds up neither its own line nor another" with sc
   })
 }
 
+test "whatever else is listed, an order is still collected, chased and canceled" with scenarios {
+  in_studio(() => {
+    (right, wrong) = each(
+      (`"item": 1,`, ""),
+      (`"item": 1`, `"item": "1"`),
+      (`"attempt": 9`, `"attempt": 0`),
+      (`"attempt": 9`, `"attempt": 1e99`),
+      (`"Hallo"`, `["Hallo"]`),
+      (`{"item": 1, "attempt": 9, "text": "Hallo"}`, "null"),
+    )
+
+    worker = start_with_order(["Hej", "Halt"])
+    Peers.list_garbled(`{"item": 1, "attempt": 9, "text": "Hallo"}`.replace(right, wrong))
+    Peers.deliver("de", "Halt", "Stopp")
+    wait(2m)
+    expect published("de", "gate") == "- / Stopp" and Peers.reminders.has("anna #1: 1 open")
+    expect worker.stderr().count("deliveries[0] is ignored: ") == 2  // Once for each language.
+
+    Peers.cancel_all()
+    wait(a_while)
+    expect Peers.billed_in("de") == ["Halt", "Hej"]
+  })
+}
+
 test "an edit withdraws a translation, and editing back restores it for free" with scenarios {
   in_studio(() => {
     delivered = each("before the edit", "after the edit", "after the edit back")
