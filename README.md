@@ -66,6 +66,8 @@ Each call has PORTAL_TOKEN as its bearer token. ORDER is PORTAL_URL/translators/
 | `POST ORDER/rejections` | Sends `{"rejections": [{"item": 1, "attempt": 1, "reasons": ["…"]}]}`. The translator then delivers a higher attempt |
 | `PUT ORDER/reminders/N` | Sends `{"due": "2027-01-10T09:00:00Z", "items": [1]}` |
 
+Attempts count from 1. A delivery that isn't of that form is logged and ignored.
+
 An order shows each of its conversations whole. Only the lines with an `item` are to be translated.
 
     {"language": "de", "words": 2, "turnaround_seconds": 172800, "conversations": [

@@ -5,7 +5,7 @@
 import tasks
 import ./alerts
 import ./orders { Delivery, Order, OrderKey, Rejection }
-import ./portal { Portal }
+import ./portal { OrderStatus, Portal }
 import ./progress { Progress }
 import ./state { Receipt, database }
 import ./timing { Timing }
@@ -36,6 +36,11 @@ fn attend(agency: Portal, key: OrderKey, times: Timing) {
   }
 
   status = agency.status(key)
+  follow_up(agency, key, order, status, times)
+  if status.problem is some(message) { fail portal.Trouble { message, is_refusal: false } }
+}
+
+fn follow_up(agency: Portal, key: OrderKey, order: Order, status: OrderStatus, times: Timing) {
   var receipt = Receipt {}
   if not order.new_deliveries(status.deliveries).is_empty() {
     // A limit may have changed while the worker was stopped, or the writers' folder out of reach.

@@ -1,4 +1,5 @@
 // An order, from when it's made until its last line has come back.
+import json { Json }
 import ./dialogue { Line }
 import ./limits { Limits }
 
@@ -26,7 +27,7 @@ pub fn Item.limits_when_ordered(self) -> Limits {
 // Translators number their tries at each item, which tells a new one from one that's been seen.
 pub type Attempt = Int where it >= 1
 
-pub data Delivery { item: Int, attempt: Attempt, text: Text }
+pub data Delivery is Json { item: Int, attempt: Attempt, text: Text }
 pub data Rejection { item: Int, attempt: Attempt, reasons: List<Text> }
 
 // An order is saved with its document before it's sent, so that every try sends the same one.

@@ -27,7 +27,10 @@ pub data OrderDocument is Json {
   conversations: List<Script>,
 }
 
-pub data OrderStatus is Json { deliveries: List<Delivery>, canceled: Bool = false }
+// `problem` says what's wrong with the last delivery that couldn't be read.
+pub data OrderStatus { deliveries: List<Delivery> = [], canceled: Bool, problem: Text? = none }
+
+data ListedStatus is Json { deliveries: List<json.RawJson>, canceled: Bool = false }
 data Rejections is Json { rejections: List<Rejection> }
 data Overdue is Json { due: Moment, items: List<Int> }
 
@@ -57,8 +60,20 @@ pub fn Portal.send_order(self, key: OrderKey, document: Str) {
   @write("PUT", address(key), document)
 }
 
+// A malformed delivery is listed for as long as its order lasts, so it mustn't hide the others.
 pub fn Portal.status(self, key: OrderKey) -> OrderStatus {
-  @api.get_json<OrderStatus>(address(key)) catch e { fail trouble(e) }
+  listed = @api.get_json<ListedStatus>(address(key)) catch e { fail trouble(e) }
+  var status = OrderStatus { canceled: listed.canceled }
+  for at, entry in listed.deliveries {
+    delivery = entry.decode<Delivery>() catch e {
+      status.problem = "deliveries[{at}] is ignored: {e}"
+      continue
+    }
+
+    status.deliveries.push(delivery)
+  }
+
+  status
 }
 
 pub fn Portal.send_back(self, key: OrderKey, rejections: [Rejection]) {
