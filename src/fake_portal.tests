@@ -28,6 +28,7 @@ pub shared type FakePortal {
   pub billed: List<Bill> = [],
   pub sent_back: List<Text> = [],
   pub reminders: List<Text> = [],
+  pub takes_rejections: Bool = true,
 }
 
 pub FakePortal is Peers {
@@ -53,6 +54,7 @@ pub FakePortal is Peers {
         FakeResponse { body: "\{\"deliveries\": [{listed.join(",")}], \"canceled\": {canceled}}" }
       }
       ["POST", "translators", _, "orders", id, "rejections"] => {
+        if not @takes_rejections { return FakeResponse { status: 400 } }
         sent = json.try_decode<SentBack>(request.body) else panic("those aren't rejections")
         edit order = @orders[id]
         order.rejected += order.deliveries.filter(delivery => {
@@ -150,6 +152,8 @@ pub fn FakePortal.deliver(edit self, language: Str, text: Str, translation: Str)
 pub fn FakePortal.mislay_orders(edit self) {
   for _, edit order in @orders { order.is_unavailable = true }
 }
+
+pub fn FakePortal.refuse_rejections(edit self) { @takes_rejections = false }
 
 pub fn FakePortal.list_garbled(edit self, entry: Str) {
   for _, edit order in @orders { order.garbled.push(entry) }

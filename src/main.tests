@@ -965,3 +965,26 @@ test "a typo in the file doesn't hide a limit that was lowered" with scenarios {
     expect Peers.sent_back == [rejection(1, "it has 6 characters, but the limit is 4")]
   })
 }
+
+fn reminders_to_anna() -> List<Text> { Peers.reminders.filter(it => it.starts_with("anna")) }
+
+test "an overdue order is chased even if a line of it can't be sent back" with scenarios {
+  in_studio(() => {
+    _ = start_with_order(["Hej", "Halt"])
+    Peers.refuse_rejections()
+    hand_in("", "Hej")
+    wait(2m)
+    expect reminders_to_anna() == ["anna #1: 1 open"]
+  })
+}
+
+test "a translator isn't chased for a delivery that waits for a broken file" with scenarios {
+  in_studio(() => {
+    _ = start_with_limit(4)
+    write_file("dialogue/shop.json", "")
+    wait(3s)
+    hand_in("Kaufen")
+    wait(2m)
+    expect reminders_to_anna().is_empty()
+  })
+}
