@@ -988,3 +988,29 @@ test "a translator isn't chased for a delivery that waits for a broken file" wit
     expect reminders_to_anna().is_empty()
   })
 }
+
+type Holdup = broken_file | folder_out_of_reach | rejections_refused
+
+test "whatever holds up a delivery, a translator is chased for just what they owe" with scenarios {
+  set_time_limit(120s)
+  in_studio(() => {
+    holdup: Holdup? = if each(true, false) { each(Holdup.all) } else { none }
+    has_delivered_all = each(true, false)
+    write_lines("gate", ["Hej"])
+    _ = start_with_limit(4)
+    match holdup {
+      some(:broken_file) => write_file("dialogue/shop.json", "")
+      some(:folder_out_of_reach) => deny(["dialogue"])
+      some(:rejections_refused) => Peers.refuse_rejections()
+      none => {}
+    }
+
+    wait(3s)
+    if has_delivered_all { Peers.deliver("de", "Hej", "Hallo") }
+    hand_in("Kaufen")
+    wait(2m)
+    expect Peers.sent_back.size == Int(holdup is none)
+    owed = Int(not has_delivered_all) + Peers.sent_back.size
+    expect reminders_to_anna().join(", ") == if owed == 0 { "" } else { "anna #1: {owed} open" }
+  })
+}
