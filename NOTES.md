@@ -33,6 +33,8 @@
 - A line is ordered again in two cases: the portal canceled or refused its order, or it now has a
   limit that none of its translations fits.
 - Settling and reminders go by the machine's clock. Setting it back delays them by as much.
+- A reminder names the items that haven't been delivered, or have been sent back. None is sent if
+  there are none, or while the portal can't show the order.
 - An overdue order is never moved to someone else, since both might charge. Cancel it in the portal.
 - An order is final once it's saved, even if its lines are edited before the portal can be reached.
   A good translation of outdated text is kept, and a faulty one is still sent back.

@@ -36,11 +36,17 @@ fn attend(agency: Portal, key: OrderKey, times: Timing) {
   }
 
   status = agency.status(key)
-  follow_up(agency, key, order, status, times)
-  if status.problem is some(message) { fail portal.Trouble { message, is_refusal: false } }
+  var problem = status.problem
+  _ = answer(agency, key, order, status, times) catch portal.Trouble { message, .. } {
+    problem = message
+  }
+
+  if not status.canceled { chase(agency, key, status.deliveries, times.remind_every) }
+  if problem is some(message) { fail portal.Trouble { message, is_refusal: false } }
 }
 
-fn follow_up(agency: Portal, key: OrderKey, order: Order, status: OrderStatus, times: Timing) {
+// Acts on the order's new deliveries, and on its cancellation.
+fn answer(agency: Portal, key: OrderKey, order: Order, status: OrderStatus, times: Timing) {
   var receipt = Receipt {}
   if not order.new_deliveries(status.deliveries).is_empty() {
     // A limit may have changed while the worker was stopped, or the writers' folder out of reach.
@@ -52,7 +58,6 @@ fn follow_up(agency: Portal, key: OrderKey, order: Order, status: OrderStatus, t
   if status.canceled { return release(key, "canceled", kept: receipt.undecided) }
 
   send_back(agency, key, receipt.rejections)
-  chase(agency, key, times.remind_every)
 }
 
 // The translator's time starts once the portal has the order.
@@ -84,10 +89,13 @@ fn send_back(agency: Portal, key: OrderKey, rejections: [Rejection]) {
   alerts.note("{subject(key)}: {rejections.size} sent back")
 }
 
-fn chase(agency: Portal, key: OrderKey, interval: Duration) {
+fn chase(agency: Portal, key: OrderKey, deliveries: [Delivery], interval: Duration) {
   order = database.state().orders.get(key) else return  // It may have just been finished.
   reminder = order.reminder_to_send(Clock.now()) else return
-  agency.remind(key, reminder, order.open_items)
+  owed = order.owed_items(deliveries)
+  if owed.is_empty() { return }
+
+  agency.remind(key, reminder, owed)
   state.change(
     (saved, tx) => saved.edit_order(key, it => it.mark_reminded(reminder, tx.now + interval))
   )

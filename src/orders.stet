@@ -98,6 +98,12 @@ pub fn Order.new_deliveries(self, deliveries: [Delivery]) -> List<(Item, Deliver
   })
 }
 
+// An item with a new delivery is waiting for the studio, and not for the translator.
+pub fn Order.owed_items(self, deliveries: [Delivery]) -> List<Item> {
+  delivered = Set.of(@new_deliveries(deliveries).map(((item, _)) => item.number))
+  @open_items.filter(item => not delivered.has(item.number))
+}
+
 pub fn Order.mark_sent_back(edit self, rejections: [Rejection]) {
   attempts = Map.of(rejections, it => (it.item, it.attempt))
   for edit item in @open_items {

@@ -80,7 +80,7 @@ pub fn Portal.send_back(self, key: OrderKey, rejections: [Rejection]) {
   @write("POST", "{address(key)}/rejections", json.encode(Rejections { rejections }))
 }
 
-pub fn Portal.remind(self, key: OrderKey, reminder: Reminder, open_items: [Item]) {
-  overdue = Overdue { due: reminder.due, items: open_items.map(item => item.number) }
+pub fn Portal.remind(self, key: OrderKey, reminder: Reminder, owed: [Item]) {
+  overdue = Overdue { due: reminder.due, items: owed.map(item => item.number) }
   @write("PUT", "{address(key)}/reminders/{reminder.number}", json.encode(overdue))
 }
