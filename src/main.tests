@@ -717,6 +717,30 @@ test "an edit withdraws a translation even if there's no room to record it" with
   })
 }
 
+// Starts the worker, and lets it publish "Hej" in each of these conversations.
+fn start_with_translations(names: [Text]) -> HostProcess {
+  for name in names { write_lines(name, ["Hej"]) }
+  worker = start_worker()
+  wait(a_while)
+  Peers.deliver_all()
+  wait(a_moment)
+  for name in names { expect published("de", name) == "de:Hej" }
+  worker
+}
+
+// More conversations than the watcher refreshes at once.
+fn many_names() -> List<Text> { List.filled_by(40, number => "{number}") }
+
+test "on a full disk, an edit to many conversations withdraws them all" with scenarios {
+  in_studio(() => {
+    _ = start_with_translations(many_names())
+    for name in many_names() { write_lines(name, ["Nej"]) }
+    set_disk_fault(:full)
+    wait(a_moment)
+    for name in many_names() { expect published("de", name) is none }
+  })
+}
+
 // Saves a conversation of one line, and gives a running worker time to see it.
 fn write_limited(name: Str, max_length: MaxLength?, text: Str = "Köp") {
   var line = json.object().put("id", "0").put("speaker", "Liv").put("text", text)
