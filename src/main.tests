@@ -741,6 +741,29 @@ test "on a full disk, an edit to many conversations withdraws them all" with sce
   })
 }
 
+test "however a save fails, just the edited conversations are withdrawn" with scenarios {
+  set_time_limit(120s)
+  in_studio(() => {
+    change = each("reworded", "removed", "broken")
+    worker = start_with_translations(many_names() + ["gate"])
+    for name in many_names() {
+      match change {
+        "reworded" => write_lines(name, ["Nej"])
+        "removed" => remove_file("dialogue/{name}.json")
+        else => write_file("dialogue/{name}.json", "")
+      }
+    }
+
+    set_disk_fault(each(:full, :error))
+    wait(a_moment)
+    expect worker.exit_code() == 1
+    for language in ["de", "fr"] {
+      for name in many_names() { expect published(language, name) is none }
+      expect published(language, "gate") == "{language}:Hej"
+    }
+  })
+}
+
 // Saves a conversation of one line, and gives a running worker time to see it.
 fn write_limited(name: Str, max_length: MaxLength?, text: Str = "Köp") {
   var line = json.object().put("id", "0").put("speaker", "Liv").put("text", text)
