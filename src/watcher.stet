@@ -1,4 +1,5 @@
 // The task that follows the writers' edits, and keeps the published files in step with them.
+import error
 import file_details
 import io
 import system { FileTime }
@@ -22,6 +23,8 @@ data Stamp { device: Int, inode: Int, size: Int, modified: FileTime, changed: Fi
 // A Stamp misses a second edit within one tick of the disk's clock. So it only stands for a file's
 // contents once two scans have read the file with that Stamp.
 data Sighting { stamp: Stamp, is_confirmed: Bool }
+
+type Outcome = visited(Text, Sighting?) | unsaved(error.Error)
 
 pub data Folders { dialogue: Path, published: Path }
 
@@ -49,12 +52,20 @@ fn scan(folders: Folders, seen: Map<Text, Sighting>) -> Map<Text, Sighting> {
     if file.strip_suffix(".json") is some(name) and not file.starts_with(".") { names.add(name) }
   }
 
-  sightings = tasks.map(names.keys(), max_tasks: refreshes_at_once, name => {
-    visit(folders, name, seen.get(name)).map(sighting => (copy name, sighting))
+  // A failed save stops the worker, but only once every edited conversation has been withdrawn.
+  outcomes = tasks.map(names.keys(), max_tasks: refreshes_at_once, name => {
+    sighting = visit(folders, name, seen.get(name)) catch e { return Outcome.unsaved(e) }
+    Outcome.visited(name, sighting)
   })
 
+  var sightings = Map<Text, Sighting>()
+  for outcome in take outcomes {
+    if outcome is :unsaved(e) { fail e }
+    if outcome is :visited(name, some(sighting)) { sightings[name] = sighting }
+  }
+
   Progress.report_scan(started_at)
-  Map.of_pairs(sightings.filter_map(it => it))
+  sightings
 }
 
 fn visit(folders: Folders, name: Str, last: Sighting?) -> Sighting? {
