@@ -1061,3 +1061,17 @@ test "whatever holds up a delivery, a translator is chased for just what they ow
     expect reminders_to_anna().join(", ") == if owed == 0 { "" } else { "anna #1: {owed} open" }
   })
 }
+
+test "a power cut doesn't bring back a translation that was withdrawn" with scenarios {
+  in_studio(() => {
+    _ = start_with_translations(["gate"])
+    main_host().run_function(() => {
+      io.sync_tree(".") catch e { panic("{e}") }
+    })
+
+    write_lines("gate", ["Nej"])
+    wait(a_moment)
+    power_loss()
+    expect published("de", "gate") == "-" and published("fr", "gate") == "-"
+  })
+}
