@@ -29,6 +29,10 @@ type Outcome = visited(Text, Sighting?) | unsaved(error.Error)
 pub data Folders { dialogue: Path, published: Path }
 
 pub fn run(folders: Folders) {
+  // A power cut mustn't bring back a translation that has been withdrawn.
+  claim before io.save(_, _, is_durable) { is_durable }
+  claim before io.remove(_, is_durable) { is_durable }
+
   var seen = Map<Text, Sighting>()
   loop {
     for name in Progress.take_translated() { seen.swap_remove(name) }
