@@ -157,9 +157,8 @@ fn write_publication(folder: Path, name: Str, lines: [(Line, Entry)], language: 
   is_current = (io.read(file) == rendered.bytes) catch _ { false }
   if is_current { return }
 
-  // These files needn't be synced, since each start checks and mends them all.
   io.make_folders(folder, durable: false)
-  io.save(file, rendered, durable: false) catch e {
+  io.save(file, rendered) catch e {
     io.remove(file)  // On a full disk, no file is better than an outdated one.
     fail e
   }
