@@ -655,12 +655,10 @@ test "a removed conversation is withdrawn as soon as that's possible, even after
 
 test "a second edit within one tick of the disk's clock is seen" with scenarios {
   in_studio(() => {
-    path = "dialogue/gate.json"
     write_lines("gate", ["Hej"])
-    edited = (read_file(path) else panic("it was just written")).replace("Hej", "Nej")
     _ = start_worker()
     wait(1s)
-    main_host().edit_disk(disk => { disk.files[path] = edited.bytes })  // This keeps all its times.
+    replace_without_trace("dialogue/gate.json", "Hej", "Nej")
     wait(a_while)
     expect Peers.billed_in("de") == ["Nej"]
   })
@@ -1073,5 +1071,20 @@ test "a power cut doesn't bring back a translation that was withdrawn" with scen
     wait(a_moment)
     power_loss()
     expect published("de", "gate") == "-" and published("fr", "gate") == "-"
+  })
+}
+
+// Edits a file and keeps its size and all its times, as may happen on a disk that has no ctime.
+fn replace_without_trace(path: Str, text: Str, replacement: Str) {
+  edited = (read_file(path) else panic("the file exists")).replace(text, replacement)
+  main_host().edit_disk(disk => { disk.files[path] = edited.bytes })
+}
+
+test "an edit is seen within a minute, even if the disk shows no sign of it" with scenarios {
+  in_studio(() => {
+    _ = start_with_translations(["gate"])
+    replace_without_trace("dialogue/gate.json", "Hej", "Nej")
+    wait(1m)
+    expect published("de", "gate") == "-"
   })
 }
