@@ -1088,3 +1088,30 @@ test "an edit is seen within a minute, even if the disk shows no sign of it" wit
     expect published("de", "gate") == "-"
   })
 }
+
+type Mishap = source_edited | translation_edited | old_file_restored | file_removed
+
+test "whatever puts a published file out of step, it's right within a minute" (mishaps: [Mishap; 3])
+    with scenarios {
+  set_time_limit(120s)
+  in_studio(() => {
+    path = "out/de/gate.json"
+    _ = start_with_translations(["gate"])
+    first_file = read_file(path) else panic("it's published")
+    var text = "Hej", other_text = "Nej"
+    for mishap in mishaps {
+      match mishap {
+        :source_edited => {
+          replace_without_trace("dialogue/gate.json", text, other_text)
+          swap(edit text, edit other_text)
+        }
+        :translation_edited => replace_without_trace(path, "de:Hej", `{name}`)
+        :old_file_restored => write_file(path, first_file)
+        :file_removed => remove_file(path)
+      }
+
+      wait(1m)
+      expect published("de", "gate") == if text == "Hej" { "de:Hej" } else { "-" }
+    }
+  })
+}
