@@ -51,8 +51,8 @@ current translation.
 The worker looks for edits every two seconds, and withdraws a translation when it sees one. It can't
 while it's stopped, so a game build should compare each `source` with its own text.
 
-An edit that keeps a file's size and modified time is seen too, if the disk records when a file last
-changed (its ctime). FAT disks and some network mounts don't.
+Every file is also read again within a minute. That finds an edit that left the file's size and
+times as they were, and mends a published file that something else has changed or removed.
 
 ## The portal
 

@@ -13,6 +13,10 @@ import ./state { database }
 
 const scan_interval = 2s
 
+// A Stamp misses some edits on a disk with no ctime, and says nothing of the published files. So
+// it's only trusted for a time, which is drawn so that conversations don't all fall due together.
+fn time_to_trust() -> Duration { 30s + 1s * Random.below(25) }
+
 // Conversations that are refreshed together share their waits for the disk.
 const refreshes_at_once = 32
 
@@ -22,7 +26,7 @@ data Stamp { device: Int, inode: Int, size: Int, modified: FileTime, changed: Fi
 
 // A Stamp misses a second edit within one tick of the disk's clock. So it only stands for a file's
 // contents once two scans have read the file with that Stamp.
-data Sighting { stamp: Stamp, is_confirmed: Bool }
+data Sighting { stamp: Stamp, trusted_until: MonotonicTime }
 
 type Outcome = visited(Text, Sighting?) | unsaved(error.Error)
 
@@ -76,9 +80,10 @@ fn visit(folders: Folders, name: Str, last: Sighting?) -> Sighting? {
   // If the file can't be looked up, reading it will say why.
   stamp = stamp_of(folders.source_file(name)) catch _ { none }
   is_same = last?.stamp == stamp
-  if is_same and last?.is_confirmed == true { return last }
+  now = Clock.monotonic()
+  if is_same and last is some(it) and now < it.trusted_until { return last }
   if not refresh(folders, name) { return none }
-  Sighting { stamp: try stamp, is_confirmed: is_same }
+  Sighting { stamp: try stamp, trusted_until: if is_same { now + time_to_trust() } else { now } }
 }
 
 fn stamp_of(file: Path) -> Stamp? {
