@@ -664,6 +664,22 @@ test "a second edit within one tick of the disk's clock is seen" with scenarios 
   })
 }
 
+test "a file that couldn't be read is tried at each scan, though it hasn't changed" with scenarios {
+  in_studio(() => {
+    _ = start_with_translations(["gate"])
+    main_host().run_function(() => {
+      file_details.chmod("dialogue/gate.json", 0) catch e { panic("{e}") }
+    })
+
+    wait(a_moment)
+    expect published("de", "gate") is none
+
+    main_host().edit_disk(disk => { disk.ignores_modes = true })
+    wait(3s)
+    expect published("de", "gate") == "de:Hej"
+  })
+}
+
 test "a linked file's edits are seen, and a hidden file is ignored" with scenarios {
   in_studio(() => {
     write_lines(".draft", ["Hej"])
