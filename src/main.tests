@@ -3,8 +3,8 @@ import file_details
 import io
 import json
 import server/scenarios {
-  HostProcess, Peers, consistently, main_host, peer_address, power_loss, read_file, remove_file,
-  run_command, set_disk_fault, set_peer, start_command, wait, write_file,
+  HostProcess, Peers, consistently, main_host, move_clock, peer_address, power_loss, read_file,
+  remove_file, run_command, set_disk_fault, set_peer, start_command, wait, write_file,
 }
 import ./dialogue { MaxLength }
 import ./fake_portal { FakePortal }
@@ -1129,5 +1129,29 @@ test "whatever puts a published file out of step, it's right within a minute" (m
       wait(1m)
       expect published("de", "gate") == if text == "Hej" { "de:Hej" } else { "-" }
     }
+  })
+}
+
+test "setting the clock forward doesn't have a draft ordered" with scenarios {
+  in_studio(() => {
+    write_lines("gate", ["Utkast"])
+    _ = start_worker()
+    wait(3s)
+    move_clock(1h)
+    wait(12s)
+    write_lines("gate", ["Hej"])
+    wait(a_while)
+    expect Peers.billed_in("de") == ["Hej"]
+  })
+}
+
+test "setting the clock back a day doesn't hold a conversation for a day" with scenarios {
+  in_studio(() => {
+    write_lines("gate", ["Hej"])
+    _ = start_worker()
+    wait(3s)
+    move_clock(-24h)
+    wait(1m + a_while)
+    expect Peers.billed_in("de") == ["Hej"]
   })
 }
