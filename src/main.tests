@@ -1155,3 +1155,29 @@ test "setting the clock back a day doesn't hold a conversation for a day" with s
     expect Peers.billed_in("de") == ["Hej"]
   })
 }
+
+table Jump    | by: Duration {
+  far_back    | -24h
+  back        | -15s
+  still       | 0s
+  forward     | 15s
+  far_forward | 24h
+}
+
+test "however the clock is set, just the drafts that were left alone are ordered" (
+  drafts: [(Jump, Bool); 5],
+) with scenarios {
+  set_time_limit(120s)
+  in_studio(() => {
+    _ = start_worker()
+    var settled = List<Text>()
+    for number, (jump, is_left_alone) in drafts {
+      write_lines("gate", ["{number}"])
+      wait(3s)
+      move_clock(jump.by)
+      wait(if is_left_alone { 1m + a_while } else { 14s })
+      if is_left_alone { settled.push("{number}") }
+      expect Peers.billed_in("de") == settled
+    }
+  })
+}
