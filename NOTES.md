@@ -32,7 +32,8 @@
   waiting for the conversation to settle.
 - A line is ordered again in two cases: the portal canceled or refused its order, or it now has a
   limit that none of its translations fits.
-- Settling and reminders go by the machine's clock. Setting it back delays them by as much.
+- Setting the machine's clock while the worker runs never shortens a conversation's wait. Setting it
+  back may start the wait again. Due dates and reminders go by that clock.
 - A reminder names the items that haven't been delivered, or have been sent back. None is sent if
   there are none, or while the portal can't show the order.
 - An overdue order is never moved to someone else, since both might charge. Cancel it in the portal.

@@ -11,13 +11,12 @@ import ./timing { Timing }
 
 pub fn run(team: Roster, times: Timing) {
   claim before order_batch(_, quiet_since, _) {
-    last Progress.scanned_at returned scan and scan is some(at) and quiet_since == at - times.settle
+    last Progress.quiet_since(times.settle) returned cutoff and cutoff == quiet_since
   }
 
   while progress.wait_for_scan(forever) {
-    // Quiet time counts up to the last scan and not up to now, since a later edit isn't known yet.
-    if Progress.scanned_at() is some(scanned_at) {
-      order_batch(team, scanned_at - times.settle, times.turnaround)
+    if Progress.quiet_since(times.settle) is some(cutoff) {
+      order_batch(team, cutoff, times.turnaround)
     }
 
     if tasks.sleep(times.batch_every) is not :woke { return }

@@ -7,7 +7,7 @@ import tasks
 import ./alerts
 import ./dialogue { Line }
 import ./memory { Entry }
-import ./progress { Progress }
+import ./progress { Instant, Progress }
 import ./publication
 import ./state { database }
 
@@ -47,7 +47,7 @@ pub fn run(folders: Folders) {
 
 // Returns the files that have been dealt with. The next scan tries any other again.
 fn scan(folders: Folders, seen: Map<Text, Sighting>) -> Map<Text, Sighting> {
-  started_at = Clock.now()
+  started_at = Instant.now()
   files = io.list_names(folders.dialogue) catch e {
     alerts.raise("listing the dialogue", e.unquoted())
     Progress.report_scan(none)
@@ -104,18 +104,22 @@ fn refresh(folders: Folders, name: Str) -> Bool {
     found = read_lines(folders, name)
     if tasks.is_canceled() { return false }
 
+    // An edit is dated again if the clock has been set back past it, so that it can still settle.
+    now = Instant.now()
+    is_postdated = database.state().conversations.read(name, it => it.changed_at > now.date) == true
+    has_changed = not database.state().has_recorded(name, found)
+
     // If the file can't be read, no translation is known to be current, so all are withdrawn.
-    if database.state().has_recorded(name, found) {
-      return publish(folders, name) and found is not none
-    }
+    if not (has_changed or is_postdated) { return publish(folders, name) and found is not none }
 
     // The file may be edited again while this waits for the disk, so it's read once more.
-    state.change((saved, tx) => saved.record_edit(name, found, tx.now)) catch e {
+    Progress.report_edit(name, now)
+    state.change((saved, _) => saved.record_edit(name, found, now.date)) catch e {
       as_cleanup(() => withdraw(folders, name))
       fail e
     }
 
-    alerts.note("{name} has changed")
+    if has_changed { alerts.note("{name} has changed") }
   }
 }
 
