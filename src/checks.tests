@@ -31,6 +31,11 @@ test "every fault is reported" {
 expect faults(said("Hej"), `Hallo {name}`).map(fault => fault.reason())
   == [`it has more of {name} than the source`]
 
+test "a delivery with a great many placeholders is checked at once" {
+  pasted = List.filled_by(200_000, number => "\{{number}}").join("")
+  expect faults(said("Hej"), pasted).size == 200_000
+}
+
 table Piece | text: Str {
   open      | `{`
   close     | `}`
