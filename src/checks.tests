@@ -36,6 +36,12 @@ test "a delivery with a great many placeholders is checked at once" {
   expect faults(said("Hej"), pasted).size == 200_000
 }
 
+test "no long run of braces, in either text, makes the checks slow" {
+  long = each(`{`, `}`, `{a}`, `{{a}}`).repeat(200_000)
+  (source, translation) = each((long[..], "Hallo"), ("Hej", long[..]), (long[..], long[..]))
+  expect faults(said(source), translation).is_empty() == (source == translation)
+}
+
 table Piece | text: Str {
   open      | `{`
   close     | `}`
