@@ -210,10 +210,13 @@ fn State.is_limit_in_doubt(self, item: Item, limit: Int) -> Bool {
 
 // Accepting such a translation would have its source ordered again once the file is mended.
 fn State.is_unfit_for_a_hidden_line(self, source: Source, translation: Str) -> Bool {
-  unreadable = @conversations.all_with_key(it => it.hidden_source, memory.key(source)).values()
-  unreadable.any(it => it.hidden_lines.any(line => {
-    line.source == source and not checks.faults(line, translation).is_empty()
-  }))
+  for row in @conversations.all_with_key(it => it.hidden_source, memory.key(source)) {
+    for line in row.value().hidden_lines {
+      if line.source == source and not checks.faults(line, translation).is_empty() { return true }
+    }
+  }
+
+  false
 }
 
 // Returns whether the verdict depends on a file that can't be read.
