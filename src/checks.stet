@@ -111,13 +111,31 @@ pub spec fn suits(line: Line, translation: Str) -> Bool {
     and if line.max_length is some(limit) { unicode.grapheme_count(translation) <= limit }
 }
 
+fn tally(slots: [Text]) -> Map<Text, Int> {
+  claim every slot: Text { (result.get(slot) else 0) == slots.count_of(slot) }
+
+  var counts = Map<Text, Int>()
+  for at, found in slots {
+    invariant every slot: Text { (counts.get(slot) else 0) == slots[..at].count_of(slot) }
+
+    counts.increment(found)
+  }
+
+  counts
+}
+
 // Returns the placeholders that `these` has more of than `those`, once each.
 fn surplus(these: [Text], those: [Text]) -> List<Text> {
   claim result.is_empty() == every slot in these { these.count_of(slot) <= those.count_of(slot) }
 
   var found = List<Text>()
-  for slot in these {
-    if these.count(it => it == slot) > those.count(it => it == slot) { found.push_unique(slot) }
+  (counts, allowed) = (tally(these), tally(those))
+  prove every slot in these { counts.get(slot) == these.count_of(slot) }
+  for slot, count in counts {
+    invariant found.is_empty()
+      == every done, times in counts { _rest.has(done) or times <= those.count_of(done) }
+
+    if count > (allowed.get(slot) else 0) { found.push(slot) }
   }
 
   found
