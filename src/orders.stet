@@ -88,8 +88,29 @@ pub fn Order.new_deliveries(self, deliveries: [Delivery]) -> List<(Item, Deliver
       and any open in @open_items { identical(open, item) }
   }
 
+  // No delivery is overlooked, unless it has been sent back or followed by another.
+  claim every open in @open_items {
+    every it in deliveries {
+      if it.item == open.number and it.attempt > (open.last_sent_back else 0) {
+        any (_, found) in result { found.item == it.item and found.attempt >= it.attempt }
+      }
+    }
+  }
+
   var latest = Map<Int, Delivery>()
-  for delivery in deliveries.sorted_by(it => it.attempt) { latest[delivery.item] = delivery }
+  in_order = deliveries.sorted_by(it => it.attempt)
+  for at, delivery in in_order {
+    invariant every number, it in latest { it.item == number and in_order[..at].has(it) }
+    invariant every it in in_order[..at] {
+      latest.get(it.item) is some(found) and found.attempt >= it.attempt
+    }
+
+    latest[delivery.item] = delivery
+  }
+
+  prove every it in deliveries {
+    latest.get(it.item) is some(found) and found.item == it.item and found.attempt >= it.attempt
+  }
 
   @open_items.filter_map(item => {
     delivery = try latest.get(item.number)

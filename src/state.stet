@@ -110,6 +110,11 @@ pub fn change<T: Copy + Owned>(edits: saved_state.Edit<State, T>) -> T {
 pub fn State.has_recorded(self, name: Str, found: List<Line>?) -> Bool {
   claim if result { (@conversations.row(name)?.lines else []) == (found else []) }
 
+  // Reading a file again isn't an edit, or no conversation would ever settle.
+  claim if @conversations.row(name) is some(it) and not it.is_unreadable and found == it.lines {
+    result
+  }
+
   lines = found else []
   @conversations.read(name, it => it.lines == lines and it.is_unreadable == (found is none))
     else lines.is_empty()
@@ -337,10 +342,16 @@ pub fn State.receive(edit self, key: OrderKey, deliveries: [Delivery]) -> Receip
 // Gives up on an order's open items, other than `kept`, so that the next batch can order them.
 pub fn State.release(edit self, key: OrderKey, kept: Set<Int>) {
   claim keeps_work(old self, self)
+  claim (old @orders).row(key) is some(open) and every item in open.open_items {
+    kept.has(item.number) or not @filed_under(item.line.source).is_on_order(open.language)
+  }
 
   order = @open_order(key)
-  for item in order.open_items {
+  for at, item in order.open_items {
     invariant keeps_work(old self, self)
+    invariant every done in order.open_items[..at] {
+      kept.has(done.number) or not @filed_under(done.line.source).is_on_order(order.language)
+    }
 
     if kept.has(item.number) { continue }
     @edit_entry(item.line.source, entry => entry.end_order(order.language))
