@@ -1,9 +1,22 @@
 # Notes
 
 ## Open questions
+- **Does the game nest braces?** Here only the innermost pair is a placeholder, and other braces are
+  just counted. So `{Zahl:{w}}` passes for `{count:{w}}`, and `}{name}{` for `{{name}}`, while the
+  words in `{n, plural, one {häst} other {hästar}}` can't be translated. Checking those needs the
+  game's own syntax.
+- **Should a refused or canceled order go to someone else?** Here it goes to whoever has the most
+  room, who is often the same translator. If the portal always refuses them, the lines wait until
+  they're taken off the list, even if a colleague is idle. They could be passed over for a time.
+- **Should translations be withdrawn while the writers' folder is out of reach?** Here they stay, so
+  that an outage doesn't empty the game, and one may be outdated until the folder is back. A disk
+  that hangs stops the whole worker until it answers, and nothing is logged.
+- **Should a due date move if the machine's clock is set?** Here it's a calendar date, and stays. So
+  an order that was sent while the clock was a week fast is chased a week late.
 - **What if a line's limit is raised, and the line is then reworded or removed?** A lifted limit
   should never count, but a reworded line keeps the limit that it had when the order was made. Here
-  it keeps that first limit, so that undoing both edits can't have it paid for again.
+  it keeps that first limit, so that undoing both edits can't have it paid for again. The same goes
+  for a lowered limit, so undoing just the rewording can: the translation may not fit.
 - **What if the portal's reply to a rejection is lost, and the limit is then raised?** The portal
   doesn't say what it has sent back. Here an attempt is checked afresh until the portal confirms its
   rejection, so that none is sent for a lifted limit. It may then be accepted after all.

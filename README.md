@@ -37,7 +37,7 @@ without it, everything would be ordered again.
 
 **A conversation** is NAME.json in the dialogue folder, as in [the demo](demo/dialogue/gate.json).
 Each line has an `id`, a `speaker` and a `text`, and may have a `context` and a `max_length`. A
-placeholder is anything in braces, such as `{name}`.
+placeholder is a pair of braces with no brace between them, such as `{name}`. They don't nest.
 
 **The translators** are read at startup, from a file like [the demo's](demo/translators.json).
 `capacity` is the most words that one may have on order at once.
@@ -87,10 +87,13 @@ An order shows each of its conversations whole. Only the lines with an `item` ar
   placeholders. Counting characters, and telling that a text is blank, are only tested.
 - A delivery is only ever filed under the source of the item that it names, in its order's language.
   That the portal is shown each item under that number is only tested.
+- Among the deliveries that were read, each open item's latest is found, unless it was sent back.
 - No change to the saved data loses a translation.
+- The watcher asks for a sync whenever it saves or removes a published file.
 - A line needs an order exactly if it isn't on order and has no such translation. No delivery, good
   or bad, makes the line that it's checked against need a second order. Raising or removing a line's
-  limit never makes it need an order.
+  limit never makes it need an order. A line that's released is no longer on order. That a line is
+  otherwise marked as on order for just as long as an order has it is only tested.
 - A delivery's limit is the tightest of those that count: the current ones of the lines that have
   its source, and the ones at the time of the order of those that have lost it since. Every line
   that has the source is found. Keeping the limits with the order, and passing the tightest to the
@@ -98,14 +101,16 @@ An order shows each of its conversations whole. Only the lines with an `item` ar
 
 **Proved, about the orders that a batch drafts from the saved data:**
 - They have only lines that need an order, from conversations with no recorded edit after the
-  cutoff, which is `--settle` before the last scan. An order is dropped if such an edit is recorded
-  before it's saved. That edits and scans are given the right times is only tested.
+  cutoff, which is at least `--settle` before the last scan. Even if the clock has been set, the
+  cutoff is before each conversation's last edit, if this run saw that less than `--settle` before
+  the scan. An order is dropped if a later edit is recorded before it's saved. That the cutoff is no
+  earlier than it has to be, and that edits and scans are given the right times, are only tested.
 - An order that has one line of a conversation has all that it needs in that language, but for lines
   that are ordered with other conversations.
 - Whoever is given words stays within their capacity, counting their open orders, and offers the
   language. Splitting a text into words is only tested.
-- A settled line that needs an order gets one, unless its conversation is too large for everyone,
-  or someone who offers the language has words on order.
+- A line from before the cutoff that needs an order gets one, unless its conversation is too large
+  for everyone, or someone who offers the language has words on order.
 - The plan that they're made from has no source twice in a language. It gives a conversation to
   someone who's working on it, if they could ever take it. It has one wait only if all who may have
   it lack the room or are keeping it for an earlier one, and then lets no later one take the room
