@@ -115,12 +115,7 @@ fn tally(slots: [Text]) -> Map<Text, Int> {
   claim every slot: Text { (result.get(slot) else 0) == slots.count_of(slot) }
 
   var counts = Map<Text, Int>()
-  for at, found in slots {
-    invariant every slot: Text { (counts.get(slot) else 0) == slots[..at].count_of(slot) }
-
-    counts.increment(found)
-  }
-
+  for found in slots { counts.increment(found) }
   counts
 }
 
@@ -130,7 +125,6 @@ fn surplus(these: [Text], those: [Text]) -> List<Text> {
 
   var found = List<Text>()
   (counts, allowed) = (tally(these), tally(those))
-  prove every slot in these { counts.get(slot) == these.count_of(slot) }
   for slot, count in counts {
     invariant found.is_empty()
       == every done, times in counts { _rest.has(done) or times <= those.count_of(done) }

@@ -100,16 +100,11 @@ pub fn Order.new_deliveries(self, deliveries: [Delivery]) -> List<(Item, Deliver
   var latest = Map<Int, Delivery>()
   in_order = deliveries.sorted_by(it => it.attempt)
   for at, delivery in in_order {
-    invariant every number, it in latest { it.item == number and in_order[..at].has(it) }
     invariant every it in in_order[..at] {
       latest.get(it.item) is some(found) and found.attempt >= it.attempt
     }
 
     latest[delivery.item] = delivery
-  }
-
-  prove every it in deliveries {
-    latest.get(it.item) is some(found) and found.item == it.item and found.attempt >= it.attempt
   }
 
   @open_items.filter_map(item => {

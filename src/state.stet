@@ -348,7 +348,6 @@ pub fn State.release(edit self, key: OrderKey, kept: Set<Int>) {
 
   order = @open_order(key)
   for at, item in order.open_items {
-    invariant keeps_work(old self, self)
     invariant every done in order.open_items[..at] {
       kept.has(done.number) or not @filed_under(done.line.source).is_on_order(order.language)
     }
