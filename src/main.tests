@@ -1181,3 +1181,24 @@ test "however the clock is set, just the drafts that were left alone are ordered
     }
   })
 }
+
+test "an invisible translation is sent back, and one with a visible part is published as it came"
+    with scenarios {
+  in_studio(() => {
+    _ = start_with_order(["Hej"])
+    for text in ["\u{200b}", "\u{0}", " \u{feff}\u{2060} ", "Hal\u{200b}lo"] {
+      hand_in(text, "Hej")
+    }
+
+    expect Peers.sent_back
+      == [1, 2, 3].map(attempt => rejection(attempt, "the translation is blank"))
+    expect published("de", "gate") == "Hal\u{200b}lo"
+  })
+}
+
+test "a writer's invisible line is left out, and never ordered" with scenarios {
+  in_studio(() => {
+    _ = start_with_order(["Hej", "\u{200b}"])
+    expect published("de", "gate") == "-" and Peers.billed_in("de") == ["Hej"]
+  })
+}
