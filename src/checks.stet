@@ -107,7 +107,7 @@ proof fn comparing_lists_suffices(source: [u8], translation: [u8], wanted: [Text
 
 pub spec fn suits(line: Line, translation: Str) -> Bool {
   has_same_placeholders(line.source.text, translation)
-    and not dialogue.is_blank(translation)
+    and dialogue.has_something_visible(translation)
     and if line.max_length is some(limit) { unicode.grapheme_count(translation) <= limit }
 }
 

@@ -20,7 +20,17 @@ pub fn Source.words(self) -> Size {
 // The same, for claims to add up.
 pub spec fn Source.word_count(self) -> Int { unicode.words(@text).size }
 
-pub fn is_blank(text: Str) -> Bool { unicode.trim(text).is_empty() }
+pub spec fn has_something_visible(text: Str) -> Bool {
+  any c in text.char_list() {
+    not c.is_space() and unicode.category(c) != :control and not unicode.is_default_ignorable(c)
+  }
+}
+
+pub fn is_blank(text: Str) -> Bool {
+  claim result == not has_something_visible(text)
+
+  unicode.trim(text).is_empty()
+}
 
 data WrittenLine {
   id: Text,

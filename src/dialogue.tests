@@ -22,3 +22,16 @@ test "a file with a mistake is refused" {
 }
 
 expect Source { speaker: "Liv", text: ` Hej,  {name}! Två öl?` }.words() == 4
+
+test "every kind of invisible character is blank, and none hides a visible one" {
+  ranges = unicode.property_ranges(each("White_Space", "Cc", "Default_Ignorable_Code_Point"))
+    else panic("Unicode has that property")
+  var unseen = ""
+  for range in ranges.chunks(2) {
+    for code in range[0]..=range[1] {
+      unseen.push_char(Char.of(u32(code)) else panic("it's a character"))
+    }
+  }
+
+  expect is_blank(unseen) and not is_blank(unseen + each("a", ".", "夏", "\u{301}") + unseen)
+}
