@@ -30,7 +30,8 @@
 
 ## Rules that must always hold
 1. A translation of outdated text is never published as current.
-2. Every published line has exactly its source's placeholders, and fits its length limit.
+2. Every published translation has something visible, has exactly its source's placeholders, and
+   fits its length limit.
 3. Earlier work is reused automatically only when the text, speaker and context all match.
 4. We don't pay twice: a line that's edited back isn't ordered again, and neither is one whose
    order met a crash or a lost reply.
@@ -43,8 +44,8 @@
 ## Other rules
 - Text, speaker and context match only byte for byte. Earlier work is published at once, without
   waiting for the conversation to settle.
-- A line is ordered again in two cases: the portal canceled or refused its order, or it now has a
-  limit that none of its translations fits.
+- A line is ordered again in two cases: the portal canceled or refused its order, or none of its
+  translations passes the checks now. One that was accepted, and no longer passes, is withdrawn.
 - Setting the machine's clock while the worker runs never shortens a conversation's wait. Setting it
   back may start the wait again. Due dates and reminders go by that clock.
 - A reminder names the items that haven't been delivered, or have been sent back. None is sent if
@@ -70,7 +71,9 @@
   their whole capacity or they no longer offer the language.
 - An order has at most 50 conversations, and a larger batch is several orders.
 - A line gets up to three hints, which share at least half of the two lines' words.
-- A line with blank text is left out. Hidden files, and those not named NAME.json, are ignored.
+- A text is blank if it has only white space, control characters and Unicode's default ignorable
+  characters. A blank translation is sent back, and a writer's blank line is left out.
+- Hidden files, and those not named NAME.json, are ignored.
 - If a conversation's file is removed or can't be read, its published files are removed. An unknown
   field or a repeated id makes a file unreadable. Its translations come back free once it's mended.
   Meanwhile, a delivery that's too long for a limit ordered for that file isn't sent back yet,

@@ -83,8 +83,8 @@ An order shows each of its conversations whole. Only the lines with an `item` ar
   memory has one in that language, for the same text, speaker and context, that passes the checks.
   Noticing edits, reading the writers' files and rewriting a file when it's due are only tested.
 - A translation passes the checks exactly if it has each placeholder, and each kind of brace, as
-  often as its source does, fits the line's limit and isn't blank. That includes finding the
-  placeholders. Counting characters, and telling that a text is blank, are only tested.
+  often as its source does, fits the line's limit and has something visible. That includes finding
+  the placeholders. Counting characters, and Unicode's lists of invisible ones, are only tested.
 - A delivery is only ever filed under the source of the item that it names, in its order's language.
   That the portal is shown each item under that number is only tested.
 - Among the deliveries that were read, each open item's latest is found, unless it was sent back.

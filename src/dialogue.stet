@@ -29,7 +29,9 @@ pub spec fn has_something_visible(text: Str) -> Bool {
 pub fn is_blank(text: Str) -> Bool {
   claim result == not has_something_visible(text)
 
-  unicode.trim(text).is_empty()
+  text.chars.all(c => {
+    c.is_space() or unicode.category(c) == :control or unicode.is_default_ignorable(c)
+  })
 }
 
 data WrittenLine {
