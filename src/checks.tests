@@ -31,6 +31,9 @@ test "every fault is reported" {
 expect faults(said("Hej"), `Hallo {name}`).map(fault => fault.reason())
   == [`it has more of {name} than the source`]
 
+expect faults(said(`Du har {count:{w}}`), `Du hast {Zahl:{w}}`)
+  == [:missing_placeholder(`{count:{w}}`), :extra_placeholder(`{Zahl:{w}}`)]
+
 test "a delivery with a great many placeholders is checked at once" {
   pasted = List.filled_by(200_000, number => "\{{number}}").join("")
   expect faults(said("Hej"), pasted).size == 200_000

@@ -1202,3 +1202,19 @@ test "a writer's invisible line is left out, and never ordered" with scenarios {
     expect published("de", "gate") == "-" and Peers.billed_in("de") == ["Hej"]
   })
 }
+
+test "a nested placeholder has to come back whole" with scenarios {
+  in_studio(() => {
+    (text, wrong, right) = each(
+      (`Du har {count:{w}}`, `Du hast {Zahl:{w}}`, `Du hast {count:{w}}`),
+      (`Hej {{name}}`, `Hallo }{name}{`, `{{name}}, hallo`),
+      (`:-{ Hej {name}`, `{name}, hallo`, `{name}, hallo :-{`),
+    )
+
+    _ = start_with_order([text])
+    hand_in(wrong, text)
+    expect published("de", "gate") == "-"
+    hand_in(right, text)
+    expect published("de", "gate") == right and Peers.sent_back.size == 1
+  })
+}
