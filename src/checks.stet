@@ -18,28 +18,39 @@ pub fn Fault.reason(self) -> Text {
   }
 }
 
-// A slot is a pair of braces, and whatever is between them, which has no brace.
-spec fn is_slot(part: [u8]) -> Bool {
-  part.size >= 2
-    and part[0] == '{'
-    and part[part.size - 1] == '}'
-    and every i in 1..part.size - 1 { part[i] != '{' and part[i] != '}' }
+// The number of `{` in the text's first `end` bytes, less the number of `}`.
+spec fn depth(text: [u8], end: Int) -> Int {
+  if end <= 0 { return 0 }
+  depth(text, end - 1) + Int(text.get(end - 1) == '{') - Int(text.get(end - 1) == '}')
 }
 
-// The number of times that `part` appears in the text's first `end` bytes.
+// The gap before the byte `at` is inside a pair: some `{` is unclosed there, and is closed later.
+spec fn is_in_a_pair(text: [u8], at: Int) -> Bool {
+  (any earlier in 0..at { depth(text, earlier) < depth(text, at) })
+    and any later in at..=text.size { depth(text, later) < depth(text, at) }
+}
+
+// These bytes are a pair that's inside no other pair, or else an unmatched brace.
+spec fn is_placeholder(text: [u8], start: Int, end: Int) -> Bool {
+  0 <= start < end <= text.size
+    and text[end - 1] is '{' | '}'
+    and not is_in_a_pair(text, start)
+    and not is_in_a_pair(text, end)
+    and every at in start + 1..end { is_in_a_pair(text, at) }
+}
+
+// The number of times that `part` is a placeholder in the text's first `end` bytes.
 spec fn appearances(text: [u8], part: [u8], end: Int) -> Int {
   if end <= 0 { return 0 }
-  appearances(text, part, end - 1) + Int(appears_at(text, part, end - part.size))
+  start = end - part.size
+  appearances(text, part, end - 1)
+    + Int(is_placeholder(text, start, end) and appears_at(text, part, start))
 }
 
-// `found` has each of the text's slots as often as it appears, and each other brace by itself.
 spec fn lists_placeholders(found: [Text], text: [u8]) -> Bool {
-  (every it in found { is_slot(it) or it == `{` or it == `}` })
-    and (every slot: Text {
-      if is_slot(slot) { found.count_of(slot) == appearances(text, slot, text.size) }
-    })
-    and found.count(it => is_slot(it)) + found.count_of(`{`) == text.count_of('{')
-    and found.count(it => is_slot(it)) + found.count_of(`}`) == text.count_of('}')
+  (every slot: Text { found.count_of(slot) == appearances(text, slot, text.size) })
+    and found.sum(it => it.bytes.count_of('{')) == text.count_of('{')
+    and found.sum(it => it.bytes.count_of('}')) == text.count_of('}')
 }
 
 // Returns each slot in braces, such as {name} or {0}. A brace that isn't part of one counts as a
@@ -49,26 +60,6 @@ pub fn placeholders(text: Str) -> List<Text> {
 
   var found = List<Text>(), opened_at: Size? = none
   for at, byte in text.bytes {
-    invariant if opened_at is some(start) {
-      start < at
-        and text[start] == '{'
-        and every i in start + 1..at { text[i] != '{' and text[i] != '}' }
-    }
-
-    invariant every i in 0..at {
-      if text[i] == '{' and opened_at != i {
-        any j in i + 1..at { text[j] == '{' or text[j] == '}' }
-      }
-    }
-
-    invariant every slot: Text {
-      if is_slot(slot) { found.count_of(slot) == appearances(text, slot, at) }
-    }
-
-    invariant found.count(it => is_slot(it)) + found.count_of(`{`) + Int(opened_at is not none)
-      == text.bytes[..at].count_of('{')
-    invariant found.count(it => is_slot(it)) + found.count_of(`}`) == text.bytes[..at].count_of('}')
-
     if byte == '{' {
       if opened_at is not none { found.push(`{`) }
       opened_at = at
@@ -82,15 +73,13 @@ pub fn placeholders(text: Str) -> List<Text> {
   found
 }
 
-// Each slot, and each kind of brace, appears equally often in both. Word order differs between
-// languages, so theirs may too. This mustn't call `placeholders`, or it would share its mistakes.
+// Each placeholder, and each kind of brace, appears equally often in both. Word order differs
+// between languages, so theirs may too. This mustn't call `placeholders`, and share its mistakes.
 pub spec fn has_same_placeholders(source: [u8], translation: [u8]) -> Bool {
   source.count_of('{') == translation.count_of('{')
     and source.count_of('}') == translation.count_of('}')
     and every slot: Text {
-      if is_slot(slot) {
-        appearances(source, slot, source.size) == appearances(translation, slot, translation.size)
-      }
+      appearances(source, slot, source.size) == appearances(translation, slot, translation.size)
     }
 }
 
@@ -98,10 +87,9 @@ proof fn comparing_lists_suffices(source: [u8], translation: [u8], wanted: [Text
   require lists_placeholders(wanted, source), lists_placeholders(given, translation)
   claim is_permutation(wanted, given) == has_same_placeholders(source, translation)
 
-  if has_same_placeholders(source, translation) {
-    prove is_permutation(wanted.filter(it => is_slot(it)), given.filter(it => is_slot(it)))
-    permutation_size(wanted.filter(it => is_slot(it)), given.filter(it => is_slot(it)))
-    prove wanted.count(it => is_slot(it)) == given.count(it => is_slot(it))
+  if is_permutation(wanted, given) {
+    permutation_sum(wanted, given, it => it.bytes.count_of('{'))
+    permutation_sum(wanted, given, it => it.bytes.count_of('}'))
   }
 }
 

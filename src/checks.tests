@@ -1,7 +1,7 @@
 import ./samples { said }
 
 expect placeholders(`Hej {name}, ta {mängd} av {0}{0}`) == [`{name}`, `{mängd}`, `{0}`, `{0}`]
-expect placeholders(`{{name}} } {`) == [`{`, `{name}`, `}`, `}`, `{`]
+expect placeholders(`{{name}} } {`) == [`{{name}}`, `}`, `{`]
 
 test "placeholders may move, but not be lost, added, repeated or renamed" {
   line = said(`{name} har {count} mynt`)
@@ -52,20 +52,24 @@ table Piece | text: Str {
   space     | " "
 }
 
-test "placeholders match a model that cuts the text at each closing brace" (pieces: List<Piece>) {
-  text = pieces.map(piece => piece.text).join("")
-  parts = text.split('}').list()
-  var expected = List<Text>()
-  for index, part in parts {
-    opened = part.count(`{`)
-    for _ in 0..opened { expected.push(`{`) }
-    if index == parts.size - 1 { break }
-    if opened == 0 {
-      expected.push(`}`)
-    } else {
-      expected[expected.size - 1] += part.split('{').list()[opened] + `}`
+// Each `}` closes the nearest unclosed `{`, and their pair swallows all that was found inside it.
+fn placeholders_by_pairing(text: Str) -> List<Text> {
+  var spans = List<(Int, Int)>(), unclosed = List<Int>()
+  for at, byte in text.bytes {
+    if byte == '{' {
+      unclosed.push(at)
+      spans.push((at, at + 1))
+    } else if byte == '}' {
+      start = unclosed.pop() else at
+      spans.retain(span => span.0 < start)
+      spans.push((start, at + 1))
     }
   }
 
-  expect placeholders(text) == expected
+  spans.map(((start, end)) => copy text[start..end])
+}
+
+test "placeholders match a model that pairs the braces one at a time" (pieces: List<Piece>) {
+  text = pieces.map(piece => piece.text).join("")
+  expect placeholders(text) == placeholders_by_pairing(text)
 }
