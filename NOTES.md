@@ -1,10 +1,6 @@
 # Notes
 
 ## Open questions
-- **Does the game nest braces?** Here only the innermost pair is a placeholder, and other braces are
-  just counted. So `{Zahl:{w}}` passes for `{count:{w}}`, and `}{name}{` for `{{name}}`, while the
-  words in `{n, plural, one {häst} other {hästar}}` can't be translated. Checking those needs the
-  game's own syntax.
 - **Should a refused or canceled order go to someone else?** Here it goes to whoever has the most
   room, who is often the same translator. If the portal always refuses them, the lines wait until
   they're taken off the list, even if a colleague is idle. They could be passed over for a time.
@@ -30,8 +26,8 @@
 
 ## Rules that must always hold
 1. A translation of outdated text is never published as current.
-2. Every published translation has something visible, has exactly its source's placeholders, and
-   fits its length limit.
+2. Every published translation has something visible, has exactly its source's placeholders, nested
+   ones included, and fits its length limit.
 3. Earlier work is reused automatically only when the text, speaker and context all match.
 4. We don't pay twice: a line that's edited back isn't ordered again, and neither is one whose
    order met a crash or a lost reply.

@@ -37,7 +37,9 @@ without it, everything would be ordered again.
 
 **A conversation** is NAME.json in the dialogue folder, as in [the demo](demo/dialogue/gate.json).
 Each line has an `id`, a `speaker` and a `text`, and may have a `context` and a `max_length`. A
-placeholder is a pair of braces with no brace between them, such as `{name}`. They don't nest.
+placeholder is a pair of braces that's inside no other pair, such as `{name}` or `{count:{w}}`. Each
+`}` closes the nearest unclosed `{` before it. A placeholder has to come back whole, byte for byte,
+so **words inside braces, such as plural forms, can't be translated.**
 
 **The translators** are read at startup, from a file like [the demo's](demo/translators.json).
 `capacity` is the most words that one may have on order at once.

@@ -53,23 +53,72 @@ spec fn lists_placeholders(found: [Text], text: [u8]) -> Bool {
     and found.sum(it => it.bytes.count_of('}')) == text.count_of('}')
 }
 
-// Returns each slot in braces, such as {name} or {0}. A brace that isn't part of one counts as a
-// placeholder by itself, so a translation can't add one for the game to trip over.
+// For the gap before each byte, and the one at the end, returns whether some `{` is unclosed there.
+fn opened_before(text: [u8]) -> List<Bool> {
+  claim result.size == text.size + 1
+  claim every gap in 0..=text.size {
+    result[gap] == any earlier in 0..gap { depth(text, earlier) < depth(text, gap) }
+  }
+
+  var found = List.filled(text.size + 1, false), unclosed = 0
+  for at, byte in text {
+    invariant every i in 0..=at { depth(text, i) >= depth(text, at) - unclosed }
+    invariant any i in 0..=at { depth(text, i) == depth(text, at) - unclosed }
+    invariant every gap in 0..=at {
+      found[gap] == any earlier in 0..gap { depth(text, earlier) < depth(text, gap) }
+    }
+
+    if byte == '{' { unclosed += 1 }
+    if byte == '}' and unclosed > 0 { unclosed -= 1 }
+    found[at + 1] = unclosed > 0
+  }
+
+  found
+}
+
+// The same from the other end: whether some `}` after the gap has no `{` after the gap to close.
+fn closed_after(text: [u8]) -> List<Bool> {
+  claim result.size == text.size + 1
+  claim every gap in 0..=text.size {
+    result[gap] == any later in gap..=text.size { depth(text, later) < depth(text, gap) }
+  }
+
+  var found = List.filled(text.size + 1, false), unopened = 0
+  for at, byte in reverse text {
+    invariant every i in at..=text.size { depth(text, i) >= depth(text, at) - unopened }
+    invariant any i in at..=text.size { depth(text, i) == depth(text, at) - unopened }
+    invariant every gap in at..=text.size {
+      found[gap] == any later in gap..=text.size { depth(text, later) < depth(text, gap) }
+    }
+
+    if byte == '}' { unopened += 1 }
+    if byte == '{' and unopened > 0 { unopened -= 1 }
+    found[at] = unopened > 0
+  }
+
+  found
+}
+
+// Returns each outermost pair of braces, such as {name} or {count:{w}}. An unmatched brace counts
+// as a placeholder by itself, so a translation can't add one for the game to trip over.
 pub fn placeholders(text: Str) -> List<Text> {
   claim lists_placeholders(result, text)
 
-  var found = List<Text>(), opened_at: Size? = none
+  (is_opened, is_closed) = (opened_before(text), closed_after(text))
+  var found = List<Text>(), start = 0
   for at, byte in text.bytes {
-    if byte == '{' {
-      if opened_at is not none { found.push(`{`) }
-      opened_at = at
-    } else if byte == '}' {
-      start = opened_at.take() else at
-      found.push(text[start..at + 1])
-    }
+    invariant 0 <= start <= at and not is_in_a_pair(text, start)
+    invariant every gap in start + 1..=at { is_in_a_pair(text, gap) }
+    invariant every slot: Text { found.count_of(slot) == appearances(text, slot, at) }
+    invariant found.sum(it => it.bytes.count_of('{')) == text.bytes[..start].count_of('{')
+    invariant found.sum(it => it.bytes.count_of('}')) == text.bytes[..start].count_of('}')
+
+    end = at + 1
+    if is_opened[end] and is_closed[end] { continue }
+    if byte is '{' | '}' { found.push(text[start..end]) }
+    start = end
   }
 
-  if opened_at is not none { found.push(`{`) }
   found
 }
 

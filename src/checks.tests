@@ -45,6 +45,11 @@ test "no long run of braces, in either text, makes the checks slow" {
   expect faults(said(source), translation).is_empty() == (source == translation)
 }
 
+test "braces may nest to any depth" {
+  deep = `{`.repeat(200_000) + `}`.repeat(200_000)
+  expect placeholders(`{` + deep) == [`{`, deep]
+}
+
 table Piece | text: Str {
   open      | `{`
   close     | `}`
