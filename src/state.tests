@@ -225,3 +225,32 @@ test "a typo may put off a delivery's verdict, but never changes it" (
     }
   }
 }
+
+type Verdict = accepted | sent_back | not_yet_sent_back | not_yet_accepted
+
+// Work that grows with the square of a conversation's size runs out of time here.
+test "a huge conversation is ordered and checked at once, whatever the verdict" {
+  verdict = each(Verdict.all)
+  size = 60_000
+  lines = List.filled_by(size, number => said("{number}", 5))
+  var saved = State.new()
+  saved.record_edit("saga", lines, at_minute(0))
+  agency = Roster { translators: [Translator { name: "anna", languages: ["de"], capacity: size }] }
+  order = drafting.draft_batch(saved, agency, at_minute(0), 48h).orders[0]
+  expect saved.place("first", order, at_minute(0))
+
+  if verdict is :not_yet_sent_back { saved.record_edit("saga", none, at_minute(0)) }
+  if verdict is :not_yet_accepted {
+    saved.record_edit("echo", lines.map(line => Line { ..line, max_length: 4 }), at_minute(0))
+    saved.record_edit("echo", none, at_minute(0))
+  }
+
+  text = if verdict is :accepted | :not_yet_accepted { "Zeile" } else { "Zeilen" }
+  deliveries = order.open_items.map(item => Delivery { item: item.number, attempt: 1, text })
+  receipt = saved.receive(("anna", "first"), deliveries)
+  expect size == match verdict {
+    :accepted => receipt.accepted
+    :sent_back => receipt.rejections.size
+    else => receipt.undecided.size
+  }
+}
