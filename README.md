@@ -127,4 +127,5 @@ order's translator, language, document and lines never change, though items are 
 limit can't be read, and that nothing is billed twice through kills, power cuts, disk faults and
 lost replies. src/studio.tests holds the whole worker to its rules through drawn histories of texts,
 speakers, contexts, limits, broken files, faulty deliveries, cancellations and power cuts.
-test/large.py puts 10,000 lines in four languages through the built program.
+test/large.py puts 10,000 lines in four languages through the built program, and
+test/large_delivery.py times a withdrawal while 20,000 lines of one conversation come back.

@@ -1,11 +1,38 @@
 // Which length limits a translation has to fit. One translation serves every line with its source.
-import ./dialogue { MaxLength }
+import ./dialogue { Line, MaxLength, Source }
 
 // A conversation's name, and a line's id in it.
 pub type LineKey = (Text, Text)
 
 // The lines that had one source at one time, each with its limit.
 pub type Limits = Map<LineKey, MaxLength?>
+
+pub spec fn are_gathered(name: Str, lines: [Line], found: Map<Source, Limits>) -> Bool {
+  every line in lines {
+    if found.get(line.source) is some(sharing) { sharing.has((name, line.id)) }
+  }
+}
+
+// Adds each of a conversation's lines under its source, if that's one of `found`'s.
+pub fn gather(name: Str, lines: [Line], edit found: Map<Source, Limits>) {
+  claim are_gathered(name, lines, found)
+  claim every source, had in old found {
+    found.get(source) is some(sharing) and every key, _ in had { sharing.has(key) }
+  }
+
+  claim every source, sharing in found {
+    (old found).get(source) is some(had) and every key, limit in sharing {
+      had.get(key) == some(limit)
+        or (key.0 == name and lines.has(Line { id: key.1, source, max_length: limit }))
+    }
+  }
+
+  for at, line in lines {
+    invariant are_gathered(name, lines[..at], found)
+
+    if edit found.get(line.source) is some(sharing) { sharing[(name, line.id)] = line.max_length }
+  }
+}
 
 pub spec fn allows(limit: MaxLength?, length: Int) -> Bool {
   if limit is some(most) { length <= most }

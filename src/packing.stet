@@ -1,8 +1,8 @@
 // Turns a plan's assignments into orders, without adding, losing or splitting any.
 import ./batching { Assignment, Job }
-import ./dialogue { Line }
+import ./dialogue { Line, Source }
 import ./documents
-import ./limits
+import ./limits { Limits }
 import ./orders { Item, Order }
 import ./roster { Roster }
 import ./state { State }
@@ -194,13 +194,14 @@ fn draft_items(saved: State, assignments: [Assignment]) -> List<Item> {
   // A delivery names only its item's number, so no two may have the same one.
   claim every at, item in result { item.number == at + 1 }
 
+  sharing = saved.limits_of(assignments.flat_map(it => it.job.lines.map(line => copy line.source)))
   var items = List<Item>()
-  for it in assignments { add_items(saved, it.job, edit items) }
+  for it in assignments { add_items(it.job, sharing, edit items) }
 
   items
 }
 
-fn add_items(saved: State, job: Job, edit items: List<Item>) {
+fn add_items(job: Job, sharing: Map<Source, Limits>, edit items: List<Item>) {
   claim items.size == old items.size + job.lines.size and (old items).is_prefix_of(items)
   claim every at, line in job.lines {
     items[old items.size + at].stands_for(job.conversation, line)
@@ -214,12 +215,11 @@ fn add_items(saved: State, job: Job, edit items: List<Item>) {
     == (old items).sum(item => item.line.source.word_count()) + job.word_count()
 
   for line in job.lines {
-    sharing = saved.limits_of(line.source)
     items.push(Item {
       number: items.size + 1,
       conversation: job.conversation,
-      line: Line { ..line, max_length: limits.tightest(sharing) },
-      limits: sharing,
+      line: Line { ..line, max_length: limits.tightest(sharing[line.source]) },
+      limits: sharing[line.source],
     })
   }
 }

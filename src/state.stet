@@ -172,63 +172,110 @@ fn State.edit_entry<T: Owned>(edit self, source: Source, edits: fn(edit Entry) -
   outcome
 }
 
-pub fn State.limits_of(self, source: Source) -> Limits {
-  claim every (name, id), limit in result {
+// `found` has just the lines that have this source, each with its limit.
+spec fn State.are_limits_of(self, source: Source, found: Limits) -> Bool {
+  (every (name, id), limit in found {
     @conversations.row(name) is some(it) and it.lines.has(Line { id, source, max_length: limit })
-  }
-
-  claim every name: Text {
-    if @conversations.row(name) is some(it) {
-      every line in it.lines { line.source != source or result.has((name, line.id)) }
-    }
-  }
-
-  var found = Limits()
-  for row in @conversations.all_with_key(it => it.source, memory.key(source)) {
-    invariant every name: Text {
-      if @conversations.row(name) is some(it) and not _rest.rows_left().has(name) {
+  })
+    and every name: Text {
+      if @conversations.row(name) is some(it) {
         every line in it.lines { line.source != source or found.has((name, line.id)) }
       }
     }
+}
 
-    spec earlier = found
-    for at, line in row.value().lines {
-      invariant every known, _ in earlier { found.has(known) }
-      invariant every done in row.value().lines[..at] {
-        done.source != source or found.has((row.key(), done.id))
-      }
-
-      if line.source == source { found[(row.key(), line.id)] = line.max_length }
+fn State.conversations_with(self, sources: [Source]) -> List<Text> {
+  claim every name: Text {
+    if @conversations.row(name) is some(it) {
+      every line in it.lines { not sources.has(line.source) or result.has(name) }
     }
+  }
+
+  var names = Set<Text>()
+  for at, source in sources {
+    invariant every name: Text {
+      if @conversations.row(name) is some(it) {
+        every line in it.lines { not sources[..at].has(line.source) or names.has(name) }
+      }
+    }
+
+    names.extend(@conversations.all_with_key(it => it.source, memory.key(source)).keys())
+  }
+
+  names.keys()
+}
+
+// This takes all of an order's sources at once, so that it reads each conversation only once.
+pub fn State.limits_of(self, sources: [Source]) -> Map<Source, Limits> {
+  claim every source in sources {
+    result.get(source) is some(found) and @are_limits_of(source, found)
+  }
+
+  var found = Map.of(sources, source => (copy source, Limits()))
+  names = @conversations_with(sources)
+  for at, name in names {
+    invariant every source in sources { found.has(source) }
+    invariant every source, sharing in found {
+      every (done, id), limit in sharing {
+        @conversations.row(done) is some(it)
+          and it.lines.has(Line { id, source, max_length: limit })
+      }
+    }
+
+    invariant every done in names[..at] {
+      @conversations.row(done) is some(it) and limits.are_gathered(done, it.lines, found)
+    }
+
+    limits.gather(name, @indexed_conversation(name).lines, edit found)
   }
 
   found
 }
 
+// The same, for the lines that unreadable files had when they were last read.
+fn State.hidden_limits_of(self, sources: [Source]) -> Map<Source, Limits> {
+  var names = Set<Text>()
+  for source in sources {
+    names.extend(@conversations.all_with_key(it => it.hidden_source, memory.key(source)).keys())
+  }
+
+  var found = Map.of(sources, source => (copy source, Limits()))
+  for name in names {
+    limits.gather(name, @indexed_conversation(name).hidden_lines, edit found)
+  }
+
+  found
+}
+
+fn State.indexed_conversation(self, name: Str) -> Conversation {
+  @conversations.get(name) else panic("an index names only conversations that are there")
+}
+
 // A file that can't be read may have had its limit lifted, as well as a typo put in.
-fn State.is_limit_in_doubt(self, item: Item, limit: Int) -> Bool {
-  is_current = @limits_of(item.line.source).any((_, current) => current == limit)
+fn State.is_limit_in_doubt(self, item: Item, current: Limits, limit: Int) -> Bool {
+  is_current = current.any((_, it) => it == limit)
   not is_current and item.limits_when_ordered().any(((name, _), ordered) => {
     ordered == limit and @conversations.read(name, it => it.is_unreadable) == true
   })
 }
 
-// Accepting such a translation would have its source ordered again once the file is mended.
-fn State.is_unfit_for_a_hidden_line(self, source: Source, translation: Str) -> Bool {
-  for row in @conversations.all_with_key(it => it.hidden_source, memory.key(source)) {
-    for line in row.value().hidden_lines {
-      if line.source == source and not checks.faults(line, translation).is_empty() { return true }
-    }
+// Returns whether the verdict depends on a file that can't be read.
+fn State.is_verdict_in_doubt(
+  self,
+  item: Item,
+  line: Line,
+  translation: Str,
+  current: Limits,
+  hidden: Limits,
+) -> Bool {
+  faults = checks.faults(line, translation)
+  if faults.is_empty() {
+    // If it's unfit for a hidden line, its source would be ordered again once the file is mended.
+    hidden_line = Line { ..line, max_length: limits.tightest(hidden) }
+    return not checks.faults(hidden_line, translation).is_empty()
   }
 
-  false
-}
-
-// Returns whether the verdict depends on a file that can't be read.
-fn State.is_verdict_in_doubt(self, item: Item, line: Line, translation: Str) -> Bool {
-  faults = checks.faults(line, translation)
-  if faults.is_empty() { return @is_unfit_for_a_hidden_line(line.source, translation) }
-  faults.any(it => it is :too_long(_, limit) and @is_limit_in_doubt(item, limit))
+  faults.any(it => it is :too_long(_, limit) and @is_limit_in_doubt(item, current, limit))
 }
 
 // Returns false, and orders nothing, if a conversation has changed since the order was drafted.
@@ -308,16 +355,20 @@ pub fn State.receive(edit self, key: OrderKey, deliveries: [Delivery]) -> Receip
     and adds_only_deliveries(old self, self, open, deliveries)
 
   order = @open_order(key)
+  arrivals = order.new_deliveries(deliveries)
+  sources = arrivals.map(((item, _)) => copy item.line.source)
+  (current, hidden) = (@limits_of(sources), @hidden_limits_of(sources))
   var receipt = Receipt {}, finished = Set<Int>()
-  for (item, delivery) in order.new_deliveries(deliveries) {
+  for (item, delivery) in arrivals {
     invariant keeps_work(old self, self)
     invariant adds_only_deliveries(old self, self, order, deliveries)
 
-    max_length = limits.for_delivery(item.limits_when_ordered(), @limits_of(item.line.source))
+    source = item.line.source
+    max_length = limits.for_delivery(item.limits_when_ordered(), current[source])
     line = Line { ..item.line, max_length }
 
     // The delivery stays new, so it's checked again in each round until the file is mended.
-    if @is_verdict_in_doubt(item, line, delivery.text) {
+    if @is_verdict_in_doubt(item, line, delivery.text, current[source], hidden[source]) {
       receipt.undecided.add(item.number)
       continue
     }
