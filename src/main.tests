@@ -779,8 +779,8 @@ test "however a save fails, just the edited conversations are withdrawn" with sc
 }
 
 // Saves a conversation of one line, and gives a running worker time to see it.
-fn write_limited(name: Str, max_length: MaxLength?, text: Str = "Köp") {
-  var line = json.object().put("id", "0").put("speaker", "Liv").put("text", text)
+fn write_limited(name: Str, max_length: MaxLength?, text: Str = "Köp", id: Str = "0") {
+  var line = json.object().put("id", id).put("speaker", "Liv").put("text", text)
   if max_length is some(limit) { line = line.put("max_length", limit) }
   write_file("dialogue/{name}.json", "\{\"lines\": [{line.finish()}]}")
   wait(3s)
@@ -1216,5 +1216,36 @@ test "a nested placeholder has to come back whole" with scenarios {
     expect published("de", "gate") == "-"
     hand_in(right, text)
     expect published("de", "gate") == right and Peers.sent_back.size == 1
+  })
+}
+
+test "a reworded line keeps a limit that was lowered while it was on order" with scenarios {
+  in_studio(() => {
+    worker = start_with_limit(10)
+    write_limited("shop", 4)
+    write_limited("shop", 4, "Sälj")
+    worker.signal(:kill)
+    _ = start_worker()
+    hand_in("Kaufen")
+    hand_in("Kauf")
+    write_limited("shop", 4)
+    wait(a_while)
+    expect Peers.sent_back == [rejection(1, "it has 6 characters, but the limit is 4")]
+    expect published("de", "shop") == "Kauf"
+    expect Peers.billed_in("de").count(text => text == "Köp") == 1
+  })
+}
+
+test "a line whose id is changed keeps a limit that was raised while it was on order"
+    with scenarios {
+  in_studio(() => {
+    text = `{player_name}!`
+    _ = start_with_limit(10, text)
+    write_limited("shop", 20, text)
+    write_limited("shop", 20, text, id: "new")
+    hand_in(text, text)
+    wait(a_while)
+    expect Peers.sent_back.is_empty() and published("de", "shop") == text
+    expect Peers.billed_in("de") == [text]
   })
 }
