@@ -137,17 +137,19 @@ fn State.write_game(edit self, game: Game) {
       :removed => none
     })
 
-    if lines.is_empty() {
-      @forget(place.name)
-    } else {
-      @record_edit(place.name, lines, at_minute(0))
-    }
+    @record_edit(place.name, lines, at_minute(0))
+    if lines.is_empty() { @forget(place.name) }
   }
 }
 
+// `last_seen` starts as the game that was ordered, and follows the lines that said "Köp" in it.
+fn note_wording(edit last_seen: Game, line: (Place, Slot), wording: Wording) {
+  if wording is :buy(_) and last_seen.get(line) is some(:buy(_)) { last_seen[line] = wording }
+}
+
 // The limits that a translation of "Köp" has to fit, worked out a line at a time.
-fn limits_that_count(when_ordered: Game, now: Game) -> List<SmallLimit> {
-  now.filter_map((line, wording) => match (when_ordered.get(line), wording) {
+fn limits_that_count(last_seen: Game, now: Game) -> List<SmallLimit> {
+  now.filter_map((line, wording) => match (last_seen.get(line), wording) {
     (_, :buy(limit)) => limit
     (some(:buy(limit)), _) => limit
     else => none
@@ -167,7 +169,7 @@ test "after any edits, a delivery is held to just the limits that count" (
   var game = Game(), saved = State.new()
   for (place, slot, wording) in before { game[(place, slot)] = wording }
   game[(:shop, :top)] = :buy(first_limit)
-  when_ordered = copy game
+  var last_seen = copy game
   saved.write_game(game)
   order = saved.next_orders()[0]
   expect saved.place("first", order, at_minute(0))
@@ -175,8 +177,9 @@ test "after any edits, a delivery is held to just the limits that count" (
 
   for (place, slot, wording) in after {
     game[(place, slot)] = wording
+    note_wording(edit last_seen, (place, slot), wording)
     saved.write_game(game)
-    tightest = limits_that_count(when_ordered, game).min()
+    tightest = limits_that_count(last_seen, game).min()
     for length in 1..=6 {
       var tried = copy saved
       delivery = Delivery { item: item.number, attempt: 1, text: "x".repeat(length) }
@@ -202,10 +205,11 @@ test "a typo may put off a delivery's verdict, but never changes it" (
 ) {
   var game = Game(), saved = State.new()
   game[(:shop, :top)] = :buy(first_limit)
-  when_ordered = copy game
+  var last_seen = copy game
   saved.write_game(game)
   expect saved.place("first", saved.next_orders()[0], at_minute(0))
   for (place, slot, wording) in edits { game[(place, slot)] = wording }
+  for line, wording in game { note_wording(edit last_seen, line, wording) }
   saved.write_game(game)
   for place in broken {
     if not saved.has_recorded(place.name, none) {
@@ -216,7 +220,7 @@ test "a typo may put off a delivery's verdict, but never changes it" (
   for length in 1..=6 {
     var tried = copy saved
     receipt = tried.deliver("x".repeat(length))
-    if limits_that_count(when_ordered, game).any(limit => length > limit) {
+    if limits_that_count(last_seen, game).any(limit => length > limit) {
       expect receipt.accepted == 0
     } else if first_limit is some(ordered) and length > ordered {
       expect receipt.rejections.is_empty()
@@ -224,6 +228,26 @@ test "a typo may put off a delivery's verdict, but never changes it" (
       expect receipt.accepted == 1
     }
   }
+}
+
+test "a line that's edited back with the limit that it last had isn't ordered twice" (
+  history: [SmallLimit?; 3],
+  length: SmallLimit,
+) {
+  var saved = State.new()
+  saved.write(said("Köp", history[0]))
+  expect saved.place("first", saved.next_orders()[0], at_minute(0))
+  for limit in history[1..] {
+    saved.write(said("Köp", limit))
+    if each(false, true) { saved.record_edit("gate", none, at_minute(0)) }
+    saved.write(said("Sälj"))
+  }
+
+  last_limit = history[2]
+  is_too_long = last_limit is some(limit) and length > limit
+  expect saved.deliver("x".repeat(length)).rejections.size == Int(is_too_long)
+  saved.write(said("Köp", last_limit))
+  expect saved.next_orders().is_empty()
 }
 
 type Verdict = accepted | sent_back | not_yet_sent_back | not_yet_accepted
