@@ -9,10 +9,9 @@
   that hangs stops the whole worker until it answers, and nothing is logged.
 - **Should a due date move if the machine's clock is set?** Here it's a calendar date, and stays. So
   an order that was sent while the clock was a week fast is chased a week late.
-- **What if a line's limit is raised, and the line is then reworded or removed?** A lifted limit
-  should never count, but a reworded line keeps the limit that it had when the order was made. Here
-  it keeps that first limit, so that undoing both edits can't have it paid for again. The same goes
-  for a lowered limit, so undoing just the rewording can: the translation may not fit.
+- **Should a line count if it got an ordered source only after the order was made, and lost it?**
+  Here it counts only while it has the source. So if it's reworded, and edited back after a
+  translation that's too long for it has been accepted, a shorter one is ordered.
 - **What if the portal's reply to a rejection is lost, and the limit is then raised?** The portal
   doesn't say what it has sent back. Here an attempt is checked afresh until the portal confirms its
   rejection, so that none is sent for a lifted limit. It may then be accepted after all.
@@ -33,9 +32,11 @@
    order met a crash or a lost reply.
 5. No translator is given more words than they have room for.
 6. A conversation's lines are ordered together, and only once its writers have left it alone.
-7. A delivery is never sent back for a limit that the writers have lifted from its line, unless the
-   line has since been reworded or removed. An edit counts from the scan that sees it.
+7. A delivery is never sent back for a limit that the writers lifted from its line while that line
+   had its source. An edit counts from the scan that sees it.
 8. Raising or removing a limit never has a line ordered again.
+9. A line that's reworded while on order, and edited back with the limit that it last had, isn't
+   ordered twice.
 
 ## Other rules
 - Text, speaker and context match only byte for byte. Earlier work is published at once, without
@@ -55,7 +56,8 @@
 - A line that several conversations share is ordered with the first of them, and with the tightest
   of their limits.
 - A delivery has to fit the current limit of every line that has its speaker, text and context. A
-  line that had them when the order was made, and no longer does, holds it to the limit it had then.
+  line that had them when the order was made, and no longer does, holds it to the last limit that it
+  was seen to have with them, if any. Where older saved data doesn't say, the ordered limit stands.
   A line is known by its conversation and id. A rejection names the tightest limit that counts.
 - In an order that was saved without each line's limit, the ordered limit is the ordered line's.
 - Length is in the characters that a player sees, with a placeholder counted as it's written.
@@ -72,10 +74,10 @@
 - Hidden files, and those not named NAME.json, are ignored.
 - If a conversation's file is removed or can't be read, its published files are removed. An unknown
   field or a repeated id makes a file unreadable. Its translations come back free once it's mended.
-  Meanwhile, a delivery that's too long for a limit ordered for that file isn't sent back yet,
-  unless another line with its source has that limit now. One that's too long for a limit that the
-  file had when it was last read isn't accepted yet. Either line stays on order until the file is
-  mended or removed, even if the order is canceled.
+  Meanwhile, a delivery that's too long for a limit that the file had when it was last read isn't
+  accepted yet. Nor is one sent back for a limit from that file, unless another line with its source
+  has that limit now. Its line stays on order until the file is mended or removed, even if the order
+  is canceled.
 - If an edit can't be saved, its conversation's published files are removed until the next start.
 - While the dialogue folder can't be listed, no order is made, and published files stay as they are.
   An order with a new delivery waits then, as it does after a start until the edits have been read.

@@ -97,9 +97,9 @@ An order shows each of its conversations whole. Only the lines with an `item` ar
   limit never makes it need an order. A line that's released is no longer on order. That a line is
   otherwise marked as on order for just as long as an order has it is only tested.
 - A delivery's limit is the tightest of those that count: the current ones of the lines that have
-  its source, and the ones at the time of the order of those that have lost it since. Every line
-  that has the source is found. Keeping the limits with the order, and passing the tightest to the
-  checks, are only tested.
+  its source, and the ones that the order has kept for those that have lost it since. Every line
+  that has the source is found. Keeping each line's last limit with the order, and passing the
+  tightest to the checks, are only tested.
 
 **Proved, about the orders that a batch drafts from the saved data:**
 - They have only lines that need an order, from conversations with no recorded edit after the

@@ -49,25 +49,25 @@ pub fn tightest(limits: Limits) -> MaxLength? {
 }
 
 // A line that has the source now counts with its current limit. One that has been reworded or
-// removed may be edited back, so it counts with the limit that it had when the order was made.
-pub fn for_delivery(when_ordered: Limits, now: Limits) -> MaxLength? {
+// removed may be edited back, so it counts with the last limit that it had with the source.
+pub fn for_delivery(last_seen: Limits, now: Limits) -> MaxLength? {
   claim every length: Int {
     allows(result, length)
       == ((every _, limit in now { allows(limit, length) })
-        and every line, limit in when_ordered { now.has(line) or allows(limit, length) })
+        and every line, limit in last_seen { now.has(line) or allows(limit, length) })
   }
 
   // Nothing is sent back for a limit that its line no longer has.
   claim if result is not none {
     (any _, limit in now { limit == result })
-      or any line, limit in when_ordered { limit == result and not now.has(line) }
+      or any line, limit in last_seen { limit == result and not now.has(line) }
   }
 
-  var counted = copy when_ordered
+  var counted = copy last_seen
   for line, limit in now {
     invariant every key: LineKey {
       counted.get(key)
-        == if now.has(key) and not _rest.has(key) { now.get(key) } else { when_ordered.get(key) }
+        == if now.has(key) and not _rest.has(key) { now.get(key) } else { last_seen.get(key) }
     }
 
     counted[line] = limit

@@ -38,11 +38,22 @@ pub ConversationIndexes is store.Indexes<Text, Conversation> {
   }
 }
 
+// An order is found by each conversation that had one of its sources when it was made.
+pub data OrderIndexes { conversation: store.Index<Text> }
+
+pub OrderIndexes is store.Indexes<OrderKey, Order> {
+  fn add_keys(edit self, _key: OrderKey, order: Order) {
+    for item in order.open_items {
+      for (name, _), _ in item.last_limits() { @conversation.add(name) }
+    }
+  }
+}
+
 pub type State {
   pub readonly conversations: store.Table<Text, Conversation, store.InMemory, ConversationIndexes> =
     store.Table(),
   pub readonly memory: store.Table<memory.Key, Entry> = store.Table(),
-  pub readonly orders: store.Table<OrderKey, Order> = store.Table(),
+  pub readonly orders: store.Table<OrderKey, Order, store.InMemory, OrderIndexes> = store.Table(),
 
   // A language stays here when its last translator leaves, so that its files don't go stale.
   pub readonly published_languages: List<Text> = [],
@@ -126,17 +137,31 @@ pub fn State.record_edit(edit self, name: Str, found: List<Line>?, now: Moment) 
     and it.lines == (found else [])
     and it.changed_at == now
 
+  last_read = @last_read_lines(name)
+  @remember_limits(name, last_read)
   if found is some(lines) {
     return @conversations.put(name, Conversation { lines, changed_at: now })
   }
 
-  hidden_lines = @conversations.read(name, it => it.lines + it.hidden_lines) else []
   @conversations.put(name, Conversation {
     lines: [],
     changed_at: now,
     is_unreadable: true,
-    hidden_lines,
+    hidden_lines: last_read,
   })
+}
+
+fn State.last_read_lines(self, name: Str) -> List<Line> {
+  @conversations.read(name, it => it.lines + it.hidden_lines) else []
+}
+
+fn State.remember_limits(edit self, name: Str, lines: [Line]) {
+  sharing = @orders.all_with_key(it => it.conversation, name).to_list()
+  for (key, order) in sharing {
+    var updated = copy order
+    updated.remember_limits(name, lines)
+    if updated != order { @orders.put(key, updated) }  // A large order is slow to save.
+  }
 }
 
 pub fn State.forget(edit self, name: Str) { @conversations.remove(name) }
@@ -254,7 +279,7 @@ fn State.indexed_conversation(self, name: Str) -> Conversation {
 // A file that can't be read may have had its limit lifted, as well as a typo put in.
 fn State.is_limit_in_doubt(self, item: Item, current: Limits, limit: Int) -> Bool {
   is_current = current.any((_, it) => it == limit)
-  not is_current and item.limits_when_ordered().any(((name, _), ordered) => {
+  not is_current and item.last_limits().any(((name, _), ordered) => {
     ordered == limit and @conversations.read(name, it => it.is_unreadable) == true
   })
 }
@@ -364,7 +389,7 @@ pub fn State.receive(edit self, key: OrderKey, deliveries: [Delivery]) -> Receip
     invariant adds_only_deliveries(old self, self, order, deliveries)
 
     source = item.line.source
-    max_length = limits.for_delivery(item.limits_when_ordered(), current[source])
+    max_length = limits.for_delivery(item.last_limits(), current[source])
     line = Line { ..item.line, max_length }
 
     // The delivery stays new, so it's checked again in each round until the file is mended.

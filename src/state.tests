@@ -73,6 +73,13 @@ test "an item that was saved without its limits takes the ordered one as its lin
   expect saved.deliver("Hallo").rejections == [Rejection { item: 1, attempt: 1, reasons: [reason] }]
 }
 
+test "an item that was saved without its limits still follows its line's last one" {
+  var saved = with_order(said("Hej", 9))
+  saved.write(said("Hej", 4))
+  saved.write(said("Nej", 9))
+  expect saved.deliver("Hallo").rejections[0].reasons == ["it has 5 characters, but the limit is 4"]
+}
+
 test "an attempt is judged afresh until the portal has confirmed that it's sent back" {
   var saved = with_order(said("Hej", 4))
   rejections = saved.deliver("Hallo").rejections
