@@ -5,8 +5,8 @@ import ./dialogue { MaxLength, Source }
 import ./orders { Delivery, Rejection }
 import ./portal { OrderDocument, ScriptLine }
 
-// Every translator's, in these tests.
-const capacity = 10
+// A translator's capacity, unless a test sets another.
+const usual_capacity = 10
 
 pub data TakenOrder {
   translator: Text,
@@ -29,6 +29,9 @@ pub shared type FakePortal {
   pub sent_back: List<Text> = [],
   pub reminders: List<Text> = [],
   pub takes_rejections: Bool = true,
+  pub capacities: Map<Text, Int> = Map(),
+  pub barred: Set<Text> = Set(),
+  pub refusals: Int = 0,
 }
 
 pub FakePortal is Peers {
@@ -36,6 +39,11 @@ pub FakePortal is Peers {
     expect request.header("authorization") == "Bearer sesame"
     match request.route {
       ["PUT", "translators", translator, "orders", id] => {
+        if @barred.has(translator) {
+          @refusals += 1
+          return FakeResponse { status: 422 }
+        }
+
         document = json.try_decode<OrderDocument>(request.body) else panic("that isn't an order")
         @take_order(id, TakenOrder { translator, document, taken_at: Clock.now() })
         FakeResponse {}
@@ -130,6 +138,7 @@ fn FakePortal.take_order(edit self, id: Str, order: TakenOrder) {
 
   expect order.document.words == words_in(order.items())
   theirs = @orders.values().filter(it => it.translator == order.translator)
+  capacity = @capacities.get(order.translator) else usual_capacity
   expect theirs.sum(it => words_in(it.open_items())) <= capacity
 }
 
@@ -153,6 +162,12 @@ pub fn FakePortal.mislay_orders(edit self) {
   for _, edit order in @orders { order.is_unavailable = true }
 }
 
+pub fn FakePortal.set_capacity(edit self, translator: Str, words: Int) {
+  @capacities[translator] = words
+}
+
+pub fn FakePortal.refuse_orders_for(edit self, translator: Str) { @barred.add(translator) }
+
 pub fn FakePortal.refuse_rejections(edit self) { @takes_rejections = false }
 
 pub fn FakePortal.list_garbled(edit self, entry: Str) {
@@ -160,11 +175,19 @@ pub fn FakePortal.list_garbled(edit self, entry: Str) {
 }
 
 // What's still to be delivered isn't billed.
+fn FakePortal.cancel(edit self, id: Str) {
+  edit order = @orders[id]
+  for (item, _) in order.open_items() { @billed.retain(it => it.order != id or it.item != item) }
+  order.canceled = true
+}
+
 pub fn FakePortal.cancel_all(edit self) {
-  for id, edit order in @orders {
-    for (item, _) in order.open_items() { @billed.retain(it => it.order != id or it.item != item) }
-    order.canceled = true
-  }
+  for id in @orders.keys() { @cancel(id) }
+}
+
+pub fn FakePortal.cancel_latest(edit self) {
+  ids = @orders.keys()
+  @cancel(ids.last() else panic("there's an order"))
 }
 
 // Nor need a canceled order's faulty lines be, since they can no longer be sent back.

@@ -1249,3 +1249,72 @@ test "a line whose id is changed keeps a limit that was raised while it was on o
     expect Peers.billed_in("de") == [text]
   })
 }
+
+// Makes these the translators, each of German and with that capacity.
+fn hire(team: [(Str, Int)]) {
+  for (name, capacity) in team { Peers.set_capacity(name, capacity) }
+  listed = team.map(((name, capacity)) => {
+    "\{\"name\": \"{name}\", \"languages\": [\"de\"], \"capacity\": {capacity}}"
+  })
+
+  write_file("team.json", "\{\"translators\": [{listed.join(",")}]}")
+}
+
+fn ordered_from() -> Text {
+  Peers.orders.values().map(it => copy it.translator).join(" ")
+}
+
+test "a refused order goes to someone else" with scenarios {
+  in_studio(() => {
+    hire([("anna", 100), ("bo", 50)])
+    Peers.refuse_orders_for("anna")
+    _ = start_with_order(["Hej"])
+    wait(a_while)
+    expect Peers.refusals == 1 and ordered_from() == "bo"
+  })
+}
+
+test "canceled orders go round the team, across restarts, until the conversation is done"
+    with scenarios {
+  in_studio(() => {
+    hire([("anna", 100), ("bo", 50), ("cia", 20)])
+    var worker = start_with_order(["Hej"])
+    for _ in 0..4 {
+      Peers.cancel_all()
+      wait(5s)
+      worker.signal(:kill)
+      worker = start_worker()
+      wait(a_while)
+    }
+
+    expect ordered_from() == "anna bo cia anna bo"
+    hand_in("Hallo", "Hej")
+    expect published("de", "gate") == "Hallo"
+    write_lines("gate", ["Hej", "Nej"])
+    wait(a_while)
+    expect ordered_from() == "anna bo cia anna bo anna"
+  })
+}
+
+test "a canceled conversation waits for someone else, if they could ever take it" with scenarios {
+  in_studio(() => {
+    hire([("anna", 100), ("bo", 50)])
+    _ = start_with_order(["ord ".repeat(60)])
+    Peers.cancel_all()
+    wait(a_while)
+    expect ordered_from() == "anna anna"
+    Peers.deliver_all()
+
+    for (name, words) in [("inn", 45), ("mill", 10)] {
+      write_lines(name, ["ord ".repeat(words)])
+      wait(a_while)
+      Peers.cancel_latest()
+      wait(a_while)
+    }
+
+    expect ordered_from() == "anna anna anna bo anna"
+    Peers.deliver_all()
+    wait(a_while)
+    expect ordered_from() == "anna anna anna bo anna bo"
+  })
+}
