@@ -139,3 +139,125 @@ test "a document shows each item under its own number, with the tightest limit" 
 
   expect shown == order.open_items.map(it => (it.number, copy it.conversation, copy it.line))
 }
+
+const agency_of_three = Roster {
+  translators: [
+    Translator { name: "anna", languages: ["de", "fr"], capacity: 8 },
+    Translator { name: "bo", languages: ["de"], capacity: 3 },
+    Translator { name: "cia", languages: ["de", "fr"], capacity: 2 },
+  ],
+}
+
+type Place = gate | inn
+
+// `write` gives a conversation that many lines. The others pick one of the open orders.
+type Event =
+  | write(Place, Few)
+  | remove_file(Place)
+  | break_file(Place)
+  | cancel(Few)
+  | cancel_all
+  | deliver(Few)
+
+// A plain model of who's passed over for one conversation in one language.
+data Work { name: Text, language: Text, lines: List<Line> = [], passed_over: List<Text> = [] }
+
+fn Work.words_left(self, saved: State) -> Int {
+  @lines.count(line => saved.entry(line.source).needs_order(line, @language))
+}
+
+fn Work.holders(self, open: [Order]) -> List<Text> {
+  open
+    .filter(
+      it => it.language == @language and it.open_items.any(item => item.conversation == @name)
+    )
+    .map(it => copy it.translator)
+}
+
+// Returns who should be given the work now, if anyone.
+fn Work.hand_out(edit self, saved: State, edit rooms: Map<Text, Int>) -> List<Text> {
+  words = @words_left(saved)
+  if words == 0 or saved.has_recorded(@name, none) { return [] }
+
+  able: List<Text> = agency_of_three.translators
+    .filter(it => it.languages.any(offered => offered == @language) and words <= it.capacity)
+    .map(it => "{it.name}")
+  working = able.filter(it => @holders(saved.orders.all().values()).has(it))
+  untried = able.filter(it => not @passed_over.has(it))
+  choices = [working, untried, able].filter(it => not it.is_empty())[0]
+  chosen = choices.sorted_by(it => -rooms[it])[0]
+  has_room = words <= rooms[chosen]
+  rooms[chosen] = max(rooms[chosen] - words, 0)
+  if not has_room { return [] }
+  if untried.is_empty() { @passed_over = [] }
+  [chosen]
+}
+
+fn State.undergo(edit self, event: Event, edit model: List<Work>) {
+  keys = @orders.all().keys()
+  picked = if event is :cancel(n) | :deliver(n) and not keys.is_empty() {
+    copy keys[n % keys.size..][..1]
+  } else {
+    copy keys
+  }
+
+  match event {
+    :write(place, _) | :remove_file(place) => {
+      count = if event is :write(_, size) { size } else { 0 }
+      lines = List.filled_by(count, number => said("{place.name}{number}"))
+      @record_edit(place.name, lines, at_minute(0))
+      for edit work in model {
+        if work.name == place.name { work.lines = lines }
+      }
+    }
+    :break_file(place) => @record_edit(place.name, none, at_minute(0))
+    :cancel(_) | :cancel_all => for key in picked {
+      for edit work in model { work.passed_over += work.holders([@open_order(key)]) }
+      @release(key, Set())
+    }
+    :deliver(_) => for key in picked {
+      item = @open_order(key).open_items[0].number
+      _ = @receive(key, [orders.Delivery { item, attempt: 1, text: "Ja" }])
+    }
+  }
+}
+
+test "through any history, just those who gave a conversation up are passed over for it" (
+  sizes: (Few, Few),
+  events: [(Event, Bool); 24],
+) {
+  var saved = State.new(), model = List<Work>()
+  for place in Place.all {
+    for language in ["de", "fr"] { model.push(Work { name: place.name, language }) }
+  }
+
+  opening: List<(Event, Bool)> = [(:write(:gate, sizes.0), false), (:write(:inn, sizes.1), true)]
+  for step, (event, is_batch_due) in opening + events {
+    saved.undergo(event, edit model)
+    open = saved.orders.all().values()
+    for edit work in model {
+      if work.words_left(saved) == 0 and work.holders(open).is_empty() { work.passed_over = [] }
+    }
+
+    if not is_batch_due { continue }
+    var rooms = Map.of(agency_of_three.translators, it => ("{it.name}", Int(it.capacity)))
+    for order in open { rooms[order.translator] -= order.open_items.size }
+    batch = draft_batch(saved, agency_of_three, at_minute(0), 48h).orders
+    for edit work in model {
+      expect work.hand_out(saved, edit rooms) == work.holders(batch)
+    }
+
+    for at, order in batch { expect saved.place("{step}.{at}", order, at_minute(0)) }
+  }
+}
+
+test "a draft is dropped if its translator is passed over before it's placed" {
+  var saved = State.new()
+  saved.record_edit("gate", [said("Hej")], at_minute(0))
+  first = draft_batch(saved, agency_of_three, at_minute(0), 48h).orders[0]
+  expect saved.place("first", first, at_minute(0))
+  saved.record_edit("gate", [said("Hej"), said("Nej")], at_minute(0))
+  rest = draft_batch(saved, agency_of_three, at_minute(0), 48h).orders[0]
+  saved.release(("anna", "first"), Set())
+  expect rest.translator == "anna" and not saved.place("rest", rest, at_minute(0))
+}
