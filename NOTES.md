@@ -1,9 +1,8 @@
 # Notes
 
 ## Open questions
-- **Should a refused or canceled order go to someone else?** Here it goes to whoever has the most
-  room, who is often the same translator. If the portal always refuses them, the lines wait until
-  they're taken off the list, even if a colleague is idle. They could be passed over for a time.
+- **Whose line is released, if several conversations share it?** Here it's the line of the one that
+  it was ordered with. So it can reach the same translator again, with one of the others.
 - **Should translations be withdrawn while the writers' folder is out of reach?** Here they stay, so
   that an outage doesn't empty the game, and one may be outdated until the folder is back. A disk
   that hangs stops the whole worker until it answers, and nothing is logged.
@@ -37,6 +36,8 @@
 8. Raising or removing a limit never has a line ordered again.
 9. A line that's reworded while on order, and edited back with the limit that it last had, isn't
    ordered twice.
+10. A conversation never goes to a translator who's passed over for it while another could ever take
+    it, unless the first still has part of it on order.
 
 ## Other rules
 - Text, speaker and context match only byte for byte. Earlier work is published at once, without
@@ -66,7 +67,13 @@
 - The conversation that settled first goes first, to whoever has the most room. If it doesn't fit
   yet, that translator gets no later one meanwhile.
 - While part of a conversation is with a translator, the rest waits for them, unless it's more than
-  their whole capacity or they no longer offer the language.
+  their whole capacity or they no longer offer the language. That holds even if they're passed over.
+- When an order is refused or canceled, its translator is passed over, in that language, for each
+  conversation that had a line released. Of those who offer the language and whose whole capacity
+  could take what it needs, only one who isn't passed over may have it, and it waits for their room.
+- A conversation starts afresh in a language, with nobody passed over, when a batch finds that all
+  of those are passed over, or once it has nothing on order or left to order. A file that can't be
+  read counts with the lines that it last had.
 - An order has at most 50 conversations, and a larger batch is several orders.
 - A line gets up to three hints, which share at least half of the two lines' words.
 - A text is blank if it has only white space, control characters and Unicode's default ignorable

@@ -114,9 +114,13 @@ An order shows each of its conversations whole. Only the lines with an `item` ar
 - A line from before the cutoff that needs an order gets one, unless its conversation is too large
   for everyone, or someone who offers the language has words on order.
 - The plan that they're made from has no source twice in a language. It gives a conversation to
-  someone who's working on it, if they could ever take it. It has one wait only if all who may have
-  it lack the room or are keeping it for an earlier one, and then lets no later one take the room
-  that it's waiting for. That the conversation which settled first comes first is only tested.
+  someone who's working on it, if they could ever take it, and otherwise to someone who isn't passed
+  over, if they could. It has one wait only if all who may have it lack the room or are keeping it
+  for an earlier one, and then lets no later one take the room that it's waiting for. That the
+  conversation which settled first comes first is only tested.
+- An order isn't saved if its translator is passed over for one of its conversations, and has no
+  part of that on order. The plan starts a conversation afresh only if all who could ever take it
+  are passed over. Keeping track of who's passed over, and giving that to the plan, are only tested.
 
 The proofs take Stet's store on trust, and cover the calls that return.
 

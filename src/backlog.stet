@@ -80,7 +80,8 @@ fn jobs_of(saved: State, name: Str, lines: [Line], languages: [Text]) -> List<Jo
     prove every line in needed { lines.has(line) and saved.needs_order(line, language) }
 
     if not needed.is_empty() {
-      jobs.push(Job { conversation: name, language, lines: needed })
+      passed_over = saved.passed_over_for(name, language)
+      jobs.push(Job { conversation: name, language, lines: needed, passed_over })
     }
   }
 

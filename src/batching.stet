@@ -3,7 +3,12 @@ import ./dialogue { Line, Source }
 import ./roster { Translator }
 
 // The lines of one conversation that have to be ordered in one language. A job is never split.
-pub data Job { conversation: Text, language: Text, lines: List<Line> }
+pub data Job {
+  conversation: Text,
+  language: Text,
+  lines: List<Line>,
+  passed_over: List<Text> = [],  // These translators get it only if nobody else could.
+}
 
 pub spec fn Job.word_count(self) -> Int { @lines.sum(line => line.source.word_count()) }
 
@@ -34,6 +39,7 @@ pub data Plan {
   assignments: List<Assignment>,
   waiting: ProofOnly<List<Assignment>>,
   too_large: List<Job>,
+  fresh_starts: List<Job>,  // All who could take these are passed over, so nobody is any longer.
 }
 
 fn Desk.could_ever_take(self, language: Str, words: Size) -> Bool {
@@ -43,15 +49,29 @@ fn Desk.could_ever_take(self, language: Str, words: Size) -> Bool {
   @translator.languages.any(it => it == language) and words <= @translator.capacity
 }
 
+fn Desk.is_passed_over(self, job: Job) -> Bool { job.passed_over.has(@translator.name) }
+
 fn Desk.is_working_on(self, job: Job) -> Bool { @working_on.has((job.conversation, job.language)) }
 
-// Whoever is working on a conversation gets the rest of it, even if that means waiting for them.
+// Whoever is working on a conversation comes first, and then anyone who isn't passed over for it.
+fn Desk.priority(self, job: Job) -> Int {
+  if @is_working_on(job) { 2 } else if @is_passed_over(job) { 0 } else { 1 }
+}
+
+// Only those with the highest priority may have a job, even if that means waiting for them.
 pub spec fn is_eligible(desks: [Desk], at: Int, job: Job, words: Size) -> Bool {
-  0 <= at < desks.size and desks[at].could_ever_take(job.language, words) and every other in desks {
-    if other.could_ever_take(job.language, words) and other.is_working_on(job) {
-      desks[at].is_working_on(job)
-    }
-  }
+  0 <= at < desks.size
+    and desks[at].could_ever_take(job.language, words)
+    and (desks[at].is_working_on(job) or every other in desks {
+      if other.could_ever_take(job.language, words) {
+        not other.is_working_on(job)
+          and (other.is_passed_over(job) or not desks[at].is_passed_over(job))
+      }
+    })
+}
+
+fn has_tried_everyone(desks: [Desk], job: Job, words: Size) -> Bool {
+  desks.all(desk => desk.is_passed_over(job) or not desk.could_ever_take(job.language, words))
 }
 
 // Returns the eligible desk that has the most room.
@@ -64,22 +84,22 @@ fn choose(desks: [Desk], rooms: [Size], job: Job, words: Size) -> Size? {
     none => not desks.any(desk => desk.could_ever_take(job.language, words))
   }
 
-  var best: Size? = none, best_rank = (false, 0)
+  var best: Size? = none, best_rank = (0, 0)
   for at, desk in desks {
     invariant if best is some(chosen) {
       chosen < at
         and desks[chosen].could_ever_take(job.language, words)
-        and best_rank == (desks[chosen].is_working_on(job), Int(rooms[chosen]))
+        and best_rank == (desks[chosen].priority(job), Int(rooms[chosen]))
     }
 
     invariant every i in 0..at {
       if desks[i].could_ever_take(job.language, words) {
-        best is not none and (desks[i].is_working_on(job), Int(rooms[i])) <= best_rank
+        best is not none and (desks[i].priority(job), Int(rooms[i])) <= best_rank
       }
     }
 
     if not desk.could_ever_take(job.language, words) { continue }
-    rank = (desk.is_working_on(job), Int(rooms[at]))
+    rank = (desk.priority(job), Int(rooms[at]))
     if best is none or rank > best_rank { (best, best_rank) = (at, rank) }
   }
 
@@ -93,6 +113,7 @@ pub spec fn Job.has_source(self, source: Source) -> Bool {
 pub spec fn Job.is_part_of(self, whole: Job) -> Bool {
   @conversation == whole.conversation
     and @language == whole.language
+    and @passed_over == whole.passed_over
     and every line in @lines { whole.lines.has(line) }
 }
 
@@ -118,7 +139,7 @@ fn Job.without_repeats(self, taken: Set<(Text, Source)>) -> Job {
     if not taken.has((@language, line.source)) and seen.add(line.source) { lines.push(line) }
   }
 
-  Job { conversation: @conversation, language: @language, lines }
+  Job { conversation: @conversation, language: @language, lines, passed_over: @passed_over }
 }
 
 pub spec fn words_given(assignments: [Assignment], desk: Int) -> Int {
@@ -220,13 +241,20 @@ pub fn plan(jobs: [Job], desks: [Desk]) -> Plan {
     not desks.any(desk => desk.could_ever_take(job.language, job.words()))
   }
 
+  claim every job in result.fresh_starts {
+    every desk in desks {
+      job.passed_over.has(desk.translator.name)
+        or not desk.could_ever_take(job.language, job.words())
+    }
+  }
+
   claim are_whole_jobs(result.waiting, result.assignments, jobs, desks)
   claim every it in result.waiting { it.words == it.job.word_count() }
   claim have_to_wait(result.waiting, result.assignments, desks)
   claim every it in result.waiting { is_busy(desks, it.desk, result.assignments) }
   claim are_not_overtaken(result.waiting, result.assignments)
 
-  var assignments = List<Assignment>(), too_large = List<Job>()
+  var assignments = List<Assignment>(), too_large = List<Job>(), fresh_starts = List<Job>()
   spec var waiting: List<Assignment> = []
   var rooms: List<Size> = desks.map(desk => desk.room), taken = Set<(Text, Source)>()
   for turn, wanted in jobs {
@@ -268,6 +296,7 @@ pub fn plan(jobs: [Job], desks: [Desk]) -> Plan {
       continue
     }
 
+    if has_tried_everyone(desks, job, words) { fresh_starts.push(job) }
     if words <= rooms[desk] {
       rooms[desk] -= words
       job.add_sources_to(edit taken)
@@ -278,7 +307,7 @@ pub fn plan(jobs: [Job], desks: [Desk]) -> Plan {
     }
   }
 
-  Plan { assignments, waiting: proof_only(waiting), too_large }
+  Plan { assignments, waiting: proof_only(waiting), too_large, fresh_starts }
 }
 
 fn Job.add_sources_to(self, edit taken: Set<(Text, Source)>) {

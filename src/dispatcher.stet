@@ -24,13 +24,17 @@ pub fn run(team: Roster, times: Timing) {
 }
 
 // Other tasks run during the drafting. But only this one orders lines or uses up room, so a draft
-// holds unless a conversation is edited, which `place` checks.
+// holds unless a conversation is edited or its translator is passed over, which `place` checks.
 fn order_batch(team: Roster, quiet_since: Moment, turnaround: Duration) {
   claim before state.State.place(_, _, _, since) { since == quiet_since }
 
   snapshot = database.state()
   batch =
     cores.compute(() => drafting.draft_batch(snapshot, team, quiet_since, turnaround)) else return
+  if not batch.fresh_starts.is_empty() {
+    state.change((saved, _) => saved.start_afresh(batch.fresh_starts))
+  }
+
   for order in batch.orders {
     _ = state.change((saved, tx) => saved.place(tx.new_id(), order, quiet_since))
   }

@@ -188,9 +188,8 @@ fn Work.hand_out(edit self, saved: State, edit rooms: Map<Text, Int>) -> List<Te
   chosen = choices.sorted_by(it => -rooms[it])[0]
   has_room = words <= rooms[chosen]
   rooms[chosen] = max(rooms[chosen] - words, 0)
-  if not has_room { return [] }
   if untried.is_empty() { @passed_over = [] }
-  [chosen]
+  if has_room { [chosen] } else { [] }
 }
 
 fn State.undergo(edit self, event: Event, edit model: List<Work>) {
@@ -242,12 +241,13 @@ test "through any history, just those who gave a conversation up are passed over
     if not is_batch_due { continue }
     var rooms = Map.of(agency_of_three.translators, it => ("{it.name}", Int(it.capacity)))
     for order in open { rooms[order.translator] -= order.open_items.size }
-    batch = draft_batch(saved, agency_of_three, at_minute(0), 48h).orders
+    batch = draft_batch(saved, agency_of_three, at_minute(0), 48h)
+    saved.start_afresh(batch.fresh_starts)
     for edit work in model {
-      expect work.hand_out(saved, edit rooms) == work.holders(batch)
+      expect work.hand_out(saved, edit rooms) == work.holders(batch.orders)
     }
 
-    for at, order in batch { expect saved.place("{step}.{at}", order, at_minute(0)) }
+    for at, order in batch.orders { expect saved.place("{step}.{at}", order, at_minute(0)) }
   }
 }
 
@@ -260,4 +260,25 @@ test "a draft is dropped if its translator is passed over before it's placed" {
   rest = draft_batch(saved, agency_of_three, at_minute(0), 48h).orders[0]
   saved.release(("anna", "first"), Set())
   expect rest.translator == "anna" and not saved.place("rest", rest, at_minute(0))
+}
+
+test "nobody is passed over for a conversation that had no line released" {
+  var saved = State.new()
+  for name in ["gate", "inn"] { saved.record_edit(name, [said(name)], at_minute(0)) }
+  expect saved.place("first", drafts(saved)[0], at_minute(0))
+  saved.release(("anna", "first"), kept: Set.of([1]))
+  expect saved.passed_over.all().to_list() == [(("inn", "de"), ["anna"])]
+}
+
+test "a conversation starts afresh when its last line is translated for another" {
+  var saved = State.new()
+  for name in ["gate", "inn"] { saved.record_edit(name, [said("Hej")], at_minute(0)) }
+  expect saved.place("first", drafts(saved)[0], at_minute(0))
+  saved.release(("anna", "first"), Set())
+  saved.record_edit("gate", [said("Hej", 9)], at_minute(20))
+  expect saved.place("second", drafts(saved)[0], at_minute(0))
+  expect saved.passed_over_for("gate", "de") == ["anna"]
+
+  _ = saved.receive(("anna", "second"), [orders.Delivery { item: 1, attempt: 1, text: "Hallo" }])
+  expect saved.passed_over.size() == 0
 }

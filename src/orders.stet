@@ -58,6 +58,14 @@ pub spec fn Order.is_for(self, conversation: Str, language: Str) -> Bool {
   @language == language and any item in @open_items { item.conversation == conversation }
 }
 
+pub fn Order.conversations(self) -> Set<Text> {
+  claim every name: Text {
+    result.has(name) == any item in @open_items { item.conversation == name }
+  }
+
+  Set.of(@open_items.map(item => copy item.conversation))
+}
+
 pub fn Order.repeats_a_source(self) -> Bool {
   Set.of(@open_items.map(item => copy item.line.source)).size < @open_items.size
 }

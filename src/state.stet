@@ -2,6 +2,7 @@
 import server/rules
 import server/saved_state
 import server/store
+import ./batching { Job }
 import ./checks
 import ./dialogue { Line, Source }
 import ./limits { Limits }
@@ -43,7 +44,10 @@ pub data OrderIndexes { conversation: store.Index<Text> }
 
 pub OrderIndexes is store.Indexes<OrderKey, Order> {
   fn add_keys(edit self, _key: OrderKey, order: Order) {
+    claim every item in order.open_items { @conversation.has(item.conversation) }
+
     for item in order.open_items {
+      @conversation.add(item.conversation)
       for (name, _), _ in item.last_limits() { @conversation.add(name) }
     }
   }
@@ -54,6 +58,9 @@ pub type State {
     store.Table(),
   pub readonly memory: store.Table<memory.Key, Entry> = store.Table(),
   pub readonly orders: store.Table<OrderKey, Order, store.InMemory, OrderIndexes> = store.Table(),
+
+  // The translators who have had lines released, by the conversation's name and the language.
+  pub readonly passed_over: store.Table<(Text, Text), List<Text>> = store.Table(),
 
   // A language stays here when its last translator leaves, so that its files don't go stale.
   pub readonly published_languages: List<Text> = [],
@@ -140,15 +147,19 @@ pub fn State.record_edit(edit self, name: Str, found: List<Line>?, now: Moment) 
   last_read = @last_read_lines(name)
   @remember_limits(name, last_read)
   if found is some(lines) {
-    return @conversations.put(name, Conversation { lines, changed_at: now })
+    @conversations.put(name, Conversation { lines, changed_at: now })
+  } else {
+    @conversations.put(name, Conversation {
+      lines: [],
+      changed_at: now,
+      is_unreadable: true,
+      hidden_lines: last_read,
+    })
   }
 
-  @conversations.put(name, Conversation {
-    lines: [],
-    changed_at: now,
-    is_unreadable: true,
-    hidden_lines: last_read,
-  })
+  for (_, language) in @passed_over.all().under(name).keys() {
+    @start_afresh_if_done(name, language)
+  }
 }
 
 fn State.last_read_lines(self, name: Str) -> List<Line> {
@@ -303,10 +314,70 @@ fn State.is_verdict_in_doubt(
   faults.any(it => it is :too_long(_, limit) and @is_limit_in_doubt(item, current, limit))
 }
 
-// Returns false, and orders nothing, if a conversation has changed since the order was drafted.
+pub fn State.passed_over_for(self, name: Str, language: Str) -> List<Text> {
+  @passed_over.get((name, language)) else []
+}
+
+// Returns the translators who have part of the conversation on order.
+fn State.working_on(self, name: Str, language: Str) -> List<Text> {
+  claim every translator: Text {
+    result.has(translator) == @has_part_on_order(translator, name, language)
+  }
+
+  var found = List<Text>()
+  for row in @orders.all_with_key(it => it.conversation, name) {
+    invariant every translator in found { @has_part_on_order(translator, name, language) }
+    invariant every key: OrderKey {
+      if @orders.row(key) is some(it) and it.is_for(name, language) {
+        _rest.rows_left().has(key) or found.has(it.translator)
+      }
+    }
+
+    order = row.value()
+    if order.language == language and order.open_items.any(item => item.conversation == name) {
+      found.push(order.translator)
+    }
+  }
+
+  found
+}
+
+spec fn State.has_part_on_order(self, translator: Str, name: Str, language: Str) -> Bool {
+  any key: OrderKey {
+    @orders.row(key) is some(it) and it.translator == translator and it.is_for(name, language)
+  }
+}
+
+// A line that has no translation is on order or left to order, even while its file can't be read.
+fn State.start_afresh_if_done(edit self, name: Str, language: Str) {
+  is_done = @passed_over.has((name, language))
+    and @working_on(name, language).is_empty()
+    and @last_read_lines(name).all(line => @entry(line.source).reusable(line, language) is not none)
+  if is_done { @passed_over.remove((name, language)) }
+}
+
+// Someone may have been passed over since the jobs were drafted, and then the next batch decides.
+pub fn State.start_afresh(edit self, jobs: [Job]) {
+  for Job { conversation, language, passed_over, .. } in jobs {
+    if @passed_over_for(conversation, language) == passed_over {
+      @passed_over.remove((conversation, language))
+    }
+  }
+}
+
+fn State.may_have(self, translator: Str, name: Str, language: Str) -> Bool {
+  not @passed_over_for(name, language).has(translator)
+    or @working_on(name, language).has(translator)
+}
+
+// Returns false, and orders nothing, if a conversation has changed since the order was drafted, or
+// may no longer go to its translator.
 pub fn State.place(edit self, id: Str, order: Order, quiet_since: Moment) -> Bool {
   claim result == every item in order.open_items {
-    (old @conversations).row(item.conversation) is some(it) and it.changed_at <= quiet_since
+    (old @conversations).row(item.conversation) is some(it)
+      and it.changed_at <= quiet_since
+      and (not (old self).passed_over_for(item.conversation, order.language).has(order.translator)
+        or (old self).has_part_on_order(order.translator, item.conversation, order.language))
   }
 
   claim if result {
@@ -317,8 +388,9 @@ pub fn State.place(edit self, id: Str, order: Order, quiet_since: Moment) -> Boo
 
   claim keeps_work(old self, self)
 
-  is_current = order.open_items.all(item => {
-    @conversations.read(item.conversation, it => it.has_settled(quiet_since)) == true
+  is_current = order.conversations().all(name => {
+    @conversations.read(name, it => it.has_settled(quiet_since)) == true
+      and @may_have(order.translator, name, order.language)
   })
 
   if not is_current { return false }
@@ -412,6 +484,10 @@ pub fn State.receive(edit self, key: OrderKey, deliveries: [Delivery]) -> Receip
   }
 
   @edit_order(key, it => it.open_items.retain(item => not finished.has(item.number)))
+  for name in order.conversations().union(receipt.conversations_to_publish) {
+    @start_afresh_if_done(name, order.language)
+  }
+
   Receipt { ..receipt, accepted: finished.size }
 }
 
@@ -430,7 +506,15 @@ pub fn State.release(edit self, key: OrderKey, kept: Set<Int>) {
 
     if kept.has(item.number) { continue }
     @edit_entry(item.line.source, entry => entry.end_order(order.language))
+    @pass_over(order.translator, item.conversation, order.language)
   }
 
   @edit_order(key, it => it.open_items.retain(item => kept.has(item.number)))
+  for name in order.conversations() { @start_afresh_if_done(name, order.language) }
+}
+
+fn State.pass_over(edit self, translator: Str, name: Str, language: Str) {
+  var translators = @passed_over_for(name, language)
+  translators.push_unique(translator)
+  @passed_over.put((name, language), translators)
 }

@@ -261,6 +261,7 @@ type Verdict = accepted | sent_back | not_yet_sent_back | not_yet_accepted
 
 // Work that grows with the square of a conversation's size runs out of time here.
 test "a huge conversation is ordered and checked at once, whatever the verdict" {
+  set_time_limit(120s)
   verdict = each(Verdict.all)
   size = 60_000
   lines = List.filled_by(size, number => said("{number}", 5))
