@@ -3,24 +3,6 @@
 ## Open questions
 - **Whose line is released, if several conversations share it?** Here it's the line of the one that
   it was ordered with. So it can reach the same translator again, with one of the others.
-- **Should translations be withdrawn while the writers' folder is out of reach?** Here they stay, so
-  that an outage doesn't empty the game, and one may be outdated until the folder is back. A disk
-  that hangs stops the whole worker until it answers, and nothing is logged.
-- **Should a due date move if the machine's clock is set?** Here it's a calendar date, and stays. So
-  an order that was sent while the clock was a week fast is chased a week late.
-- **Should a line count if it got an ordered source only after the order was made, and lost it?**
-  Here it counts only while it has the source. So if it's reworded, and edited back after a
-  translation that's too long for it has been accepted, a shorter one is ordered.
-- **What if the portal's reply to a rejection is lost, and the limit is then raised?** The portal
-  doesn't say what it has sent back. Here an attempt is checked afresh until the portal confirms its
-  rejection, so that none is sent for a lifted limit. It may then be accepted after all.
-- **What is a line's context?** Here it's the writer's note on that line. The conversation's name
-  and the neighboring lines aren't part of it, or one edit would have its neighbors paid for again.
-  So two lines with the same speaker and text, and no note, share a translation.
-- **What if a conversation needs more words than any translator's capacity?** It can't both stay
-  together and fit. It's held, and the log says so, until someone raises a capacity or splits it.
-- **How are writers and translators reached?** The spec doesn't say. Writers save JSON files in a
-  folder, and translators are behind one HTTP portal, whose calls are our own design.
 
 ## Rules that must always hold
 1. A translation of outdated text is never published as current.
@@ -40,18 +22,25 @@
     it, unless the first still has part of it on order.
 
 ## Other rules
+- Writers save JSON files in a folder, and translators are behind one HTTP portal. The files and the
+  calls are as README.md gives them.
 - Text, speaker and context match only byte for byte. Earlier work is published at once, without
   waiting for the conversation to settle.
+- A line's context is the writer's note on it alone, and not its conversation or its neighbors. So
+  two lines with the same speaker and text, and no note, share a translation.
 - A line is ordered again in two cases: the portal canceled or refused its order, or none of its
   translations passes the checks now. One that was accepted, and no longer passes, is withdrawn.
 - Setting the machine's clock while the worker runs never shortens a conversation's wait. Setting it
-  back may start the wait again. Due dates and reminders go by that clock.
+  back may start the wait again. Due dates and reminders go by that clock, and a due date doesn't
+  move when it's set.
 - A reminder names the items that haven't been delivered, or have been sent back. None is sent if
   there are none, or while the portal can't show the order.
 - An overdue order is never moved to someone else, since both might charge. Cancel it in the portal.
 - An order is final once it's saved, even if its lines are edited before the portal can be reached.
   A good translation of outdated text is kept, and a faulty one is still sent back.
 - Only an item's latest attempt counts, and any that follow an accepted one are ignored.
+- An attempt is checked afresh until the portal confirms its rejection. So if that reply is lost,
+  and the limit is then raised, it may be accepted after all.
 - An attempt that has been sent back stays so, even if its limit is raised. The translator delivers
   a higher one on the same order, whose document still shows the limit that was ordered.
 - A line that several conversations share is ordered with the first of them, and with the tightest
@@ -74,6 +63,8 @@
 - A conversation starts afresh in a language, with nobody passed over, when a batch finds that all
   of those are passed over, or once it has nothing on order or left to order. A file that can't be
   read counts with the lines that it last had.
+- A conversation that's too large for everyone is held and logged, until someone raises a capacity
+  or splits it.
 - An order has at most 50 conversations, and a larger batch is several orders.
 - A line gets up to three hints, which share at least half of the two lines' words.
 - A text is blank if it has only white space, control characters and Unicode's default ignorable
@@ -88,5 +79,7 @@
 - If an edit can't be saved, its conversation's published files are removed until the next start.
 - While the dialogue folder can't be listed, no order is made, and published files stay as they are.
   An order with a new delivery waits then, as it does after a start until the edits have been read.
+  Translations also stay if the disk hangs, which stops the whole worker until it answers, with
+  nothing logged.
 - A translator who's taken off the list still finishes their orders, and their language's files are
   still kept current.
