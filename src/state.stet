@@ -4,7 +4,7 @@ import server/saved_state
 import server/store
 import ./batching { Job }
 import ./checks
-import ./dialogue { Line, Source }
+import ./dialogue { Line, MaxLength, Source }
 import ./limits { Limits }
 import ./memory { Entry }
 import ./orders { Delivery, Item, Order, OrderKey, Rejection }
@@ -39,8 +39,12 @@ pub ConversationIndexes is store.Indexes<Text, Conversation> {
   }
 }
 
-// An order is found by each conversation that had one of its sources when it was made.
-pub data OrderIndexes { conversation: store.Index<Text> }
+pub data OrderIndexes { conversation: store.Index<Text>, limit: store.Index<(Text, Text, Int)> }
+
+// A line with one limit, as an index has it. A limit is at least 1, so 0 stands for none.
+fn limit_key(name: Str, id: Str, limit: MaxLength?) -> (Text, Text, Int) {
+  (name, id, limit else 0)
+}
 
 pub OrderIndexes is store.Indexes<OrderKey, Order> {
   fn add_keys(edit self, _key: OrderKey, order: Order) {
@@ -48,7 +52,7 @@ pub OrderIndexes is store.Indexes<OrderKey, Order> {
 
     for item in order.open_items {
       @conversation.add(item.conversation)
-      for (name, _), _ in item.last_limits() { @conversation.add(name) }
+      for (name, id), limit in item.last_limits() { @limit.add(limit_key(name, id, limit)) }
     }
   }
 }
@@ -166,12 +170,17 @@ fn State.last_read_lines(self, name: Str) -> List<Line> {
   @conversations.read(name, it => it.lines + it.hidden_lines) else []
 }
 
+// Shared lines can be spread over every order, so this skips those whose limits are as they were.
 fn State.remember_limits(edit self, name: Str, lines: [Line]) {
-  sharing = @orders.all_with_key(it => it.conversation, name).to_list()
-  for (key, order) in sharing {
-    var updated = copy order
-    updated.remember_limits(name, lines)
-    if updated != order { @orders.put(key, updated) }  // A large order is slow to save.
+  var outdated = Set<OrderKey>()
+  for line in lines {
+    having = @orders.all_by(it => it.limit).under((name, line.id)).keys()
+    agreeing = @orders.count_by(it => it.limit, limit_key(name, line.id, line.max_length))
+    if agreeing < having.size { outdated.extend(having) }
+  }
+
+  for key in outdated {
+    @edit_order(key, order => order.remember_limits(name, lines))
   }
 }
 

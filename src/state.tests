@@ -257,6 +257,22 @@ test "a line that's edited back with the limit that it last had isn't ordered tw
   expect saved.next_orders().is_empty()
 }
 
+test "edits that change no limit are recorded at once, however much is on order" {
+  size = 20_000
+  var saved = State.new()
+  saved.record_edit("saga", List.filled_by(size, number => said("{number}", 5)), at_minute(0))
+  for number in 0..size {
+    saved.record_edit("{number}", [said("{number}")], at_minute(1))
+  }
+
+  agency = Roster { translators: [Translator { name: "anna", languages: ["de"], capacity: size }] }
+  order = drafting.draft_batch(saved, agency, at_minute(0), 48h).orders[0]
+  expect saved.place("first", order, at_minute(0))
+
+  for number in 0..size { saved.record_edit("{number}", [said("Nej")], at_minute(2)) }
+  expect saved.open_order(("anna", "first")) == order
+}
+
 type Verdict = accepted | sent_back | not_yet_sent_back | not_yet_accepted
 
 // Work that grows with the square of a conversation's size runs out of time here.
