@@ -1,6 +1,9 @@
 # Notes
 
 ## Open questions
+- **Does rule 9 cover a line that got its source, or its id, only after the order was made?** Here
+  its limit counts only while it has the source. So if it's reworded, and edited back after a
+  translation that's too long for it has been accepted, a shorter one is ordered.
 - **Whose line is released, if several conversations share it?** Here it's the line of the one that
   it was ordered with. So it can reach the same translator again, with one of the others.
 
