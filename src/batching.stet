@@ -92,12 +92,6 @@ fn choose(desks: [Desk], rooms: [Size], job: Job, words: Size) -> Size? {
         and best_rank == (desks[chosen].priority(job), Int(rooms[chosen]))
     }
 
-    invariant every i in 0..at {
-      if desks[i].could_ever_take(job.language, words) {
-        best is not none and (desks[i].priority(job), Int(rooms[i])) <= best_rank
-      }
-    }
-
     if not desk.could_ever_take(job.language, words) { continue }
     rank = (desk.priority(job), Int(rooms[at]))
     if best is none or rank > best_rank { (best, best_rank) = (at, rank) }

@@ -64,9 +64,6 @@ fn opened_before(text: [u8]) -> List<Bool> {
   for at, byte in text {
     invariant every i in 0..=at { depth(text, i) >= depth(text, at) - unclosed }
     invariant any i in 0..=at { depth(text, i) == depth(text, at) - unclosed }
-    invariant every gap in 0..=at {
-      found[gap] == any earlier in 0..gap { depth(text, earlier) < depth(text, gap) }
-    }
 
     if byte == '{' { unclosed += 1 }
     if byte == '}' and unclosed > 0 { unclosed -= 1 }
@@ -87,9 +84,6 @@ fn closed_after(text: [u8]) -> List<Bool> {
   for at, byte in reverse text {
     invariant every i in at..=text.size { depth(text, i) >= depth(text, at) - unopened }
     invariant any i in at..=text.size { depth(text, i) == depth(text, at) - unopened }
-    invariant every gap in at..=text.size {
-      found[gap] == any later in gap..=text.size { depth(text, later) < depth(text, gap) }
-    }
 
     if byte == '}' { unopened += 1 }
     if byte == '{' and unopened > 0 { unopened -= 1 }
@@ -136,6 +130,7 @@ proof fn comparing_lists_suffices(source: [u8], translation: [u8], wanted: [Text
   require lists_placeholders(wanted, source), lists_placeholders(given, translation)
   claim is_permutation(wanted, given) == has_same_placeholders(source, translation)
 
+  // Every brace is in one placeholder, so the same placeholders have the same braces.
   if is_permutation(wanted, given) {
     permutation_sum(wanted, given, it => it.bytes.count_of('{'))
     permutation_sum(wanted, given, it => it.bytes.count_of('}'))

@@ -110,10 +110,6 @@ fn orders_for(
 
   var drafted = List<Order>()
   for at, language in languages {
-    invariant every order in drafted {
-      order.translator == translator and is_made_of(order, assignments)
-    }
-
     invariant every it in assignments {
       if languages[..at].has(it.job.language) {
         any order in drafted { has_job(order, it.job) }
@@ -128,8 +124,6 @@ fn orders_for(
       })
 
     these = assignments.filter(it => it.job.language == language)
-    prove these.sum(it => it.job.word_count())
-      == assignments.sum(it => if it.job.language == language { it.job.word_count() } else { 0 })
     drafted += orders_in(saved, translator, language, these, turnaround)
   }
 

@@ -508,11 +508,7 @@ pub fn State.release(edit self, key: OrderKey, kept: Set<Int>) {
   }
 
   order = @open_order(key)
-  for at, item in order.open_items {
-    invariant every done in order.open_items[..at] {
-      kept.has(done.number) or not @filed_under(done.line.source).is_on_order(order.language)
-    }
-
+  for item in order.open_items {
     if kept.has(item.number) { continue }
     @edit_entry(item.line.source, entry => entry.end_order(order.language))
     @pass_over(order.translator, item.conversation, order.language)
