@@ -1,16 +1,16 @@
 # Notes
 
 ## Open questions
-- **Does rule 9 cover a line that got its source, or its id, only after the order was made?** Here
-  its limit counts only while it has the source. So if it's reworded, and edited back after a
-  translation that's too long for it has been accepted, a shorter one is ordered.
-- **Whose line is released, if several conversations share it?** Here it's the line of the one that
-  it was ordered with. So it can reach the same translator again, with one of the others.
+- **Do reviews count while the dialogue folder can't be listed?** Published files used to stay as
+  they were then, but reviews "count at once". Here they count, for the lines as they were last
+  read, in the published files that are there.
+- **Does a translation that was once marked rank last as a hint too?** Here it doesn't: the hint is
+  the latest accepted one that isn't marked now, even if an earlier one is published.
 
 ## Rules that must always hold
 1. A translation of outdated text is never published as current.
 2. Every published translation has something visible, has exactly its source's placeholders, nested
-   ones included, and fits its length limit.
+   ones included, and fits its length limit. Rules 1 to 3 hold for reviewers' corrections too.
 3. Earlier work is reused automatically only when the text, speaker and context all match.
 4. We don't pay twice: a line that's edited back isn't ordered again, and neither is one whose
    order met a crash or a lost reply.
@@ -20,9 +20,13 @@
    had its source. An edit counts from the scan that sees it.
 8. Raising or removing a limit never has a line ordered again.
 9. A line that's reworded while on order, and edited back with the limit that it last had, isn't
-   ordered twice.
+   ordered twice. A line that got its source or id only after the order was made counts only while
+   it has that source.
 10. A conversation never goes to a translator who's passed over for it while another could ever take
     it, unless the first still has part of it on order.
+11. A text that's marked wrong is never published for that source and language, from the scan that
+    sees the mark until the mark is removed.
+12. No new order is made for a line whose correction can be published.
 
 ## Other rules
 - Writers save JSON files in a folder, and translators are behind one HTTP portal. The files and the
@@ -32,7 +36,8 @@
 - A line's context is the writer's note on it alone, and not its conversation or its neighbors. So
   two lines with the same speaker and text, and no note, share a translation.
 - A line is ordered again in two cases: the portal canceled or refused its order, or none of its
-  translations passes the checks now. One that was accepted, and no longer passes, is withdrawn.
+  translations and corrections is unmarked and passes the checks now. One that was accepted, and no
+  longer passes, is withdrawn.
 - Setting the machine's clock while the worker runs never shortens a conversation's wait. Setting it
   back may start the wait again. Due dates and reminders go by that clock, and a due date doesn't
   move when it's set.
@@ -47,7 +52,7 @@
 - An attempt that has been sent back stays so, even if its limit is raised. The translator delivers
   a higher one on the same order, whose document still shows the limit that was ordered.
 - A line that several conversations share is ordered with the first of them, and with the tightest
-  of their limits.
+  of their limits. It's released only from the conversation that it was ordered with.
 - A delivery has to fit the current limit of every line that has its speaker, text and context. A
   line that had them when the order was made, and no longer does, holds it to the last limit that it
   was seen to have with them, if any. Where older saved data doesn't say, the ordered limit stands.
@@ -80,9 +85,35 @@
   has that limit now. Its line stays on order until the file is mended or removed, even if the order
   is canceled.
 - If an edit can't be saved, its conversation's published files are removed until the next start.
-- While the dialogue folder can't be listed, no order is made, and published files stay as they are.
-  An order with a new delivery waits then, as it does after a start until the edits have been read.
-  Translations also stay if the disk hangs, which stops the whole worker until it answers, with
-  nothing logged.
+- While the dialogue folder can't be listed, no order is made, and published files stay as they are,
+  but for reviews. An order with a new delivery waits then, as it does after a start until the edits
+  have been read. Translations also stay if the disk hangs, which stops the whole worker until it
+  answers, with nothing logged.
 - A translator who's taken off the list still finishes their orders, and their language's files are
   still kept current.
+
+### Reviews
+- A review applies, in its language, to every line with exactly its source. It counts from the scan
+  that sees it, and doesn't restart a conversation's wait.
+- A line shows the first of these that's unmarked and passes its checks: the corrections, from the
+  last file and its last entry backward; the accepted translations that were never marked, oldest
+  first; and then those that once were, oldest first.
+- Files sort by the bytes of their whole names, so `a.json` comes after `a-2.json`.
+- A correction that a line can't have is logged with the reasons, once for that line in each run.
+- An order that's saved runs its course, whatever the reviews say later, and its delivery is kept.
+  A draft waits for the next batch if its language's reviews change before it's saved.
+- A delivery of a marked text is sent back with a reason for each mark, after any other reasons. An
+  empty comment is no comment.
+- A mark that's removed before its text is first accepted doesn't lower that text's rank.
+- A source's hint is its winning correction, or else its latest accepted translation, leaving out
+  any that's marked, blank or has the wrong placeholders. Length limits don't count there.
+- Bad JSON, an unknown field or an incomplete entry makes a review unreadable. That's logged, what
+  it last said stands, and nothing is ordered in its language until it's mended or removed. The same
+  goes for a language's folder that can't be listed, and for every language if the reviews' folder
+  is missing or can't be listed. Deliveries are still judged, and held work keeps nobody's room.
+- A language with no folder has no reviews. Hidden files, those not named NAME.json and languages
+  that aren't published are ignored.
+- After a start, no order is made and no delivery judged before the first look at the reviews.
+  Without `--reviews`, what was last read stands, and no order is held.
+- If a new mark can't be saved, its language's published files that have its source are removed
+  until the next start.
