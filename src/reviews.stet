@@ -1,0 +1,32 @@
+// The reviewers' side: what they say of translations, and the files that they say it in.
+import json { Json }
+import ./dialogue { Source }
+
+// One entry of a reviewer's file. `wrong` marks a text, and `right` is a correction.
+pub data Review {
+  language: Text,
+  file: Text,
+  wrong: Text? = none,
+  right: Text? = none,
+  comment: Text? = none,
+}
+
+// What one file says of each source, in the order of its entries.
+pub type Reviews = Map<Source, List<Review>>
+
+data WrittenEntry { source: Source, wrong: Text?, right: Text?, comment: Text? }
+  where wrong is not none or right is not none, "an entry needs wrong, right or both"
+
+data WrittenReviews is Json { lines: List<WrittenEntry> }
+
+// An unknown field is refused, since a misspelled "context" would otherwise review another line.
+pub fn parse(contents: [u8], language: Str, file: Str) -> Reviews {
+  var found = Reviews()
+  for written in json.decode_strict<WrittenReviews>(contents).lines {
+    WrittenEntry { source, wrong, right, .. } = written
+    comment = if written.comment == "" { none } else { written.comment }
+    found.get_or_insert(source, []).push(Review { language, file, wrong, right, comment })
+  }
+
+  found
+}
