@@ -7,6 +7,7 @@ pub type Fault =
   | too_long(length: Int, max_length: Int)
   | missing_placeholder(Text)
   | extra_placeholder(Text)
+  | marked_wrong(comment: Text?)
 
 // The reason that the translator is given.
 pub fn Fault.reason(self) -> Text {
@@ -15,6 +16,8 @@ pub fn Fault.reason(self) -> Text {
     :too_long(length, max_length) => "it has {length} characters, but the limit is {max_length}"
     :missing_placeholder(slot) => "it has fewer of {slot} than the source"
     :extra_placeholder(slot) => "it has more of {slot} than the source"
+    :marked_wrong(none) => "a reviewer marked it wrong"
+    :marked_wrong(some(comment)) => "a reviewer marked it wrong: {comment}"
   }
 }
 

@@ -4,6 +4,7 @@ import sha256
 import server/store
 import ./checks
 import ./dialogue { Line, MaxLength, Source }
+import ./reviews { Review }
 
 pub type Key = [u8; 32]
 
@@ -16,11 +17,17 @@ pub fn key(source: Source) -> Key {
 pub data Translation { language: Text, text: Text }
 
 // All the work on one source. It can have several translations in a language, if a line has needed
-// a shorter one.
+// a shorter one, or a reviewer has marked one wrong.
 pub type Entry {
   pub readonly source: Source,
   pub readonly translations: List<Translation> = [],
   languages_on_order: List<Text> = [],
+
+  // What the reviewers' files say now, in the order of their names, and then of their entries.
+  pub readonly reviews: List<Review> = [],
+
+  // The translations that have ever been marked wrong, which rank last even once the mark is gone.
+  once_marked: List<Translation> = [],
 }
   // Work that has been paid for is never lost, or filed under another source.
   claim every method {
@@ -35,9 +42,65 @@ pub fn keeps_all(before: [Translation], after: [Translation]) -> Bool {
 
 pub fn Entry.new(take source: Source) -> Entry { Entry { source } }
 
+pub spec fn Entry.is_marked(self, language: Str, text: Str) -> Bool {
+  any it in @reviews { it.language == language and it.wrong == text }
+}
+
+pub spec fn Entry.allows(self, line: Line, language: Str, text: Str) -> Bool {
+  checks.suits(line, text) and not @is_marked(language, text)
+}
+
+// Returns all that keeps a text from being published for this line, whoever wrote it.
+pub fn Entry.faults(self, line: Line, language: Str, text: Str) -> List<checks.Fault> {
+  claim result.is_empty() == @allows(line, language, text)
+
+  marks = @reviews.filter(it => it.marks(language, text))
+  checks.faults(line, text) + marks.map(it => checks.Fault.marked_wrong(it.comment))
+}
+
+// The review has a correction that can be published for the line.
+pub spec fn Entry.is_corrected_by(self, review: Review, line: Line, language: Str) -> Bool {
+  review.language == language and review.right is some(text) and @allows(line, language, text)
+}
+
+pub spec fn Entry.is_corrected(self, line: Line, language: Str) -> Bool {
+  any it in @reviews { @is_corrected_by(it, line, language) }
+}
+
+spec fn Entry.is_translated(self, line: Line, language: Str) -> Bool {
+  any it in @translations { it.language == language and @allows(line, language, it.text) }
+}
+
 pub spec fn Entry.covers(self, line: Line, language: Str) -> Bool {
-  @source == line.source
-    and any it in @translations { it.language == language and checks.suits(line, it.text) }
+  @source == line.source and (@is_corrected(line, language) or @is_translated(line, language))
+}
+
+// The text is one of the corrections if the line can have any, and otherwise a translator's.
+pub spec fn Entry.offers(self, line: Line, language: Str, text: Str) -> Bool {
+  if @is_corrected(line, language) {
+    any it in @reviews { it.language == language and it.right == text }
+  } else {
+    any it in @translations { it.language == language and it.text == text }
+  }
+}
+
+// Returns the last correction that can be published for this line.
+fn Entry.correction(self, line: Line, language: Str) -> Text? {
+  claim (result is not none) == @is_corrected(line, language)
+  claim if result is not none {
+    any at in 0..@reviews.size {
+      @reviews[at].right == result
+        and @is_corrected_by(@reviews[at], line, language)
+        and every i in at + 1..@reviews.size { not @is_corrected_by(@reviews[i], line, language) }
+    }
+  }
+
+  for it in reverse @reviews {
+    text = it.right else continue
+    if it.language == language and @faults(line, language, text).is_empty() { return text }
+  }
+
+  none
 }
 
 // Returns the earlier work that can be published for this line as it is.
@@ -47,16 +110,53 @@ pub fn Entry.reusable(self, line: Line, language: Str) -> Text? {
     @source.text == line.source.text
       and @source.speaker == line.source.speaker
       and @source.context == line.source.context
-      and @translations.has(Translation { language, text })
+      and @offers(line, language, text)
       and checks.suits(line, text)
+      and not @is_marked(language, text)
+  }
+
+  // Clearing out old reviews doesn't put a typo back over its revision.
+  claim if result is some(text) and @once_marked.has(Translation { language, text }) {
+    @is_corrected(line, language) or every it in @translations {
+      if it.language == language and @allows(line, language, it.text) { @once_marked.has(it) }
+    }
   }
 
   if @source != line.source { return none }
+  if @correction(line, language) is some(text) { return text }
+
+  var last_resort: Text? = none
   for it in @translations {
-    if it.language == language and checks.faults(line, it.text).is_empty() { return it.text }
+    if it.language != language or not @faults(line, language, it.text).is_empty() { continue }
+    if not @once_marked.has(it) { return it.text }
+    if last_resort is none { last_resort = it.text }
   }
 
-  none
+  last_resort
+}
+
+// Replaces what one file says of this source.
+pub fn Entry.record_reviews(edit self, language: Str, file: Str, found: [Review]) {
+  claim every it: Review {
+    @reviews.has(it)
+      == (found.has(it)
+        or ((old @reviews).has(it) and (it.language != language or it.file != file)))
+  }
+
+  claim every it: Translation {
+    @once_marked.has(it)
+      == ((old @once_marked).has(it)
+        or (@translations.has(it) and @is_marked(it.language, it.text)))
+  }
+
+  @reviews.retain(it => it.language != language or it.file != file)
+  @reviews.extend(found)
+  @reviews.sort_by(it => it.file[..])
+  for translation in @translations {
+    if @reviews.any(it => it.marks(translation.language, translation.text)) {
+      @once_marked.push_unique(translation)
+    }
+  }
 }
 
 pub fn Entry.is_on_order(self, language: Str) -> Bool { @languages_on_order.has(language) }
@@ -96,13 +196,13 @@ pub fn Entry.end_order(edit self, language: Str) {
 // Keeps a translation that has come back for this line, or else returns what's wrong with it.
 pub fn Entry.receive(edit self, line: Line, language: Str, text: Str) -> List<checks.Fault> {
   require line.source == @source
-  claim result.is_empty() == checks.suits(line, text)
+  claim result.is_empty() == (old self).allows(line, language, text)
   claim if result.is_empty() { @covers(line, language) } else { self == old self }
 
   // Whatever comes back, the line doesn't have to be paid for again.
   claim if (old self).is_on_order(language) { not @needs_order(line, language) }
 
-  faults = checks.faults(line, text)
+  faults = @faults(line, language, text)
   if faults.is_empty() {
     @translations.push(Translation { language, text })
     @end_order(language)

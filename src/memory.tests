@@ -1,5 +1,5 @@
 import codec
-import ./samples { said }
+import ./samples { correction, mark, said }
 
 fn translated(line: Line, text: Str) -> Entry {
   var entry = Entry(line.source)
@@ -45,4 +45,44 @@ test "a faulty translation leaves the line on order" {
 test "keys stay as they were saved" {
   expect codec.hex(key(Source { speaker: "Liv", text: "Hej", context: "viskar" }))
     == "86566159934ba1936e78b0bd1cb32b6be6faec1780e4fdd3661adba6c83f039e"
+}
+
+test "the last correction that passes wins, by its file's whole name and then by its entry" {
+  var entry = translated(said("Hej"), "Hi")
+  entry.record_reviews(
+    "de",
+    "a.json",
+    ["Servus", "Guten Tag", ""].map(it => correction(it, "a.json")),
+  )
+  entry.record_reviews("de", "a-2.json", [correction("Hallo", "a-2.json")])
+  entry.record_reviews("de", "Z.json", [correction("Moin", "Z.json")])
+
+  (limit, winner) = each((9, "Guten Tag"), (6, "Servus"), (5, "Hallo"), (4, "Moin"), (3, "Hi"))
+  expect entry.reusable(said("Hej", limit), "de") == winner
+}
+
+test "a marked text isn't published, even as a correction, but only in the mark's language" {
+  var entry = translated(said("Hej"), "Halo")
+  entry.record_reviews("de", "1.json", [mark("Halo"), correction("Halo")])
+  entry.record_reviews("fr", "1.json", [Review { ..correction("Halo"), language: "fr" }])
+  expect entry.needs_order(said("Hej"), "de") and entry.reusable(said("Hej"), "fr") == "Halo"
+}
+
+test "a marked delivery has a reason for each mark, after its other faults" {
+  var entry = Entry(said("Hej").source)
+  entry.record_reviews("de", "1.json", [mark("Halo", "Typo"), mark("halo"), mark("Halo")])
+  expect entry.receive(said("Hej", 3), "de", "Halo").map(fault => fault.reason()) == [
+    "it has 4 characters, but the limit is 3",
+    "a reviewer marked it wrong: Typo",
+    "a reviewer marked it wrong",
+  ]
+}
+
+test "a translation whose mark is removed comes back, but after those that were never marked" {
+  var entry = translated(said("Hej"), "Halo")
+  entry.record_reviews("de", "1.json", [mark("Halo"), mark("Hallo")])
+  entry.record_reviews("de", "1.json", [])
+  for text in ["Halo", "Hallo"] { expect entry.receive(said("Hej"), "de", text).is_empty() }
+  expect entry.reusable(said("Hej"), "de") == "Hallo"
+  expect entry.reusable(said("Hej", 4), "de") == "Halo"
 }

@@ -2,7 +2,7 @@
 import json { Json }
 import ./checks
 import ./dialogue { Line, Source }
-import ./memory { Entry, Translation }
+import ./memory { Entry }
 
 // A line names its source, so that a reader can tell if it was edited while the worker was stopped.
 pub data PublishedLine { id: Text, source: Source, translation: Text? }
@@ -11,12 +11,13 @@ pub PublishedLine is Json { writes_null = true }
 pub data Publication is Json { lines: List<PublishedLine> }
 
 // `published` stands for `line`, and has a translation exactly if one was made for that very
-// source, and suits it.
+// source, suits it and isn't marked wrong.
 spec fn is_faithful(published: PublishedLine, line: Line, entry: Entry, language: Str) -> Bool {
   published.id == line.id and published.source == line.source and match published.translation {
     some(text) => entry.source == line.source
-      and entry.translations.has(Translation { language, text })
+      and entry.offers(line, language, text)
       and checks.suits(line, text)
+      and not entry.is_marked(language, text)
     none => not entry.covers(line, language)
   }
 }

@@ -11,6 +11,10 @@ pub data Review {
   comment: Text? = none,
 }
 
+pub fn Review.marks(self, language: Str, text: Str) -> Bool {
+  @language == language and @wrong == text
+}
+
 // What one file says of each source, in the order of its entries.
 pub type Reviews = Map<Source, List<Review>>
 

@@ -1,5 +1,6 @@
 // Values that several modules' tests build.
 import ./dialogue { Line, MaxLength, Source }
+import ./reviews { Review }
 
 // A line of Liv's, whose id is its text.
 pub fn said(text: Str, max_length: MaxLength? = none) -> Line {
@@ -7,3 +8,11 @@ pub fn said(text: Str, max_length: MaxLength? = none) -> Line {
 }
 
 pub fn at_minute(minutes: Int) -> Moment { Moment.epoch() + 1m * minutes }
+
+pub fn correction(right: Str, file: Str = "1.json") -> Review {
+  Review { language: "de", file, right }
+}
+
+pub fn mark(wrong: Str, comment: Text? = none, file: Str = "1.json") -> Review {
+  Review { language: "de", file, wrong, comment }
+}
