@@ -1,32 +1,16 @@
 // The task that follows the writers' edits, and keeps the published files in step with them.
 import error
-import file_details
 import io
-import system { FileTime }
 import tasks
 import ./alerts
 import ./dialogue { Line }
 import ./memory { Entry }
 import ./progress { Instant, Progress }
 import ./publication
+import ./sightings { Sighting }
 import ./state { database }
 
 const scan_interval = 2s
-
-// A Stamp misses some edits on a disk with no ctime, and says nothing of the published files. So
-// it's only trusted for a time, which is drawn so that conversations don't all fall due together.
-fn time_to_trust() -> Duration { 30s + 1s * Random.below(25) }
-
-// Conversations that are refreshed together share their waits for the disk.
-const refreshes_at_once = 32
-
-// An edit can keep a file's size and put its modified time back, as `cp -p` does. But only the
-// system can set `changed`.
-data Stamp { device: Int, inode: Int, size: Int, modified: FileTime, changed: FileTime }
-
-// A Stamp misses a second edit within one tick of the disk's clock. So it only stands for a file's
-// contents once two scans have read the file with that Stamp.
-data Sighting { stamp: Stamp, trusted_until: MonotonicTime }
 
 type Outcome = visited(Text, Sighting?) | unsaved(error.Error)
 
@@ -61,40 +45,23 @@ fn scan(folders: Folders, seen: Map<Text, Sighting>) -> Map<Text, Sighting> {
   }
 
   // A failed save stops the worker, but only once every edited conversation has been withdrawn.
-  outcomes = tasks.map(names.keys(), max_tasks: refreshes_at_once, name => {
-    sighting = visit(folders, name, seen.get(name)) catch e { return Outcome.unsaved(e) }
+  outcomes = tasks.map(names.keys(), max_tasks: sightings.visits_at_once, name => {
+    file = folders.source_file(name)
+    sighting = sightings.visit(file, seen.get(name), () => refresh(folders, name)) catch e {
+      return Outcome.unsaved(e)
+    }
+
     Outcome.visited(name, sighting)
   })
 
-  var sightings = Map<Text, Sighting>()
+  var visited = Map<Text, Sighting>()
   for outcome in take outcomes {
     if outcome is :unsaved(e) { fail e }
-    if outcome is :visited(name, some(sighting)) { sightings[name] = sighting }
+    if outcome is :visited(name, some(sighting)) { visited[name] = sighting }
   }
 
   Progress.report_scan(started_at)
-  sightings
-}
-
-fn visit(folders: Folders, name: Str, last: Sighting?) -> Sighting? {
-  // If the file can't be looked up, reading it will say why.
-  stamp = stamp_of(folders.source_file(name)) catch _ { none }
-  is_same = last?.stamp == stamp
-  now = Clock.monotonic()
-  if is_same and last is some(it) and now < it.trusted_until { return last }
-  if not refresh(folders, name) { return none }
-  Sighting { stamp: try stamp, trusted_until: if is_same { now + time_to_trust() } else { now } }
-}
-
-fn stamp_of(file: Path) -> Stamp? {
-  details = try file_details.metadata(file, follow: true)
-  Stamp {
-    device: details.device,
-    inode: details.inode,
-    size: details.size,
-    modified: details.modified,
-    changed: details.changed,
-  }
+  visited
 }
 
 // Brings a conversation and its published files up to date. Returns false if it has to be tried
