@@ -3,7 +3,7 @@ import json { Json }
 import unicode
 
 // All that decides what a line means. Lines share a translation only if their sources are equal.
-pub data Source { speaker: Text, text: Text, context: Text = "" }
+pub data Source is Json { speaker: Text, text: Text, context: Text = "" }
 
 // The most characters that a translation may have.
 pub type MaxLength = Int where it >= 1

@@ -98,20 +98,21 @@ pub fn draft_batch(saved: State, team: Roster, quiet_since: Moment, turnaround: 
       or workload(saved, result.orders, translator.name) <= translator.capacity
   }
 
-  // Work is never left waiting while all who could do it are idle.
+  // Work is never left waiting while all who could do it are idle, unless its language is held.
   claim every name: Text {
     if saved.conversations.row(name) is some(conversation)
         and conversation.changed_at <= quiet_since {
       every language in team.languages() {
         is_provided_for(saved, name, conversation.lines, language, result.orders, result.too_large)
           or has_busy_translator(saved, team, language, result.orders)
+          or saved.held_languages.has(language)
       }
     }
   }
 
   open_orders = saved.orders.all().values()
   desks = team.translators.map(translator => backlog.desk_of(open_orders, translator))
-  languages = team.languages()
+  languages = team.languages().filter(it => not saved.held_languages.has(it))
   plan = batching.plan(backlog.settled_jobs(saved, languages, quiet_since), desks)
   drafted = packing.pack(saved, plan.assignments, team, languages, turnaround)
 

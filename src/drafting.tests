@@ -2,8 +2,9 @@ import json
 import ./dialogue { Source }
 import ./limits
 import ./portal { OrderDocument, ScriptLine }
+import ./reviews { Findings }
 import ./roster { Translator }
-import ./samples { at_minute, said }
+import ./samples { at_minute, correction, mark, reviewed, said }
 
 const team = Roster { translators: [Translator { name: "anna", languages: ["de"], capacity: 4 }] }
 
@@ -280,5 +281,53 @@ test "a conversation starts afresh when its last line is translated for another"
   expect saved.passed_over_for("gate", "de") == ["anna"]
 
   _ = saved.receive(("anna", "second"), [orders.Delivery { item: 1, attempt: 1, text: "Hallo" }])
+  expect saved.passed_over.size() == 0
+}
+
+test "a correction spares just the lines that it fits an order, until it's removed" {
+  var saved = State.new()
+  saved.record_edit("gate", [said("Hej")], at_minute(0))
+  saved.record_edit("inn", [said("Hej", 4)], at_minute(1))
+  expect saved.record_reviews(reviewed("Hej", [correction("Hallo")])) == ["gate", "inn"]
+  expect drafts(saved)[0].conversations().keys() == ["inn"]
+
+  expect saved.record_reviews(reviewed("Hej", [])) == ["gate", "inn"]
+  expect drafts(saved)[0].conversations().keys() == ["gate"] and saved.review_files.size() == 0
+}
+
+test "a draft is dropped if a review in its language changes or breaks before it's placed" {
+  var saved = State.new()
+  saved.record_edit("gate", [said("Hej")], at_minute(0))
+  _ = saved.record_reviews(reviewed("Hej", [mark("Helo")]))
+  order = drafts(saved)[0]
+  findings = each(
+    reviewed("Hej", [correction("Hallo")]),
+    reviewed("Hej", [mark("Halo")]),
+    Findings { language: "de", is_broken: true },
+    Findings { ..reviewed("Hej", []), language: "fr", is_broken: true },
+  )
+
+  _ = saved.record_reviews(findings)
+  expect saved.place("late", order, at_minute(0)) == (findings.language == "fr")
+}
+
+test "work in a held language takes none of a translator's room" {
+  var saved = State.new()
+  saved.record_edit("gate", [said("1 2 3 4 5")], at_minute(0))
+  _ = saved.record_reviews(Findings { language: "de", is_broken: true })
+  batch = draft_batch(saved, agency_of_three, at_minute(0), 48h)
+  expect batch.orders.map(it => copy it.language) == ["fr"]
+}
+
+test "a conversation starts afresh when its last line is corrected" {
+  var saved = State.new()
+  saved.record_edit("gate", [said("Hej")], at_minute(0))
+  expect saved.place("first", drafts(saved)[0], at_minute(0))
+  saved.release(("anna", "first"), Set())
+  if each(false, true) { saved.record_edit("gate", none, at_minute(0)) }
+  _ = saved.record_reviews(reviewed("Hej", [correction("")]))
+  expect saved.passed_over_for("gate", "de") == ["anna"]
+
+  _ = saved.record_reviews(reviewed("Hej", [correction("Hallo")]))
   expect saved.passed_over.size() == 0
 }

@@ -39,7 +39,13 @@ pub type Stage = unsent(document: Text) | sent(next: Reminder)
 // A reminder is sent `at` that time, if the order is still open.
 pub data Reminder { number: Int, due: Moment, at: Moment }
 
-pub data Order { translator: Text, language: Text, open_items: List<Item>, stage: Stage }
+pub data Order {
+  translator: Text,
+  language: Text,
+  open_items: List<Item>,
+  stage: Stage,
+  review_edition: Int = 0,  // The edition of its language's reviews that it was drafted from.
+}
 
 pub spec fn Order.word_count(self) -> Int { @open_items.sum(item => item.line.source.word_count()) }
 

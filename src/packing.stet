@@ -165,7 +165,13 @@ fn orders_in(
     portion = assignments[start..end]
     items = draft_items(saved, portion)
     document = documents.render(saved, finder, language, portion, items, turnaround)
-    order = Order { translator, language, open_items: items, stage: :unsent(document) }
+    order = Order {
+      translator,
+      language,
+      open_items: items,
+      stage: :unsent(document),
+      review_edition: saved.review_edition(language),
+    }
 
     prove is_made_of(order, assignments)
     drafted.push(order)

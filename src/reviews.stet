@@ -18,6 +18,13 @@ pub fn Review.marks(self, language: Str, text: Str) -> Bool {
 // What one file says of each source, in the order of its entries.
 pub type Reviews = Map<Source, List<Review>>
 
+// What's new in a language's folder. A file that was removed is here with no reviews.
+pub data Findings {
+  language: Text,
+  changed_files: Map<Text, Reviews> = Map(),
+  is_broken: Bool = false,  // The folder can't be listed, or one of its files can't be read.
+}
+
 data WrittenEntry { source: Source, wrong: Text?, right: Text?, comment: Text? }
   where wrong is not none or right is not none, "an entry needs wrong, right or both"
 
@@ -26,6 +33,8 @@ data WrittenReviews is Json { lines: List<WrittenEntry> }
 // An unknown field is refused, since a misspelled "context" would otherwise review another line.
 pub fn parse(contents: [u8], language: Str, file: Str) -> Reviews {
   var found = Reviews()
+
+  // allow(mass-assignment): a reviewer names a source by all of its fields.
   for written in json.decode_strict<WrittenReviews>(contents).lines {
     WrittenEntry { source, wrong, right, .. } = written
     comment = if written.comment == "" { none } else { written.comment }

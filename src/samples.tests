@@ -1,6 +1,6 @@
 // Values that several modules' tests build.
 import ./dialogue { Line, MaxLength, Source }
-import ./reviews { Review }
+import ./reviews { Findings, Review, Reviews }
 
 // A line of Liv's, whose id is its text.
 pub fn said(text: Str, max_length: MaxLength? = none) -> Line {
@@ -15,4 +15,11 @@ pub fn correction(right: Str, file: Str = "1.json") -> Review {
 
 pub fn mark(wrong: Str, comment: Text? = none, file: Str = "1.json") -> Review {
   Review { language: "de", file, wrong, comment }
+}
+
+// de/1.json now says just this, of Liv's line with that text.
+pub fn reviewed(text: Str, entries: [Review]) -> Findings {
+  var found = Reviews()
+  if not entries.is_empty() { found[said(text).source] = entries }
+  Findings { language: "de", changed_files: Map.of_pairs([("1.json", found)]) }
 }

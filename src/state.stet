@@ -8,6 +8,7 @@ import ./dialogue { Line, MaxLength, Source }
 import ./limits { Limits }
 import ./memory { Entry }
 import ./orders { Delivery, Item, Order, OrderKey, Rejection }
+import ./reviews { Findings, Reviews }
 
 // A conversation as its file was last read. One whose file couldn't be read has no lines.
 pub data Conversation {
@@ -68,6 +69,15 @@ pub type State {
 
   // A language stays here when its last translator leaves, so that its files don't go stale.
   pub readonly published_languages: List<Text> = [],
+
+  // What each reviewer's file last said, by its language and name. The memory has it by source.
+  pub readonly review_files: store.Table<(Text, Text), Reviews> = store.Table(),
+
+  // How often each language's reviews have changed, which tells whether a draft is out of date.
+  review_editions: store.Table<Text, Int> = store.Table(),
+
+  // Nothing is ordered in these, since they have reviews that can't be read.
+  pub readonly held_languages: List<Text> = [],
 }
 
 pub State is store.Tables
@@ -188,6 +198,54 @@ pub fn State.forget(edit self, name: Str) { @conversations.remove(name) }
 
 pub fn State.publish_in(edit self, languages: [Text]) {
   for language in languages { @published_languages.push_unique(language) }
+}
+
+pub fn State.review_edition(self, language: Str) -> Int { @review_editions.get(language) else 0 }
+
+pub fn State.lift_holds(edit self) { @held_languages = [] }
+
+// All of a language's files change at once, so that a review which moves between two isn't undone.
+// Returns the conversations to publish.
+pub fn State.record_reviews(edit self, findings: Findings) -> List<Text> {
+  claim keeps_work(old self, self)
+  claim @held_languages.has(findings.language) == findings.is_broken
+
+  // No conversation's wait starts again, and every order runs its course.
+  claim identical(@conversations, old @conversations) and identical(@orders, old @orders)
+
+  Findings { language, changed_files, is_broken } = findings
+  @held_languages.retain(it => it != language)
+  if is_broken { @held_languages.push(language) }
+  if changed_files.is_empty() { return [] }
+
+  @review_editions.put(language, @review_edition(language) + 1)
+  var sources = List<Source>()
+  for file, found in changed_files { sources += @record_review_file(language, file, found) }
+  for (name, passed_over_in) in @passed_over.all().keys() {
+    if passed_over_in == language { @start_afresh_if_done(name, language) }
+  }
+
+  @conversations_with(sources)
+}
+
+// Returns the sources that the file now says something else of.
+fn State.record_review_file(edit self, language: Str, file: Str, found: Reviews) -> List<Source> {
+  claim keeps_work(old self, self)
+
+  had = @review_files.get((language, file)) else Reviews()
+  sources = found.keys().filter(it => had.get(it) != found.get(it))
+    + had.keys().filter(it => not found.has(it))
+  for source in sources {
+    @edit_entry(source, entry => entry.record_reviews(language, file, found.get(source) else []))
+  }
+
+  if found.is_empty() {
+    @review_files.remove((language, file))
+  } else {
+    @review_files.put((language, file), found)
+  }
+
+  sources
 }
 
 pub fn State.entry(self, source: Source) -> Entry {
@@ -379,14 +437,26 @@ fn State.may_have(self, translator: Str, name: Str, language: Str) -> Bool {
     or @working_on(name, language).has(translator)
 }
 
-// Returns false, and orders nothing, if a conversation has changed since the order was drafted, or
-// may no longer go to its translator.
+fn State.agrees_with_reviews(self, order: Order) -> Bool {
+  not @held_languages.has(order.language)
+    and order.review_edition == @review_edition(order.language)
+}
+
+// Returns false, and orders nothing, if a conversation or a review has changed since the order was
+// drafted, or a conversation may no longer go to its translator.
 pub fn State.place(edit self, id: Str, order: Order, quiet_since: Moment) -> Bool {
-  claim result == every item in order.open_items {
-    (old @conversations).row(item.conversation) is some(it)
-      and it.changed_at <= quiet_since
-      and (not (old self).passed_over_for(item.conversation, order.language).has(order.translator)
-        or (old self).has_part_on_order(order.translator, item.conversation, order.language))
+  claim result
+    == ((old self).agrees_with_reviews(order) and every item in order.open_items {
+      (old @conversations).row(item.conversation) is some(it)
+        and it.changed_at <= quiet_since
+        and (not (old self).passed_over_for(item.conversation, order.language).has(order.translator)
+          or (old self).has_part_on_order(order.translator, item.conversation, order.language))
+    })
+
+  // A review that's broken, or that came during the drafting, costs nothing.
+  claim if result {
+    not (old @held_languages).has(order.language)
+      and order.review_edition == (old self).review_edition(order.language)
   }
 
   claim if result {
@@ -397,7 +467,7 @@ pub fn State.place(edit self, id: Str, order: Order, quiet_since: Moment) -> Boo
 
   claim keeps_work(old self, self)
 
-  is_current = order.conversations().all(name => {
+  is_current = @agrees_with_reviews(order) and order.conversations().all(name => {
     @conversations.read(name, it => it.has_settled(quiet_since)) == true
       and @may_have(order.translator, name, order.language)
   })
