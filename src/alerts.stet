@@ -5,23 +5,27 @@ import tasks
 shared port Alerts = Ongoing { raise, clear }
 default Alerts = Ongoing {}
 
-type Ongoing { problems: Map<Text, Text> = Map() }
+type Ongoing { problems: Map<Text, Set<Text>> = Map() }
 
-// Returns whether this is news.
-fn Ongoing.raise(edit self, subject: Str, problem: Str) -> Bool {
-  is_new = @problems.get(subject) != problem
-  @problems[subject] = problem
-  is_new
+// Returns those that are news.
+fn Ongoing.raise(edit self, subject: Str, problems: [Text]) -> List<Text> {
+  known = @problems.swap_remove(subject) else Set()
+  @problems[subject] = Set.of(problems)
+  problems.filter(it => not known.has(it))
 }
 
 fn Ongoing.clear(edit self, subject: Str) -> Bool { @problems.swap_remove(subject) is not none }
 
 pub fn note(event: Str) { Log.line(system.unquoted_line(event)) }
 
-pub fn raise(subject: Str, problem: Str) {
+// These are all the problems that the subject has now.
+pub fn report(subject: Str, problems: [Text]) {
+  if problems.is_empty() { return clear(subject) }
   if tasks.is_canceled() { return }  // At shutdown, whatever was under way fails.
-  if Alerts.raise(subject, problem) { note("{subject}: {problem}") }
+  for problem in Alerts.raise(subject, problems) { note("{subject}: {problem}") }
 }
+
+pub fn raise(subject: Str, problem: Str) { report(subject, [problem]) }
 
 pub fn clear(subject: Str) {
   if Alerts.clear(subject) { note("{subject}: the problem is over") }

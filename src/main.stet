@@ -2,6 +2,7 @@
 import cli
 import io
 import settings
+import system
 import tasks
 import server/saved_state
 import ./courier
@@ -18,6 +19,7 @@ data Options {
   translators: cli.File,         // the translators, with their languages and capacities
   published: cli.File,           // where to put the translations, in a folder for each language
   data: cli.File,                // where to keep the orders and the translation memory
+  reviews: cli.File?,            // the reviewers' folder, with a folder for each language
   settle: Interval = 15m,        // how long a conversation has to go unedited before it's ordered
   batch_every: Interval = 10m,   // how often to make orders
   poll_every: Interval = 30s,    // how often to call the portal about each order
@@ -31,6 +33,7 @@ Options is cli.Cli {
   dialogue as "--dialogue FOLDER"
   published as "--published FOLDER"
   data as "--data FOLDER"
+  reviews as "--reviews FOLDER"
 }
 
 // Every step is safe to interrupt, so SIGTERM and Ctrl-C don't wait for any of them.
@@ -68,14 +71,26 @@ fn main() -> u8 {
   folders = watcher.Folders {
     dialogue: options.dialogue.path(),
     published: options.published.path(),
+    reviews: options.reviews?.path(),
   }
 
   if overlap(folders.dialogue, folders.published) {
     return cli.report(cli.invalid("dispatcher", "--dialogue and --published overlap"))
   }
 
-  with saved_state.Store = database.open_in(options.data.path()) {
+  for (option, other) in [("--dialogue", folders.dialogue), ("--published", folders.published)] {
+    // Reviews that can't be looked up don't stop the start. The watcher logs that, and holds
+    // orders.
+    if folders.reviews is some(reviews) and (overlap(reviews, other) catch _ { false }) {
+      return cli.report(cli.invalid("dispatcher", "--reviews and {option} overlap"))
+    }
+  }
+
+  // A language's reviews are saved in one change, and may have a whole game's translations.
+  storage = saved_state.Options { max_change_bytes: system.no_limit }
+  with saved_state.Store = database.open_in(options.data.path(), storage) {
     state.change((saved, _) => saved.publish_in(team.languages()))
+    if folders.reviews is none { state.change((saved, _) => saved.lift_holds()) }
     database.upkeep().run(() => until_stopped(() => run_tasks(folders, team, agency, times)))
   }
 

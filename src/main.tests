@@ -9,6 +9,8 @@ import server/scenarios {
 import ./dialogue { MaxLength }
 import ./fake_portal { FakePortal }
 import ./publication { Publication }
+import ./reviews { Review }
+import ./samples { correction, mark, review_file, said }
 import ./studio { Edit, Limit, Quality, Studio }
 
 with Peers = FakePortal {}
@@ -1250,11 +1252,11 @@ test "a line whose id is changed keeps a limit that was raised while it was on o
   })
 }
 
-// Makes these the translators, each of German and with that capacity.
-fn hire(team: [(Str, Int)]) {
+// Makes these the translators, each with that capacity.
+fn hire(team: [(Str, Int)], languages: Str = `"de"`) {
   for (name, capacity) in team { Peers.set_capacity(name, capacity) }
   listed = team.map(((name, capacity)) => {
-    "\{\"name\": \"{name}\", \"languages\": [\"de\"], \"capacity\": {capacity}}"
+    "\{\"name\": \"{name}\", \"languages\": [{languages}], \"capacity\": {capacity}}"
   })
 
   write_file("team.json", "\{\"translators\": [{listed.join(",")}]}")
@@ -1316,5 +1318,188 @@ test "a canceled conversation waits for someone else, if they could ever take it
     Peers.deliver_all()
     wait(a_while)
     expect ordered_from() == "anna anna anna bo anna bo"
+  })
+}
+
+const with_reviews = arguments + " --reviews reviews"
+
+// Saves a German review of Liv's line, and gives a running worker time to see it.
+fn write_review(name: Str, entries: [Review], text: Str = "Hej") {
+  write_file("reviews/de/{name}.json", review_file(entries.map(it => (said(text).source, copy it))))
+  wait(3s)
+}
+
+fn remove_review(name: Str) {
+  remove_file("reviews/de/{name}.json")
+  wait(3s)
+}
+
+// Starts the worker with a reviewers' folder, and lets it order what has been written.
+fn start_with_reviews() -> HostProcess {
+  write_file("reviews/notes.txt", "not a language")
+  worker = start_command(with_reviews)
+  wait(a_while)
+  worker
+}
+
+// Every item that's still owed gets this translation, or "Salut" if it's French.
+fn hand_in_owed(german: Str) {
+  Peers.deliver_each((language, _) => if language == "de" { german } else { "Salut" })
+  wait(a_moment)
+}
+
+// Starts the worker, and lets it publish gate's "Hej" as "Halo".
+fn start_with_typo() -> HostProcess {
+  write_lines("gate", ["Hej"])
+  worker = start_with_reviews()
+  hand_in_owed("Halo")
+  expect published("de", "gate") == "Halo"
+  worker
+}
+
+test "a correction is published for just its source and language, until it's removed"
+    with scenarios {
+  in_studio(() => {
+    write_lines("inn", ["Hej"])
+    write_file("dialogue/mill.json", `{"lines": [{"id": "0", "speaker": "Vakt", "text": "Hej"}]}`)
+    _ = start_with_typo()
+    names = ["gate", "inn", "mill"]
+    write_review("1", [correction("Hallo")])
+    expect names.map(name => published("de", name)) == ["Hallo", "Hallo", "Halo"]
+    expect names.all(name => published("fr", name) == "Salut")
+
+    remove_review("1")
+    expect consistently(a_while, () => names.all(name => published("de", name) == "Halo"))
+    expect Peers.orders.size == 2
+  })
+}
+
+test "each line gets the last correction that it can have, and the others are logged once"
+    with scenarios {
+  in_studio(() => {
+    text = `Köp {n}`
+    write_limited("a", 8, text)
+    write_limited("b", none, text)
+    worker = start_with_reviews()
+    hand_in(`Kauf {n}`, text)
+    write_review("1", [correction(`Hol {n}`)], text)
+    write_review("2", [correction(`Kaufe {n}`), correction("Kaufe")], text)
+    expect published("de", "a") == `Hol {n}` and published("de", "b") == `Kaufe {n}`
+
+    write_review("0", [mark(`Hol {n}`)], text)
+    expect consistently(2m, () => published("de", "a") == `Kauf {n}`)
+    expect Peers.billed_in("de") == [text]
+    expect worker.stderr().count(`it has fewer of {n} than the source`) == 2  // Once for each line.
+    too_long = `correcting a in de: line 0 can't have "Kaufe {n}" from 2.json:`
+      + " it has 9 characters, but the limit is 8"
+    expect worker.stderr().count(too_long) == 1
+  })
+}
+
+test "an order runs its course under a correction, and its delivery is kept" with scenarios {
+  in_studio(() => {
+    write_lines("gate", ["Hej"])
+    _ = start_with_reviews()
+    write_review("1", [correction("Hallo")])
+    expect published("de", "gate") == "Hallo"
+    hand_in_owed("Guten Tag")
+    expect Peers.sent_back.is_empty() and published("de", "gate") == "Hallo"
+
+    for (text, shown) in [("Nej", "-"), ("Hej", "Hallo")] {
+      write_lines("gate", [text])
+      wait(3s)
+      expect published("de", "gate") == shown
+    }
+
+    write_review("1", [])
+    expect consistently(a_while, () => published("de", "gate") == "Guten Tag")
+    expect Peers.billed_in("de") == ["Hej"]
+  })
+}
+
+test "a broken review stands across restarts, and holds just its own language" with scenarios {
+  in_studio(() => {
+    hire([("anna", 100)], languages: `"de", "fr"`)
+    var worker = start_with_typo()
+    review = Review { ..correction("Hallo"), wrong: "Halo" }
+    write_review("1", [review])
+    write_file("reviews/de/1.json", `{`)
+    wait(a_moment)
+    expect worker.stderr().count("reading the reviews in de: de/1.json: ") == 1
+    worker.signal(:kill)
+
+    write_lines("gate", ["Hej", "Nej"])
+    worker = start_with_reviews()
+    expect published("de", "gate") == "Hallo / -"
+    expect Peers.billed_in("de") == ["Hej"] and Peers.billed_in("fr") == ["Hej", "Nej"]
+
+    write_review("1", [review])
+    wait(a_while)
+    expect Peers.billed_in("de") == ["Hej", "Nej"]
+
+    // Without the option, what was last read stands, and no order is held.
+    write_file("reviews/de/1.json", `{`)
+    wait(3s)
+    worker.signal(:kill)
+    _ = start_with_order(["Hej", "Halt"])
+    expect published("de", "gate") == "Hallo / -" and Peers.billed_in("de").has("Halt")
+  })
+}
+
+fn rename(from: Path, to: Path) {
+  main_host().run_function(() => {
+    io.rename(from, to) catch e { panic("{e}") }
+  })
+}
+
+test "reviews that are out of reach stand, and hold orders but not deliveries" with scenarios {
+  in_studio(() => {
+    denied: Text? = each("reviews/de/1.json", "reviews/de", "reviews", none)
+    write_lines("gate", ["Hej", "Halt"])
+    write_review("1", [correction("Hallo")])
+    worker = start_with_reviews()
+    if denied is some(path) { deny([path]) } else { rename("reviews", "unmounted") }
+    write_lines("inn", ["Öl"])
+    hand_in_owed("Stopp")
+    expect consistently(a_while, () => published("de", "gate") == "Hallo / Stopp")
+    expect worker.stderr().count("reading the reviews in de: ") == 1
+    expect Peers.billed_in("de") == ["Halt"]
+    expect Peers.billed_in("fr").has("Öl") == (denied?.starts_with("reviews/de") == true)
+
+    if denied is none { rename("unmounted", "reviews") } else { deny([]) }
+    wait(a_while)
+    expect Peers.billed_in("de") == ["Halt", "Öl"] and Peers.billed_in("fr").has("Öl")
+  })
+}
+
+test "hidden files, other names and other languages aren't reviews" with scenarios {
+  in_studio(() => {
+    for file in ["de/.1.json", "de/1.json.bak", "es/1.json", "1.json"] {
+      write_file("reviews/{file}", `{`)
+    }
+
+    expect not start_with_typo().stderr().contains("reviews")
+  })
+}
+
+test "a delivery that waited for a start is judged by the reviews that were saved meanwhile"
+    with scenarios {
+  in_studio(() => {
+    start_with_order(["Hej"]).signal(:term)
+    write_review("1", [mark("Halo")])
+    hand_in("Halo", "Hej")
+    set_disk_fault(:stalled("reviews/de/1.json"))
+    _ = start_command(with_reviews)
+    wait(a_moment)
+    set_disk_fault(:ok)
+    wait(a_moment)
+    expect Peers.sent_back == [rejection(1, "a reviewer marked it wrong")]
+  })
+}
+
+test "the reviews can't overlap the dialogue or what's published" with scenarios {
+  in_studio(() => {
+    ended = run_command("{arguments} --reviews {each("dialogue", "dialogue/new", "out/de", ".")}")
+    expect ended.exit_code == 2 and ended.stderr.contains("overlap")
   })
 }

@@ -103,6 +103,17 @@ fn Entry.correction(self, line: Line, language: Str) -> Text? {
   none
 }
 
+// Says what's wrong with each correction that this line can't have.
+pub fn Entry.refused_corrections(self, line: Line, language: Str) -> List<Text> {
+  @reviews.filter_map(review => {
+    if review.language != language { return none }
+    text = try review.right
+    reasons = @faults(line, language, text).map(fault => fault.reason())
+    if reasons.is_empty() { return none }
+    "line {line.id} can't have \"{text}\" from {review.file}: {reasons.join("; ")}"
+  })
+}
+
 // Returns the earlier work that can be published for this line as it is.
 pub fn Entry.reusable(self, line: Line, language: Str) -> Text? {
   claim (result is not none) == @covers(line, language)

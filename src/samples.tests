@@ -1,4 +1,5 @@
 // Values that several modules' tests build.
+import json
 import ./dialogue { Line, MaxLength, Source }
 import ./reviews { Findings, Review, Reviews }
 
@@ -22,4 +23,17 @@ pub fn reviewed(text: Str, entries: [Review]) -> Findings {
   var found = Reviews()
   if not entries.is_empty() { found[said(text).source] = entries }
   Findings { language: "de", changed_files: Map.of_pairs([("1.json", found)]) }
+}
+
+// Returns the JSON that a reviewer would save.
+pub fn review_file(entries: [(Source, Review)]) -> Text {
+  written = entries.map(((source, review)) => {
+    var entry = json.object().put("source", source)
+    if review.wrong is some(text) { entry = entry.put("wrong", text) }
+    if review.right is some(text) { entry = entry.put("right", text) }
+    if review.comment is some(text) { entry = entry.put("comment", text) }
+    entry.finish()
+  })
+
+  "\{\"lines\": [{written.join(",")}]}"
 }

@@ -202,6 +202,10 @@ pub fn State.publish_in(edit self, languages: [Text]) {
 
 pub fn State.review_edition(self, language: Str) -> Int { @review_editions.get(language) else 0 }
 
+pub fn State.has_recorded_reviews(self, language: Str, file: Str, found: Reviews) -> Bool {
+  @review_files.read((language, file), had => had == found) else found.is_empty()
+}
+
 pub fn State.lift_holds(edit self) { @held_languages = [] }
 
 // All of a language's files change at once, so that a review which moves between two isn't undone.

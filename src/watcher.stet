@@ -1,4 +1,4 @@
-// The task that follows the writers' edits, and keeps the published files in step with them.
+// The task that follows the writers' edits and the reviews, and keeps the published files in step.
 import error
 import io
 import tasks
@@ -7,6 +7,8 @@ import ./dialogue { Line }
 import ./memory { Entry }
 import ./progress { Instant, Progress }
 import ./publication
+import ./review_folder { ReviewFolder }
+import ./reviews { Findings }
 import ./sightings { Sighting }
 import ./state { database }
 
@@ -14,19 +16,45 @@ const scan_interval = 2s
 
 type Outcome = visited(Text, Sighting?) | unsaved(error.Error)
 
-pub data Folders { dialogue: Path, published: Path }
+pub data Folders { dialogue: Path, published: Path, reviews: Path? }
 
 pub fn run(folders: Folders) {
   // A power cut mustn't bring back a translation that has been withdrawn.
   claim before io.save(_, _, is_durable) { is_durable }
   claim before io.remove(_, is_durable) { is_durable }
 
-  var seen = Map<Text, Sighting>()
+  var seen = Map<Text, Sighting>(), reviewers = folders.reviews.map(path => ReviewFolder(path))
   loop {
-    for name in Progress.take_translated() { seen.swap_remove(name) }
+    // This comes first, since orders and deliveries only wait for a scan.
+    reviewed = if edit reviewers is some(folder) {
+      follow_reviews(edit folder)
+    } else {
+      Set<Text>()
+    }
+
+    for name in reviewed.union(Progress.take_translated()) { seen.swap_remove(name) }
     seen = scan(folders, seen)
     if tasks.sleep(scan_interval) is not :woke { return }
   }
+}
+
+// Returns the conversations whose reviews have changed.
+fn follow_reviews(edit folder: ReviewFolder) -> Set<Text> {
+  var reviewed = Set<Text>()
+  languages = copy database.state().published_languages
+  for findings in languages.map(language => folder.look(language)) {
+    if tasks.is_canceled() or not is_news(findings) { continue }
+    reviewed.extend(state.change((saved, _) => saved.record_reviews(findings)))
+    hold = if findings.is_broken { ", and its orders are held until they can be read" } else { "" }
+    alerts.note("the reviews in {findings.language} have changed{hold}")
+  }
+
+  reviewed
+}
+
+fn is_news(findings: Findings) -> Bool {
+  not findings.changed_files.is_empty()
+    or findings.is_broken != database.state().held_languages.has(findings.language)
 }
 
 // Returns the files that have been dealt with. The next scan tries any other again.
@@ -108,6 +136,9 @@ fn publish(folders: Folders, name: Str) -> Bool {
   languages = copy database.state().published_languages
   var is_done = true
   for language in languages {
+    refused = lines.flat_map(((line, entry)) => entry.refused_corrections(line, language))
+    alerts.report("correcting {name} in {language}", refused)
+
     subject = "publishing {name} in {language}"
     write_publication("{folders.published}/{language}", name, lines, language) catch e {
       alerts.raise(subject, e.unquoted())
