@@ -2,16 +2,16 @@
 import json
 import ./batching { Assignment, Job }
 import ./hints { Finder }
+import ./memory { Entry }
 import ./orders { Item }
-import ./portal { OrderDocument, Script, ScriptLine }
+import ./portal { Mark, OrderDocument, Script, ScriptLine }
 import ./state { State }
 
 pub fn hint_finder(saved: State, language: Str) -> Finder {
   var finder = Finder.new()
   for row in saved.memory.all() {
     entry = row.value()
-    latest = entry.translations.last_where(it => it.language == language) else continue
-    finder.add(entry.source, latest.text)
+    if entry.hint(language) is some(text) { finder.add(entry.source, text) }
   }
 
   finder
@@ -41,16 +41,26 @@ fn draft_script(saved: State, finder: Finder, job: Job, items: [Item]) -> Script
     item => (copy item.line.id, copy item),
   )
   lines = conversation.lines.map(line => {
+    entry = saved.entry(line.source)
     var shown = ScriptLine { id: line.id, source: line.source, max_length: line.max_length }
     if ordered.get(line.id) is some(item) {
       (shown.item, shown.max_length) = (item.number, item.line.max_length)
       shown.hints = finder.hints_for(line.source)
+      shown.revise = marks_of(entry, job.language)
     } else {
-      shown.translation = saved.entry(line.source).reusable(line, job.language)
+      shown.translation = entry.reusable(line, job.language)
     }
 
     shown
   })
 
   Script { name: job.conversation, lines }
+}
+
+fn marks_of(entry: Entry, language: Str) -> List<Mark>? {
+  marks = entry.reviews.filter_map(it => {
+    if it.language == language { Mark { wrong: try it.wrong, comment: it.comment } } else { none }
+  })
+
+  if marks.is_empty() { none } else { marks }
 }

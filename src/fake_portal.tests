@@ -127,10 +127,11 @@ fn FakePortal.take_order(edit self, id: Str, order: TakenOrder) {
   @orders[id] = order
   language = order.document.language
   for (item, line) in order.items() {
-    // A source is paid for again only if all its translations are too long for the line.
+    // A source is paid for again only if all its translations are too long, or marked wrong.
     for bill in @billed.filter(it => it.language == language and it.source == line.source) {
       expect @orders[bill.order].standing(bill.item) is some(paid_for)
-        and not fits(paid_for, line.max_length)
+        and (not fits(paid_for, line.max_length)
+          or (line.revise else []).any(it => it.wrong == paid_for))
     }
 
     @billed.push(Bill { order: id, item, language, source: line.source })

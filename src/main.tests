@@ -8,6 +8,7 @@ import server/scenarios {
 }
 import ./dialogue { MaxLength }
 import ./fake_portal { FakePortal }
+import ./portal { OrderDocument }
 import ./publication { Publication }
 import ./reviews { Review }
 import ./samples { correction, mark, review_file, said }
@@ -1501,5 +1502,60 @@ test "the reviews can't overlap the dialogue or what's published" with scenarios
   in_studio(() => {
     ended = run_command("{arguments} --reviews {each("dialogue", "dialogue/new", "out/de", ".")}")
     expect ended.exit_code == 2 and ended.stderr.contains("overlap")
+  })
+}
+
+fn orders_in(language: Str) -> List<OrderDocument> {
+  Peers.orders.values().map(it => copy it.document).filter(it => it.language == language)
+}
+
+test "a translation that we already own isn't ordered, and translators see it" with scenarios {
+  in_studio(() => {
+    write_review("old", [correction("Hallo")])
+    write_lines("gate", ["Hej", "Hej du"])
+    _ = start_with_reviews()
+    expect published("de", "gate") == "Hallo / -"
+
+    [order] = orders_in("de") else panic("there's one order")
+    [owned, ordered] = order.conversations[0].lines else panic("it shows both lines")
+    expect order.words == 2 and owned.item is none and owned.translation == "Hallo"
+    expect ordered.hints is some([hint]) and hint.translation == "Hallo" and hint.similarity == 66
+    expect ordered.revise is none
+  })
+}
+
+test "a marked translation is revised, and clearing out the review doesn't bring it back"
+    with scenarios {
+  in_studio(() => {
+    worker = start_with_typo()
+    write_review("1", [mark("Halo", "Typo")])
+    expect published("de", "gate") == "-"
+    wait(10s)  // This is less than the conversation would take to settle again.
+    expect json.encode(orders_in("de")[1])
+      .contains(`"item":1,"hints":[],"revise":[{"wrong":"Halo","comment":"Typo"}]}`)
+
+    hand_in_owed("Halo")
+    expect Peers.sent_back == [rejection(1, "a reviewer marked it wrong: Typo")]
+    hand_in_owed("Hallo")
+    expect published("de", "gate") == "Hallo"
+
+    remove_review("1")
+    worker.signal(:kill)
+    _ = start_with_reviews()
+    expect published("de", "gate") == "Hallo" and orders_in("de").size == 2
+  })
+}
+
+test "a translation whose mark is removed is back until its revision comes" with scenarios {
+  in_studio(() => {
+    _ = start_with_typo()
+    write_review("1", [mark("Halo")])
+    wait(a_while)
+    expect json.encode(orders_in("de")[1]).contains(`"revise":[{"wrong":"Halo"}]`)
+
+    remove_review("1")
+    expect published("de", "gate") == "Halo"
+    hand_in_owed("Hallo")
+    expect published("de", "gate") == "Hallo"
   })
 }

@@ -146,6 +146,23 @@ pub fn Entry.reusable(self, line: Line, language: Str) -> Text? {
   last_resort
 }
 
+// Returns what translators are shown of this source. It's for no one line, so it has no limit.
+pub fn Entry.hint(self, language: Str) -> Text? {
+  claim if result is some(text) {
+    not @is_marked(language, text)
+      and dialogue.has_something_visible(text)
+      and checks.has_same_placeholders(@source.text, text)
+  }
+
+  line = Line { id: "", source: @source }
+  if @correction(line, language) is some(text) { return text }
+  for it in reverse @translations {
+    if it.language == language and @faults(line, language, it.text).is_empty() { return it.text }
+  }
+
+  none
+}
+
 // Replaces what one file says of this source.
 pub fn Entry.record_reviews(edit self, language: Str, file: Str, found: [Review]) {
   claim every it: Review {

@@ -86,3 +86,25 @@ test "a translation whose mark is removed comes back, but after those that were 
   expect entry.reusable(said("Hej"), "de") == "Hallo"
   expect entry.reusable(said("Hej", 4), "de") == "Halo"
 }
+
+test "a hint is the last sound correction, or else the latest sound translation" {
+  // Earlier builds accepted some that are now blank, or have the wrong placeholders.
+  translations: List<Translation> =
+    ["Hi", "Halo", "\u{200b}", `{n}`].map(text => Translation { language: "de", text })
+  var entry = Entry { source: said("Hej").source, translations }
+  expect entry.hint("de") == "Halo" and entry.hint("fr") is none
+
+  var said_so_far = List<Review>()
+  for (review, hint) in [
+    (mark("Halo"), "Hi"),
+    (correction("Moin"), "Moin"),
+    (correction("Hallo"), "Hallo"),
+    (correction(" "), "Hallo"),
+    (correction(`Hallo {n}`), "Hallo"),
+    (mark("Hallo"), "Moin"),
+  ] {
+    said_so_far.push(review)
+    entry.record_reviews("de", "1.json", said_so_far)
+    expect entry.hint("de") == hint
+  }
+}

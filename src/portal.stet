@@ -7,14 +7,18 @@ import ./dialogue { MaxLength, Source }
 import ./hints { Hint }
 import ./orders { Delivery, Item, OrderKey, Rejection, Reminder }
 
-// A line with an `item` is ordered, and has hints. The others are there to be read, with any
-// translation they have.
+// A text that a reviewer has marked wrong.
+pub data Mark { wrong: Text, comment: Text? = none }
+
+// A line with an `item` is ordered, and has hints and any marks. The others are there to be read,
+// with any translation they have.
 pub data ScriptLine {
   id: Text,
   source: Source,
   max_length: MaxLength?,
   item: Int? = none,
   hints: List<Hint>? = none,
+  revise: List<Mark>? = none,
   translation: Text? = none,
 }
 
