@@ -1559,3 +1559,34 @@ test "a translation whose mark is removed is back until its revision comes" with
     expect published("de", "gate") == "Hallo"
   })
 }
+
+test "a mark counts while the writers' folder is out of reach, even after a setback"
+    with scenarios {
+  in_studio(() => {
+    setback = each("none", "failed write", "failed write and restart")
+    worker = start_with_typo()
+    if setback == "none" { rename("dialogue", "unmounted") } else { deny(["out/de/gate.json"]) }
+    write_review("1", [mark("Halo")])
+    if setback == "failed write and restart" { worker.signal(:kill) }
+    if setback != "none" { rename("dialogue", "unmounted") }
+    deny([])
+    if setback == "failed write and restart" { _ = start_worker() }
+    wait(3s)
+    expect published("de", "gate") == "-" and published("fr", "gate") == "Salut"
+  })
+}
+
+test "a review doesn't bring back what was withdrawn for an edit that couldn't be saved"
+    with scenarios {
+  in_studio(() => {
+    _ = start_with_typo()
+    write_lines("gate", ["Nej"])
+    set_disk_fault(:full)
+    wait(a_moment)
+    set_disk_fault(:ok)
+
+    rename("dialogue", "unmounted")
+    write_review("1", [correction("Hallo")])
+    expect start_with_reviews().exit_code() is none and published("de", "gate") is none
+  })
+}

@@ -206,6 +206,12 @@ pub fn State.has_recorded_reviews(self, language: Str, file: Str, found: Reviews
   @review_files.read((language, file), had => had == found) else found.is_empty()
 }
 
+pub fn State.reviewed_conversations(self) -> List<Text> {
+  var sources = List<Source>()
+  for row in @review_files.all() { sources += row.read(found => found.keys()) }
+  @conversations_with(sources)
+}
+
 pub fn State.lift_holds(edit self) { @held_languages = [] }
 
 // All of a language's files change at once, so that a review which moves between two isn't undone.

@@ -24,32 +24,34 @@ pub fn run(folders: Folders) {
   claim before io.remove(_, is_durable) { is_durable }
 
   var seen = Map<Text, Sighting>(), reviewers = folders.reviews.map(path => ReviewFolder(path))
+
+  // These conversations' published files may be behind their reviews.
+  var lagging = Set.of(database.state().reviewed_conversations())
   loop {
     // This comes first, since orders and deliveries only wait for a scan.
-    reviewed = if edit reviewers is some(folder) {
-      follow_reviews(edit folder)
+    if edit reviewers is some(folder) { follow_reviews(edit folder, edit lagging) }
+
+    for name in Progress.take_translated().union(lagging) { seen.swap_remove(name) }
+    seen = scan(folders, seen)
+    if Progress.has_scanned() {
+      lagging.retain(name => not seen.has(name) and database.state().conversations.has(name))
     } else {
-      Set<Text>()
+      lagging.retain(name => not republish(folders, name))
     }
 
-    for name in reviewed.union(Progress.take_translated()) { seen.swap_remove(name) }
-    seen = scan(folders, seen)
     if tasks.sleep(scan_interval) is not :woke { return }
   }
 }
 
-// Returns the conversations whose reviews have changed.
-fn follow_reviews(edit folder: ReviewFolder) -> Set<Text> {
-  var reviewed = Set<Text>()
+// Saves the reviews that have changed, and adds their conversations to `lagging`.
+fn follow_reviews(edit folder: ReviewFolder, edit lagging: Set<Text>) {
   languages = copy database.state().published_languages
   for findings in languages.map(language => folder.look(language)) {
     if tasks.is_canceled() or not is_news(findings) { continue }
-    reviewed.extend(state.change((saved, _) => saved.record_reviews(findings)))
+    lagging.extend(state.change((saved, _) => saved.record_reviews(findings)))
     hold = if findings.is_broken { ", and its orders are held until they can be read" } else { "" }
     alerts.note("the reviews in {findings.language} have changed{hold}")
   }
-
-  reviewed
 }
 
 fn is_news(findings: Findings) -> Bool {
@@ -122,7 +124,7 @@ fn refresh(folders: Folders, name: Str) -> Bool {
 fn withdraw(folders: Folders, name: Str) {
   languages = copy database.state().published_languages
   for language in languages {
-    io.remove("{folders.published}/{language}/{name}.json") catch e {
+    io.remove(folders.published_file(language, name)) catch e {
       alerts.note("withdrawing {name} in {language}: {e.unquoted()}")
     }
   }
@@ -132,8 +134,24 @@ fn withdraw(folders: Folders, name: Str) {
 // It stays known while its file can't be read, which tells that from a file that was removed.
 fn publish(folders: Folders, name: Str) -> Bool {
   conversation = database.state().conversations.get(name) else return true
-  lines = database.state().with_entries(conversation.lines)
   languages = copy database.state().published_languages
+  is_done = publish_in(folders, name, conversation.lines, languages)
+  is_gone = conversation.lines.is_empty() and not conversation.is_unreadable
+  if is_done and is_gone { state.change((saved, _) => saved.forget(name)) }
+  is_done
+}
+
+// Applies the reviews without a look at the writers' file. So it doesn't bring back a published
+// file that's missing, which may have been withdrawn for an edit that couldn't be saved.
+fn republish(folders: Folders, name: Str) -> Bool {
+  conversation = database.state().conversations.get(name) else return true
+  var languages = copy database.state().published_languages
+  languages.retain(language => io.exists(folders.published_file(language, name)) catch _ { true })
+  publish_in(folders, name, conversation.lines, languages)
+}
+
+fn publish_in(folders: Folders, name: Str, written: [Line], languages: [Text]) -> Bool {
+  lines = database.state().with_entries(written)
   var is_done = true
   for language in languages {
     refused = lines.flat_map(((line, entry)) => entry.refused_corrections(line, language))
@@ -149,8 +167,6 @@ fn publish(folders: Folders, name: Str) -> Bool {
     alerts.clear(subject)
   }
 
-  is_gone = lines.is_empty() and not conversation.is_unreadable
-  if is_done and is_gone { state.change((saved, _) => saved.forget(name)) }
   is_done
 }
 
@@ -172,6 +188,10 @@ fn write_publication(folder: Path, name: Str, lines: [(Line, Entry)], language: 
 }
 
 fn Folders.source_file(self, name: Str) -> Path { "{@dialogue}/{name}.json" }
+
+fn Folders.published_file(self, language: Str, name: Str) -> Path {
+  "{@published}/{language}/{name}.json"
+}
 
 // Returns none if the file is there, but nobody can tell what it says.
 fn read_lines(folders: Folders, name: Str) -> List<Line>? {
