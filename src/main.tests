@@ -1590,3 +1590,44 @@ test "a review doesn't bring back what was withdrawn for an edit that couldn't b
     expect start_with_reviews().exit_code() is none and published("de", "gate") is none
   })
 }
+
+test "if a mark can't be saved, just the marked and the edited files are withdrawn" with scenarios {
+  in_studio(() => {
+    write_lines("inn", ["Öl"])
+    write_lines("mill", ["Mjöl"])
+    worker = start_with_typo()
+    write_lines("inn", ["Mjöd"])
+    write_file("reviews/de/1.json", review_file([(said("Hej").source, mark("Halo"))]))
+    set_disk_fault(each(:full, :error))
+    wait(a_moment)
+    expect worker.exit_code() == 1
+    expect published("de", "gate") is none and published("fr", "gate") == "Salut"
+    expect published("fr", "inn") is none and published("de", "mill") == "Halo"
+
+    set_disk_fault(:ok)
+    _ = start_with_reviews()
+    expect published("de", "gate") == "-"
+  })
+}
+
+test "whatever fails, a mark has its line ordered once more, and a correction never"
+    with scenarios {
+  set_time_limit(120s)
+  in_studio(() => {
+    hire([("anna", 100)])
+    worker = start_with_typo()
+    write_review("old", [correction("Bier")], "Öl")
+    write_lines("inn", ["Öl"])
+    wait(a_while)
+    write_file("reviews/de/1.json", review_file([(said("Hej").source, mark("Halo"))]))
+    rename("reviews/de/old.json", "reviews/de/new.json")
+
+    simulate(() => wait(12s))
+
+    worker.signal(:kill)
+    _ = start_with_reviews()
+    expect published("de", "gate") == "-" and published("de", "inn") == "Bier"
+    hand_in_owed("Hallo")
+    expect published("de", "gate") == "Hallo" and Peers.billed_in("de") == ["Hej", "Hej"]
+  })
+}

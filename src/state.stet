@@ -212,6 +212,23 @@ pub fn State.reviewed_conversations(self) -> List<Text> {
   @conversations_with(sources)
 }
 
+// Returns the conversations with a source that these findings mark another text wrong for.
+pub fn State.newly_marked(self, findings: Findings) -> List<Text> {
+  var sources = List<Source>()
+  for _, found in findings.changed_files {
+    for source, said in found {
+      known = @entry(source).reviews
+      is_news = said.any(review => {
+        review.wrong is some(text) and not known.any(it => it.marks(review.language, text))
+      })
+
+      if is_news { sources.push(source) }
+    }
+  }
+
+  @conversations_with(sources)
+}
+
 pub fn State.lift_holds(edit self) { @held_languages = [] }
 
 // All of a language's files change at once, so that a review which moves between two isn't undone.

@@ -29,7 +29,7 @@ pub fn run(folders: Folders) {
   var lagging = Set.of(database.state().reviewed_conversations())
   loop {
     // This comes first, since orders and deliveries only wait for a scan.
-    if edit reviewers is some(folder) { follow_reviews(edit folder, edit lagging) }
+    if edit reviewers is some(folder) { follow_reviews(folders, edit folder, edit lagging) }
 
     for name in Progress.take_translated().union(lagging) { seen.swap_remove(name) }
     seen = scan(folders, seen)
@@ -44,11 +44,18 @@ pub fn run(folders: Folders) {
 }
 
 // Saves the reviews that have changed, and adds their conversations to `lagging`.
-fn follow_reviews(edit folder: ReviewFolder, edit lagging: Set<Text>) {
+fn follow_reviews(folders: Folders, edit folder: ReviewFolder, edit lagging: Set<Text>) {
   languages = copy database.state().published_languages
-  for findings in languages.map(language => folder.look(language)) {
-    if tasks.is_canceled() or not is_news(findings) { continue }
-    lagging.extend(state.change((saved, _) => saved.record_reviews(findings)))
+  news = languages.map(language => folder.look(language)).filter(is_news)
+  if tasks.is_canceled() { return }
+
+  for findings in news {
+    reviewed = state.change((saved, _) => saved.record_reviews(findings)) catch e {
+      as_cleanup(() => withdraw_unsaved(folders, news, lagging))
+      fail e
+    }
+
+    lagging.extend(reviewed)
     hold = if findings.is_broken { ", and its orders are held until they can be read" } else { "" }
     alerts.note("the reviews in {findings.language} have changed{hold}")
   }
@@ -57,6 +64,27 @@ fn follow_reviews(edit folder: ReviewFolder, edit lagging: Set<Text>) {
 fn is_news(findings: Findings) -> Bool {
   not findings.changed_files.is_empty()
     or findings.is_broken != database.state().held_languages.has(findings.language)
+}
+
+// The worker stops if it can't save a review, so the scan that would have followed never comes.
+// This takes down the marked and outdated translations in its place.
+fn withdraw_unsaved(folders: Folders, news: [Findings], lagging: Set<Text>) {
+  for findings in news {
+    for name in database.state().newly_marked(findings) {
+      withdraw_in(folders, name, findings.language)
+    }
+  }
+
+  withdraw_edited(folders)
+  for name in lagging { _ = republish(folders, name) }
+}
+
+fn withdraw_edited(folders: Folders) {
+  _ = io.list_names(folders.dialogue) catch _ { return }  // Its files would all seem to be removed.
+  for name in database.state().conversations.all().keys() {
+    found = read_lines(folders, name)
+    if not database.state().has_recorded(name, found) { withdraw(folders, name) }
+  }
 }
 
 // Returns the files that have been dealt with. The next scan tries any other again.
@@ -123,10 +151,12 @@ fn refresh(folders: Folders, name: Str) -> Bool {
 // The worker stops if it can't save an edit, and mustn't leave behind what it knows to be outdated.
 fn withdraw(folders: Folders, name: Str) {
   languages = copy database.state().published_languages
-  for language in languages {
-    io.remove(folders.published_file(language, name)) catch e {
-      alerts.note("withdrawing {name} in {language}: {e.unquoted()}")
-    }
+  for language in languages { withdraw_in(folders, name, language) }
+}
+
+fn withdraw_in(folders: Folders, name: Str, language: Str) {
+  io.remove(folders.published_file(language, name)) catch e {
+    alerts.note("withdrawing {name} in {language}: {e.unquoted()}")
   }
 }
 
