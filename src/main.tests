@@ -10,6 +10,7 @@ import ./dialogue { MaxLength }
 import ./fake_portal { FakePortal }
 import ./portal { OrderDocument }
 import ./publication { Publication }
+import ./review_model
 import ./reviews { Review }
 import ./samples { correction, mark, review_file, said }
 import ./studio { Edit, Limit, Quality, Studio }
@@ -1629,5 +1630,37 @@ test "whatever fails, a mark has its line ordered once more, and a correction ne
     expect published("de", "gate") == "-" and published("de", "inn") == "Bier"
     hand_in_owed("Hallo")
     expect published("de", "gate") == "Hallo" and Peers.billed_in("de") == ["Hej", "Hej"]
+  })
+}
+
+test "through any history of reviews, the worker does as a plain model does" (
+  events: [review_model.Event; 16],
+) with scenarios {
+  set_time_limit(120s)
+  in_studio(() => {
+    hire([("anna", 100)])
+    write_limited("inn", review_model.tight_limit, "Hej")
+    _ = start_with_typo()
+    var model = review_model.Model { accepted: [:typo] }
+    for event in events {
+      match event {
+        :save(file, remarks) => write_review(file.stem, remarks.filter_map(it => it?.review(file)))
+        :break_file(file) => write_file("reviews/de/{file.stem}.json", `{`)
+        :remove_file(file) => remove_review(file.stem)
+        :deliver(wording) => hand_in_owed(wording.text)
+        :power_cut => {
+          power_loss()
+          _ = start_command(with_reviews)
+        }
+      }
+
+      wait(12s)
+      model.undergo(event)
+      expect published("de", "gate") == model.shown(is_tight: false)
+      expect published("de", "inn") == model.shown(is_tight: true)
+      expect Peers.sent_back.size == model.rejections
+      items = orders_in("de")[1..].map(it => copy it.conversations[0].lines[0])
+      expect items.map(it => copy (it.revise else [])) == model.revisions
+    }
   })
 }
