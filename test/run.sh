@@ -17,13 +17,18 @@ cp -R "$(dirname "$0")/../demo/." .
 python3 portal.py "$PORT" > bills &
 portal=$!
 PORTAL_URL=$URL PORTAL_TOKEN=demo "$PROGRAM" --dialogue dialogue --translators translators.json \
-  --published published --data data --settle 1s --batch-every 200ms --poll-every 200ms 2> log &
+  --published published --data data --reviews reviews \
+  --settle 1s --batch-every 200ms --poll-every 200ms 2> log &
 worker=$!
 trap 'kill $portal $worker 2> /dev/null || true' EXIT
 
 # This line is sent back once, for its placeholders.
 wait_for grep -qsF '[de] Det är {name}, med {count} hästar.' published/de/gate.json
 grep -q '1 sent back' log
+
+wait_for grep -qsF 'Halte ! Qui va là ?' published/fr/gate.json
+sed 's/Qui va là/Qui vive/' reviews/fr/gate.json > reviews/fr/later.json
+wait_for grep -qsF 'Halte ! Qui vive ?' published/fr/gate.json
 
 cp dialogue/gate.json original
 sed 's/Vem där/Stå still/' original > dialogue/gate.json
