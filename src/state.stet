@@ -394,11 +394,12 @@ fn State.is_verdict_in_doubt(
   self,
   item: Item,
   line: Line,
+  language: Str,
   translation: Str,
   current: Limits,
   hidden: Limits,
 ) -> Bool {
-  faults = checks.faults(line, translation)
+  faults = @entry(line.source).faults(line, language, translation)
   if faults.is_empty() {
     // If it's unfit for a hidden line, its source would be ordered again once the file is mended.
     hidden_line = Line { ..line, max_length: limits.tightest(hidden) }
@@ -571,7 +572,14 @@ pub fn State.receive(edit self, key: OrderKey, deliveries: [Delivery]) -> Receip
     line = Line { ..item.line, max_length }
 
     // The delivery stays new, so it's checked again in each round until the file is mended.
-    if @is_verdict_in_doubt(item, line, delivery.text, current[source], hidden[source]) {
+    if @is_verdict_in_doubt(
+      item,
+      line,
+      order.language,
+      delivery.text,
+      current[source],
+      hidden[source],
+    ) {
       receipt.undecided.add(item.number)
       continue
     }

@@ -1,6 +1,6 @@
 import ./drafting
 import ./roster { Roster, Translator }
-import ./samples { at_minute, said }
+import ./samples { at_minute, mark, reviewed, said }
 
 fn State.write(edit self, line: Line) { @record_edit("gate", [line], at_minute(0)) }
 
@@ -301,4 +301,13 @@ test "a huge conversation is ordered and checked at once, whatever the verdict" 
     :sent_back => receipt.rejections.size
     else => receipt.undecided.size
   }
+}
+
+test "a marked delivery is sent back without waiting for a limit that a typo hides" {
+  var saved = with_order(said("Hej"))
+  saved.record_edit("inn", [said("Hej", 3)], at_minute(0))
+  saved.record_edit("inn", none, at_minute(0))
+  _ = saved.record_reviews(reviewed("Hej", [mark("Halo")]))
+  expect saved.deliver("Halo").rejections
+    == [Rejection { item: 1, attempt: 1, reasons: ["a reviewer marked it wrong"] }]
 }
