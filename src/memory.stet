@@ -105,12 +105,16 @@ fn Entry.correction(self, line: Line, language: Str) -> Text? {
 
 // Says what's wrong with each correction that this line can't have.
 pub fn Entry.refused_corrections(self, line: Line, language: Str) -> List<Text> {
-  @reviews.filter_map(review => {
-    if review.language != language { return none }
-    text = try review.right
+  // An import may repeat a correction for every line that shares its source, so each is tried once.
+  var files = Map<Text, Text>()
+  for it in @reviews {
+    if it.language == language and it.right is some(text) { files[text] = it.file }
+  }
+
+  files.filter_map((text, file) => {
     reasons = @faults(line, language, text).map(fault => fault.reason())
     if reasons.is_empty() { return none }
-    "line {line.id} can't have \"{text}\" from {review.file}: {reasons.join("; ")}"
+    "line {line.id} can't have \"{text}\" from {file}: {reasons.join("; ")}"
   })
 }
 

@@ -108,3 +108,10 @@ test "a hint is the last sound correction, or else the latest sound translation"
     expect entry.hint("de") == hint
   }
 }
+
+test "a correction that's repeated a great many times is refused once, and at once" {
+  var entry = Entry(said("Hej").source)
+  entry.record_reviews("de", "1.json", List.filled(200_000, correction("")))
+  expect entry.refused_corrections(said("Hej"), "de")
+    == [`line Hej can't have "" from 1.json: the translation is blank`]
+}
