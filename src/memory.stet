@@ -196,6 +196,15 @@ pub fn Entry.is_on_order(self, language: Str) -> Bool { @languages_on_order.has(
 pub fn Entry.needs_order(self, line: Line, language: Str) -> Bool {
   claim result == not (@is_on_order(language) or @covers(line, language))
 
+  // We never pay for a line whose correction can be published.
+  claim if result and @source == line.source {
+    every it in @reviews {
+      if it.language == language and it.right is some(text) {
+        @is_marked(language, text) or not checks.suits(line, text)
+      }
+    }
+  }
+
   not @is_on_order(language) and @reusable(line, language) is none
 }
 

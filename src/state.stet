@@ -237,6 +237,10 @@ pub fn State.record_reviews(edit self, findings: Findings) -> List<Text> {
   claim keeps_work(old self, self)
   claim @held_languages.has(findings.language) == findings.is_broken
 
+  // No draft from before a change can be placed after it.
+  claim findings.changed_files.is_empty()
+    or @review_edition(findings.language) > (old self).review_edition(findings.language)
+
   // No conversation's wait starts again, and every order runs its course.
   claim identical(@conversations, old @conversations) and identical(@orders, old @orders)
 
@@ -465,27 +469,19 @@ fn State.may_have(self, translator: Str, name: Str, language: Str) -> Bool {
     or @working_on(name, language).has(translator)
 }
 
-fn State.agrees_with_reviews(self, order: Order) -> Bool {
-  not @held_languages.has(order.language)
-    and order.review_edition == @review_edition(order.language)
-}
-
 // Returns false, and orders nothing, if a conversation or a review has changed since the order was
 // drafted, or a conversation may no longer go to its translator.
 pub fn State.place(edit self, id: Str, order: Order, quiet_since: Moment) -> Bool {
   claim result
-    == ((old self).agrees_with_reviews(order) and every item in order.open_items {
-      (old @conversations).row(item.conversation) is some(it)
-        and it.changed_at <= quiet_since
-        and (not (old self).passed_over_for(item.conversation, order.language).has(order.translator)
-          or (old self).has_part_on_order(order.translator, item.conversation, order.language))
-    })
-
-  // A review that's broken, or that came during the drafting, costs nothing.
-  claim if result {
-    not (old @held_languages).has(order.language)
+    == (not (old @held_languages).has(order.language)
       and order.review_edition == (old self).review_edition(order.language)
-  }
+      and every item in order.open_items {
+        (old @conversations).row(item.conversation) is some(it)
+          and it.changed_at <= quiet_since
+          and (not (old self).passed_over_for(item.conversation, order.language)
+              .has(order.translator)
+            or (old self).has_part_on_order(order.translator, item.conversation, order.language))
+      })
 
   claim if result {
     identical(@orders.row((order.translator, id)), some(order))
@@ -495,7 +491,10 @@ pub fn State.place(edit self, id: Str, order: Order, quiet_since: Moment) -> Boo
 
   claim keeps_work(old self, self)
 
-  is_current = @agrees_with_reviews(order) and order.conversations().all(name => {
+  if @held_languages.has(order.language) { return false }
+  if order.review_edition != @review_edition(order.language) { return false }
+
+  is_current = order.conversations().all(name => {
     @conversations.read(name, it => it.has_settled(quiet_since)) == true
       and @may_have(order.translator, name, order.language)
   })
