@@ -3,10 +3,11 @@
 A worker that turns writers' edits to game dialogue into translation orders. It waits for each
 conversation to settle, reuses exact earlier translations, attaches close ones as hints, and batches
 the rest by language within each translator's capacity. It chases overdue orders, and checks what
-comes back before it's published or sent back with reasons.
+comes back before it's published or sent back with reasons. Reviewers can correct a translation, mark
+one wrong, or bring in those that the studio already owns.
 
-Several tasks run at once: a watcher that follows edits and publishes, a dispatcher that makes
-orders, and a courier for each translator.
+Several tasks run at once: a watcher that follows edits and reviews and publishes, a dispatcher that
+makes orders, and a courier for each translator.
 
 ## Running it
 
@@ -15,14 +16,19 @@ This uses the files in demo/, and a stand-in portal that "translates" at once.
     stet build
     python3 demo/portal.py 8077 &
     PORTAL_URL=http://127.0.0.1:8077 PORTAL_TOKEN=demo tmp/main \
-      --dialogue demo/dialogue --translators demo/translators.json \
+      --dialogue demo/dialogue --translators demo/translators.json --reviews demo/reviews \
       --published tmp/published --data tmp/data --settle 2s --batch-every 1s --poll-every 1s
 
 Edit demo/dialogue/gate.json, and watch tmp/published/de/gate.json. Edit it back, and nothing is
 billed.
 
+In tmp/published/fr/gate.json, the guard's line comes from the review in demo/reviews/fr/gate.json,
+and isn't ordered. Change its `right`, and watch the published file follow. Remove the review, and
+the line is ordered.
+
 | Option | Default | Meaning |
 |-|-|-|
+| `--reviews` | none | The reviewers' folder, which can't overlap the dialogue or published folder |
 | `--settle` | 15m | How long a conversation has to go unedited before it's ordered |
 | `--batch-every` | 10m | How often orders are made |
 | `--poll-every` | 30s | How often the portal is called about each order |
@@ -44,14 +50,32 @@ so **words inside braces, such as plural forms, can't be translated.**
 **The translators** are read at startup, from a file like [the demo's](demo/translators.json).
 `capacity` is the most words that one may have on order at once.
 
+**A review** is LANGUAGE/NAME.json in the reviewers' folder, under any NAME.
+
+    {"lines": [{"source": {"speaker": "Liv", "text": "Hej", "context": ""},
+                "wrong": "Halo", "right": "Hallo", "comment": "Typo"}]}
+
+An entry needs `wrong`, `right` or both, and may omit `context` and `comment`. It applies in that
+language to every line with exactly that source, until it's removed.
+- `right` is a correction. It's published in preference to translators' work on each line whose
+  checks it passes, and that line isn't ordered. If several pass, the last file by name wins, and
+  then its last entry.
+- `wrong` keeps that exact text from being published, and has a delivery of it sent back. A line
+  that's left with no translation is ordered again. If the mark is removed, the translation comes
+  back free, but ranks after those that were never marked.
+
+While a review can't be read, what it last said stands, and **nothing is ordered in its language.**
+The log says why. Without `--reviews`, what was last read stands, and no order is held.
+
 **A published file** is LANGUAGE/NAME.json. It lists every line, with `null` for one that has no
 current translation.
 
     {"lines": [{"id": "halt", "source": {"speaker": "Vakt", "text": "Halt!", "context": ""},
                 "translation": "Stopp!"}]}
 
-The worker looks for edits every two seconds, and withdraws a translation when it sees one. It can't
-while it's stopped, so a game build should compare each `source` with its own text.
+The worker looks for edits and reviews every two seconds, and withdraws a translation when it sees
+an edit or a mark. It can't while it's stopped, so a game build should compare each `source` with
+its own text.
 
 Every file is also read again within a minute. That finds an edit that left the file's size and
 times as they were, and mends a published file that something else has changed or removed.
@@ -78,11 +102,15 @@ An order shows each of its conversations whole. Only the lines with an `item` ar
         {"id": "greet", "source": {…}, "max_length": 30, "item": 1,
          "hints": [{"source": {…}, "translation": "Guten Tag", "similarity": 50}]}]}]}
 
+An item whose source has marks also lists them, in file and entry order, as in
+`"revise": [{"wrong": "Halo", "comment": "Typo"}]`.
+
 ## What's proved, and what's tested
 
 **Proved, about translations:**
 - The file that's written for a conversation gives a line a translation exactly if its entry in the
-  memory has one in that language, for the same text, speaker and context, that passes the checks.
+  memory has one in that language, for the same text, speaker and context, that passes the checks
+  and isn't marked wrong. That may be a correction, and is one if any correction qualifies.
   Noticing edits, reading the writers' files and rewriting a file when it's due are only tested.
 - A translation passes the checks exactly if it has each placeholder, and each kind of brace, as
   often as its source does, fits the line's limit and has something visible. That includes finding
@@ -101,6 +129,19 @@ An order shows each of its conversations whole. Only the lines with an `item` ar
   that has the source is found. Keeping each line's last limit with the order, and passing the
   tightest to the checks, are only tested.
 
+**Proved, about the reviews that the memory has for a source:**
+- A marked text isn't published, accepted as a delivery or chosen as the source's hint. Nor is a
+  text that's blank or has the wrong placeholders, whoever wrote it.
+- A line whose correction can be published doesn't need an order.
+- A translation that's marked is remembered as such when the reviews change. Unless it's given as a
+  correction, it's then published only if every other that the line could have was once marked too.
+- Saving a review changes no order, and restarts no conversation's wait.
+- An order isn't saved if its language is held, or if it names another edition of that language's
+  reviews. Every change to them makes a new edition.
+
+Noticing and reading reviews, filing them under their sources, which correction wins, holding a
+language when one can't be read, and that a draft names the edition it came from, are only tested.
+
 **Proved, about the orders that a batch drafts from the saved data:**
 - They have only lines that need an order, from conversations with no recorded edit after the
   cutoff, which is at least `--settle` before the last scan. Even if the clock has been set, the
@@ -112,7 +153,7 @@ An order shows each of its conversations whole. Only the lines with an `item` ar
 - Whoever is given words stays within their capacity, counting their open orders, and offers the
   language. Splitting a text into words is only tested.
 - A line from before the cutoff that needs an order gets one, unless its conversation is too large
-  for everyone, or someone who offers the language has words on order.
+  for everyone, the language is held, or someone who offers it has words on order.
 - The plan that they're made from has no source twice in a language. It gives a conversation to
   someone who's working on it, if they could ever take it, and otherwise to someone who isn't passed
   over, if they could. It has one wait only if all who may have it lack the room or are keeping it
@@ -127,9 +168,11 @@ The proofs take Stet's store on trust, and cover the calls that return.
 **Checked at every save:** a new order has only lines that needed one, and no source twice. A saved
 order's translator, language, document and lines never change, though items are closed.
 
-**Only tested:** hints, reminders, rejections and cancellations, that a delivery waits while its
-limit can't be read, and that nothing is billed twice through kills, power cuts, disk faults and
-lost replies. src/studio.tests holds the whole worker to its rules through drawn histories of texts,
-speakers, contexts, limits, broken files, faulty deliveries, cancellations and power cuts.
-test/large.py puts 10,000 lines in four languages through the built program, and
-test/large_delivery.py times a withdrawal while 20,000 lines of one conversation come back.
+**Only tested:** finding hints, `revise`, reminders, rejections and cancellations, that a delivery
+waits while its limit can't be read, and that nothing is billed twice through kills, power cuts,
+disk faults and lost replies. src/studio.tests holds the whole worker to its rules through drawn
+histories of texts, speakers, contexts, limits, broken files, faulty deliveries, cancellations and
+power cuts, and src/review_model.tests through drawn histories of reviews.
+test/large.py puts 10,000 lines in four languages through the built program,
+test/large_delivery.py times a withdrawal while 20,000 lines of one conversation come back, and
+test/large_review.py times a change to one of 20,000 corrections.
