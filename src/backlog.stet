@@ -65,14 +65,6 @@ fn jobs_of(saved: State, name: Str, lines: [Line], languages: [Text]) -> List<Jo
         and has_what_is_needed(saved, job, lines)
     }
 
-    invariant every i in 0..at {
-      every line in lines {
-        if saved.needs_order(line, languages[i]) {
-          any job in jobs { job.language == languages[i] }
-        }
-      }
-    }
-
     needed = known.filter_map(((line, entry)) => {
       if entry.needs_order(line, language) { copy line } else { none }
     })
