@@ -1,16 +1,17 @@
 # Notes
 
 ## Open questions
-- **Do reviews count while the dialogue folder can't be listed?** Published files used to stay as
-  they were then, but reviews "count at once". Here they count, for the lines as they were last
-  read, in the published files that are there.
-- **Does a translation that was once marked rank last as a hint too?** Here it doesn't: the hint is
-  the latest accepted one that isn't marked now, even if an earlier one is published.
+- **Is a line with nothing to translate ordered if its own text is over its limit, or marked
+  wrong?** Here it is, and shows null meanwhile, since rules 2 and 11 keep that text from being
+  published.
+- **Does such a line take up room if it's already on order?** Here it does, until it's accepted or
+  released, since its translator still owes it (rule 5).
 
 ## Rules that must always hold
 1. A translation of outdated text is never published as current.
 2. Every published translation has something visible, has exactly its source's placeholders, nested
-   ones included, and fits its length limit. Rules 1 to 3 hold for reviewers' corrections too.
+   ones included, and fits its length limit. Rules 1 to 3 hold for reviewers' corrections too, and
+   rules 1, 2 and 11 for a line's own text.
 3. Earlier work is reused automatically only when the text, speaker and context all match.
 4. We don't pay twice: a line that's edited back isn't ordered again, and neither is one whose
    order met a crash or a lost reply.
@@ -27,6 +28,9 @@
 11. A text that's marked wrong is never published for that source and language, from the scan that
     sees the mark until the mark is removed.
 12. No new order is made for a line whose correction can be published.
+13. A line with a letter or a number outside its placeholders only ever shows what a translator or a
+    reviewer gave.
+14. No new order is made for a line that's published as it is.
 
 ## Other rules
 - Writers save JSON files in a folder, and translators are behind one HTTP portal. The files and the
@@ -37,7 +41,7 @@
   two lines with the same speaker and text, and no note, share a translation.
 - A line is ordered again in two cases: the portal canceled or refused its order, or none of its
   translations and corrections is unmarked and passes the checks now. One that was accepted, and no
-  longer passes, is withdrawn.
+  longer passes, is withdrawn. In neither case is a line ordered if it can be published as it is.
 - Setting the machine's clock while the worker runs never shortens a conversation's wait. Setting it
   back may start the wait again. Due dates and reminders go by that clock, and a due date doesn't
   move when it's set.
@@ -95,9 +99,11 @@
 ### Reviews
 - A review applies, in its language, to every line with exactly its source. It counts from the scan
   that sees it, and doesn't restart a conversation's wait.
+- Reviews count while the dialogue folder can't be listed, for the lines as they were last read, in
+  the published files that are there.
 - A line shows the first of these that's unmarked and passes its checks: the corrections, from the
   last file and its last entry backward; the accepted translations that were never marked, oldest
-  first; and then those that once were, oldest first.
+  first; those that once were, oldest first; and then its own text, if it has nothing to translate.
 - Files sort by the bytes of their whole names, so `a.json` comes after `a-2.json`.
 - A correction that a line can't have is logged with the reasons, once for that line in each run.
 - An order that's saved runs its course, whatever the reviews say later, and its delivery is kept.
@@ -106,7 +112,8 @@
   empty comment is no comment.
 - A mark that's removed before its text is first accepted doesn't lower that text's rank.
 - A source's hint is its winning correction, or else its latest accepted translation, leaving out
-  any that's marked, blank or has the wrong placeholders. Length limits don't count there.
+  any that's marked, blank or has the wrong placeholders. Length limits don't count there, and a
+  translation that was once marked doesn't rank last.
 - Bad JSON, an unknown field or an incomplete entry makes a review unreadable. That's logged, what
   it last said stands, and nothing is ordered in its language until it's mended or removed. The same
   goes for a language's folder that can't be listed, and for every language if the reviews' folder
