@@ -119,6 +119,38 @@ pub fn placeholders(text: Str) -> List<Text> {
   found
 }
 
+// A character of Unicode's general category L or N starts at the byte `at`.
+spec fn has_letter_or_number_at(text: [u8], at: Int) -> Bool {
+  text.decode_char(at) is some((c, _)) and unicode.category(c).label.get(0) is some('L' | 'N')
+}
+
+pub spec fn has_something_to_translate(text: [u8]) -> Bool {
+  any at in 0..text.size {
+    has_letter_or_number_at(text, at) and not is_in_a_pair(text, at)
+  }
+}
+
+table is_letter_or_number(category: unicode.Category) -> Bool {
+  :uppercase_letter or :lowercase_letter or :titlecase_letter => true
+  :modifier_letter or :other_letter => true
+  :decimal_number or :letter_number or :other_number => true
+  else                              => false
+}
+
+// Returns whether the text has no letter and no number outside its placeholders.
+pub fn has_nothing_to_translate(text: Str) -> Bool {
+  claim result == not has_something_to_translate(text)
+
+  (is_opened, is_closed) = (opened_before(text), closed_after(text))
+  for at in 0..text.size {
+    if is_opened[at] and is_closed[at] { continue }
+    (c, _) = text.bytes.decode_char(at) else continue  // This byte is inside a character.
+    if is_letter_or_number(unicode.category(c)) { return false }
+  }
+
+  true
+}
+
 // Each placeholder, and each kind of brace, appears equally often in both. Word order differs
 // between languages, so theirs may too. This mustn't call `placeholders`, and share its mistakes.
 pub spec fn has_same_placeholders(source: [u8], translation: [u8]) -> Bool {

@@ -78,3 +78,31 @@ test "placeholders match a model that pairs the braces one at a time" (pieces: L
   text = pieces.map(piece => piece.text).join("")
   expect placeholders(text) == placeholders_by_pairing(text)
 }
+
+test "punctuation, symbols and combining marks leave nothing to translate" {
+  expect has_nothing_to_translate(each("…", "?!", ". . .", "♪ ♪", "😀", "_", "€", "Ⓐ", "!\u{301}"))
+}
+
+test "every kind of letter and number has to be translated" {
+  expect not has_nothing_to_translate(each("Å!", "…ö", "ǅ", "ー", "あ", "𠮷", "3…", "٣", "Ⅷ", "½"))
+}
+
+test "what's inside a placeholder doesn't count, but what's beside a stray brace does" {
+  for text in [`{name}!`, `{n} / {max}`, `{count:{w} st}`, `{0}`, `{`, `}{a}{`, `{{a}`] {
+    expect has_nothing_to_translate(text)
+  }
+
+  for text in [`{n} kr`, `{namn`, `namn}`, `{a}x{b}`, `{x{a}`, `{a}x}`, `}x{`] {
+    expect not has_nothing_to_translate(text)
+  }
+}
+
+test "a line is left to translate unless its placeholders have every letter" (pieces: List<Piece>) {
+  text = pieces.map(piece => piece.text).join("")
+  inside = placeholders_by_pairing(text).join("")
+  expect has_nothing_to_translate(text) == (inside.count("ö") == text.count("ö"))
+}
+
+test "a very long line is found to have nothing to translate at once" {
+  expect has_nothing_to_translate(each(`{`, `}`, `{a}`, `{{a}}`, "…").repeat(200_000))
+}
