@@ -71,16 +71,27 @@ spec fn Entry.is_translated(self, line: Line, language: Str) -> Bool {
   any it in @translations { it.language == language and @allows(line, language, it.text) }
 }
 
-pub spec fn Entry.covers(self, line: Line, language: Str) -> Bool {
-  @source == line.source and (@is_corrected(line, language) or @is_translated(line, language))
+// The line has nothing to translate, and its own text passes all that a translation has to.
+pub spec fn Entry.allows_own_text(self, line: Line, language: Str) -> Bool {
+  not checks.has_something_to_translate(line.source.text)
+    and @allows(line, language, line.source.text)
 }
 
-// The text is one of the corrections if the line can have any, and otherwise a translator's.
+pub spec fn Entry.covers(self, line: Line, language: Str) -> Bool {
+  @source == line.source
+    and (@is_corrected(line, language)
+      or @is_translated(line, language)
+      or @allows_own_text(line, language))
+}
+
+// The text is a correction if the line can have any, or else a translator's, or else its own.
 pub spec fn Entry.offers(self, line: Line, language: Str, text: Str) -> Bool {
   if @is_corrected(line, language) {
     any it in @reviews { it.language == language and it.right == text }
-  } else {
+  } else if @is_translated(line, language) {
     any it in @translations { it.language == language and it.text == text }
+  } else {
+    text == line.source.text and not checks.has_something_to_translate(text)
   }
 }
 
@@ -118,7 +129,14 @@ pub fn Entry.refused_corrections(self, line: Line, language: Str) -> List<Text> 
   })
 }
 
-// Returns the earlier work that can be published for this line as it is.
+// This is never saved among the translations, since it's nobody's work and mustn't become a hint.
+fn Entry.own_text(self, line: Line, language: Str) -> Text? {
+  text = line.source.text
+  if not checks.has_nothing_to_translate(text) { return none }
+  if @faults(line, language, text).is_empty() { text } else { none }
+}
+
+// Returns what can be published for this line: earlier work, or failing that, its own text.
 pub fn Entry.reusable(self, line: Line, language: Str) -> Text? {
   claim (result is not none) == @covers(line, language)
   claim if result is some(text) {
@@ -147,7 +165,7 @@ pub fn Entry.reusable(self, line: Line, language: Str) -> Text? {
     if last_resort is none { last_resort = it.text }
   }
 
-  last_resort
+  last_resort else @own_text(line, language)
 }
 
 // Returns what translators are shown of this source. It's for no one line, so it has no limit.

@@ -115,3 +115,29 @@ test "a correction that's repeated a great many times is refused once, and at on
   expect entry.refused_corrections(said("Hej"), "de")
     == [`line Hej can't have "" from 1.json: the translation is blank`]
 }
+
+test "a line's own text comes last, even after a translation that was once marked" {
+  line = said("…")
+  var entry = translated(line, "...")
+  expect entry.reusable(line, "de") == "..." and entry.reusable(line, "fr") == "…"
+  expect entry.reusable(said("…", 2), "de") == "…"
+
+  entry.record_reviews("de", "1.json", [correction("–")])
+  expect entry.reusable(line, "de") == "–"
+  entry.record_reviews("de", "1.json", [mark("..."), correction(`{n}`)])
+  expect entry.reusable(line, "de") == "…" and not entry.needs_order(line, "de")
+  entry.record_reviews("de", "1.json", [])
+  expect entry.reusable(line, "de") == "..."
+}
+
+test "a line's own text serves byte for byte, if it fits" {
+  text = " \u{37e}\u{a0}\n"  // Trimming or normalizing would change this.
+  entry = Entry(said(text).source)
+  expect entry.reusable(said(text, 4), "de") == text
+  expect entry.reusable(said(text, 3), "de") is none and entry.needs_order(said(text, 3), "de")
+}
+
+test "a line's own text is a hint only where someone has given it" {
+  entry = translated(said("…"), "…")
+  expect entry.hint("de") == "…" and entry.hint("fr") is none
+}

@@ -1,8 +1,8 @@
 #!/usr/bin/env python3
 """Puts a whole game through the built program, and kills it once on the way.
 
-Every line has to be published in every language, and each word billed once. To try a larger game,
-pass the number of conversations.
+Every line has to be published in every language, and billed once if it has something to translate.
+To try a larger game, pass the number of conversations.
 """
 import itertools
 import json
@@ -16,6 +16,14 @@ from pathlib import Path
 CONVERSATIONS = int(sys.argv[1]) if len(sys.argv) > 1 else 500
 LINES_EACH = 20
 LANGUAGES = ["de", "en", "es", "fr"]
+
+
+def has_something_to_translate(text):
+    return any(word != "{name}" for word in text.split())
+
+
+def translation(language, text):
+    return f"[{language}] {text}" if has_something_to_translate(text) else text
 
 
 def write_game():
@@ -35,7 +43,7 @@ def write_game():
 
     team = [{"name": it, "languages": [it], "capacity": 50_000} for it in LANGUAGES]
     Path("team.json").write_text(json.dumps({"translators": team}))
-    return sum(len(text.split()) for text in texts)
+    return sum(len(text.split()) for text in texts if has_something_to_translate(text))
 
 
 def start_worker():
@@ -51,8 +59,8 @@ def wait_until_published(language, number):
     deadline = time.monotonic() + 240
     while worker.poll() is None and time.monotonic() < deadline:
         lines = json.loads(file.read_text())["lines"] if file.exists() else []
-        done = [it for it in lines if it["translation"] == f"[{language}] {it['source']['text']}"]
-        if len(done) == LINES_EACH:
+        done = sum(it["translation"] == translation(language, it["source"]["text"]) for it in lines)
+        if done == LINES_EACH:
             return
         time.sleep(0.1)
     sys.exit(f"{file} was never finished")
