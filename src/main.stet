@@ -90,6 +90,7 @@ fn main() -> u8 {
   storage = saved_state.Options { max_change_bytes: system.no_limit }
   with saved_state.Store = database.open_in(options.data.path(), storage) {
     state.change((saved, _) => saved.publish_in(team.languages()))
+    state.change((saved, _) => saved.start_afresh_where_done())
     if folders.reviews is none { state.change((saved, _) => saved.lift_holds()) }
     database.upkeep().run(() => until_stopped(() => run_tasks(folders, team, agency, times)))
   }

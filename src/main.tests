@@ -6,8 +6,9 @@ import server/scenarios {
   HostProcess, Peers, consistently, main_host, move_clock, peer_address, power_loss, read_file,
   remove_file, run_command, set_disk_fault, set_peer, start_command, wait, write_file,
 }
-import ./dialogue { MaxLength }
+import ./dialogue { Line, MaxLength }
 import ./fake_portal { FakePortal }
+import ./orders { Item, Order }
 import ./portal { OrderDocument }
 import ./publication { Publication }
 import ./review_model
@@ -1776,5 +1777,59 @@ test "a line whose own text is too long is ordered, unlike others with its sourc
 
     hand_in("…", "...")
     expect published("de", "shop") == "…" and published("de", "inn") == "…"
+  })
+}
+
+test "earlier work on lines with nothing to translate is kept, and their orders run their course"
+    with scenarios {
+  in_studio(() => {
+    // These marks have both lines ordered, as earlier builds did. They're gone by the next start.
+    hire([("anna", 2)])
+    write_review("1", [mark("…")], "…")
+    write_review("2", [mark("?!")], "?!")
+    write_lines("gate", ["…", "?!"])
+    earlier = start_with_reviews()
+    hand_in("...", "…")
+    earlier.signal(:kill)
+    for name in ["1", "2"] { remove_review(name) }
+
+    write_lines("inn", ["God dag"])  // This has to wait for the room that "?!" takes up.
+    _ = start_with_reviews()
+    expect published("de", "gate") == "... / ?!" and Peers.orders.size == 1
+    hand_in("!?", "?!")
+    expect consistently(a_while, () => published("de", "gate") == "... / !?")
+    expect Peers.billed_in("de") == ["…", "?!", "God dag"]
+  })
+}
+
+// Leaves anna passed over for a conversation of these lines, with none of it on order.
+fn save_canceled_order(lines: List<Line>) {
+  open_items = List.filled_by(lines.size, at => {
+    Item { number: at + 1, conversation: "gate", line: lines[at] }
+  })
+
+  order = Order { translator: "anna", language: "de", open_items, stage: :unsent("") }
+  with saved_state.Store = state.database.open_in("data") {
+    state.change((saved, tx) => {
+      saved.record_edit("gate", lines, tx.now)
+      expect saved.place("old", order, tx.now)
+
+      // If every item were released, this build would see that the conversation is done.
+      saved.release(("anna", "old"), kept: Set.of([1]))
+      saved.edit_order(("anna", "old"), it => it.open_items.clear())
+    })
+
+    state.database.close()
+  }
+}
+
+test "a conversation starts afresh if all that an earlier build had left to order needs no order"
+    with scenarios {
+  in_studio(() => {
+    hire([("anna", 100), ("bo", 50)])
+    (left, chosen) = each(("?!", "anna"), ("Nej", "bo"))
+    save_canceled_order([said("…"), said(left)])
+    _ = start_with_order(["…", left, "Hej"])
+    expect ordered_from() == chosen
   })
 }

@@ -455,6 +455,11 @@ fn State.start_afresh_if_done(edit self, name: Str, language: Str) {
   if is_done { @passed_over.remove((name, language)) }
 }
 
+// An earlier build may have had lines left to order that this one publishes as they are.
+pub fn State.start_afresh_where_done(edit self) {
+  for (name, language) in @passed_over.all().keys() { @start_afresh_if_done(name, language) }
+}
+
 // Someone may have been passed over since the jobs were drafted, and then the next batch decides.
 pub fn State.start_afresh(edit self, jobs: [Job]) {
   for Job { conversation, language, passed_over, .. } in jobs {
