@@ -1634,6 +1634,30 @@ test "whatever fails, a mark has its line ordered once more, and a correction ne
   })
 }
 
+fn follow_model(text: Str, edit model: review_model.Model, events: [review_model.Event]) {
+  for event in events {
+    match event {
+      :save(file, remarks) =>
+        write_review(file.stem, remarks.filter_map(it => it?.review(file)), text)
+      :break_file(file) => write_file("reviews/de/{file.stem}.json", `{`)
+      :remove_file(file) => remove_review(file.stem)
+      :deliver(wording) => hand_in_owed(wording.text)
+      :power_cut => {
+        power_loss()
+        _ = start_command(with_reviews)
+      }
+    }
+
+    wait(12s)
+    model.undergo(event)
+    expect published("de", "gate") == model.shown(is_tight: false)
+    expect published("de", "inn") == model.shown(is_tight: true)
+    expect Peers.sent_back.size == model.rejections
+    items = orders_in("de").map(it => copy it.conversations[0].lines[0])
+    expect items.map(it => copy (it.revise else [])) == model.revisions
+  }
+}
+
 test "through any history of reviews, the worker does as a plain model does" (
   events: [review_model.Event; 16],
 ) with scenarios {
@@ -1642,27 +1666,8 @@ test "through any history of reviews, the worker does as a plain model does" (
     hire([("anna", 100)])
     write_limited("inn", review_model.tight_limit, "Hej")
     _ = start_with_typo()
-    var model = review_model.Model { accepted: [:typo] }
-    for event in events {
-      match event {
-        :save(file, remarks) => write_review(file.stem, remarks.filter_map(it => it?.review(file)))
-        :break_file(file) => write_file("reviews/de/{file.stem}.json", `{`)
-        :remove_file(file) => remove_review(file.stem)
-        :deliver(wording) => hand_in_owed(wording.text)
-        :power_cut => {
-          power_loss()
-          _ = start_command(with_reviews)
-        }
-      }
-
-      wait(12s)
-      model.undergo(event)
-      expect published("de", "gate") == model.shown(is_tight: false)
-      expect published("de", "inn") == model.shown(is_tight: true)
-      expect Peers.sent_back.size == model.rejections
-      items = orders_in("de")[1..].map(it => copy it.conversations[0].lines[0])
-      expect items.map(it => copy (it.revise else [])) == model.revisions
-    }
+    var model = review_model.Model { accepted: [:typo], revisions: [[]] }
+    follow_model("Hej", edit model, events)
   })
 }
 
@@ -1831,5 +1836,22 @@ test "a conversation starts afresh if all that an earlier build had left to orde
     save_canceled_order([said("…"), said(left)])
     _ = start_with_order(["…", left, "Hej"])
     expect ordered_from() == chosen
+  })
+}
+
+test "through any history of reviews, a line with nothing to translate is as the model has it" (
+  fits_both: Bool,
+  events: [review_model.Event; 16],
+) with scenarios {
+  set_time_limit(120s)
+  in_studio(() => {
+    own: review_model.Wording = if fits_both { :brief } else { :wordy }
+    hire([("anna", 100)])
+    write_limited("inn", review_model.tight_limit, own.text)
+    write_lines("gate", [own.text])
+    _ = start_with_reviews()
+    var model = review_model.Model { own }
+    model.order_if_needed()
+    follow_model(own.text, edit model, events)
   })
 }

@@ -1,5 +1,5 @@
-// A plain model of what reviews do to the German for Liv's "Hej", which two lines have. One of them
-// has a limit, and the other has none.
+// A plain model of what reviews do to the German for a text that two of Liv's lines have. One of
+// them has a limit, and the other has none.
 import ./portal { Mark }
 import ./reviews { Review }
 
@@ -12,10 +12,11 @@ pub table File | stem: Str {
   third        | "a"
 }
 
+// Two of these have nothing to translate, so that they can be the lines' own text too.
 pub table Wording | text: Str {
   typo            | "Halo"
-  brief           | "Moin"
-  wordy           | "Hallo"
+  brief           | "?!"
+  wordy           | ". . ."
   unsound         | `{n}`
 }
 
@@ -37,12 +38,13 @@ pub type Event =
   | power_cut
 
 pub data Model {
+  own: Wording? = none,  // The lines' text, if it has nothing to translate.
   files: Map<File, List<Remark>> = Map(),
   broken: Set<File> = Set(),
   accepted: List<Wording> = [],
   once_marked: Set<Wording> = Set(),
   is_on_order: Bool = false,
-  revisions: List<List<Mark>> = [],  // The marks on each order after the first.
+  revisions: List<List<Mark>> = [],  // The marks on each order.
   rejections: Int = 0,
 }
 
@@ -64,7 +66,8 @@ pub fn Model.shown(self, is_tight: Bool) -> Str {
   corrections =
     remarks.filter_map(it => if it is :right(text) | :both(_, text) { text } else { none })
   ranked = corrections.reversed() + @accepted.filter(it => not @once_marked.has(it)) + @accepted
-  ranked.first_where(it => @passes(it, is_tight))?.text else "-"
+  if ranked.first_where(it => @passes(it, is_tight)) is some(given) { return given.text }
+  if @own is some(own) and @passes(own, is_tight) { own.text } else { "-" }
 }
 
 pub fn Model.undergo(edit self, event: Event) {
@@ -82,6 +85,10 @@ pub fn Model.undergo(edit self, event: Event) {
 
   if event is :save(file, _) | :remove_file(file) { @broken.swap_remove(file) }
   @once_marked.extend(@accepted.filter(it => @is_marked(it)))
+  @order_if_needed()
+}
+
+pub fn Model.order_if_needed(edit self) {
   if @shown(is_tight: true) == "-" and not @is_on_order and @broken.is_empty() {
     @revisions.push(@marks())
     @is_on_order = true
