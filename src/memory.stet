@@ -1,6 +1,7 @@
 // The translation memory. Work is filed under what a line says, and not under the line's id. So an
 // edited line can't find its old translation, and one that's edited back finds it again.
 import sha256
+import unicode
 import server/store
 import ./checks
 import ./dialogue { Line, MaxLength, Source }
@@ -72,7 +73,7 @@ spec fn Entry.is_translated(self, line: Line, language: Str) -> Bool {
 }
 
 // The line has nothing to translate, and its own text passes all that a translation has to.
-pub spec fn Entry.allows_own_text(self, line: Line, language: Str) -> Bool {
+spec fn Entry.allows_own_text(self, line: Line, language: Str) -> Bool {
   not checks.has_something_to_translate(line.source.text)
     and @allows(line, language, line.source.text)
 }
@@ -93,6 +94,12 @@ pub spec fn Entry.offers(self, line: Line, language: Str, text: Str) -> Bool {
   } else {
     text == line.source.text and not checks.has_something_to_translate(text)
   }
+}
+
+// A reviewer or a translator gave this text.
+pub spec fn Entry.was_given(self, language: Str, text: Str) -> Bool {
+  (any it in @reviews { it.language == language and it.right == text })
+    or any it in @translations { it.language == language and it.text == text }
 }
 
 // Returns the last correction that can be published for this line.
@@ -171,7 +178,8 @@ pub fn Entry.reusable(self, line: Line, language: Str) -> Text? {
 // Returns what translators are shown of this source. It's for no one line, so it has no limit.
 pub fn Entry.hint(self, language: Str) -> Text? {
   claim if result is some(text) {
-    not @is_marked(language, text)
+    @was_given(language, text)
+      and not @is_marked(language, text)
       and dialogue.has_something_visible(text)
       and checks.has_same_placeholders(@source.text, text)
   }
@@ -221,6 +229,14 @@ pub fn Entry.needs_order(self, line: Line, language: Str) -> Bool {
         @is_marked(language, text) or not checks.suits(line, text)
       }
     }
+  }
+
+  // Nor for one with nothing to translate, unless its own text is too long or marked wrong.
+  claim if result and @source == line.source {
+    checks.has_something_to_translate(@source.text)
+      or (line.max_length is some(limit) and unicode.grapheme_count(@source.text) > limit)
+      or @is_marked(language, @source.text)
+      or not dialogue.has_something_visible(@source.text)  // Such a line is left out as it's read.
   }
 
   not @is_on_order(language) and @reusable(line, language) is none

@@ -10,12 +10,14 @@ pub PublishedLine is Json { writes_null = true }
 
 pub data Publication is Json { lines: List<PublishedLine> }
 
-// `published` stands for `line`, and has a translation exactly if one was made for that very
-// source, suits it and isn't marked wrong.
+// `published` stands for `line`, and has a translation exactly if that very source has one that
+// suits it and isn't marked wrong. Only a line with nothing to translate shows what nobody gave.
 spec fn is_faithful(published: PublishedLine, line: Line, entry: Entry, language: Str) -> Bool {
   published.id == line.id and published.source == line.source and match published.translation {
     some(text) => entry.source == line.source
       and entry.offers(line, language, text)
+      and (entry.was_given(language, text)
+        or not checks.has_something_to_translate(line.source.text))
       and checks.suits(line, text)
       and not entry.is_marked(language, text)
     none => not entry.covers(line, language)
