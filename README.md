@@ -47,6 +47,15 @@ placeholder is a pair of braces that's inside no other pair, such as `{name}` or
 `}` closes the nearest unclosed `{` before it. A placeholder has to come back whole, byte for byte,
 so **words inside braces, such as plural forms, can't be translated.**
 
+**A line has nothing to translate** if it has no letter and no number (Unicode's general categories
+L and N) outside its placeholders, such as `…`, `?!` or `{name}!`.
+- Its own text, byte for byte, is published at once in every language. It isn't ordered, takes no
+  translator's room and gives no hint. Orders show it like any other translated line.
+- Corrections and accepted translations still come first. An order that already has it runs its
+  course, and the delivery is kept.
+- If its own text is over its `max_length`, or is marked wrong in a language, that text isn't
+  published there, and the line is ordered like any other.
+
 **The translators** are read at startup, from a file like [the demo's](demo/translators.json).
 `capacity` is the most words that one may have on order at once.
 
@@ -110,8 +119,11 @@ An item whose source has marks also lists them, in file and entry order, as in
 **Proved, about translations:**
 - The file that's written for a conversation gives a line a translation exactly if its entry in the
   memory has one in that language, for the same text, speaker and context, that passes the checks
-  and isn't marked wrong. That may be a correction, and is one if any correction qualifies.
+  and isn't marked wrong, or if the line has nothing to translate and its own text qualifies in the
+  same way. A correction comes first, then a translator's work, and the line's own text last.
   Noticing edits, reading the writers' files and rewriting a file when it's due are only tested.
+- In that file, a line with a letter or a number outside its placeholders shows only a correction or
+  an accepted translation. Which category a character has is taken from Stet's Unicode tables.
 - A translation passes the checks exactly if it has each placeholder, and each kind of brace, as
   often as its source does, fits the line's limit and has something visible. That includes finding
   the placeholders. Counting characters, and Unicode's lists of invisible ones, are only tested.
@@ -120,10 +132,13 @@ An item whose source has marks also lists them, in file and entry order, as in
 - Among the deliveries that were read, each open item's latest is found, unless it was sent back.
 - No change to the saved data loses a translation.
 - The watcher asks for a sync whenever it saves or removes a published file.
-- A line needs an order exactly if it isn't on order and has no such translation. No delivery, good
+- A line needs an order exactly if it isn't on order and has nothing to publish. No delivery, good
   or bad, makes the line that it's checked against need a second order. Raising or removing a line's
   limit never makes it need an order. A line that's released is no longer on order. That a line is
   otherwise marked as on order for just as long as an order has it is only tested.
+- A line with nothing to translate needs no order, unless its own text is too long, marked wrong or
+  blank. That blank lines are left out is only tested.
+- A source's hint is always a correction or an accepted translation.
 - A delivery's limit is the tightest of those that count: the current ones of the lines that have
   its source, and the ones that the order has kept for those that have lost it since. Every line
   that has the source is found. Keeping each line's last limit with the order, and passing the
