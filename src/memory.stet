@@ -136,8 +136,35 @@ pub fn Entry.refused_corrections(self, line: Line, language: Str) -> List<Text> 
   })
 }
 
+// Returns the oldest accepted translation that this line can have, preferring one never marked.
+fn Entry.translation(self, line: Line, language: Str) -> Text? {
+  claim (result is not none) == @is_translated(line, language)
+  claim if result is some(text) {
+    @allows(line, language, text)
+      and any it in @translations { it.language == language and it.text == text }
+  }
+
+  claim if result is some(text) and @once_marked.has(Translation { language, text }) {
+    every it in @translations {
+      if it.language == language and @allows(line, language, it.text) { @once_marked.has(it) }
+    }
+  }
+
+  var last_resort: Text? = none
+  for it in @translations {
+    if it.language != language or not @faults(line, language, it.text).is_empty() { continue }
+    if not @once_marked.has(it) { return it.text }
+    if last_resort is none { last_resort = it.text }
+  }
+
+  last_resort
+}
+
 // This is never saved among the translations, since it's nobody's work and mustn't become a hint.
 fn Entry.own_text(self, line: Line, language: Str) -> Text? {
+  claim (result is not none) == @allows_own_text(line, language)
+  claim if result is some(own) { own == line.source.text }
+
   text = line.source.text
   if not checks.has_nothing_to_translate(text) { return none }
   if @faults(line, language, text).is_empty() { text } else { none }
@@ -163,16 +190,7 @@ pub fn Entry.reusable(self, line: Line, language: Str) -> Text? {
   }
 
   if @source != line.source { return none }
-  if @correction(line, language) is some(text) { return text }
-
-  var last_resort: Text? = none
-  for it in @translations {
-    if it.language != language or not @faults(line, language, it.text).is_empty() { continue }
-    if not @once_marked.has(it) { return it.text }
-    if last_resort is none { last_resort = it.text }
-  }
-
-  last_resort else @own_text(line, language)
+  @correction(line, language) else @translation(line, language) else @own_text(line, language)
 }
 
 // Returns what translators are shown of this source. It's for no one line, so it has no limit.
