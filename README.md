@@ -116,69 +116,85 @@ An item whose source has marks also lists them, in file and entry order, as in
 
 ## What's proved, and what's tested
 
-**Proved, about translations:**
-- The file that's written for a conversation gives a line a translation exactly if its entry in the
-  memory has one in that language, for the same text, speaker and context, that passes the checks
-  and isn't marked wrong, or if the line has nothing to translate and its own text qualifies in the
-  same way. A correction comes first, then a translator's work, and the line's own text last.
-  Noticing edits, reading the writers' files and rewriting a file when it's due are only tested.
-- In that file, a line with a letter or a number outside its placeholders shows only a correction or
-  an accepted translation. Which category a character has is taken from Stet's Unicode tables.
-- A translation passes the checks exactly if it has each placeholder, and each kind of brace, as
-  often as its source does, fits the line's limit and has something visible. That includes finding
-  the placeholders. Counting characters, and Unicode's lists of invisible ones, are only tested.
-- A delivery is only ever filed under the source of the item that it names, in its order's language.
-  That the portal is shown each item under that number is only tested.
+The proofs are about what the worker decides from its saved data. They take Stet's store and Unicode
+tables on trust, and don't say that a step finishes, or how soon. **Noticing and reading edits and
+reviews, and then rewriting or removing the right published files, are only tested.** So it isn't
+proved that an outdated or marked translation is taken down. REVIEWS.md has cases where that fails.
+
+**Proved, about what's published:**
+- When a file is written, a line gets a translation exactly if one of these passes the checks and
+  isn't marked wrong: a correction, an accepted translation, or its own text if it has nothing to
+  translate. They rank in that order. The first two have to be in that language, and for the same
+  text, speaker and context. Which of several corrections wins is only tested.
+- So a line with a letter or a number outside its placeholders shows only what a reviewer or a
+  translator gave.
+- A text passes the checks exactly if it has each placeholder, and each kind of brace, as often as
+  its source does, fits the line's limit and has something visible. That includes finding the
+  placeholders. Counting characters is only tested.
+- Whenever a published file is saved or removed, the disk is asked to make that outlast a power cut.
+
+**Proved, about deliveries:**
 - Among the deliveries that were read, each open item's latest is found, unless it was sent back.
-- No change to the saved data loses a translation.
-- The watcher asks for a sync whenever it saves or removes a published file.
-- A line needs an order exactly if it isn't on order and has nothing to publish. No delivery, good
-  or bad, makes the line that it's checked against need a second order. Raising or removing a line's
-  limit never makes it need an order. A line that's released is no longer on order. That a line is
-  otherwise marked as on order for just as long as an order has it is only tested.
+- A delivery is only ever saved for the source of the item that it names, in its order's language.
+  That every good one is saved, and its item closed, is only tested.
+- No change to the saved data loses an accepted translation.
+- A delivery's limit is the tightest among all the lines that have its source now, and those that
+  had it when it was ordered. Remembering the limit of a line that has lost the source since, and
+  passing the tightest to the checks, are only tested.
+
+**Proved, about which lines need an order:**
+- A line needs an order exactly if it isn't on order and has nothing to publish. So it needs none if
+  its correction can be published. That a line counts as on order for just as long as an order has
+  it is only tested.
 - A line with nothing to translate needs no order, unless its own text is too long, marked wrong or
   blank. That blank lines are left out is only tested.
+- Raising or removing a line's limit never makes it need an order.
+- Checking a delivery, good or bad, never makes its line need a second order, at the limit that it
+  was checked against. A tighter limit later can.
+- A line that's released from a refused or canceled order no longer counts as on order.
+
+**Proved, about the reviews that are saved for a source:**
+- A marked text isn't written to a published file, accepted as a delivery or chosen as the source's
+  hint. Nor is a text that's blank or has the wrong placeholders, whoever wrote it.
 - A source's hint is always a correction or an accepted translation.
-- A delivery's limit is the tightest of those that count: the current ones of the lines that have
-  its source, and the ones that the order has kept for those that have lost it since. Every line
-  that has the source is found. Keeping each line's last limit with the order, and passing the
-  tightest to the checks, are only tested.
-
-**Proved, about the reviews that the memory has for a source:**
-- A marked text isn't published, accepted as a delivery or chosen as the source's hint. Nor is a
-  text that's blank or has the wrong placeholders, whoever wrote it.
-- A line whose correction can be published doesn't need an order.
-- A translation that's marked is remembered as such when the reviews change. Unless it's given as a
-  correction, it's then published only if every other that the line could have was once marked too.
+- An accepted translation that has been marked ranks after those that never were, even once the mark
+  is removed, unless it's given as a correction.
 - Saving a review changes no order, and restarts no conversation's wait.
-- An order isn't saved if its language is held, or if it names another edition of that language's
-  reviews. Every change to them makes a new edition.
+- An order isn't saved if its language is held, or if it names an older version of that language's
+  reviews. Every change to them makes a new version.
 
-Noticing and reading reviews, filing them under their sources, which correction wins, holding a
-language when one can't be read, and that a draft names the edition it came from, are only tested.
+Saving each review under its source, holding a language when a review can't be read, and that an
+order names the version that it was drafted from, are only tested.
 
-**Proved, about the orders that a batch drafts from the saved data:**
-- They have only lines that need an order, from conversations with no recorded edit after the
-  cutoff, which is at least `--settle` before the last scan. Even if the clock has been set, the
-  cutoff is before each conversation's last edit, if this run saw that less than `--settle` before
-  the scan. An order is dropped if a later edit is recorded before it's saved. That the cutoff is no
-  earlier than it has to be, and that edits and scans are given the right times, are only tested.
+**Proved, about the orders that a batch drafts:**
+- They have only lines that need an order, from settled conversations: those whose last recorded
+  edit was at least `--settle` before the last scan. Setting the clock doesn't shorten that wait,
+  for an edit that this run saw. An order is dropped if a later edit is recorded before it's saved.
+  That the wait is no longer than it has to be, and that edits and scans are given the right times,
+  are only tested.
 - An order that has one line of a conversation has all that it needs in that language, but for lines
   that are ordered with other conversations.
 - Whoever is given words stays within their capacity, counting their open orders, and offers the
   language. Splitting a text into words is only tested.
-- A line from before the cutoff that needs an order gets one, unless its conversation is too large
-  for everyone, the language is held, or someone who offers it has words on order.
-- The plan that they're made from has no source twice in a language. It gives a conversation to
-  someone who's working on it, if they could ever take it, and otherwise to someone who isn't passed
-  over, if they could. It has one wait only if all who may have it lack the room or are keeping it
-  for an earlier one, and then lets no later one take the room that it's waiting for. That the
-  conversation which settled first comes first is only tested.
-- An order isn't saved if its translator is passed over for one of its conversations, and has no
-  part of that on order. The plan starts a conversation afresh only if all who could ever take it
-  are passed over. Keeping track of who's passed over, and giving that to the plan, are only tested.
+- Settled work isn't left waiting while all of its language's translators have nothing on order,
+  unless its conversation is too large for them all or the language is held. Nothing is ordered in a
+  language that nobody offers.
 
-The proofs take Stet's store on trust, and cover the calls that return.
+These rules are about an order as it's saved. That the portal is sent the same lines, item numbers
+and word count is only tested.
+
+**Proved, about who gets a conversation.** A translator is *passed over* for a conversation when
+their order for it has been refused or canceled.
+- A batch assigns no source twice in a language.
+- Of those who offer the language and have a large enough capacity, someone who has part of the
+  conversation on order comes first, and then someone who isn't passed over.
+- A conversation waits only if all who may have it lack the room, or are keeping it for an earlier
+  one. No later one takes the room that it's waiting for. That the conversation which settled first
+  comes first is only tested.
+- An order isn't saved if its translator is passed over for one of its conversations, and has no
+  part of that on order. A batch gives those who are passed over another chance only if nobody else
+  could ever take the conversation. Keeping track of who's passed over, and telling the batch, are
+  only tested.
 
 **Checked at every save:** a new order has only lines that needed one, and no source twice. A saved
 order's translator, language, document and lines never change, though items are closed.
