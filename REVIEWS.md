@@ -94,3 +94,86 @@ Work that's stuck:
   reminder. Only the portal can end it.
 - A canceled line that two conversations share goes straight back to the same translator, if the
   other translator has no room yet.
+
+## 2027-01-08, second review, at 8668ad8
+
+The code is as it was for the review above, so its bugs stand, and I looked elsewhere. With the same
+defaults, I tried changes while a batch is being drafted, edits to thousands of conversations that
+are on order, 60,000 lines with hints, and 8,000 review files. These showed no bug: 32 SIGTERMs
+while starting or publishing (no file was lost), folders and a link replaced in use, a journal cut
+short, 300 translators, names that begin alike, a file name that isn't UTF-8, a path in PORTAL_URL
+and very long intervals. A limit on file size stood in for a full disk. I didn't try a power cut or
+setting the clock.
+
+### Bugs, worst first
+
+In each, anna offers de, en, es and fr, and has room for everything.
+
+1. **Editing many conversations after a change to their shared lines' limits keeps outdated text
+   published for minutes,** if those lines are on order. No review is involved.
+   - Input: z.json's "Halt!" is translated and published. Each of 3,000 conversations has a line of
+     its own, and "Ja.", "Nej." and "Hej då." with `max_length` 40. All are on order. Restart with
+     the default intervals, raise every 40 to 50, and let that be seen, which takes 5 s. Then add
+     "!" to each conversation's own line, and 3 s later reword z's line to "Stanna!".
+   - Right: z's translation goes in a few seconds (rule 1, and README.md's "every two seconds").
+     With the limits left at 40, it took 4.5 s.
+   - Seen: it stayed for **200 s**. With a second raise in place of the "!", it stayed for 178 s, or
+     16 s with 1,000 conversations.
+
+2. **A good delivery is sent back for a limit that was lifted while its batch was being drafted.**
+   This needs a batch that's large enough to outlast two edits.
+   - Input: 1,000 conversations have 20 lines each, "Du har hittat sak0x0." and so on, and each
+     language's import.json has corrections for the first 500. a.json has "Hej", and b.json has
+     "Hej" with `max_length` 3. Let all be seen with `--settle 1h`, and restart with `--settle 1s`.
+     The first orders now take about 16 s. After 4 s, raise b's limit to 30. Once that's logged,
+     reword b's line to "Nej", and see that logged too. When a's "Hej" is ordered, deliver "Hallo".
+   - Right: a shows "Hallo", since b's limit was lifted while it had that source (rule 7). It does
+     if the same edits come after the order.
+   - Seen: it's sent back with **"it has 5 characters, but the limit is 3"**, and a stays null.
+
+3. **Orders are made while the dialogue folder can't be listed.** The harm is small, since their
+   text had settled.
+   - Input: the 1,000 conversations and the restart of bug 2. After 4 s, rename the dialogue folder.
+   - Right: nothing is ordered. NOTES.md says "While the dialogue folder can't be listed, no order
+     is made".
+   - Seen: the worker logged that it couldn't list the folder. 12 s later, it sent the first of 40
+     orders, for 160,000 words in all.
+
+### For the owner to decide
+
+I saw each of these happen. README.md and NOTES.md allow them or don't say, but each could hurt.
+
+Work that's stuck:
+- **One conversation that the portal always refuses holds up all that share its order.** With a 422
+  for any order that has b's line, 38 orders in a row were refused. The good conversations a and c
+  were packed with b each time, and never translated. The log gives neither the conversations nor
+  the portal's reason.
+- One line that's never delivered can idle a translator. With capacity 5 and one word on order, a
+  five-word conversation waits, and so does a later one of one word. The wait isn't logged.
+- A broken file holds up another conversation's line. old.json had "Hej" with limit 3, and broke.
+  a's "Hej" was then ordered with no limit, and "Hallo" was neither accepted nor sent back. The log
+  names the broken file, but doesn't say that a delivery waits for it.
+- A hung call holds up that translator's other orders for 30 s. Behind four such orders, a good
+  delivery took 120 s to be published.
+- A status with `"canceled": null`, or with no `deliveries`, is logged and ignored whole, with its
+  deliveries or its cancellation. A delivery for an item that the order never had isn't even logged.
+
+Wrong or missing text:
+- **These are ignored with nothing logged:** a conversation in a subfolder (act1/gate.json) or named
+  B.JSON, a review in de/act1/ or in pt-br/ for pt-BR, and a review whose source matches no line,
+  as when its "å" is decomposed. So a marked text was published, and imported lines were billed.
+- **A stop leaves marked text published.** After SIGTERM just as a mark was logged, the worker
+  exited with 0, and 997 of 1,000 files still had the text. Comparing each `source`, as README.md
+  tells a game build to, doesn't catch that.
+- If saving a delivery is what first finds the disk full, the worker exits without a last look for
+  edits. A line that was reworded just before kept its outdated translation.
+- These deliveries are published: the Swedish source unchanged, a text with a NUL in it, U+2800 (a
+  blank Braille cell) alone, and `Du hast %s <b>Münzen` for `Du har %d <b>mynt</b>`.
+
+Money and orders:
+- **A mistyped `--data` sets published translations to null, and orders everything again,** after a
+  warning in the log. With `DATA_THERE=1` it refuses to start, but README.md doesn't mention that.
+  Nor does it give exit code 4, for a damaged journal.
+- A conversation that nobody edited can be split over two orders. z shared "Hej" with a, which was
+  edited during the drafting. z's first order showed "Hej" with neither an item nor a translation,
+  and the next batch ordered it.
