@@ -1,11 +1,7 @@
 # Notes
 
 ## Open questions
-- **Is a line with nothing to translate ordered if its own text is over its limit, or marked
-  wrong?** Here it is, and shows null meanwhile, since rules 2 and 11 keep that text from being
-  published.
-- **Does such a line take up room if it's already on order?** Here it does, until it's accepted or
-  released, since its translator still owes it (rule 5).
+None.
 
 ## Rules that must always hold
 1. A translation of outdated text is never published as current.
@@ -64,7 +60,10 @@
 - In an order that was saved without each line's limit, the ordered limit is the ordered line's.
 - Length is in the characters that a player sees, with a placeholder counted as it's written.
   Placeholders may change places. Braces have no escape, and a stray one counts as a placeholder.
-- Words are what spaces separate. A line takes up its translator's room until it's accepted.
+- Words are what spaces separate. A line takes up its translator's room until it's accepted or
+  released, even if it has nothing to translate.
+- A line with nothing to translate shows null, and is ordered, if its own text is over its limit or
+  marked wrong.
 - The conversation that settled first goes first, to whoever has the most room. If it doesn't fit
   yet, that translator gets no later one meanwhile.
 - While part of a conversation is with a translator, the rest waits for them, unless it's more than
