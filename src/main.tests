@@ -1855,3 +1855,45 @@ test "through any history of reviews, a line with nothing to translate is as the
     follow_model(own.text, edit model, events)
   })
 }
+
+test "the writers' folder going out of reach in the middle of a scan removes nothing"
+    with scenarios {
+  in_studio(() => {
+    start_with_translations(many_names()).signal(:term)
+    write_lines("0", ["Nej"])
+    set_disk_fault(:stalled("dialogue/2.json"))
+    worker = start_command(arguments.replace("--settle 20s", "--settle 1h"))
+    wait(3s)
+    rename("dialogue", "unmounted")
+    set_disk_fault(:ok)
+
+    wait(15s)
+    expect published("de", "0") == "-"
+    for name in many_names()[1..] { expect published("de", name) == "de:Hej" }
+
+    rename("unmounted", "dialogue")
+    wait(a_moment)
+    expect worker.stderr().count("has changed") == 1
+  })
+}
+
+test "a file that's removed while its folder is away is withdrawn once that's back" with scenarios {
+  in_studio(() => {
+    write_lines("b", ["Nej"])
+    remove_file("dialogue/notes.txt")
+    _ = start_with_translations(["a"])
+    rename("dialogue", "unmounted")
+    remove_file("unmounted/a.json")
+    wait(1m)
+    expect published("de", "a") == "de:Hej" and published("de", "b") == "de:Nej"
+
+    rename("unmounted", "dialogue")
+    wait(5s)
+    expect published("de", "a") is none and published("de", "b") == "de:Nej"
+
+    remove_file("dialogue/b.json")
+    wait(5s)
+    expect published("de", "b") is none
+    expect consistently(a_while, () => Peers.billed_in("de") == ["Hej", "Nej"])
+  })
+}
