@@ -1897,3 +1897,75 @@ test "a file that's removed while its folder is away is withdrawn once that's ba
     expect consistently(a_while, () => Peers.billed_in("de") == ["Hej", "Nej"])
   })
 }
+
+type Loss = renamed | replaced_by_a_file | denied | locked
+
+fn set_mode(path: Path, mode: u8) {
+  main_host().run_function(() => {
+    file_details.chmod(path, Int(mode) << 6) catch e { panic("{e}") }
+  })
+}
+
+fn Loss.begin(self) {
+  if self is :renamed | :replaced_by_a_file { rename("dialogue", "unmounted") }
+  if self is :replaced_by_a_file { write_file("dialogue", "") }
+  if self is :denied { deny(["dialogue"]) }
+  if self is :locked { set_mode("dialogue", 0) }
+}
+
+fn Loss.end(self) {
+  if self is :replaced_by_a_file { remove_file("dialogue") }
+  if self is :renamed | :replaced_by_a_file { rename("unmounted", "dialogue") }
+  if self is :denied { deny([]) }
+  if self is :locked { set_mode("dialogue", 7) }
+}
+
+test "however and whenever the writers' folder goes, no conversation is the worse for it"
+    with scenarios {
+  set_time_limit(120s)
+  in_studio(() => {
+    loss = each(Loss.all)
+    names: List<Text> = ["a", "b", "c", "d"]
+    write_lines(".draft", ["Hej"])
+    main_host().run_function(() => {
+      file_details.make_symlink(".draft.json", "dialogue/e.json") catch e { panic("{e}") }
+    })
+
+    start_with_translations(names).signal(:term)
+    write_lines("b", ["Nej"])
+    write_lines("inn", ["Öl"])
+    set_disk_fault(:stalled("dialogue/{each(names)}.json"))
+    worker = start_command(arguments.replace("--settle 20s", "--settle 1s"))
+    wait(3s)
+    loss.begin()
+    set_disk_fault(:ok)
+    wait(a_moment)
+    for name in ["a", "c", "d", "e"] { expect published("de", name) == "de:Hej" }
+    expect Peers.billed_in("de") == ["Hej"]
+
+    // An edit that was seen in time isn't left half done.
+    expect published("de", "b") == if worker.stderr().contains("b has") { "-" } else { "de:Hej" }
+    loss.end()
+    wait(a_while)
+    expect Peers.billed_in("de").sorted() == ["Hej", "Nej", "Öl"]
+    expect not worker.stderr().contains("reading ") and worker.stderr().count(" has changed") == 2
+  })
+}
+
+test "the last look of a worker that can't save a review removes nothing if the folder goes"
+    with scenarios {
+  in_studio(() => {
+    loss = each(Loss.all)
+    write_lines("inn", ["Öl"])
+    worker = start_with_typo()
+    write_file("reviews/de/1.json", review_file([(said("Mjöd").source, mark("Met"))]))
+    set_disk_fault(:full)
+    expect main_host().edit_disk(disk => disk.stall("dialogue/gate.json"))
+    wait(2s)
+    loss.begin()
+    _ = main_host().edit_disk(disk => disk.stall(none))
+    wait(a_moment)
+    expect worker.exit_code() == 1
+    expect published("de", "gate") == "Halo" and published("de", "inn") == "Halo"
+  })
+}
