@@ -27,6 +27,7 @@ None.
 13. A line with a letter or a number outside its placeholders only ever shows what a translator or a
     reviewer gave.
 14. No new order is made for a line that's published as it is.
+15. The dialogue folder going out of reach never removes a published file.
 
 ## Other rules
 - Writers save JSON files in a folder, and translators are behind one HTTP portal. The files and the
@@ -92,6 +93,9 @@ None.
   but for reviews. An order with a new delivery waits then, as it does after a start until the edits
   have been read. Translations also stay if the disk hangs, which stops the whole worker until it
   answers, with nothing logged.
+- If the dialogue folder goes out of reach during a scan, no conversation counts as changed or
+  removed for that. An edit that the scan had already read is still published. A folder that's
+  empty is in reach, so all of its conversations count as removed.
 - A translator who's taken off the list still finishes their orders, and their language's files are
   still kept current.
 

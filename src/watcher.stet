@@ -14,7 +14,10 @@ import ./state { database }
 
 const scan_interval = 2s
 
-type Outcome = visited(Text, Sighting?) | unsaved(error.Error)
+// The writers' folder can't be opened or listed, which says nothing of the files in it.
+type OutOfReach { cause: io.Error }
+
+type Outcome = visited(Text, Sighting?) | unreached(OutOfReach) | unsaved(error.Error)
 
 pub data Folders { dialogue: Path, published: Path, reviews: Path? }
 
@@ -32,7 +35,12 @@ pub fn run(folders: Folders) {
     if edit reviewers is some(folder) { follow_reviews(folders, edit folder, edit lagging) }
 
     for name in Progress.take_translated().union(lagging) { seen.swap_remove(name) }
-    seen = scan(folders, seen)
+    seen = scan(folders, seen) catch OutOfReach { cause } {
+      alerts.raise("listing the dialogue", cause.unquoted())
+      Progress.report_scan(none)
+      Map()
+    }
+
     if Progress.has_scanned() {
       lagging.retain(name => not seen.has(name) and database.state().conversations.has(name))
     } else {
@@ -80,9 +88,8 @@ fn withdraw_unsaved(folders: Folders, news: [Findings], lagging: Set<Text>) {
 }
 
 fn withdraw_edited(folders: Folders) {
-  _ = io.list_names(folders.dialogue) catch _ { return }  // Its files would all seem to be removed.
   for name in database.state().conversations.all().keys() {
-    found = read_lines(folders, name)
+    found = read_lines(folders, name) catch OutOfReach { .. } { continue }
     if not database.state().has_recorded(name, found) { withdraw(folders, name) }
   }
 }
@@ -90,13 +97,7 @@ fn withdraw_edited(folders: Folders) {
 // Returns the files that have been dealt with. The next scan tries any other again.
 fn scan(folders: Folders, seen: Map<Text, Sighting>) -> Map<Text, Sighting> {
   started_at = Instant.now()
-  files = io.list_names(folders.dialogue) catch e {
-    alerts.raise("listing the dialogue", e.unquoted())
-    Progress.report_scan(none)
-    return Map()
-  }
-
-  alerts.clear("listing the dialogue")
+  files = io.list_names(folders.dialogue) catch cause { fail OutOfReach { cause } }
   var names = Set.of(database.state().conversations.all().keys())
   for file in files {
     if file.strip_suffix(".json") is some(name) and not file.starts_with(".") { names.add(name) }
@@ -106,18 +107,24 @@ fn scan(folders: Folders, seen: Map<Text, Sighting>) -> Map<Text, Sighting> {
   outcomes = tasks.map(names.keys(), max_tasks: sightings.visits_at_once, name => {
     file = folders.source_file(name)
     sighting = sightings.visit(file, seen.get(name), () => refresh(folders, name)) catch e {
-      return Outcome.unsaved(e)
+      return match e {
+        OutOfReach(it) => Outcome.unreached(it)
+        error.Error(it) => Outcome.unsaved(it)
+      }
     }
 
     Outcome.visited(name, sighting)
   })
 
-  var visited = Map<Text, Sighting>()
+  var visited = Map<Text, Sighting>(), unreached: OutOfReach? = none
   for outcome in take outcomes {
     if outcome is :unsaved(e) { fail e }
+    if outcome is :unreached(e) { unreached = e }
     if outcome is :visited(name, some(sighting)) { visited[name] = sighting }
   }
 
+  if unreached is some(e) { fail e }
+  alerts.clear("listing the dialogue")
   Progress.report_scan(started_at)
   visited
 }
@@ -125,8 +132,13 @@ fn scan(folders: Folders, seen: Map<Text, Sighting>) -> Map<Text, Sighting> {
 // Brings a conversation and its published files up to date. Returns false if it has to be tried
 // again.
 fn refresh(folders: Folders, name: Str) -> Bool {
+  var is_edit_saved = false
   loop {
-    found = read_lines(folders, name)
+    found = read_lines(folders, name) catch e {
+      if is_edit_saved { _ = republish(folders, name) }  // Its files are known to be outdated.
+      fail e
+    }
+
     if tasks.is_canceled() { return false }
 
     // An edit is dated again if the clock has been set back past it, so that it can still settle.
@@ -144,6 +156,7 @@ fn refresh(folders: Folders, name: Str) -> Bool {
       fail e
     }
 
+    is_edit_saved = true
     if has_changed { alerts.note("{name} has changed") }
   }
 }
@@ -171,7 +184,7 @@ fn publish(folders: Folders, name: Str) -> Bool {
   is_done
 }
 
-// Applies the reviews without a look at the writers' file. So it doesn't bring back a published
+// Applies what's saved without a look at the writers' file. So it doesn't bring back a published
 // file that's missing, which may have been withdrawn for an edit that couldn't be saved.
 fn republish(folders: Folders, name: Str) -> Bool {
   conversation = database.state().conversations.get(name) else return true
@@ -223,9 +236,22 @@ fn Folders.published_file(self, language: Str, name: Str) -> Path {
   "{@published}/{language}/{name}.json"
 }
 
+fn Folders.open_dialogue(self) -> io.Folder {
+  io.Folder.open_to_read(@dialogue) catch cause { fail OutOfReach { cause } }
+}
+
+// An open folder keeps its files even if it's moved away and back. But it follows no link.
+fn read_source(folders: Folders, writers: io.Folder, name: Str) -> List<u8> {
+  writers.read("{name}.json") catch io.Error { reason: :link, .. } {
+    io.read(folders.source_file(name))
+  }
+}
+
 // Returns none if the file is there, but nobody can tell what it says.
 fn read_lines(folders: Folders, name: Str) -> List<Line>? {
-  lines = dialogue.parse(io.read(folders.source_file(name))) catch e {
+  writers = folders.open_dialogue()
+  lines = dialogue.parse(read_source(folders, writers, name)) catch e {
+    _ = folders.open_dialogue()  // The file is only at fault if its folder is still in reach.
     if e is not io.Error { reason: :missing, .. } {
       alerts.raise("reading {name}", "{e}")
       return none
