@@ -1,0 +1,109 @@
+"""What the scripts that time the built program share. It isn't a test itself."""
+import json
+import os
+import subprocess
+import sys
+import threading
+import time
+from contextlib import contextmanager
+from http.server import BaseHTTPRequestHandler, ThreadingHTTPServer
+from pathlib import Path
+
+QUICKLY = "--settle 1s --batch-every 1s --poll-every 500ms"
+
+orders = {}  # The items of each order that the portal has taken, by its address.
+translations = {}  # What translators deliver for each text.
+rejections = []
+
+
+class Portal(BaseHTTPRequestHandler):
+    def do_PUT(self):
+        lines = [line for it in self.body()["conversations"] for line in it["lines"]]
+        orders[self.path] = [line for line in lines if "item" in line]
+        self.reply({})
+
+    def do_GET(self):
+        deliveries = [
+            {"item": line["item"], "attempt": 1, "text": translations[line["source"]["text"]]}
+            for line in orders[self.path]
+            if line["source"]["text"] in translations
+        ]
+        self.reply({"deliveries": deliveries})
+
+    def do_POST(self):
+        rejections.extend(reason for it in self.body()["rejections"] for reason in it["reasons"])
+        self.reply({})
+
+    def body(self):
+        return json.loads(self.rfile.read(int(self.headers["content-length"])))
+
+    def reply(self, value):
+        body = json.dumps(value).encode()
+        self.send_response(200)
+        self.send_header("content-type", "application/json")
+        self.send_header("content-length", str(len(body)))
+        self.end_headers()
+        self.wfile.write(body)
+
+    def log_message(self, *_):
+        pass
+
+
+def save(path, value):
+    Path(path).parent.mkdir(parents=True, exist_ok=True)
+    Path("draft").write_text(json.dumps(value))
+    os.rename("draft", path)
+
+
+def open_studio(languages):
+    """Starts the portal, and hires anna, who has room for everything."""
+    anna = {"name": "anna", "languages": languages, "capacity": 10**9}
+    save("team.json", {"translators": [anna]})
+    portal = ThreadingHTTPServer(("127.0.0.1", int(os.environ["PORT"])), Portal)
+    threading.Thread(target=portal.serve_forever, daemon=True).start()
+
+
+def write(name, texts, limits={}):
+    lines = [
+        {"id": str(number), "speaker": "Liv", "text": text, "max_length": limits.get(text)}
+        for number, text in enumerate(texts)
+    ]
+    save(f"dialogue/{name}.json", {"lines": lines})
+
+
+def published(name, language="de"):
+    try:
+        lines = json.loads(Path(f"published/{language}/{name}.json").read_text())["lines"]
+    except FileNotFoundError:
+        return None
+    return [line["translation"] for line in lines]
+
+
+def log():
+    """Returns what the latest worker has logged."""
+    return Path("log").read_text()
+
+
+@contextmanager
+def worker(options):
+    folders = "--dialogue dialogue --translators team.json --published published --data data"
+    process = subprocess.Popen(
+        [os.environ["PROGRAM"], *folders.split(), *options.split()],
+        env=os.environ | {"PORTAL_URL": os.environ["URL"], "PORTAL_TOKEN": "demo"},
+        stderr=open("log", "w"),
+    )
+    try:
+        yield
+        assert process.poll() is None, log()[-2000:]
+    finally:
+        process.kill()
+        process.wait()
+
+
+def wait_until(what, seconds, is_done, pause=0.1):
+    start = time.monotonic()
+    while not is_done():
+        if time.monotonic() > start + seconds:
+            sys.exit(f"not {what} within {seconds} s\n{log()[-2000:]}")
+        time.sleep(pause)
+    print(f"{what} in {time.monotonic() - start:.1f} s")
