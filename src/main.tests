@@ -1969,3 +1969,76 @@ test "the last look of a worker that can't save a review removes nothing if the 
     expect published("de", "gate") == "Halo" and published("de", "inn") == "Halo"
   })
 }
+
+fn back_up_data() -> List<(Text, List<u8>)> {
+  main_host().edit_disk(disk => {
+    disk.files.filter_map((path, contents) => {
+      if path.starts_with("data/") { (copy path, copy contents) } else { none }
+    })
+  })
+}
+
+fn restore_data(backup: [(Text, List<u8>)]) {
+  for (path, _) in back_up_data() { remove_file(path) }
+  for (path, contents) in backup { write_file(path, contents) }
+}
+
+test "after a backup is restored, removed and broken conversations are withdrawn" with scenarios {
+  in_studio(() => {
+    hire([("anna", 100)])
+    write_lines("k", ["Kvar"])
+    start_with_translations(["gate"]).signal(:term)
+    wait(1s)
+    backup = back_up_data()
+    write_lines("b", ["Nej"])
+    start_with_translations(["a"]).signal(:term)
+    wait(1s)
+    expect published("de", "b") == "de:Nej"
+
+    restore_data(backup)
+    remove_file("dialogue/a.json")
+    write_file("dialogue/b.json", `{"lines": [{"id": "0", "speaker": "Liv", "text": "Ja"},]}`)
+    worker = start_worker()
+    wait(5s)
+    for name in ["a", "b"] {
+      expect published("de", name) is none and worker.stderr().contains("removed de/{name}.json")
+    }
+
+    expect consistently(a_while, () => published("de", "k") == "de:Kvar" and Peers.orders.size == 2)
+  })
+}
+
+test "a removed conversation's file goes again if it's copied back, and no other file does"
+    with scenarios {
+  in_studio(() => {
+    worker = start_with_translations(["a"])
+    old_file = read_file("out/de/a.json") else panic("it's published")
+    remove_file("dialogue/a.json")
+    wait(a_moment)
+
+    others: List<(Str, Str)> = [
+      ("out/de/.a.json", old_file),
+      ("out/de/a.json.bak", old_file),
+      ("out/de/old/a.json", old_file),
+      ("out/de/old.json/a.json", old_file),
+      ("out/it/a.json", old_file),
+      ("out/de/fonts.json", `{"font": "Runa"}`),
+    ]
+
+    for (path, contents) in others { write_file(path, contents) }
+    write_file("out/de/a.json", old_file)
+    wait(1m)
+    expect published("de", "a") is none and not worker.stderr().contains("old.json")
+    expect others.all(((path, contents)) => read_file(path) == contents)
+
+    worker.signal(:term)
+    write_file("out/de/a.json", old_file)
+    rename("dialogue", "unmounted")
+    wait(1s)
+    _ = start_worker()
+    expect consistently(70s, () => published("de", "a") == "de:Hej")
+    rename("unmounted", "dialogue")
+    wait(5s)
+    expect published("de", "a") is none
+  })
+}
