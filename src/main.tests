@@ -2042,3 +2042,75 @@ test "a removed conversation's file goes again if it's copied back, and no other
     expect published("de", "a") is none
   })
 }
+
+type Fate = written(is_question: Bool) | removed | emptied | broken
+
+// All but the last three happen while the worker is stopped.
+type Upset =
+  | back_up
+  | restore
+  | lose_data
+  | edit_unseen(Place, Fate)
+  | edit_file(Place, Fate)
+  | copy_back(Place)
+  | move_folder
+
+// These lines are published as they are, so that losing the data has nothing ordered twice.
+fn Fate.shown(self) -> Str? {
+  :written(is_question) = self else return none
+  if is_question { "?" } else { "!" }
+}
+
+fn Fate.befall(self, path: Str) {
+  lines = if @shown() is some(text) {
+    "\{\"id\": \"0\", \"speaker\": \"Liv\", \"text\": \"{text}\"}"
+  } else {
+    ""
+  }
+
+  write_file(path, if self is :broken { `{` } else { "\{\"lines\": [{lines}]}" })
+  if self is :removed { remove_file(path) }
+}
+
+fn shown_everywhere() -> List<Text?> {
+  Place.all.flat_map(place => ["de", "fr"].map(language => published(language, place.name)))
+}
+
+test "whatever the saved data knows, just the readable conversations are published" (
+  upsets: [Upset; 10],
+) with scenarios {
+  set_time_limit(120s)
+  in_studio(() => {
+    var backup = back_up_data(), folder = "dialogue", elsewhere = "unmounted"
+    var fates = Map.of(Place.all, place => (place, Fate.written(false)))
+    for place, fate in fates { fate.befall("dialogue/{place.name}.json") }
+    var worker = start_worker()
+    wait(5s)
+    old_file = read_file("out/fr/gate.json") else panic("it's published")
+
+    for upset in upsets {
+      is_stopped = upset is :back_up | :restore | :lose_data | :edit_unseen(_, _)
+      if is_stopped { worker.signal(:kill) }
+      match upset {
+        :back_up => backup = back_up_data()
+        :restore => restore_data(backup)
+        :lose_data => restore_data([])
+        :edit_unseen(place, fate) | :edit_file(place, fate) => {
+          fates[place] = fate
+          fate.befall("{folder}/{place.name}.json")
+        }
+        :copy_back(place) => write_file("out/fr/{place.name}.json", old_file)
+        :move_folder => {
+          rename("./{folder}", "./{elsewhere}")
+          swap(edit folder, edit elsewhere)
+        }
+      }
+
+      before = shown_everywhere()
+      if is_stopped { worker = start_worker() }
+      wait(if upset is :copy_back(_) { 1m } else { 5s })
+      current = Place.all.flat_map(place => List.filled(2, fates[place].shown().map(it => "{it}")))
+      expect shown_everywhere() == if folder == "dialogue" { current } else { before }
+    }
+  })
+}
