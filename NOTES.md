@@ -28,6 +28,8 @@ None.
     reviewer gave.
 14. No new order is made for a line that's published as it is.
 15. The dialogue folder going out of reach never removes a published file.
+16. Whatever the saved data knows, no translation stays published for a conversation that's removed
+    or unreadable, while the dialogue folder can be listed.
 
 ## Other rules
 - Writers save JSON files in a folder, and translators are behind one HTTP portal. The files and the
@@ -88,6 +90,9 @@ None.
   accepted yet. Nor is one sent back for a limit from that file, unless another line with its source
   has that limit now. Its line stays on order until the file is mended or removed, even if the order
   is canceled.
+- A file has the form of a published file if it has at least one line, and no field that the worker
+  doesn't write. One that can't be read is left and logged. The form isn't asked of a conversation
+  that the saved data knows, since the worker wrote the files that have its name.
 - If an edit can't be saved, its conversation's published files are removed until the next start.
 - While the dialogue folder can't be listed, no order is made, and published files stay as they are,
   but for reviews. An order with a new delivery waits then, as it does after a start until the edits

@@ -89,6 +89,12 @@ its own text.
 Every file is also read again within a minute. That finds an edit that left the file's size and
 times as they were, and mends a published file that something else has changed or removed.
 
+A published file is removed, and that's logged, if its conversation is missing, empty or unreadable.
+That holds even if the saved data doesn't know it, as after a backup is restored. Then it takes
+seconds after a start, and otherwise about a minute, and **only a NAME.json that has the form above
+is removed,** in a language that the worker publishes. Other files, hidden ones, subfolders and other
+languages are left alone. None is removed this way while the dialogue folder can't be listed.
+
 ## The portal
 
 Each call has PORTAL_TOKEN as its bearer token. ORDER is PORTAL_URL/translators/NAME/orders/ID.

@@ -38,3 +38,10 @@ pub fn render(lines: [(Line, Entry)], language: Str) -> Text {
 
   json.encode(Publication { lines: published })
 }
+
+// Returns whether this looks like a published file. None is ever published with no lines.
+pub fn has_its_form(contents: [u8]) -> Bool {
+  // allow(mass-assignment): nothing that's read here is kept.
+  file = json.decode_strict<Publication>(contents) catch _ { return false }
+  not file.lines.is_empty()
+}

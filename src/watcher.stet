@@ -14,6 +14,9 @@ import ./state { database }
 
 const scan_interval = 2s
 
+// A scan that sweeps also looks for published files that the saved data doesn't know.
+const sweep_interval = 30s
+
 // The writers' folder can't be opened or listed, which says nothing of the files in it.
 type OutOfReach { cause: io.Error }
 
@@ -30,18 +33,21 @@ pub fn run(folders: Folders) {
 
   // These conversations' published files may be behind their reviews.
   var lagging = Set.of(database.state().reviewed_conversations())
+  var next_sweep = Clock.monotonic()
   loop {
     // This comes first, since orders and deliveries only wait for a scan.
     if edit reviewers is some(folder) { follow_reviews(folders, edit folder, edit lagging) }
 
     for name in Progress.take_translated().union(lagging) { seen.swap_remove(name) }
-    seen = scan(folders, seen) catch OutOfReach { cause } {
+    sweeps = Clock.monotonic() >= next_sweep
+    seen = scan(folders, seen, sweeps) catch OutOfReach { cause } {
       alerts.raise("listing the dialogue", cause.unquoted())
       Progress.report_scan(none)
       Map()
     }
 
     if Progress.has_scanned() {
+      if sweeps { next_sweep = Clock.monotonic() + sweep_interval }
       lagging.retain(name => not seen.has(name) and database.state().conversations.has(name))
     } else {
       lagging.retain(name => not republish(folders, name))
@@ -95,13 +101,12 @@ fn withdraw_edited(folders: Folders) {
 }
 
 // Returns the files that have been dealt with. The next scan tries any other again.
-fn scan(folders: Folders, seen: Map<Text, Sighting>) -> Map<Text, Sighting> {
+fn scan(folders: Folders, seen: Map<Text, Sighting>, sweeps: Bool) -> Map<Text, Sighting> {
   started_at = Instant.now()
   files = io.list_names(folders.dialogue) catch cause { fail OutOfReach { cause } }
   var names = Set.of(database.state().conversations.all().keys())
-  for file in files {
-    if file.strip_suffix(".json") is some(name) and not file.starts_with(".") { names.add(name) }
-  }
+  names.extend(conversation_names(files))
+  if sweeps { names.extend(conversation_names(published_files(folders))) }
 
   // A failed save stops the worker, but only once every edited conversation has been withdrawn.
   outcomes = tasks.map(names.keys(), max_tasks: sightings.visits_at_once, name => {
@@ -127,6 +132,25 @@ fn scan(folders: Folders, seen: Map<Text, Sighting>) -> Map<Text, Sighting> {
   alerts.clear("listing the dialogue")
   Progress.report_scan(started_at)
   visited
+}
+
+fn conversation_names(files: [Text]) -> List<Text> {
+  files.filter(it => not it.starts_with(".")).filter_map(it => copy it.strip_suffix(".json"))
+}
+
+// Returns the names of all that's in the published languages' folders.
+fn published_files(folders: Folders) -> List<Text> {
+  languages = copy database.state().published_languages
+  languages.flat_map(language => {
+    subject = "listing what's published in {language}"
+    files = io.list_names("{folders.published}/{language}") catch e {
+      if e.reason is not :missing { alerts.raise(subject, e.unquoted()) }
+      return List<Text>()
+    }
+
+    alerts.clear(subject)
+    files
+  })
 }
 
 // Brings a conversation and its published files up to date. Returns false if it has to be tried
@@ -176,12 +200,34 @@ fn withdraw_in(folders: Folders, name: Str, language: Str) {
 // A conversation is known for as long as it may have published files, so a crash orphans none.
 // It stays known while its file can't be read, which tells that from a file that was removed.
 fn publish(folders: Folders, name: Str) -> Bool {
-  conversation = database.state().conversations.get(name) else return true
+  conversation = database.state().conversations.get(name) else return remove_strays(folders, name)
   languages = copy database.state().published_languages
   is_done = publish_in(folders, name, conversation.lines, languages)
   is_gone = conversation.lines.is_empty() and not conversation.is_unreadable
   if is_done and is_gone { state.change((saved, _) => saved.forget(name)) }
   is_done
+}
+
+// A restored backup or a copied file can leave a conversation published that isn't known. But the
+// file may be someone else's, so it has to look like ours.
+fn remove_strays(folders: Folders, name: Str) -> Bool {
+  var languages = copy database.state().published_languages
+  languages.retain(language => {
+    subject = "checking {language}/{name}.json"
+    is_ours = is_publication(folders.published_file(language, name)) catch e {
+      alerts.raise(subject, e.unquoted())
+      return false
+    }
+
+    alerts.clear(subject)
+    is_ours
+  })
+
+  publish_in(folders, name, [], languages)
+}
+
+fn is_publication(file: Path) -> Bool {
+  io.stat(file)?.kind == :file and publication.has_its_form(io.read(file))
 }
 
 // Applies what's saved without a look at the writers' file. So it doesn't bring back a published
@@ -217,7 +263,7 @@ fn write_publication(folder: Path, name: Str, lines: [(Line, Entry)], language: 
   claim before io.save(_, contents, _) { contents == publication.render(lines, language).bytes }
 
   file: Path = "{folder}/{name}.json"
-  if lines.is_empty() { return io.remove(file) }
+  if lines.is_empty() { return take_down(file, "{language}/{name}.json") }
 
   rendered = publication.render(lines, language)
   is_current = (io.read(file) == rendered.bytes) catch _ { false }
@@ -227,6 +273,14 @@ fn write_publication(folder: Path, name: Str, lines: [(Line, Entry)], language: 
   io.save(file, rendered) catch e {
     io.remove(file)  // On a full disk, no file is better than an outdated one.
     fail e
+  }
+}
+
+fn take_down(file: Path, shown_as: Str) {
+  was_there = io.exists(file) catch _ { true }
+  io.remove(file)
+  if was_there {
+    alerts.note("removed {shown_as}, since its conversation is missing, empty or unreadable")
   }
 }
 
