@@ -1,6 +1,7 @@
 import ./drafting
 import ./roster { Roster, Translator }
-import ./samples { at_minute, mark, reviewed, said }
+import ./reviews { Review }
+import ./samples { at_minute, correction, mark, reviewed, said }
 
 fn State.write(edit self, line: Line) { @record_edit("gate", [line], at_minute(0)) }
 
@@ -310,4 +311,37 @@ test "a marked delivery is sent back without waiting for a limit that a typo hid
   _ = saved.record_reviews(reviewed("Hej", [mark("Halo")]))
   expect saved.deliver("Halo").rejections
     == [Rejection { item: 1, attempt: 1, reasons: ["a reviewer marked it wrong"] }]
+}
+
+type Repeated = correction | mark | both | commented_correction | correction_and_mark
+
+fn Repeated.entries(self, number: Int, file: Str) -> List<Review> {
+  match self {
+    :correction => [correction("Hallo", file)]
+    :mark => [mark("Hallo", "Typo", file)]
+    :both => [Review { ..correction("Hallo", file), wrong: "Halo" }]
+    :commented_correction => [Review { ..correction("Hallo", file), comment: "{number}" }]
+    :correction_and_mark => [correction("Hallo", file), mark("Hallo", "Typo", file)]
+  }
+}
+
+// Work that grows with the repeats, for each line or each file, runs out of time here.
+test "however an entry is repeated, it's saved at once, and costs no more for each line" {
+  set_time_limit(120s)
+  (repeated, files) = (each(Repeated.all), each(1, 20_000))
+  var saved = State.new(), findings = Findings { language: "de" }, line = said("Hej")
+  for number in 0..20_000 {
+    file = "import{number % files}.json"
+    edit found = findings.changed_files.get_or_insert(file, Reviews())
+    found.get_or_insert(line.source, []).append(repeated.entries(number, file))
+  }
+
+  _ = saved.record_reviews(findings)
+  _ = saved.record_reviews(reviewed("Hej", [correction("Moin"), mark("Hallo", "Typo")]))
+  for _ in 0..20_000 {
+    entry = saved.entry(line.source)
+    expect entry.reusable(line, "de") == "Moin" and entry.needs_order(line, "fr")
+    expect entry.refused_corrections(line, "de").map(it => it.count("marked it wrong"))
+      == if repeated is :mark { [] } else { [1] }
+  }
 }
