@@ -113,7 +113,8 @@ None.
   last file and its last entry backward; the accepted translations that were never marked, oldest
   first; those that once were, oldest first; and then its own text, if it has nothing to translate.
 - Files sort by the bytes of their whole names, so `a.json` comes after `a-2.json`.
-- A correction that a line can't have is logged with the reasons, once for that line in each run.
+- A correction that a line can't have is logged with the reasons, once for that line in each run. A
+  mark that's repeated is one reason there, but rejections and `revise` list it each time.
 - An order that's saved runs its course, whatever the reviews say later, and its delivery is kept.
   A draft waits for the next batch if its language's reviews change before it's saved.
 - A delivery of a marked text is sent back with a reason for each mark, after any other reasons. An

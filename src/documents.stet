@@ -58,7 +58,7 @@ fn draft_script(saved: State, finder: Finder, job: Job, items: [Item]) -> Script
 }
 
 fn marks_of(entry: Entry, language: Str) -> List<Mark>? {
-  marks = entry.reviews.filter_map(it => {
+  marks = entry.reviews.all.filter_map(it => {
     if it.language == language { Mark { wrong: try it.wrong, comment: it.comment } } else { none }
   })
 

@@ -5,6 +5,7 @@ import unicode
 import server/store
 import ./checks
 import ./dialogue { Line, MaxLength, Source }
+import ./remarks { Remarks }
 import ./reviews { Review }
 
 pub type Key = [u8; 32]
@@ -25,7 +26,7 @@ pub type Entry {
   languages_on_order: List<Text> = [],
 
   // What the reviewers' files say now, in the order of their names, and then of their entries.
-  pub readonly reviews: List<Review> = [],
+  pub readonly reviews: Remarks = Remarks([]),
 
   // The translations that have ever been marked wrong, which rank last even once the mark is gone.
   once_marked: List<Translation> = [],
@@ -44,7 +45,7 @@ pub fn keeps_all(before: [Translation], after: [Translation]) -> Bool {
 pub fn Entry.new(take source: Source) -> Entry { Entry { source } }
 
 pub spec fn Entry.is_marked(self, language: Str, text: Str) -> Bool {
-  any it in @reviews { it.language == language and it.wrong == text }
+  any it in @reviews.all.value { it.language == language and it.wrong == text }
 }
 
 pub spec fn Entry.allows(self, line: Line, language: Str, text: Str) -> Bool {
@@ -55,8 +56,17 @@ pub spec fn Entry.allows(self, line: Line, language: Str, text: Str) -> Bool {
 pub fn Entry.faults(self, line: Line, language: Str, text: Str) -> List<checks.Fault> {
   claim result.is_empty() == @allows(line, language, text)
 
-  marks = @reviews.filter(it => it.marks(language, text))
+  faults_given(@reviews.all.filter(it => it.marks(language, text)), line, text)
+}
+
+fn faults_given(marks: [Review], line: Line, text: Str) -> List<checks.Fault> {
   checks.faults(line, text) + marks.map(it => checks.Fault.marked_wrong(it.comment))
+}
+
+fn Entry.passes(self, line: Line, language: Str, text: Str) -> Bool {
+  claim result == @allows(line, language, text)
+
+  @reviews.marks_on(language, text).is_empty() and checks.faults(line, text).is_empty()
 }
 
 // The review has a correction that can be published for the line.
@@ -65,7 +75,7 @@ pub spec fn Entry.is_corrected_by(self, review: Review, line: Line, language: St
 }
 
 pub spec fn Entry.is_corrected(self, line: Line, language: Str) -> Bool {
-  any it in @reviews { @is_corrected_by(it, line, language) }
+  any it in @reviews.all.value { @is_corrected_by(it, line, language) }
 }
 
 spec fn Entry.is_translated(self, line: Line, language: Str) -> Bool {
@@ -88,7 +98,7 @@ pub spec fn Entry.covers(self, line: Line, language: Str) -> Bool {
 // The text is a correction if the line can have any, or else a translator's, or else its own.
 pub spec fn Entry.offers(self, line: Line, language: Str, text: Str) -> Bool {
   if @is_corrected(line, language) {
-    any it in @reviews { it.language == language and it.right == text }
+    any it in @reviews.all.value { it.language == language and it.right == text }
   } else if @is_translated(line, language) {
     any it in @translations { it.language == language and it.text == text }
   } else {
@@ -98,7 +108,7 @@ pub spec fn Entry.offers(self, line: Line, language: Str, text: Str) -> Bool {
 
 // A reviewer or a translator gave this text.
 pub spec fn Entry.was_given(self, language: Str, text: Str) -> Bool {
-  (any it in @reviews { it.language == language and it.right == text })
+  (any it in @reviews.all.value { it.language == language and it.right == text })
     or any it in @translations { it.language == language and it.text == text }
 }
 
@@ -106,16 +116,18 @@ pub spec fn Entry.was_given(self, language: Str, text: Str) -> Bool {
 fn Entry.correction(self, line: Line, language: Str) -> Text? {
   claim (result is not none) == @is_corrected(line, language)
   claim if result is not none {
-    any at in 0..@reviews.size {
-      @reviews[at].right == result
-        and @is_corrected_by(@reviews[at], line, language)
-        and every i in at + 1..@reviews.size { not @is_corrected_by(@reviews[i], line, language) }
+    all = @reviews.all.value
+    any at in 0..all.size {
+      all[at].right == result
+        and @is_corrected_by(all[at], line, language)
+        and every i in at + 1..all.size { not @is_corrected_by(all[i], line, language) }
     }
   }
 
-  for it in reverse @reviews {
+  for at in @reviews.corrections {
+    it = @reviews.all[at]
     text = it.right else continue
-    if it.language == language and @faults(line, language, text).is_empty() { return text }
+    if it.language == language and @passes(line, language, text) { return text }
   }
 
   none
@@ -123,16 +135,13 @@ fn Entry.correction(self, line: Line, language: Str) -> Text? {
 
 // Says what's wrong with each correction that this line can't have.
 pub fn Entry.refused_corrections(self, line: Line, language: Str) -> List<Text> {
-  // An import may repeat a correction for every line that shares its source, so each is tried once.
-  var files = Map<Text, Text>()
-  for it in @reviews {
-    if it.language == language and it.right is some(text) { files[text] = it.file }
-  }
-
-  files.filter_map((text, file) => {
-    reasons = @faults(line, language, text).map(fault => fault.reason())
+  @reviews.corrections.reversed().filter_map(at => {
+    it = @reviews.all[at]
+    if it.language != language { return none }
+    text = try it.right
+    reasons = faults_given(@reviews.marks_on(language, text), line, text).map(why => why.reason())
     if reasons.is_empty() { return none }
-    "line {line.id} can't have \"{text}\" from {file}: {reasons.join("; ")}"
+    "line {line.id} can't have \"{text}\" from {it.file}: {reasons.join("; ")}"
   })
 }
 
@@ -152,7 +161,7 @@ fn Entry.translation(self, line: Line, language: Str) -> Text? {
 
   var last_resort: Text? = none
   for it in @translations {
-    if it.language != language or not @faults(line, language, it.text).is_empty() { continue }
+    if it.language != language or not @passes(line, language, it.text) { continue }
     if not @once_marked.has(it) { return it.text }
     if last_resort is none { last_resort = it.text }
   }
@@ -167,7 +176,7 @@ fn Entry.own_text(self, line: Line, language: Str) -> Text? {
 
   text = line.source.text
   if not checks.has_nothing_to_translate(text) { return none }
-  if @faults(line, language, text).is_empty() { text } else { none }
+  if @passes(line, language, text) { text } else { none }
 }
 
 // Returns what can be published for this line: earlier work, or failing that, its own text.
@@ -205,18 +214,18 @@ pub fn Entry.hint(self, language: Str) -> Text? {
   line = Line { id: "", source: @source }
   if @correction(line, language) is some(text) { return text }
   for it in reverse @translations {
-    if it.language == language and @faults(line, language, it.text).is_empty() { return it.text }
+    if it.language == language and @passes(line, language, it.text) { return it.text }
   }
 
   none
 }
 
-// Replaces what one file says of this source.
-pub fn Entry.record_reviews(edit self, language: Str, file: Str, found: [Review]) {
+// Replaces what these files say of this source.
+pub fn Entry.record_reviews(edit self, language: Str, files: Set<Text>, found: [Review]) {
   claim every it: Review {
-    @reviews.has(it)
+    @reviews.all.has(it)
       == (found.has(it)
-        or ((old @reviews).has(it) and (it.language != language or it.file != file)))
+        or ((old @reviews).all.has(it) and (it.language != language or not files.has(it.file))))
   }
 
   claim every it: Translation {
@@ -225,11 +234,12 @@ pub fn Entry.record_reviews(edit self, language: Str, file: Str, found: [Review]
         or (@translations.has(it) and @is_marked(it.language, it.text)))
   }
 
-  @reviews.retain(it => it.language != language or it.file != file)
-  @reviews.extend(found)
-  @reviews.sort_by(it => it.file[..])
+  var all = @reviews.all.filter(it => it.language != language or not files.has(it.file))
+  all.extend(found)
+  all.sort_by(it => it.file[..])
+  @reviews = Remarks(all)
   for translation in @translations {
-    if @reviews.any(it => it.marks(translation.language, translation.text)) {
+    if not @reviews.marks_on(translation.language, translation.text).is_empty() {
       @once_marked.push_unique(translation)
     }
   }
@@ -242,7 +252,7 @@ pub fn Entry.needs_order(self, line: Line, language: Str) -> Bool {
 
   // We never pay for a line whose correction can be published.
   claim if result and @source == line.source {
-    every it in @reviews {
+    every it in @reviews.all.value {
       if it.language == language and it.right is some(text) {
         @is_marked(language, text) or not checks.suits(line, text)
       }

@@ -8,6 +8,10 @@ fn translated(line: Line, text: Str) -> Entry {
   entry
 }
 
+fn Entry.review(edit self, language: Str, file: Text, found: [Review]) {
+  @record_reviews(language, Set.of([file]), found)
+}
+
 test "work is reused under any id, but only in its own language" {
   entry = translated(said("Hej"), "Hallo")
   expect entry.reusable(Line { ..said("Hej"), id: "other" }, "de") == "Hallo"
@@ -49,13 +53,9 @@ test "keys stay as they were saved" {
 
 test "the last correction that passes wins, by its file's whole name and then by its entry" {
   var entry = translated(said("Hej"), "Hi")
-  entry.record_reviews(
-    "de",
-    "a.json",
-    ["Servus", "Guten Tag", ""].map(it => correction(it, "a.json")),
-  )
-  entry.record_reviews("de", "a-2.json", [correction("Hallo", "a-2.json")])
-  entry.record_reviews("de", "Z.json", [correction("Moin", "Z.json")])
+  entry.review("de", "a.json", ["Servus", "Guten Tag", ""].map(it => correction(it, "a.json")))
+  entry.review("de", "a-2.json", [correction("Hallo", "a-2.json")])
+  entry.review("de", "Z.json", [correction("Moin", "Z.json")])
 
   (limit, winner) = each((9, "Guten Tag"), (6, "Servus"), (5, "Hallo"), (4, "Moin"), (3, "Hi"))
   expect entry.reusable(said("Hej", limit), "de") == winner
@@ -63,14 +63,14 @@ test "the last correction that passes wins, by its file's whole name and then by
 
 test "a marked text isn't published, even as a correction, but only in the mark's language" {
   var entry = translated(said("Hej"), "Halo")
-  entry.record_reviews("de", "1.json", [mark("Halo"), correction("Halo")])
-  entry.record_reviews("fr", "1.json", [Review { ..correction("Halo"), language: "fr" }])
+  entry.review("de", "1.json", [mark("Halo"), correction("Halo")])
+  entry.review("fr", "1.json", [Review { ..correction("Halo"), language: "fr" }])
   expect entry.needs_order(said("Hej"), "de") and entry.reusable(said("Hej"), "fr") == "Halo"
 }
 
 test "a marked delivery has a reason for each mark, after its other faults" {
   var entry = Entry(said("Hej").source)
-  entry.record_reviews("de", "1.json", [mark("Halo", "Typo"), mark("halo"), mark("Halo")])
+  entry.review("de", "1.json", [mark("Halo", "Typo"), mark("halo"), mark("Halo")])
   expect entry.receive(said("Hej", 3), "de", "Halo").map(fault => fault.reason()) == [
     "it has 4 characters, but the limit is 3",
     "a reviewer marked it wrong: Typo",
@@ -80,8 +80,8 @@ test "a marked delivery has a reason for each mark, after its other faults" {
 
 test "a translation whose mark is removed comes back, but after those that were never marked" {
   var entry = translated(said("Hej"), "Halo")
-  entry.record_reviews("de", "1.json", [mark("Halo"), mark("Hallo")])
-  entry.record_reviews("de", "1.json", [])
+  entry.review("de", "1.json", [mark("Halo"), mark("Hallo")])
+  entry.review("de", "1.json", [])
   for text in ["Halo", "Hallo"] { expect entry.receive(said("Hej"), "de", text).is_empty() }
   expect entry.reusable(said("Hej"), "de") == "Hallo"
   expect entry.reusable(said("Hej", 4), "de") == "Halo"
@@ -104,16 +104,24 @@ test "a hint is the last sound correction, or else the latest sound translation"
     (mark("Hallo"), "Moin"),
   ] {
     said_so_far.push(review)
-    entry.record_reviews("de", "1.json", said_so_far)
+    entry.review("de", "1.json", said_so_far)
     expect entry.hint("de") == hint
   }
 }
 
 test "a correction that's repeated a great many times is refused once, and at once" {
   var entry = Entry(said("Hej").source)
-  entry.record_reviews("de", "1.json", List.filled(200_000, correction("")))
+  entry.review("de", "1.json", List.filled(200_000, correction("")))
   expect entry.refused_corrections(said("Hej"), "de")
     == [`line Hej can't have "" from 1.json: the translation is blank`]
+}
+
+test "a repeated correction ranks by its last entry, and a repeated mark is a reason each time" {
+  var entry = Entry(said("Hej").source)
+  repeated = [correction("Hallo"), mark("Halo")]
+  entry.review("de", "1.json", repeated + [correction("Moin")] + repeated)
+  expect entry.reusable(said("Hej"), "de") == "Hallo"
+  expect entry.receive(said("Hej"), "de", "Halo") == [:marked_wrong(none), :marked_wrong(none)]
 }
 
 test "a line's own text comes last, even after a translation that was once marked" {
@@ -122,11 +130,11 @@ test "a line's own text comes last, even after a translation that was once marke
   expect entry.reusable(line, "de") == "..." and entry.reusable(line, "fr") == "…"
   expect entry.reusable(said("…", 2), "de") == "…"
 
-  entry.record_reviews("de", "1.json", [correction("–")])
+  entry.review("de", "1.json", [correction("–")])
   expect entry.reusable(line, "de") == "–"
-  entry.record_reviews("de", "1.json", [mark("..."), correction(`{n}`)])
+  entry.review("de", "1.json", [mark("..."), correction(`{n}`)])
   expect entry.reusable(line, "de") == "…" and not entry.needs_order(line, "de")
-  entry.record_reviews("de", "1.json", [])
+  entry.review("de", "1.json", [])
   expect entry.reusable(line, "de") == "..."
 }
 

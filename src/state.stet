@@ -219,7 +219,7 @@ pub fn State.newly_marked(self, findings: Findings) -> List<Text> {
     for source, said in found {
       known = @entry(source).reviews
       is_news = said.any(review => {
-        review.wrong is some(text) and not known.any(it => it.marks(review.language, text))
+        review.wrong is some(text) and known.marks_on(review.language, text).is_empty()
       })
 
       if is_news { sources.push(source) }
@@ -250,26 +250,31 @@ pub fn State.record_reviews(edit self, findings: Findings) -> List<Text> {
   if changed_files.is_empty() { return [] }
 
   @review_editions.put(language, @review_edition(language) + 1)
-  var sources = List<Source>()
-  for file, found in changed_files { sources += @record_review_file(language, file, found) }
+  var changed_in = Map<Source, List<Text>>()
+  for file, found in changed_files {
+    for source in @record_review_file(language, file, found) {
+      changed_in.get_or_insert(source, []).push(file)
+    }
+  }
+
+  // Thousands of files may speak of one source, so its entry is only edited once.
+  for source, files in changed_in {
+    said = files.flat_map(file => copy (changed_files[file].get(source) else []))
+    @edit_entry(source, entry => entry.record_reviews(language, Set.of(files), said))
+  }
+
   for (name, passed_over_in) in @passed_over.all().keys() {
     if passed_over_in == language { @start_afresh_if_done(name, language) }
   }
 
-  @conversations_with(sources)
+  @conversations_with(changed_in.keys())
 }
 
 // Returns the sources that the file now says something else of.
 fn State.record_review_file(edit self, language: Str, file: Str, found: Reviews) -> List<Source> {
-  claim keeps_work(old self, self)
-
   had = @review_files.get((language, file)) else Reviews()
   sources = found.keys().filter(it => had.get(it) != found.get(it))
     + had.keys().filter(it => not found.has(it))
-  for source in sources {
-    @edit_entry(source, entry => entry.record_reviews(language, file, found.get(source) else []))
-  }
-
   if found.is_empty() {
     @review_files.remove((language, file))
   } else {
