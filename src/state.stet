@@ -158,6 +158,9 @@ pub fn State.record_edit(edit self, name: Str, found: List<Line>?, now: Moment) 
     and it.lines == (found else [])
     and it.changed_at == now
 
+  // An order may list thousands of conversations, so an edit to one mustn't rewrite it.
+  claim identical(@orders, old @orders)
+
   last_read = @last_read_lines(name)
   @remember_limits(name, last_read)
   if found is some(lines) {

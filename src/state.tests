@@ -274,6 +274,32 @@ test "edits that change no limit are recorded at once, however much is on order"
   expect saved.open_order(("anna", "first")) == order
 }
 
+type Sweep = other_line | limit | rewording | new_id | removal | typo
+
+// Work that grows with the square of the conversations runs out of time here.
+test "any edit to many conversations that share a line on order is recorded at once" {
+  set_time_limit(120s)
+  size = 10_000
+  var saved = State.new()
+  for number in 0..size { saved.record_edit("{number}", [said("Ja", 4)], at_minute(0)) }
+  expect saved.place("first", saved.next_orders()[0], at_minute(0))
+  for number in 0..size { saved.record_edit("{number}", [said("Ja", 5)], at_minute(0)) }
+
+  edited: List<Line>? = match each(Sweep.all) {
+    :other_line => [said("Ja", 5), said("Nej")]
+    :limit => [said("Ja", 6)]
+    :rewording => [Line { ..said("Nej"), id: "Ja" }]
+    :new_id => [Line { ..said("Ja", 9), id: "new" }]
+    :removal => []
+    :typo => none
+  }
+
+  for number in 0..size { saved.record_edit("{number}", edited, at_minute(0)) }
+  limit = if edited == [said("Ja", 6)] { 6 } else { 5 }
+  expect saved.deliver("x".repeat(limit + 1)).accepted == 0
+  expect saved.deliver("x".repeat(limit)).accepted == 1
+}
+
 type Verdict = accepted | sent_back | not_yet_sent_back | not_yet_accepted
 
 // Work that grows with the square of a conversation's size runs out of time here.
