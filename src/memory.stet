@@ -247,6 +247,8 @@ pub fn Entry.record_reviews(edit self, language: Str, files: Set<Text>, found: [
 
 pub fn Entry.is_on_order(self, language: Str) -> Bool { @languages_on_order.has(language) }
 
+pub fn Entry.is_on_any_order(self) -> Bool { not @languages_on_order.is_empty() }
+
 pub fn Entry.needs_order(self, line: Line, language: Str) -> Bool {
   claim result == not (@is_on_order(language) or @covers(line, language))
 

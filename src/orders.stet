@@ -13,8 +13,7 @@ pub data Item {
   line: Line,  // This has the limit that the translator was given.
   last_sent_back: Attempt? = none,
 
-  // The lines that had its source when it was ordered. One that has lost the source since is here
-  // with the last limit that it had with it.
+  // The lines that had its source when it was ordered. The state's `lost_lines` has later limits.
   limits: Limits? = none,
 }
 
@@ -23,7 +22,7 @@ pub spec fn Item.stands_for(self, conversation: Str, line: Line) -> Bool {
 }
 
 // An item that was saved without its `limits` takes the ordered limit as its own line's.
-pub fn Item.last_limits(self) -> Limits {
+pub fn Item.ordered_limits(self) -> Limits {
   @limits else Map.of_pairs([((@conversation, @line.id), @line.max_length)])
 }
 
@@ -74,21 +73,6 @@ pub fn Order.conversations(self) -> Set<Text> {
 
 pub fn Order.repeats_a_source(self) -> Bool {
   Set.of(@open_items.map(item => copy item.line.source)).size < @open_items.size
-}
-
-// These lines of a conversation are being replaced, so each may be seen with its source no more.
-pub fn Order.remember_limits(edit self, conversation: Str, lines: [Line]) {
-  by_id = Map.of(lines, line => (copy line.id, copy line))
-  for edit item in @open_items {
-    var updated = item.last_limits()
-    for (name, id), edit limit in updated {
-      if name == conversation and by_id.get(id) is some(line) and line.source == item.line.source {
-        limit = line.max_length
-      }
-    }
-
-    item.limits = updated
-  }
 }
 
 // Items may be closed and the document sent, but nothing may be added or reworded.

@@ -4,7 +4,7 @@ import server/saved_state
 import server/store
 import ./batching { Job }
 import ./checks
-import ./dialogue { Line, MaxLength, Source }
+import ./dialogue { Line, Source }
 import ./limits { Limits }
 import ./memory { Entry }
 import ./orders { Delivery, Item, Order, OrderKey, Rejection }
@@ -40,21 +40,13 @@ pub ConversationIndexes is store.Indexes<Text, Conversation> {
   }
 }
 
-pub data OrderIndexes { conversation: store.Index<Text>, limit: store.Index<(Text, Text, Int)> }
-
-// A line with one limit, as an index has it. A limit is at least 1, so 0 stands for none.
-fn limit_key(name: Str, id: Str, limit: MaxLength?) -> (Text, Text, Int) {
-  (name, id, limit else 0)
-}
+pub data OrderIndexes { conversation: store.Index<Text> }
 
 pub OrderIndexes is store.Indexes<OrderKey, Order> {
   fn add_keys(edit self, _key: OrderKey, order: Order) {
     claim every item in order.open_items { @conversation.has(item.conversation) }
 
-    for item in order.open_items {
-      @conversation.add(item.conversation)
-      for (name, id), limit in item.last_limits() { @limit.add(limit_key(name, id, limit)) }
-    }
+    for item in order.open_items { @conversation.add(item.conversation) }
   }
 }
 
@@ -63,6 +55,10 @@ pub type State {
     store.Table(),
   pub readonly memory: store.Table<memory.Key, Entry> = store.Table(),
   pub readonly orders: store.Table<OrderKey, Order, store.InMemory, OrderIndexes> = store.Table(),
+
+  // The lines that have lost a source while it's on order, each with the last limit that it had
+  // with it. They're filed by that source and the conversation's name.
+  lost_lines: store.Table<(memory.Key, Text), Limits> = store.Table(),
 
   // The translators who have had lines released, by the conversation's name and the language.
   pub readonly passed_over: store.Table<(Text, Text), List<Text>> = store.Table(),
@@ -162,7 +158,7 @@ pub fn State.record_edit(edit self, name: Str, found: List<Line>?, now: Moment) 
   claim identical(@orders, old @orders)
 
   last_read = @last_read_lines(name)
-  @remember_limits(name, last_read)
+  @remember_lost_lines(name, last_read, found else [])
   if found is some(lines) {
     @conversations.put(name, Conversation { lines, changed_at: now })
   } else {
@@ -183,18 +179,37 @@ fn State.last_read_lines(self, name: Str) -> List<Line> {
   @conversations.read(name, it => it.lines + it.hidden_lines) else []
 }
 
-// Shared lines can be spread over every order, so this skips those whose limits are as they were.
-fn State.remember_limits(edit self, name: Str, lines: [Line]) {
-  var outdated = Set<OrderKey>()
-  for line in lines {
-    having = @orders.all_by(it => it.limit).under((name, line.id)).keys()
-    agreeing = @orders.count_by(it => it.limit, limit_key(name, line.id, line.max_length))
-    if agreeing < having.size { outdated.extend(having) }
+fn State.remember_lost_lines(edit self, name: Str, before: [Line], after: [Line]) {
+  kept = Set.of(after.map(line => (copy line.id, copy line.source)))
+  lost = before.filter(line => not kept.has((line.id, line.source)))
+  for source, lines in lost.group_by(line => copy line.source) {
+    if not @is_on_any_order(source) { continue }
+    key = (memory.key(source), name)
+    var last_seen = @lost_lines.get(key) else Limits()
+    for line in lines { last_seen[(name, line.id)] = line.max_length }
+    @lost_lines.put(key, last_seen)
+  }
+}
+
+fn State.forget_lost_lines(edit self, source: Source) {
+  if not @is_on_any_order(source) { _ = @lost_lines.remove_range(:under(memory.key(source))) }
+}
+
+fn State.is_on_any_order(self, source: Source) -> Bool {
+  @memory.read(memory.key(source), entry => entry.is_on_any_order()) == true
+}
+
+// Returns the lines that had the item's source when it was ordered. One that doesn't have it now is
+// here with the last limit that it had with it.
+fn State.last_limits(self, item: Item) -> Limits {
+  var found = item.ordered_limits()
+  for row in @lost_lines.all().under(memory.key(item.line.source)) {
+    for line, limit in row.value() {
+      if found.has(line) { found[line] = limit }
+    }
   }
 
-  for key in outdated {
-    @edit_order(key, order => order.remember_limits(name, lines))
-  }
+  found
 }
 
 pub fn State.forget(edit self, name: Str) { @conversations.remove(name) }
@@ -396,7 +411,7 @@ fn State.indexed_conversation(self, name: Str) -> Conversation {
 // A file that can't be read may have had its limit lifted, as well as a typo put in.
 fn State.is_limit_in_doubt(self, item: Item, current: Limits, limit: Int) -> Bool {
   is_current = current.any((_, it) => it == limit)
-  not is_current and item.last_limits().any(((name, _), ordered) => {
+  not is_current and @last_limits(item).any(((name, _), ordered) => {
     ordered == limit and @conversations.read(name, it => it.is_unreadable) == true
   })
 }
@@ -580,7 +595,7 @@ pub fn State.receive(edit self, key: OrderKey, deliveries: [Delivery]) -> Receip
     invariant adds_only_deliveries(old self, self, order, deliveries)
 
     source = item.line.source
-    max_length = limits.for_delivery(item.last_limits(), current[source])
+    max_length = limits.for_delivery(@last_limits(item), current[source])
     line = Line { ..item.line, max_length }
 
     // The delivery stays new, so it's checked again in each round until the file is mended.
@@ -604,6 +619,7 @@ pub fn State.receive(edit self, key: OrderKey, deliveries: [Delivery]) -> Receip
     }
 
     finished.add(item.number)
+    @forget_lost_lines(source)
     users = @conversations.all_with_key(it => it.source, memory.key(line.source)).keys()
     if users.is_empty() { receipt.outdated += 1 }
     receipt.conversations_to_publish.extend(users)
@@ -628,6 +644,7 @@ pub fn State.release(edit self, key: OrderKey, kept: Set<Int>) {
   for item in order.open_items {
     if kept.has(item.number) { continue }
     @edit_entry(item.line.source, entry => entry.end_order(order.language))
+    @forget_lost_lines(item.line.source)
     @pass_over(order.translator, item.conversation, order.language)
   }
 

@@ -258,6 +258,29 @@ test "a line that's edited back with the limit that it last had isn't ordered tw
   expect saved.next_orders().is_empty()
 }
 
+test "a lost line's last limit is kept until no language has its source on order" {
+  var saved = State.new()
+  saved.write(said("Hej", 9))
+  both = Roster { translators: [Translator { name: "anna", languages: ["de", "fr"], capacity: 9 }] }
+  for order in drafting.draft_batch(saved, both, at_minute(0), 48h).orders {
+    expect saved.place(order.language, order, at_minute(0))
+  }
+
+  for line in [said("Hej", 4), said("Nej"), said("Halt")] { saved.write(line) }
+  for language in ["de", "fr"] {
+    key: OrderKey = ("anna", language)
+    expect saved.lost_lines.size() == 1
+    expect saved.receive(key, [Delivery { item: 1, attempt: 1, text: "Hallo" }]).accepted == 0
+    if each(true, false) {
+      expect saved.receive(key, [Delivery { item: 1, attempt: 2, text: "Moin" }]).accepted == 1
+    } else {
+      saved.release(key, Set())
+    }
+  }
+
+  expect saved.lost_lines.size() == 0
+}
+
 test "edits that change no limit are recorded at once, however much is on order" {
   size = 20_000
   var saved = State.new()

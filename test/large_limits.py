@@ -1,14 +1,11 @@
 #!/usr/bin/env python3
 """3,000 conversations that share lines on order are edited, and another edit still shows at once.
 
-This takes over a minute, so the gate doesn't run it. Run it in an empty folder, with PROGRAM, PORT
-and URL set as `stet test --scripts` sets them. To try a larger game, pass its conversations.
+To try a larger game, pass the number of conversations.
 """
 import sys
 import time
-from pathlib import Path
 
-sys.path.append(str(Path(__file__).resolve().parent.parent / "test"))
 from studio import (
     QUICKLY, log, open_studio, orders, published, rejections, translations, wait_until, worker,
     write,
