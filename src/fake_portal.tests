@@ -32,6 +32,8 @@ pub shared type FakePortal {
   pub capacities: Map<Text, Int> = Map(),
   pub barred: Set<Text> = Set(),
   pub refusals: Int = 0,
+  pub refused_text: Text? = none,
+  pub refused: List<OrderDocument> = [],  // The orders that had that text.
 }
 
 pub FakePortal is Peers {
@@ -45,6 +47,11 @@ pub FakePortal is Peers {
         }
 
         document = json.try_decode<OrderDocument>(request.body) else panic("that isn't an order")
+        if document.conversations.any(it => it.lines.any(line => @refused_text == line.source.text)) {
+          @refused.push(document)
+          return FakeResponse { status: 422 }
+        }
+
         @take_order(id, TakenOrder { translator, document, taken_at: Clock.now() })
         FakeResponse {}
       }
@@ -168,6 +175,8 @@ pub fn FakePortal.set_capacity(edit self, translator: Str, words: Int) {
 }
 
 pub fn FakePortal.refuse_orders_for(edit self, translator: Str) { @barred.add(translator) }
+
+pub fn FakePortal.refuse_orders_with(edit self, text: Str) { @refused_text = text }
 
 pub fn FakePortal.refuse_rejections(edit self) { @takes_rejections = false }
 

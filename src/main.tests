@@ -1324,6 +1324,62 @@ test "a canceled conversation waits for someone else, if they could ever take it
   })
 }
 
+// Returns the conversations in each order, as in "a+c b".
+fn packing_of(documents: [OrderDocument]) -> Text {
+  documents.map(it => it.conversations.map(script => copy script.name).sorted().join("+")).join(" ")
+}
+
+// Saves conversations of one line while the worker is stopped, so that they settle together.
+fn start_with_settled(conversations: [(Str, Str)]) -> HostProcess {
+  for (name, text) in conversations { write_lines(name, [text]) }
+  first = start_command(arguments.replace("--settle 20s", "--settle 1h"))
+  wait(a_while)
+  first.signal(:kill)
+  worker = start_worker()
+  wait(a_while)
+  worker
+}
+
+test "a conversation that's always refused is ordered alone, and holds up no other" with scenarios {
+  in_studio(() => {
+    hire([("anna", 100)])
+    Peers.refuse_orders_with("Fult")
+    var worker = start_with_settled([("a", "Hej"), ("b", "Fult"), ("c", "Nej")])
+    expect packing_of(orders_in("de")) == "a c"
+    expect worker.stderr().count("it had a, b, c in de") == 1
+    hand_in_owed("Ja")
+    expect published("de", "a") == "Ja" and published("de", "c") == "Ja"
+
+    worker.signal(:kill)
+    worker = start_with_settled([("d", "Ett"), ("e", "Två")])
+    expect packing_of(orders_in("de")) == "a c d+e"
+    expect packing_of(Peers.refused) == "a+b+c" + " b".repeat(Peers.refused.size - 1)
+    expect Peers.refused.size > 10
+
+    worker.signal(:kill)
+    worker = start_with_settled([("b", "Fint"), ("f", "Tre")])
+    hand_in_owed("Ja")
+    expect published("de", "b") == "Ja"
+
+    worker.signal(:kill)
+    _ = start_with_settled([("a", "Fyra"), ("b", "Fem")])
+    expect packing_of(orders_in("de")) == "a c d+e b f a+b"
+  })
+}
+
+test "a refused order's conversations go on alone, and a canceled one's together" with scenarios {
+  in_studio(() => {
+    hire([("anna", 100), ("bo", 50)])
+    is_refused = each(true, false)
+    if is_refused { Peers.refuse_orders_for("anna") }
+    _ = start_with_settled([("a", "Hej"), ("c", "Nej")])
+    if not is_refused { Peers.cancel_all() }
+    wait(a_while)
+    expect ordered_from() == if is_refused { "bo bo" } else { "anna bo" }
+    expect packing_of(orders_in("de")) == if is_refused { "a c" } else { "a+c a+c" }
+  })
+}
+
 const with_reviews = arguments + " --reviews reviews"
 
 // Saves a German review of Liv's line, and gives a running worker time to see it.
