@@ -159,9 +159,18 @@ type Event =
   | cancel(Few)
   | cancel_all
   | deliver(Few)
+  | refuse(Few)
+  | accept(Few)
 
-// A plain model of who's passed over for one conversation in one language.
-data Work { name: Text, language: Text, lines: List<Line> = [], passed_over: List<Text> = [] }
+// A plain model of one conversation in one language: who's passed over for it, and whether it's to
+// be ordered alone.
+data Work {
+  name: Text,
+  language: Text,
+  lines: List<Line> = [],
+  passed_over: List<Text> = [],
+  is_alone: Bool = false,
+}
 
 fn Work.words_left(self, saved: State) -> Int {
   @lines.count(line => saved.entry(line.source).needs_order(line, @language))
@@ -195,7 +204,7 @@ fn Work.hand_out(edit self, saved: State, edit rooms: Map<Text, Int>) -> List<Te
 
 fn State.undergo(edit self, event: Event, edit model: List<Work>) {
   keys = @orders.all().keys()
-  picked = if event is :cancel(n) | :deliver(n) and not keys.is_empty() {
+  picked = if event is :cancel(n) | :deliver(n) | :refuse(n) | :accept(n) and not keys.is_empty() {
     copy keys[n % keys.size..][..1]
   } else {
     copy keys
@@ -215,6 +224,21 @@ fn State.undergo(edit self, event: Event, edit model: List<Work>) {
       for edit work in model { work.passed_over += work.holders([@open_order(key)]) }
       @release(key, Set())
     }
+    :refuse(_) | :accept(_) => for key in picked {
+      order = @open_order(key)
+      if order.stage is :sent(_) { continue }
+      for edit work in model {
+        if work.holders([order]).is_empty() { continue }
+        work.is_alone = event is :refuse(_)
+        if work.is_alone { work.passed_over.push(order.translator) }
+      }
+
+      if event is :refuse(_) {
+        @release(key, Set())
+      } else {
+        @edit_order(key, it => it.mark_sent(at_minute(0)))
+      }
+    }
     :deliver(_) => for key in picked {
       item = @open_order(key).open_items[0].number
       _ = @receive(key, [orders.Delivery { item, attempt: 1, text: "Ja" }])
@@ -222,7 +246,7 @@ fn State.undergo(edit self, event: Event, edit model: List<Work>) {
   }
 }
 
-test "through any history, just those who gave a conversation up are passed over for it" (
+test "through any history, a conversation goes to the right translator, alone or not" (
   sizes: (Few, Few),
   events: [(Event, Bool); 24],
 ) {
@@ -236,7 +260,9 @@ test "through any history, just those who gave a conversation up are passed over
     saved.undergo(event, edit model)
     open = saved.orders.all().values()
     for edit work in model {
-      if work.words_left(saved) == 0 and work.holders(open).is_empty() { work.passed_over = [] }
+      if work.words_left(saved) == 0 and work.holders(open).is_empty() {
+        (work.passed_over, work.is_alone) = ([], false)
+      }
     }
 
     if not is_batch_due { continue }
@@ -246,6 +272,15 @@ test "through any history, just those who gave a conversation up are passed over
     saved.start_afresh(batch.fresh_starts)
     for edit work in model {
       expect work.hand_out(saved, edit rooms) == work.holders(batch.orders)
+    }
+
+    for order in batch.orders {
+      theirs = model.filter(it => {
+        it.language == order.language and it.holders(batch.orders).has(order.translator)
+      })
+
+      sharing = if theirs.any(it => it.is_alone) { 1 } else { theirs.size }
+      expect order.conversations().size == sharing
     }
 
     for at, order in batch.orders { expect saved.place("{step}.{at}", order, at_minute(0)) }
