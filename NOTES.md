@@ -1,7 +1,12 @@
 # Notes
 
 ## Open questions
-None.
+- **Should a conversation that's always refused keep its turn?** Here it does, as the ticket says.
+  So it takes its translator's room in every batch, and a later one that doesn't fit beside it waits
+  until it's reworded or removed. So does a line that a later one shares with it.
+- **What if a conversation is already in a second, shared order when its first is refused?** Here
+  that order is still sent, since a saved order is final and the portal may have it (rule 4). If the
+  portal takes it, the conversation is no longer ordered alone.
 
 ## Rules that must always hold
 1. A translation of outdated text is never published as current.
@@ -30,6 +35,7 @@ None.
 15. The dialogue folder going out of reach never removes a published file.
 16. Whatever the saved data knows, no translation stays published for a conversation that's removed
     or unreadable, while the dialogue folder can be listed.
+17. A conversation that's to be ordered alone never shares a new order.
 
 ## Other rules
 - Writers save JSON files in a folder, and translators are behind one HTTP portal. The files and the
@@ -77,6 +83,11 @@ None.
 - A conversation starts afresh in a language, with nobody passed over, when a batch finds that all
   of those are passed over, or once it has nothing on order or left to order. A file that can't be
   read counts with the lines that it last had.
+- Each conversation in a refused order is next ordered alone in that language. That lasts until the
+  portal takes an order for it there, or it has nothing on order or left to order there. It survives
+  a restart, and goes on when its translators get another chance. A cancellation has nothing ordered
+  alone. The other conversations of a batch still share orders.
+- The log names a refused order's language and conversations.
 - A conversation that's too large for everyone is held and logged, until someone raises a capacity
   or splits it.
 - An order has at most 50 conversations, and a larger batch is several orders.

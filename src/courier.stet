@@ -55,7 +55,7 @@ fn answer(agency: Portal, key: OrderKey, order: Order, status: OrderStatus, time
   }
 
   // An undecided delivery may turn out to be good, and then it has been paid for.
-  if status.canceled { return release(key, "canceled", kept: receipt.undecided) }
+  if status.canceled { return release_canceled(key, kept: receipt.undecided) }
 
   send_back(agency, key, receipt.rejections)
 }
@@ -63,10 +63,10 @@ fn answer(agency: Portal, key: OrderKey, order: Order, status: OrderStatus, time
 // The translator's time starts once the portal has the order.
 fn send(agency: Portal, key: OrderKey, order: Order, document: Str, turnaround: Duration) {
   agency.send_order(key, document) catch portal.Trouble { is_refusal: true, .. } {
-    return release(key, "refused")
+    return release_refused(key, order)
   }
 
-  state.change((saved, tx) => saved.edit_order(key, it => it.mark_sent(tx.now + turnaround)))
+  state.change((saved, tx) => saved.mark_sent(key, tx.now + turnaround))
   alerts.note("{subject(key)}: sent, with {order.open_words()} words for {order.language}")
 }
 
@@ -102,10 +102,19 @@ fn chase(agency: Portal, key: OrderKey, deliveries: [Delivery], interval: Durati
   alerts.note("{subject(key)}: overdue, so reminder {reminder.number} was sent")
 }
 
-fn release(key: OrderKey, why: Str, kept: Set<Int> = Set()) {
+fn release_refused(key: OrderKey, order: Order) {
+  state.change((saved, _) => saved.release_refused(key))
+  names = order.conversations().keys().sorted().join(", ")
+  alerts.note(
+    "{subject(key)}: refused by the portal, so its open lines can be ordered again:"
+      + " it had {names} in {order.language}"
+  )
+}
+
+fn release_canceled(key: OrderKey, kept: Set<Int>) {
   order = database.state().orders.get(key) else return  // Its last delivery may have finished it.
   if order.open_items.all(item => kept.has(item.number)) { return }
 
   state.change((saved, _) => saved.release(key, kept))
-  alerts.note("{subject(key)}: {why} by the portal, so its open lines can be ordered again")
+  alerts.note("{subject(key)}: canceled by the portal, so its open lines can be ordered again")
 }

@@ -24,8 +24,8 @@ pub fn run(team: Roster, times: Timing) {
 }
 
 // Other tasks run during the drafting. But only this one orders lines or uses up room, so a draft
-// holds unless a conversation is edited, a review changes or its translator is passed over, all of
-// which `place` checks.
+// holds unless a conversation is edited, a review changes or an order is refused or canceled, all
+// of which `place` checks.
 fn order_batch(team: Roster, quiet_since: Moment, turnaround: Duration) {
   claim before state.State.place(_, _, _, since) { since == quiet_since }
 

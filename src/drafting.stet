@@ -92,6 +92,8 @@ pub fn draft_batch(saved: State, team: Roster, quiet_since: Moment, turnaround: 
     }
   }
 
+  claim every order in result.orders { saved.is_kept_apart(order) }
+
   // Whoever is given words ends up within their capacity.
   claim every translator in team.translators {
     orders.words_with(result.orders, translator.name) <= 0

@@ -233,11 +233,7 @@ fn State.undergo(edit self, event: Event, edit model: List<Work>) {
         if work.is_alone { work.passed_over.push(order.translator) }
       }
 
-      if event is :refuse(_) {
-        @release(key, Set())
-      } else {
-        @edit_order(key, it => it.mark_sent(at_minute(0)))
-      }
+      if event is :refuse(_) { @release_refused(key) } else { @mark_sent(key, at_minute(0)) }
     }
     :deliver(_) => for key in picked {
       item = @open_order(key).open_items[0].number
@@ -296,6 +292,60 @@ test "a draft is dropped if its translator is passed over before it's placed" {
   rest = draft_batch(saved, agency_of_three, at_minute(0), 48h).orders[0]
   saved.release(("anna", "first"), Set())
   expect rest.translator == "anna" and not saved.place("rest", rest, at_minute(0))
+}
+
+// Has an order of this conversation's lines refused.
+fn State.suffer_refusal(edit self, name: Str, line: Line) {
+  @record_edit(name, [line], at_minute(0))
+  expect @place("refused", drafts(self)[0], at_minute(0))
+  @release_refused(("anna", "refused"))
+  @start_afresh(draft_batch(self, team, at_minute(0), 48h).fresh_starts)
+}
+
+test "the conversations on each side of one that's ordered alone still share an order" {
+  var saved = State.new()
+  saved.suffer_refusal("inn", said("Fult"))
+  for name in ["gate", "mill"] { saved.record_edit(name, [said(name)], at_minute(0)) }
+  expect drafts(saved).map(texts) == [["Fult"], ["gate", "mill"]]
+}
+
+test "a shared draft is dropped if part of one of its conversations is refused before it's placed" {
+  var saved = State.new()
+  saved.record_edit("gate", [said("Fult")], at_minute(0))
+  expect saved.place("first", drafts(saved)[0], at_minute(0))
+  saved.record_edit("gate", [said("Fult"), said("Hej")], at_minute(0))
+  expect saved.place("second", drafts(saved)[0], at_minute(0))
+
+  // Anna may still have the rest, since she has the second order.
+  saved.record_edit("gate", [said("Fult"), said("Hej"), said("Nej")], at_minute(0))
+  is_shared = each(true, false)
+  if is_shared { saved.record_edit("inn", [said("Öl")], at_minute(0)) }
+  late = drafts(saved)[0]
+  saved.release_refused(("anna", "first"))
+  expect saved.place("late", late, at_minute(0)) == not is_shared
+}
+
+test "after another chance, a conversation is ordered alone until it has nothing left to order" {
+  var saved = State.new()
+  saved.suffer_refusal("gate", said("Fult"))
+  expect saved.passed_over.size() == 0
+  event = each("reworded", "broken", "removed", "corrected", "translated for another")
+  match event {
+    "reworded" => saved.record_edit("gate", [said("Fint")], at_minute(0))
+    "broken" => saved.record_edit("gate", none, at_minute(0))
+    "removed" => saved.record_edit("gate", [], at_minute(0))
+    "corrected" => {
+      _ = saved.record_reviews(reviewed("Fult", [correction("Pfui")]))
+    }
+    else => {
+      saved.record_edit("gate", [said("Fult", 9)], at_minute(20))
+      saved.record_edit("inn", [said("Fult")], at_minute(0))
+      expect saved.place("inn", drafts(saved)[0], at_minute(0))
+      _ = saved.receive(("anna", "inn"), [orders.Delivery { item: 1, attempt: 1, text: "Pfui" }])
+    }
+  }
+
+  expect saved.is_ordered_alone("gate", "de") == (event is "reworded" | "broken")
 }
 
 test "nobody is passed over for a conversation that had no line released" {

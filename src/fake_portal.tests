@@ -47,7 +47,9 @@ pub FakePortal is Peers {
         }
 
         document = json.try_decode<OrderDocument>(request.body) else panic("that isn't an order")
-        if document.conversations.any(it => it.lines.any(line => @refused_text == line.source.text)) {
+        if document.conversations.any(
+          it => it.lines.any(line => @refused_text == line.source.text)
+        ) {
           @refused.push(document)
           return FakeResponse { status: 422 }
         }

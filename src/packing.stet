@@ -2,6 +2,7 @@
 import ./batching { Assignment, Job }
 import ./dialogue { Line, Source }
 import ./documents
+import ./hints { Finder }
 import ./limits { Limits }
 import ./orders { Item, Order }
 import ./roster { Roster }
@@ -47,7 +48,10 @@ pub fn pack(
       and languages.has(it.job.language)
   }
 
-  claim every order in result { is_made_of(order, assignments) }
+  claim every order in result {
+    is_made_of(order, assignments) and saved.is_kept_apart(order)
+  }
+
   claim every order in result {
     any it in assignments {
       order.translator == team.translators[it.desk].name and order.language == it.job.language
@@ -99,7 +103,7 @@ fn orders_for(
   proved require roster.has_no_repeats(languages)
   proved require every it in assignments { languages.has(it.job.language) }
   claim every order in result {
-    order.translator == translator and is_made_of(order, assignments)
+    order.translator == translator and is_made_of(order, assignments) and saved.is_kept_apart(order)
   }
 
   claim every it in assignments {
@@ -140,7 +144,7 @@ fn orders_in(
 ) -> List<Order> {
   proved require every it in assignments { it.job.language == language }
   claim every order in result {
-    order.translator == translator and is_made_of(order, assignments)
+    order.translator == translator and is_made_of(order, assignments) and saved.is_kept_apart(order)
   }
 
   claim every it in assignments {
@@ -152,6 +156,37 @@ fn orders_in(
   if assignments.is_empty() { return [] }
 
   finder = documents.hint_finder(saved, language)
+  alone = assignments.filter(it => saved.is_ordered_alone(it.job.conversation, language))
+  others = assignments.filter(it => not saved.is_ordered_alone(it.job.conversation, language))
+  orders_of(saved, finder, translator, language, alone, 1, turnaround)
+    + orders_of(saved, finder, translator, language, others, conversations_per_order, turnaround)
+}
+
+// The same, with that many conversations in each order but the last.
+fn orders_of(
+  saved: State,
+  finder: Finder,
+  translator: Str,
+  language: Str,
+  assignments: [Assignment],
+  per_order: Size,
+  turnaround: Duration,
+) -> List<Order> {
+  proved require per_order >= 1 and every it in assignments {
+    it.job.language == language
+      and (per_order == 1 or not saved.is_ordered_alone(it.job.conversation, language))
+  }
+
+  claim every order in result {
+    order.translator == translator and is_made_of(order, assignments) and saved.is_kept_apart(order)
+  }
+
+  claim every it in assignments {
+    any order in result { has_job(order, it.job) }
+  }
+
+  claim result.sum(order => order.word_count()) == assignments.sum(it => it.job.word_count())
+
   var drafted = List<Order>(), start = 0
   while start < assignments.size {
     invariant every i in 0..start {
@@ -161,7 +196,7 @@ fn orders_in(
     invariant drafted.sum(order => order.word_count())
       == assignments[..start].sum(it => it.job.word_count())
 
-    end = min(start + conversations_per_order, assignments.size)
+    end = min(start + per_order, assignments.size)
     portion = assignments[start..end]
     items = draft_items(saved, portion)
     document = documents.render(saved, finder, language, portion, items, turnaround)

@@ -63,6 +63,9 @@ pub type State {
   // The translators who have had lines released, by the conversation's name and the language.
   pub readonly passed_over: store.Table<(Text, Text), List<Text>> = store.Table(),
 
+  // The conversations that are to be ordered alone since a refusal, with the same keys.
+  ordered_alone: store.Table<(Text, Text), ()> = store.Table(),
+
   // A language stays here when its last translator leaves, so that its files don't go stale.
   pub readonly published_languages: List<Text> = [],
 
@@ -170,9 +173,8 @@ pub fn State.record_edit(edit self, name: Str, found: List<Line>?, now: Moment) 
     })
   }
 
-  for (_, language) in @passed_over.all().under(name).keys() {
-    @start_afresh_if_done(name, language)
-  }
+  set_back = @passed_over.all().under(name).keys() + @ordered_alone.all().under(name).keys()
+  for (_, language) in set_back { @start_afresh_if_done(name, language) }
 }
 
 fn State.last_read_lines(self, name: Str) -> List<Line> {
@@ -281,8 +283,8 @@ pub fn State.record_reviews(edit self, findings: Findings) -> List<Text> {
     @edit_entry(source, entry => entry.record_reviews(language, Set.of(files), said))
   }
 
-  for (name, passed_over_in) in @passed_over.all().keys() {
-    if passed_over_in == language { @start_afresh_if_done(name, language) }
+  for (name, set_back_in) in @passed_over.all().keys() + @ordered_alone.all().keys() {
+    if set_back_in == language { @start_afresh_if_done(name, language) }
   }
 
   @conversations_with(changed_in.keys())
@@ -440,6 +442,19 @@ pub fn State.passed_over_for(self, name: Str, language: Str) -> List<Text> {
   @passed_over.get((name, language)) else []
 }
 
+pub fn State.is_ordered_alone(self, name: Str, language: Str) -> Bool {
+  @ordered_alone.has((name, language))
+}
+
+// If one of the order's conversations is to be ordered alone, it has no other.
+pub spec fn State.is_kept_apart(self, order: Order) -> Bool {
+  every item in order.open_items {
+    if @is_ordered_alone(item.conversation, order.language) {
+      every other in order.open_items { other.conversation == item.conversation }
+    }
+  }
+}
+
 // Returns the translators who have part of the conversation on order.
 fn State.working_on(self, name: Str, language: Str) -> List<Text> {
   claim every translator: Text {
@@ -472,15 +487,20 @@ spec fn State.has_part_on_order(self, translator: Str, name: Str, language: Str)
 
 // A line that has no translation is on order or left to order, even while its file can't be read.
 fn State.start_afresh_if_done(edit self, name: Str, language: Str) {
-  is_done = @passed_over.has((name, language))
+  is_done = (@passed_over.has((name, language)) or @is_ordered_alone(name, language))
     and @working_on(name, language).is_empty()
     and @last_read_lines(name).all(line => @entry(line.source).reusable(line, language) is not none)
-  if is_done { @passed_over.remove((name, language)) }
+  if not is_done { return }
+
+  @passed_over.remove((name, language))
+  @ordered_alone.remove((name, language))
 }
 
 // An earlier build may have had lines left to order that this one publishes as they are.
 pub fn State.start_afresh_where_done(edit self) {
-  for (name, language) in @passed_over.all().keys() { @start_afresh_if_done(name, language) }
+  for (name, language) in @passed_over.all().keys() + @ordered_alone.all().keys() {
+    @start_afresh_if_done(name, language)
+  }
 }
 
 // Someone may have been passed over since the jobs were drafted, and then the next batch decides.
@@ -498,11 +518,12 @@ fn State.may_have(self, translator: Str, name: Str, language: Str) -> Bool {
 }
 
 // Returns false, and orders nothing, if a conversation or a review has changed since the order was
-// drafted, or a conversation may no longer go to its translator.
+// drafted, or a conversation may no longer go to its translator, or share an order.
 pub fn State.place(edit self, id: Str, order: Order, quiet_since: Moment) -> Bool {
   claim result
     == (not (old @held_languages).has(order.language)
       and order.review_edition == (old self).review_edition(order.language)
+      and (old self).is_kept_apart(order)
       and every item in order.open_items {
         (old @conversations).row(item.conversation) is some(it)
           and it.changed_at <= quiet_since
@@ -525,6 +546,8 @@ pub fn State.place(edit self, id: Str, order: Order, quiet_since: Moment) -> Boo
   is_current = order.conversations().all(name => {
     @conversations.read(name, it => it.has_settled(quiet_since)) == true
       and @may_have(order.translator, name, order.language)
+      and (not @is_ordered_alone(name, order.language)
+        or order.open_items.all(item => item.conversation == name))
   })
 
   if not is_current { return false }
@@ -545,6 +568,13 @@ pub fn State.edit_order(edit self, key: OrderKey, edits: fn(edit Order)) {
   var order = @open_order(key)
   edits(edit order)
   if order.open_items.is_empty() { @orders.remove(key) } else { @orders.put(key, order) }
+}
+
+// The portal has taken the order, so its conversations may share one again.
+pub fn State.mark_sent(edit self, key: OrderKey, due: Moment) {
+  order = @open_order(key)
+  for name in order.conversations() { @ordered_alone.remove((name, order.language)) }
+  @edit_order(key, it => it.mark_sent(due))
 }
 
 // `outdated` counts the accepted translations whose source no line has any more. `undecided` has
@@ -650,6 +680,15 @@ pub fn State.release(edit self, key: OrderKey, kept: Set<Int>) {
 
   @edit_order(key, it => it.open_items.retain(item => kept.has(item.number)))
   for name in order.conversations() { @start_afresh_if_done(name, order.language) }
+}
+
+// The portal doesn't say which conversation it refused an order for, so each is next tried alone.
+pub fn State.release_refused(edit self, key: OrderKey) {
+  claim keeps_work(old self, self)
+
+  order = @open_order(key)
+  for name in order.conversations() { @ordered_alone.put((name, order.language), ()) }
+  @release(key, Set())
 }
 
 fn State.pass_over(edit self, translator: Str, name: Str, language: Str) {
