@@ -671,7 +671,11 @@ pub fn State.release(edit self, key: OrderKey, kept: Set<Int>) {
   }
 
   order = @open_order(key)
-  for item in order.open_items {
+  for at, item in order.open_items {
+    invariant every done in order.open_items[..at] {
+      kept.has(done.number) or not @filed_under(done.line.source).is_on_order(order.language)
+    }
+
     if kept.has(item.number) { continue }
     @edit_entry(item.line.source, entry => entry.end_order(order.language))
     @forget_lost_lines(item.line.source)
