@@ -92,8 +92,8 @@ times as they were, and mends a published file that something else has changed o
 A published file is removed, and that's logged, if its conversation is missing, empty or unreadable.
 That holds even if the saved data doesn't know it, as after a backup is restored. Then it takes
 seconds after a start, and otherwise about a minute, and **only a NAME.json that has the form above
-is removed,** in a language that the worker publishes. Other files, hidden ones, subfolders and other
-languages are left alone. None is removed this way while the dialogue folder can't be listed.
+is removed,** in a language that the worker publishes. Other files, hidden ones, subfolders and
+other languages are left alone. None is removed this way while the dialogue folder can't be listed.
 
 ## The portal
 
@@ -108,6 +108,9 @@ Each call has PORTAL_TOKEN as its bearer token. ORDER is PORTAL_URL/translators/
 | `PUT ORDER/reminders/N` | Sends `{"due": "2027-01-10T09:00:00Z", "items": [1]}` |
 
 Attempts count from 1. A delivery that isn't of that form is logged and ignored.
+
+When an order is refused, the log names its language and conversations, and each of those is next
+ordered alone there. So one that the portal always refuses doesn't take the others down with it.
 
 An order shows each of its conversations whole. Only the lines with an `item` are to be translated.
 
@@ -125,7 +128,8 @@ An item whose source has marks also lists them, in file and entry order, as in
 The proofs are about what the worker decides from its saved data. They take Stet's store and Unicode
 tables on trust, and don't say that a step finishes, or how soon. **Noticing and reading edits and
 reviews, and then rewriting or removing the right published files, are only tested.** So it isn't
-proved that an outdated or marked translation is taken down. REVIEWS.md has cases where that fails.
+proved that an outdated or marked translation is taken down, or that files stay when the dialogue
+folder goes out of reach. REVIEWS.md has what reviewers found, of which some has been mended since.
 
 **Proved, about what's published:**
 - When a file is written, a line gets a translation exactly if one of these passes the checks and
@@ -147,6 +151,7 @@ proved that an outdated or marked translation is taken down. REVIEWS.md has case
 - A delivery's limit is the tightest among all the lines that have its source now, and those that
   had it when it was ordered. Remembering the limit of a line that has lost the source since, and
   passing the tightest to the checks, are only tested.
+- Saving a writer's edit changes no order.
 
 **Proved, about which lines need an order:**
 - A line needs an order exactly if it isn't on order and has nothing to publish. So it needs none if
@@ -201,6 +206,8 @@ their order for it has been refused or canceled.
   part of that on order. A batch gives those who are passed over another chance only if nobody else
   could ever take the conversation. Keeping track of who's passed over, and telling the batch, are
   only tested.
+- A conversation that's to be ordered alone shares no order that a batch drafts, and an order that
+  it would share isn't saved. Keeping track of which conversations those are is only tested.
 
 **Checked at every save:** a new order has only lines that needed one, and no source twice. A saved
 order's translator, language, document and lines never change, though items are closed.
@@ -210,6 +217,14 @@ waits while its limit can't be read, and that nothing is billed twice through ki
 disk faults and lost replies. src/studio.tests holds the whole worker to its rules through drawn
 histories of texts, speakers, contexts, limits, broken files, faulty deliveries, cancellations and
 power cuts, and src/review_model.tests through drawn histories of reviews.
-test/large.py puts 10,000 lines in four languages through the built program,
-test/large_delivery.py times a withdrawal while 20,000 lines of one conversation come back, and
-test/large_review.py times a change to one of 20,000 corrections.
+
+These scripts run the built program at full size:
+
+| Script | What it tries |
+|-|-|
+| test/large.py | 10,000 lines in four languages, with a kill on the way |
+| test/large_delivery.py | A withdrawal while 20,000 lines of one conversation come back |
+| test/large_review.py | A change to one of 20,000 corrections |
+| test/large_limits.py | A withdrawal after edits to 3,000 conversations that share lines on order |
+| test/large_outage.py | Losing the dialogue folder while 1,000 conversations are being read |
+| slow/repeated_review.py | A mark on a correction that's given 2,000 times. It's run by hand |
