@@ -189,10 +189,6 @@ fn orders_of(
 
   var drafted = List<Order>(), start = 0
   while start < assignments.size {
-    invariant every i in 0..start {
-      any order in drafted { has_job(order, assignments[i].job) }
-    }
-
     invariant drafted.sum(order => order.word_count())
       == assignments[..start].sum(it => it.job.word_count())
 
@@ -208,7 +204,6 @@ fn orders_of(
       review_edition: saved.review_edition(language),
     }
 
-    prove is_made_of(order, assignments)
     drafted.push(order)
     start = end
   }

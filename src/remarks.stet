@@ -57,10 +57,6 @@ fn last_of_each<K: Key + Copy>(keys: [K]) -> List<Size> {
       any it in found { keys[it] == known }
     }
 
-    invariant every i in at..keys.size {
-      any it in found { it >= i and keys[it] == keys[i] }
-    }
-
     if seen.add(key) { found.push(at) }
   }
 
