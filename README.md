@@ -123,13 +123,26 @@ An order shows each of its conversations whole. Only the lines with an `item` ar
 An item whose source has marks also lists them, in file and entry order, as in
 `"revise": [{"wrong": "Halo", "comment": "Typo"}]`.
 
+## Known limits
+
+- If the worker is stopped just after a reviewer marks a text wrong, that text can stay published
+  until the next start.
+- A language's review folder that's briefly missing counts as having no reviews. Its marked texts
+  are then published again, and its imported lines may be ordered.
+- Subfolders, and reviews that match no line, are ignored with nothing logged.
+- A line that's all one placeholder, such as a plural form, is published in Swedish.
+- If the portal's status of an order can't be read, as when it isn't UTF-8, the whole order waits.
+- While a batch is being drafted, it misses a limit that's lifted from a line which is then
+  reworded, so a delivery can be sent back for the old limit. The batch is also still ordered if the
+  dialogue folder goes meanwhile.
+
 ## What's proved, and what's tested
 
 The proofs are about what the worker decides from its saved data. They take Stet's store and Unicode
 tables on trust, and don't say that a step finishes, or how soon. **Noticing and reading edits and
 reviews, and then rewriting or removing the right published files, are only tested.** So it isn't
 proved that an outdated or marked translation is taken down, or that files stay when the dialogue
-folder goes out of reach. REVIEWS.md has what reviewers found, of which some has been mended since.
+folder goes out of reach.
 
 **Proved, about what's published:**
 - When a file is written, a line gets a translation exactly if one of these passes the checks and
