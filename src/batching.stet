@@ -39,7 +39,7 @@ pub data Plan {
   assignments: List<Assignment>,
   waiting: ProofOnly<List<Assignment>>,
   too_large: List<Job>,
-  fresh_starts: List<Job>,  // All who could take these are passed over, so nobody is any longer.
+  tried_by_all: List<Job>,  // All who could take these are passed over, and get another chance.
 }
 
 fn Desk.could_ever_take(self, language: Str, words: Size) -> Bool {
@@ -235,7 +235,7 @@ pub fn plan(jobs: [Job], desks: [Desk]) -> Plan {
     not desks.any(desk => desk.could_ever_take(job.language, job.words()))
   }
 
-  claim every job in result.fresh_starts {
+  claim every job in result.tried_by_all {
     every desk in desks {
       job.passed_over.has(desk.translator.name)
         or not desk.could_ever_take(job.language, job.words())
@@ -248,7 +248,7 @@ pub fn plan(jobs: [Job], desks: [Desk]) -> Plan {
   claim every it in result.waiting { is_busy(desks, it.desk, result.assignments) }
   claim are_not_overtaken(result.waiting, result.assignments)
 
-  var assignments = List<Assignment>(), too_large = List<Job>(), fresh_starts = List<Job>()
+  var assignments = List<Assignment>(), too_large = List<Job>(), tried_by_all = List<Job>()
   spec var waiting: List<Assignment> = []
   var rooms: List<Size> = desks.map(desk => desk.room), taken = Set<(Text, Source)>()
   for turn, wanted in jobs {
@@ -290,7 +290,7 @@ pub fn plan(jobs: [Job], desks: [Desk]) -> Plan {
       continue
     }
 
-    if has_tried_everyone(desks, job, words) { fresh_starts.push(job) }
+    if has_tried_everyone(desks, job, words) { tried_by_all.push(job) }
     if words <= rooms[desk] {
       rooms[desk] -= words
       job.add_sources_to(edit taken)
@@ -301,7 +301,7 @@ pub fn plan(jobs: [Job], desks: [Desk]) -> Plan {
     }
   }
 
-  Plan { assignments, waiting: proof_only(waiting), too_large, fresh_starts }
+  Plan { assignments, waiting: proof_only(waiting), too_large, tried_by_all }
 }
 
 fn Job.add_sources_to(self, edit taken: Set<(Text, Source)>) {

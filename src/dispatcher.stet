@@ -32,8 +32,8 @@ fn order_batch(team: Roster, quiet_since: Moment, turnaround: Duration) {
   snapshot = database.state()
   batch =
     cores.compute(() => drafting.draft_batch(snapshot, team, quiet_since, turnaround)) else return
-  if not batch.fresh_starts.is_empty() {
-    state.change((saved, _) => saved.start_afresh(batch.fresh_starts))
+  if not batch.tried_by_all.is_empty() {
+    state.change((saved, _) => saved.give_another_chance(batch.tried_by_all))
   }
 
   for order in batch.orders {

@@ -10,7 +10,7 @@ import ./packing { has_job }
 import ./roster { Roster }
 import ./state { State }
 
-pub data Batch { orders: List<Order>, too_large: List<Job>, fresh_starts: List<Job> }
+pub data Batch { orders: List<Order>, too_large: List<Job>, tried_by_all: List<Job> }
 
 // The item is a line of a settled conversation, and that line needs an order.
 spec fn is_due(saved: State, item: Item, language: Str, quiet_since: Moment) -> Bool {
@@ -146,5 +146,5 @@ pub fn draft_batch(saved: State, team: Roster, quiet_since: Moment, turnaround: 
   }
 
   proof items_are_due(saved, jobs, desks, plan.assignments, drafted, quiet_since)
-  Batch { orders: drafted, too_large: plan.too_large, fresh_starts: plan.fresh_starts }
+  Batch { orders: drafted, too_large: plan.too_large, tried_by_all: plan.tried_by_all }
 }

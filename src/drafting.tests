@@ -265,7 +265,7 @@ test "through any history, a conversation goes to the right translator, alone or
     var rooms = Map.of(agency_of_three.translators, it => ("{it.name}", Int(it.capacity)))
     for order in open { rooms[order.translator] -= order.open_items.size }
     batch = draft_batch(saved, agency_of_three, at_minute(0), 48h)
-    saved.start_afresh(batch.fresh_starts)
+    saved.give_another_chance(batch.tried_by_all)
     for edit work in model {
       expect work.hand_out(saved, edit rooms) == work.holders(batch.orders)
     }
@@ -299,7 +299,7 @@ fn State.suffer_refusal(edit self, name: Str, line: Line) {
   @record_edit(name, [line], at_minute(0))
   expect @place("refused", drafts(self)[0], at_minute(0))
   @release_refused(("anna", "refused"))
-  @start_afresh(draft_batch(self, team, at_minute(0), 48h).fresh_starts)
+  @give_another_chance(draft_batch(self, team, at_minute(0), 48h).tried_by_all)
 }
 
 test "the conversations on each side of one that's ordered alone still share an order" {

@@ -63,11 +63,10 @@ pub type State {
   // with it. They're filed by that source and the conversation's name.
   lost_lines: store.Table<(memory.Key, Text), Limits> = store.Table(),
 
-  // The translators who have had lines released, by the conversation's name and the language.
-  pub readonly passed_over: store.Table<(Text, Text), List<Text>> = store.Table(),
-
-  // The conversations that are to be ordered alone since a refusal, with the same keys.
-  ordered_alone: store.Table<(Text, Text), ()> = store.Table(),
+  // The two setbacks of state/setbacks.stet: the translators who have had a conversation's lines
+  // released, and the conversations that are to be ordered alone since a refusal.
+  pub readonly passed_over: store.Table<SetbackKey, List<Text>> = store.Table(),
+  ordered_alone: store.Table<SetbackKey, ()> = store.Table(),
 
   // A language stays here when its last translator leaves, so that its files don't go stale.
   pub readonly published_languages: List<Text> = [],

@@ -37,8 +37,7 @@ pub fn State.record_edit(edit self, name: Str, found: List<Line>?, now: Moment) 
     })
   }
 
-  set_back = @passed_over.all().under(name).keys() + @ordered_alone.all().under(name).keys()
-  for (_, language) in set_back { @start_afresh_if_done(name, language) }
+  for (_, language) in @setbacks(:under(name)) { @start_afresh_if_done(name, language) }
 }
 
 fn State.last_read_lines(self, name: Str) -> List<Line> {

@@ -39,7 +39,7 @@ pub fn State.record_reviews(edit self, findings: Findings) -> List<Text> {
     @edit_entry(source, entry => entry.record_reviews(language, Set.of(files), said))
   }
 
-  for (name, set_back_in) in @passed_over.all().keys() + @ordered_alone.all().keys() {
+  for (name, set_back_in) in @setbacks(:all) {
     if set_back_in == language { @start_afresh_if_done(name, language) }
   }
 

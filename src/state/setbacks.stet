@@ -1,5 +1,14 @@
-// What follows when an order is refused or canceled.
+// What follows when an order is refused or canceled. Each of its conversations can then have two
+// setbacks in that language:
+// - Its translator is passed over for it, until a batch gives everyone another chance.
+// - After a refusal, it's ordered alone, until the portal takes an order for it.
+//
+// A conversation starts afresh, with neither setback, once it has nothing on order or left to
+// order.
 part of state
+
+// A conversation's name, and a language.
+type SetbackKey = (Text, Text)
 
 // Gives up on an order's open items, other than `kept`, so that the next batch can order them.
 pub fn State.release(edit self, key: OrderKey, kept: Set<Int>) {
@@ -49,7 +58,7 @@ fn State.may_have(self, translator: Str, name: Str, language: Str) -> Bool {
 }
 
 // Someone may have been passed over since the jobs were drafted, and then the next batch decides.
-pub fn State.start_afresh(edit self, jobs: [Job]) {
+pub fn State.give_another_chance(edit self, jobs: [Job]) {
   for Job { conversation, language, passed_over, .. } in jobs {
     if @passed_over_for(conversation, language) == passed_over {
       @passed_over.remove((conversation, language))
@@ -70,6 +79,11 @@ pub spec fn State.is_kept_apart(self, order: Order) -> Bool {
   }
 }
 
+// Returns the keys in that range that have either setback.
+fn State.setbacks(self, range: store.Range<SetbackKey>) -> Set<SetbackKey> {
+  Set.of(@passed_over.keys_in(range) + @ordered_alone.keys_in(range))
+}
+
 // A line that has no translation is on order or left to order, even while its file can't be read.
 fn State.start_afresh_if_done(edit self, name: Str, language: Str) {
   is_done = (@passed_over.has((name, language)) or @is_ordered_alone(name, language))
@@ -83,7 +97,5 @@ fn State.start_afresh_if_done(edit self, name: Str, language: Str) {
 
 // An earlier build may have had lines left to order that this one publishes as they are.
 pub fn State.start_afresh_where_done(edit self) {
-  for (name, language) in @passed_over.all().keys() + @ordered_alone.all().keys() {
-    @start_afresh_if_done(name, language)
-  }
+  for (name, language) in @setbacks(:all) { @start_afresh_if_done(name, language) }
 }
