@@ -13,7 +13,7 @@ pub data Item {
   line: Line,  // This has the limit that the translator was given.
   last_sent_back: Attempt? = none,
 
-  // The lines that had its source when it was ordered. The state's `lost_lines` has later limits.
+  // The lines that had its source when it was ordered. See state/delivery_limits.stet.
   limits: Limits? = none,
 }
 

@@ -224,7 +224,8 @@ fn draft_items(saved: State, assignments: [Assignment]) -> List<Item> {
   // A delivery names only its item's number, so no two may have the same one.
   claim every at, item in result { item.number == at + 1 }
 
-  sharing = saved.limits_of(assignments.flat_map(it => it.job.lines.map(line => copy line.source)))
+  sharing =
+    saved.current_limits_of(assignments.flat_map(it => it.job.lines.map(line => copy line.source)))
   var items = List<Item>()
   for it in assignments { add_items(it.job, sharing, edit items) }
 

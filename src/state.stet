@@ -60,7 +60,8 @@ pub type State {
   pub readonly orders: store.Table<OrderKey, Order, store.InMemory, OrderIndexes> = store.Table(),
 
   // The lines that have lost a source while it's on order, each with the last limit that it had
-  // with it. They're filed by that source and the conversation's name.
+  // with it. They're filed by that source and the conversation's name, and
+  // state/delivery_limits.stet says how they count.
   lost_lines: store.Table<(memory.Key, Text), Limits> = store.Table(),
 
   // The two setbacks of state/setbacks.stet: the translators who have had a conversation's lines

@@ -42,7 +42,7 @@ pub fn State.receive(edit self, key: OrderKey, deliveries: [Delivery]) -> Receip
   order = @open_order(key)
   arrivals = order.new_deliveries(deliveries)
   sources = arrivals.map(((item, _)) => copy item.line.source)
-  (current, hidden) = (@limits_of(sources), @hidden_limits_of(sources))
+  (current, hidden) = (@current_limits_of(sources), @hidden_limits_of(sources))
   var receipt = Receipt {}, finished = Set<Int>()
   for (item, delivery) in arrivals {
     invariant keeps_work(old self, self)

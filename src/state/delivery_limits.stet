@@ -1,4 +1,13 @@
-// Finding the length limits that a delivery has to fit.
+// Finding the length limits that a delivery has to fit. One translation serves every line with its
+// source, and those lines can be edited while it's on order. So the limits come from four places:
+// - `Conversation.lines` has the lines that have the source now. Their *current* limits all count.
+// - `Item.limits` has the lines that had it when it was ordered. One that has lost it since still
+//   counts, as it may be edited back.
+// - `State.lost_lines` has the *last* limit that such a line had with the source, which takes the
+//   place of the ordered one. It's kept apart from the item so that an edit rewrites no order.
+// - `Conversation.hidden_lines` has what an unreadable file last had. Such a file has no lines, so
+//   they count as lost. Their *hidden* limits decide no verdict, but can put one off until the file
+//   is mended.
 part of state
 
 // `found` has just the lines that have this source, each with its limit.
@@ -14,7 +23,7 @@ spec fn State.are_limits_of(self, source: Source, found: Limits) -> Bool {
 }
 
 // This takes all of an order's sources at once, so that it reads each conversation only once.
-pub fn State.limits_of(self, sources: [Source]) -> Map<Source, Limits> {
+pub fn State.current_limits_of(self, sources: [Source]) -> Map<Source, Limits> {
   claim every source in sources {
     result.get(source) is some(found) and @are_limits_of(source, found)
   }
@@ -73,7 +82,7 @@ fn State.last_limits(self, item: Item) -> Limits {
   found
 }
 
-// The same, for the lines that unreadable files had when they were last read.
+// Returns the limits of the lines that unreadable files had when they were last read.
 fn State.hidden_limits_of(self, sources: [Source]) -> Map<Source, Limits> {
   var names = Set<Text>()
   for source in sources {
