@@ -30,10 +30,9 @@ pub shared type FakePortal {
   pub reminders: List<Text> = [],
   pub takes_rejections: Bool = true,
   pub capacities: Map<Text, Int> = Map(),
-  pub barred: Set<Text> = Set(),
-  pub refusals: Int = 0,
-  pub refused_text: Text? = none,
-  pub refused: List<OrderDocument> = [],  // The orders that had that text.
+  pub barred_translators: Set<Text> = Set(),
+  pub barred_texts: Set<Text> = Set(),
+  pub refused: List<OrderDocument> = [],  // This has each refusal, whatever its cause.
 }
 
 pub FakePortal is Peers {
@@ -41,15 +40,8 @@ pub FakePortal is Peers {
     expect request.header("authorization") == "Bearer sesame"
     match request.route {
       ["PUT", "translators", translator, "orders", id] => {
-        if @barred.has(translator) {
-          @refusals += 1
-          return FakeResponse { status: 422 }
-        }
-
         document = json.try_decode<OrderDocument>(request.body) else panic("that isn't an order")
-        if document.conversations.any(
-          it => it.lines.any(line => @refused_text == line.source.text)
-        ) {
+        if @refuses(translator, document) {
           @refused.push(document)
           return FakeResponse { status: 422 }
         }
@@ -127,6 +119,11 @@ pub fn is_sound(translation: Str, source: Source) -> Bool {
   not translation.is_blank() and slots(translation) == slots(source.text)
 }
 
+fn FakePortal.refuses(self, translator: Str, document: OrderDocument) -> Bool {
+  @barred_translators.has(translator)
+    or document.conversations.any(it => it.lines.any(line => @barred_texts.has(line.source.text)))
+}
+
 fn FakePortal.take_order(edit self, id: Str, order: TakenOrder) {
   if @orders.get(id) is some(earlier) {
     expect earlier.translator == order.translator and earlier.document == order.document
@@ -176,9 +173,11 @@ pub fn FakePortal.set_capacity(edit self, translator: Str, words: Int) {
   @capacities[translator] = words
 }
 
-pub fn FakePortal.refuse_orders_for(edit self, translator: Str) { @barred.add(translator) }
+pub fn FakePortal.refuse_orders_for(edit self, translator: Str) {
+  @barred_translators.add(translator)
+}
 
-pub fn FakePortal.refuse_orders_with(edit self, text: Str) { @refused_text = text }
+pub fn FakePortal.refuse_orders_with(edit self, text: Str) { @barred_texts.add(text) }
 
 pub fn FakePortal.refuse_rejections(edit self) { @takes_rejections = false }
 

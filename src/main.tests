@@ -1275,7 +1275,7 @@ test "a refused order goes to someone else" with scenarios {
     Peers.refuse_orders_for("anna")
     _ = start_with_order(["Hej"])
     wait(a_while)
-    expect Peers.refusals == 1 and ordered_from() == "bo"
+    expect Peers.refused.size == 1 and ordered_from() == "bo"
   })
 }
 
