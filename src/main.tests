@@ -13,8 +13,8 @@ import ./portal { OrderDocument }
 import ./publication { Publication }
 import ./review_model
 import ./reviews { Review }
-import ./samples { correction, mark, review_file, said }
-import ./studio { Edit, Limit, Quality, Studio }
+import ./samples { conversation_file, correction, mark, review_file, said }
+import ./studio { Edit, Limit, Phrase, Place, Quality, Studio }
 
 with Peers = FakePortal {}
 
@@ -45,12 +45,8 @@ fn start_worker() -> HostProcess { start_command(arguments) }
 
 // Saves a conversation in which Liv says each of these.
 fn write_lines(name: Str, texts: [Str]) {
-  var lines = List<Text>()
-  for index, text in texts {
-    lines.push(json.object().put("id", "{index}").put("speaker", "Liv").put("text", text).finish())
-  }
-
-  write_file("dialogue/{name}.json", "\{\"lines\": [{lines.join(",")}]}")
+  lines = List.filled_by(texts.size, at => Line { ..said(texts[at]), id: "{at}" })
+  write_file("dialogue/{name}.json", conversation_file(lines))
 }
 
 // Starts the worker, and lets it order a conversation called gate.
@@ -476,16 +472,6 @@ test "whatever fails, a faulty line is sent back, and a canceled one is ordered 
   })
 }
 
-type Place = gate | inn
-
-// Any two fit a translator's capacity, but not all of them.
-table Phrase | text: Str {
-  greeting   | "Hej"
-  question   | `Vad vill du, {name}?`
-  threat     | "Ett steg till, och dö"
-  offer      | `Ta {count} mynt`
-}
-
 type Step = write(Place, Phrase, Phrase) | pause | deliver | power_cut
 
 test "no history of edits publishes an outdated line, or pays twice" (steps: [Step; 10])
@@ -539,7 +525,7 @@ fn hand_in_all(writers: Studio, quality: Quality) {
 
 // The writers make an edit, perhaps let it settle, and then hear from the translators.
 data Round {
-  place: studio.Place,
+  place: Place,
   change: Edit,
   has_power_cut: Bool,
   settles: Bool,
@@ -785,9 +771,7 @@ test "however a save fails, just the edited conversations are withdrawn" with sc
 
 // Saves a conversation of one line, and gives a running worker time to see it.
 fn write_limited(name: Str, max_length: MaxLength?, text: Str = "Köp", id: Str = "0") {
-  var line = json.object().put("id", id).put("speaker", "Liv").put("text", text)
-  if max_length is some(limit) { line = line.put("max_length", limit) }
-  write_file("dialogue/{name}.json", "\{\"lines\": [{line.finish()}]}")
+  write_file("dialogue/{name}.json", conversation_file([Line { ..said(text, max_length), id }]))
   wait(3s)
 }
 
@@ -2118,13 +2102,8 @@ fn Fate.shown(self) -> Str? {
 }
 
 fn Fate.befall(self, path: Str) {
-  lines = if @shown() is some(text) {
-    "\{\"id\": \"0\", \"speaker\": \"Liv\", \"text\": \"{text}\"}"
-  } else {
-    ""
-  }
-
-  write_file(path, if self is :broken { `{` } else { "\{\"lines\": [{lines}]}" })
+  lines: List<Line> = if @shown() is some(text) { [Line { ..said(text), id: "0" }] } else { [] }
+  write_file(path, if self is :broken { `{` } else { conversation_file(lines) })
   if self is :removed { remove_file(path) }
 }
 

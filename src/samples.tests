@@ -25,6 +25,19 @@ pub fn reviewed(text: Str, entries: [Review]) -> Findings {
   Findings { language: "de", changed_files: Map.of_pairs([("1.json", found)]) }
 }
 
+// Returns the JSON that a writer would save.
+pub fn conversation_file(lines: [Line]) -> Text {
+  written = lines.map(line => {
+    Source { speaker, text, context } = line.source
+    var object = json.object().put("id", line.id).put("speaker", speaker).put("text", text)
+    if not context.is_empty() { object = object.put("context", context) }
+    if line.max_length is some(limit) { object = object.put("max_length", limit) }
+    object.finish()
+  })
+
+  "\{\"lines\": [{written.join(",")}]}"
+}
+
 // Returns the JSON that a reviewer would save.
 pub fn review_file(entries: [(Source, Review)]) -> Text {
   written = entries.map(((source, review)) => {

@@ -5,6 +5,7 @@ import server/scenarios { Peers, read_file, remove_file, wait, write_file }
 import ./dialogue { Line, MaxLength, Source }
 import ./fake_portal { TakenOrder, fits, is_sound }
 import ./publication { Publication }
+import ./samples { conversation_file }
 
 // Two translators share a language, and one of them shares her room between two.
 pub const team_file = `{"translators": [`
@@ -16,9 +17,11 @@ const languages: List<Text> = ["de", "fr"]
 pub type Place = gate | inn
 pub type Slot = top | bottom
 
+// Any two fit a translator's capacity, but not all of them.
 pub table Phrase | text: Str {
   greeting       | "Hej"
   question       | `Vad vill du, {name}?`
+  threat         | "Ett steg till, och dö"
   offer          | `{count} mynt, {name}`
 }
 
@@ -125,15 +128,7 @@ fn switch(edit text: Text, one: Str, other: Str) {
 
 fn Studio.save(edit self, place: Place) {
   lines = @draft(place)
-  written = lines.map(line => {
-    Source { speaker, text, context } = line.source
-    var object = json.object().put("id", line.id).put("speaker", speaker).put("text", text)
-    if not context.is_empty() { object = object.put("context", context) }
-    if line.max_length is some(limit) { object = object.put("max_length", limit) }
-    object.finish()
-  })
-
-  write_file("dialogue/{place.name}.json", "\{\"lines\": [{written.join(",")}]}")
+  write_file("dialogue/{place.name}.json", conversation_file(lines))
   @note_version(place.name, lines)
 }
 
