@@ -584,7 +584,8 @@ test "nothing is ordered or withdrawn while the writers' folder is out of reach"
     wait(a_moment)
     first.signal(:kill)
 
-    second = start_command(arguments.replace(" dialogue", " unmounted"))
+    FolderLoss.renamed.begin()
+    second = start_worker()
     wait(a_while)
     expect second.stderr().count("listing the dialogue: ") == 1
     expect Peers.orders.is_empty() and published("de", "gate") == "-"
@@ -617,10 +618,10 @@ test "a delivery waits if the writers' folder goes out of reach while the worker
     with scenarios {
   in_studio(() => {
     _ = start_with_limit(4)
-    deny(["dialogue"])
+    FolderLoss.denied.begin()
     wait(3s)
     hand_in("Kaufen")
-    deny([])
+    FolderLoss.denied.end()
     write_limited("shop", 10)
     wait(a_moment)
     expect Peers.sent_back.is_empty() and published("de", "shop") == "Kaufen"
@@ -934,13 +935,14 @@ test "whatever hides an edit for a while, a delivery is held to the edited limit
     }
 
     if outage is not :broken_file { worker.signal(:kill) }
+    if outage is :folder_out_of_reach { FolderLoss.renamed.begin() }
+    if outage is :folder_out_of_reach | :broken_file_and_restart { worker = start_worker() }
+    hand_in("Kaufen")
     if outage is :folder_out_of_reach {
-      worker = start_command(arguments.replace(" dialogue", " unmounted"))
+      worker.signal(:kill)
+      FolderLoss.renamed.end()
     }
 
-    if outage is :broken_file_and_restart { worker = start_worker() }
-    hand_in("Kaufen")
-    if outage is :folder_out_of_reach { worker.signal(:kill) }
     write_limited("shop", current)
     if outage is :stopped | :folder_out_of_reach {
       for number in 0..100 { write_lines("{number}", ["Hej"]) }  // The first scan takes a while.
@@ -1050,7 +1052,7 @@ test "whatever holds up a delivery, a translator is chased for just what they ow
     _ = start_with_limit(4)
     match holdup {
       some(:broken_file) => write_file("dialogue/shop.json", "")
-      some(:folder_out_of_reach) => deny(["dialogue"])
+      some(:folder_out_of_reach) => FolderLoss.denied.begin()
       some(:rejections_refused) => Peers.refuse_rejections()
       none => {}
     }
@@ -1607,10 +1609,10 @@ test "a mark counts while the writers' folder is out of reach, even after a setb
   in_studio(() => {
     setback = each("none", "failed write", "failed write and restart")
     worker = start_with_typo()
-    if setback == "none" { rename("dialogue", "unmounted") } else { deny(["out/de/gate.json"]) }
+    if setback == "none" { FolderLoss.renamed.begin() } else { deny(["out/de/gate.json"]) }
     write_review("1", [mark("Halo")])
     if setback == "failed write and restart" { worker.signal(:kill) }
-    if setback != "none" { rename("dialogue", "unmounted") }
+    if setback != "none" { FolderLoss.renamed.begin() }
     deny([])
     if setback == "failed write and restart" { _ = start_worker() }
     wait(3s)
@@ -1627,7 +1629,7 @@ test "a review doesn't bring back what was withdrawn for an edit that couldn't b
     wait(a_moment)
     set_disk_fault(:ok)
 
-    rename("dialogue", "unmounted")
+    FolderLoss.renamed.begin()
     write_review("1", [correction("Hallo")])
     expect start_with_reviews().exit_code() is none and published("de", "gate") is none
   })
@@ -1904,14 +1906,14 @@ test "the writers' folder going out of reach in the middle of a scan removes not
     set_disk_fault(:stalled("dialogue/2.json"))
     worker = start_command(arguments.replace("--settle 20s", "--settle 1h"))
     wait(3s)
-    rename("dialogue", "unmounted")
+    FolderLoss.renamed.begin()
     set_disk_fault(:ok)
 
     wait(15s)
     expect published("de", "0") == "-"
     for name in many_names()[1..] { expect published("de", name) == "de:Hej" }
 
-    rename("unmounted", "dialogue")
+    FolderLoss.renamed.end()
     wait(a_moment)
     expect worker.stderr().count("has changed") == 1
   })
@@ -1922,12 +1924,12 @@ test "a file that's removed while its folder is away is withdrawn once that's ba
     write_lines("b", ["Nej"])
     remove_file("dialogue/notes.txt")
     _ = start_with_translations(["a"])
-    rename("dialogue", "unmounted")
+    FolderLoss.renamed.begin()
     remove_file("unmounted/a.json")
     wait(1m)
     expect published("de", "a") == "de:Hej" and published("de", "b") == "de:Nej"
 
-    rename("unmounted", "dialogue")
+    FolderLoss.renamed.end()
     wait(5s)
     expect published("de", "a") is none and published("de", "b") == "de:Nej"
 
@@ -1938,7 +1940,8 @@ test "a file that's removed while its folder is away is withdrawn once that's ba
   })
 }
 
-type Loss = renamed | replaced_by_a_file | denied | locked
+// The ways that the dialogue folder can go out of reach. Renaming it moves it to unmounted/.
+type FolderLoss = renamed | replaced_by_a_file | denied | locked
 
 fn set_mode(path: Path, mode: u8) {
   main_host().run_function(() => {
@@ -1946,14 +1949,14 @@ fn set_mode(path: Path, mode: u8) {
   })
 }
 
-fn Loss.begin(self) {
+fn FolderLoss.begin(self) {
   if self is :renamed | :replaced_by_a_file { rename("dialogue", "unmounted") }
   if self is :replaced_by_a_file { write_file("dialogue", "") }
   if self is :denied { deny(["dialogue"]) }
   if self is :locked { set_mode("dialogue", 0) }
 }
 
-fn Loss.end(self) {
+fn FolderLoss.end(self) {
   if self is :replaced_by_a_file { remove_file("dialogue") }
   if self is :renamed | :replaced_by_a_file { rename("unmounted", "dialogue") }
   if self is :denied { deny([]) }
@@ -1964,7 +1967,7 @@ test "however and whenever the writers' folder goes, no conversation is the wors
     with scenarios {
   set_time_limit(120s)
   in_studio(() => {
-    loss = each(Loss.all)
+    loss = each(FolderLoss.all)
     names: List<Text> = ["a", "b", "c", "d"]
     write_lines(".draft", ["Hej"])
     main_host().run_function(() => {
@@ -1995,7 +1998,7 @@ test "however and whenever the writers' folder goes, no conversation is the wors
 test "the last look of a worker that can't save a review removes nothing if the folder goes"
     with scenarios {
   in_studio(() => {
-    loss = each(Loss.all)
+    loss = each(FolderLoss.all)
     write_lines("inn", ["Öl"])
     worker = start_with_typo()
     write_file("reviews/de/1.json", review_file([(said("Mjöd").source, mark("Met"))]))
@@ -2073,11 +2076,11 @@ test "a removed conversation's file goes again if it's copied back, and no other
 
     worker.signal(:term)
     write_file("out/de/a.json", old_file)
-    rename("dialogue", "unmounted")
+    FolderLoss.renamed.begin()
     wait(1s)
     _ = start_worker()
     expect consistently(70s, () => published("de", "a") == "de:Hej")
-    rename("unmounted", "dialogue")
+    FolderLoss.renamed.end()
     wait(5s)
     expect published("de", "a") is none
   })
@@ -2116,7 +2119,7 @@ test "whatever the saved data knows, just the readable conversations are publish
 ) with scenarios {
   set_time_limit(120s)
   in_studio(() => {
-    var backup = back_up_data(), folder = "dialogue", elsewhere = "unmounted"
+    var backup = back_up_data(), is_in_reach = true
     var fates = Map.of(Place.all, place => (place, Fate.written(false)))
     for place, fate in fates { fate.befall("dialogue/{place.name}.json") }
     var worker = start_worker()
@@ -2132,12 +2135,13 @@ test "whatever the saved data knows, just the readable conversations are publish
         :lose_data => restore_data([])
         :edit_unseen(place, fate) | :edit_file(place, fate) => {
           fates[place] = fate
+          folder = if is_in_reach { "dialogue" } else { "unmounted" }
           fate.befall("{folder}/{place.name}.json")
         }
         :copy_back(place) => write_file("out/fr/{place.name}.json", old_file)
         :move_folder => {
-          rename("./{folder}", "./{elsewhere}")
-          swap(edit folder, edit elsewhere)
+          if is_in_reach { FolderLoss.renamed.begin() } else { FolderLoss.renamed.end() }
+          is_in_reach = not is_in_reach
         }
       }
 
@@ -2145,7 +2149,7 @@ test "whatever the saved data knows, just the readable conversations are publish
       if is_stopped { worker = start_worker() }
       wait(if upset is :copy_back(_) { 1m } else { 5s })
       current = Place.all.flat_map(place => List.filled(2, fates[place].shown().map(it => "{it}")))
-      expect shown_everywhere() == if folder == "dialogue" { current } else { before }
+      expect shown_everywhere() == if is_in_reach { current } else { before }
     }
   })
 }
