@@ -18,8 +18,23 @@ import ./studio { Edit, Limit, Phrase, Place, Quality, Studio }
 
 with Peers = FakePortal {}
 
-const arguments = "--dialogue dialogue --translators team.json --published out --data data"
-  + " --settle 20s --batch-every 4s --poll-every 4s --turnaround 2m --remind-every 1m"
+// The options that tests vary.
+data Setup {
+  dialogue: Text = "dialogue",
+  published: Text = "out",
+  reviews: Text? = none,
+  settle: Duration = 20s,
+  batch_every: Duration = 4s,
+}
+
+const with_reviews = Setup { reviews: "reviews" }
+
+fn Setup.arguments(self) -> Text {
+  "--dialogue {@dialogue} --translators team.json --published {@published} --data data"
+    + " --settle {@settle} --batch-every {@batch_every}"
+    + " --poll-every 4s --turnaround 2m --remind-every 1m"
+    + if @reviews is some(folder) { " --reviews {folder}" } else { "" }
+}
 
 // Long enough for an edit to settle, and for its order to be sent.
 const a_while = 35s
@@ -36,25 +51,44 @@ fn in_studio(story: fn()) {
     main,
     autostart: false,
     settings: ["PORTAL_URL={peer_address("portal")}", "PORTAL_TOKEN=sesame"],
-    files: [("dialogue/notes.txt", "not dialogue"), ("team.json", team_file)],
+    files: [
+      ("dialogue/notes.txt", "not dialogue"),
+      ("reviews/notes.txt", "not a language"),
+      ("team.json", team_file),
+    ],
     story,
   )
 }
 
-fn start_worker() -> HostProcess { start_command(arguments) }
+fn start_worker(setup: Setup = Setup {}) -> HostProcess { start_command(setup.arguments()) }
+
+// Starts the worker, and lets it order what has been written.
+fn start_and_order(setup: Setup = Setup {}) -> HostProcess {
+  worker = start_worker(setup)
+  wait(a_while)
+  worker
+}
+
+// Adds these conversations, which each say "Hej", and has all that has been written ordered and
+// published. The translations are those of `hand_in_owed(german)`, or else like "de:Hej".
+fn start_and_publish(names: [Text], setup: Setup = Setup {}, german: Str? = none) -> HostProcess {
+  for name in names { write_lines(name, ["Hej"]) }
+  worker = start_and_order(setup)
+  if german is some(text) {
+    hand_in_owed(text)
+  } else {
+    Peers.deliver_all()
+    wait(a_moment)
+  }
+
+  for name in names { expect published("de", name) == (german else "de:Hej") }
+  worker
+}
 
 // Saves a conversation in which Liv says each of these.
 fn write_lines(name: Str, texts: [Str]) {
   lines = List.filled_by(texts.size, at => Line { ..said(texts[at]), id: "{at}" })
   write_file("dialogue/{name}.json", conversation_file(lines))
-}
-
-// Starts the worker, and lets it order a conversation called gate.
-fn start_with_order(texts: [Str]) -> HostProcess {
-  write_lines("gate", texts)
-  worker = start_worker()
-  wait(a_while)
-  worker
 }
 
 // Returns a conversation's published translations, with "-" for a line that has none.
@@ -100,7 +134,7 @@ test "a second worker can't use the same data" with scenarios {
   in_studio(() => {
     first = start_worker()
     wait(1s)
-    expect run_command(arguments).exit_code == 3
+    expect run_command(Setup {}.arguments()).exit_code == 3
     expect first.exit_code() is none
   })
 }
@@ -143,14 +177,14 @@ test "a mistake in the translators' file stops the start" with scenarios {
   in_studio(() => {
     (right, wrong) = each(("luc", "anna"), ("fr", "../fr"), ("10", "-1"), ("capacity", "words"))
     write_file("team.json", team_file.replace(right, wrong))
-    expect run_command(arguments).exit_code == 2
+    expect run_command(Setup {}.arguments()).exit_code == 2
   })
 }
 
 test "translations can't be published over the writers' files" with scenarios {
   in_studio(() => {
-    (apart, overlapping) = each((" out", " dialogue/out"), (" dialogue", " out/de"))
-    ended = run_command(arguments.replace(apart, overlapping))
+    setup = each(Setup { published: "dialogue/out" }, Setup { dialogue: "out/de" })
+    ended = run_command(setup.arguments())
     expect ended.exit_code == 2 and ended.stderr.contains("overlap")
   })
 }
@@ -202,7 +236,8 @@ test "an order outlasts the portal's troubles, and is billed once" with scenario
 
 test "an order that the portal can't show holds up no other, and isn't made again" with scenarios {
   in_studio(() => {
-    _ = start_with_order(["Hej"])
+    write_lines("gate", ["Hej"])
+    _ = start_and_order()
     Peers.mislay_orders()
     write_lines("inn", ["Öl"])
     wait(a_while)
@@ -214,7 +249,8 @@ test "an order that the portal can't show holds up no other, and isn't made agai
 
 test "a good line is published, and a faulty one is sent back until it's mended" with scenarios {
   in_studio(() => {
-    _ = start_with_order(["Halt", `Hej {name}`])
+    write_lines("gate", ["Halt", `Hej {name}`])
+    _ = start_and_order()
     Peers.deliver("de", "Halt", "Stopp")
     Peers.deliver("de", `Hej {name}`, "Hallo")
     wait(a_while)
@@ -232,7 +268,8 @@ test "a good line is published, and a faulty one is sent back until it's mended"
 
 test "a delivery with no text holds up neither its own line nor another" with scenarios {
   in_studio(() => {
-    _ = start_with_order(["Hej", "Halt"])
+    write_lines("gate", ["Hej", "Halt"])
+    _ = start_and_order()
     Peers.list_garbled(`{"item": 1, "attempt": 1, "text": null}`)
     Peers.deliver_all()
     wait(a_moment)
@@ -251,7 +288,8 @@ test "whatever else is listed, an order is still collected, chased and canceled"
       (`{"item": 1, "attempt": 9, "text": "Hallo"}`, "null"),
     )
 
-    worker = start_with_order(["Hej", "Halt"])
+    write_lines("gate", ["Hej", "Halt"])
+    worker = start_and_order()
     Peers.list_garbled(`{"item": 1, "attempt": 9, "text": "Hallo"}`.replace(right, wrong))
     Peers.deliver("de", "Halt", "Stopp")
     wait(2m)
@@ -267,7 +305,8 @@ test "whatever else is listed, an order is still collected, chased and canceled"
 test "an edit withdraws a translation, and editing back restores it for free" with scenarios {
   in_studio(() => {
     delivered = each("before the edit", "after the edit", "after the edit back")
-    _ = start_with_order(["Hej"])
+    write_lines("gate", ["Hej"])
+    _ = start_and_order()
     if delivered == "before the edit" { Peers.deliver("de", "Hej", "Hallo") }
     wait(a_moment)
 
@@ -286,7 +325,8 @@ test "an edit withdraws a translation, and editing back restores it for free" wi
 
 test "an edit is seen even if it keeps the file's size and modified time" with scenarios {
   in_studio(() => {
-    _ = start_with_order(["Hej"])
+    write_lines("gate", ["Hej"])
+    _ = start_and_order()
     Peers.deliver("de", "Hej", "Hallo")
     wait(a_while)
     expect published("de", "gate") == "Hallo"
@@ -312,7 +352,8 @@ fn replace_in_place(path: Path, text: Str, replacement: Str) {
 test "one translation serves every conversation that has the line" with scenarios {
   in_studio(() => {
     write_lines("inn", ["Hej"])
-    _ = start_with_order(["Hej"])
+    write_lines("gate", ["Hej"])
+    _ = start_and_order()
     Peers.deliver("de", "Hej", "Hallo")
     wait(a_moment)
     write_lines("mill", ["Hej", "Hej"])
@@ -325,7 +366,8 @@ test "one translation serves every conversation that has the line" with scenario
 test "a conversation waits for room, which a delivery makes" with scenarios {
   in_studio(() => {
     long = "1 2 3 4 5 6 7 8 9"
-    _ = start_with_order([long])
+    write_lines("gate", [long])
+    _ = start_and_order()
     write_lines("inn", ["Öl", "Mjöd"])
     wait(a_while)
     Peers.deliver("de", long, "Neun")
@@ -336,7 +378,8 @@ test "a conversation waits for room, which a delivery makes" with scenarios {
 
 test "someone who has left the team can still finish an order" with scenarios {
   in_studio(() => {
-    start_with_order(["Hej"]).signal(:kill)
+    write_lines("gate", ["Hej"])
+    start_and_order().signal(:kill)
     write_file("team.json", team_file.replace("anna", "bert"))
     _ = start_worker()
     wait(a_while)
@@ -348,7 +391,8 @@ test "someone who has left the team can still finish an order" with scenarios {
 
 test "an overdue order is chased at intervals, across a restart, until it's done" with scenarios {
   in_studio(() => {
-    first = start_with_order(["Hej", "Halt"])
+    write_lines("gate", ["Hej", "Halt"])
+    first = start_and_order()
     for text in ["Hej", "Halt"] { Peers.deliver("fr", text, "Oui") }
     Peers.deliver("de", "Hej", "Hallo")
     wait(100s)
@@ -367,7 +411,8 @@ test "an overdue order is chased at intervals, across a restart, until it's done
 
 test "a canceled order's finished lines are kept, and the rest are ordered again" with scenarios {
   in_studio(() => {
-    _ = start_with_order(["Hej", "Halt"])
+    write_lines("gate", ["Hej", "Halt"])
+    _ = start_and_order()
     Peers.deliver("de", "Hej", "Hallo")
     Peers.cancel_all()
     expect Peers.billed_in("de") == ["Hej"]
@@ -378,7 +423,8 @@ test "a canceled order's finished lines are kept, and the rest are ordered again
 
 test "an order that's canceled after its last delivery is simply finished" with scenarios {
   in_studio(() => {
-    worker = start_with_order(["Hej"])
+    write_lines("gate", ["Hej"])
+    worker = start_and_order()
     Peers.deliver_all()
     Peers.cancel_all()
     wait(a_while)
@@ -390,7 +436,8 @@ test "an order moves to another translator only if the portal has refused it" wi
   in_studio(() => {
     (status, translator) = each((422, "bert"), (404, "anna"), (401, "anna"))
     set_peer("portal", :status(status))
-    start_with_order(["Hej"]).signal(:kill)
+    write_lines("gate", ["Hej"])
+    start_and_order().signal(:kill)
     write_file("team.json", team_file.replace("anna", "bert"))
     _ = start_worker()
     wait(a_moment)
@@ -403,7 +450,8 @@ test "an order moves to another translator only if the portal has refused it" wi
 
 test "a conversation that's too large for everyone is held, and the log says so" with scenarios {
   in_studio(() => {
-    worker = start_with_order(["1 2 3 4 5 6 7 8 9 10", "11"])
+    write_lines("gate", ["1 2 3 4 5 6 7 8 9 10", "11"])
+    worker = start_and_order()
     expect worker.stderr().contains("gate is held: no translator of de can take its 11 words")
     expect Peers.orders.is_empty()
   })
@@ -423,7 +471,8 @@ test "a worker that can't save an order stops without sending it" with scenarios
 test "whatever fails, each line is billed once and published" with scenarios {
   set_time_limit(120s)
   in_studio(() => {
-    var worker = start_with_order(["Hej"])
+    write_lines("gate", ["Hej"])
+    var worker = start_and_order()
     write_lines("gate", ["Hej", "Halt"])
     wait(16s)
     Peers.deliver_all()
@@ -448,7 +497,8 @@ test "whatever fails, a faulty line is sent back, and a canceled one is ordered 
   set_time_limit(120s)
   in_studio(() => {
     write_file("team.json", team_file.replace(`"fr"`, ""))
-    worker = start_with_order(["Halt", `Hej {name}`])
+    write_lines("gate", ["Halt", `Hej {name}`])
+    worker = start_and_order()
     Peers.deliver("de", "Halt", "de:Halt")
     Peers.deliver("de", `Hej {name}`, "de:Hej")
     is_canceled = each(false, true)
@@ -595,7 +645,7 @@ test "nothing is ordered or withdrawn while the writers' folder is out of reach"
 test "an edit during a slow scan isn't taken for quiet time" with scenarios {
   in_studio(() => {
     write_lines("gate", ["Hej"])
-    _ = start_command(arguments.replace("--batch-every 4s", "--batch-every 1s"))
+    _ = start_worker(Setup { batch_every: 1s })
     wait(5s)
     write_lines("inn", ["Öl"])
     set_disk_fault(:stalled("dialogue/inn.json"))
@@ -617,7 +667,8 @@ fn deny(paths: [Text]) {
 test "a delivery waits if the writers' folder goes out of reach while the worker runs"
     with scenarios {
   in_studio(() => {
-    _ = start_with_limit(4)
+    write_limited("shop", 4)
+    _ = start_and_order()
     FolderLoss.denied.begin()
     wait(3s)
     hand_in("Kaufen")
@@ -631,7 +682,8 @@ test "a delivery waits if the writers' folder goes out of reach while the worker
 test "a removed conversation is withdrawn as soon as that's possible, even after a restart"
     with scenarios {
   in_studio(() => {
-    first = start_with_order(["Hej"])
+    write_lines("gate", ["Hej"])
+    first = start_and_order()
     deny(["out/de/gate.json"])
     remove_file("dialogue/gate.json")
     wait(a_moment)
@@ -658,7 +710,7 @@ test "a second edit within one tick of the disk's clock is seen" with scenarios 
 
 test "a file that couldn't be read is tried at each scan, though it hasn't changed" with scenarios {
   in_studio(() => {
-    _ = start_with_translations(["gate"])
+    _ = start_and_publish(["gate"])
     main_host().run_function(() => {
       file_details.chmod("dialogue/gate.json", 0) catch e { panic("{e}") }
     })
@@ -689,7 +741,8 @@ test "a linked file's edits are seen, and a hidden file is ignored" with scenari
 
 test "an outdated file is removed if there's no room to replace it" with scenarios {
   in_studio(() => {
-    _ = start_with_order(["Hej"])
+    write_lines("gate", ["Hej"])
+    _ = start_and_order()
     write_file("out/de/gate.json", `{"lines": []}`)
     write_lines("gate", ["Hej", ""])  // This has the file looked at again, with nothing to save.
     set_disk_fault(:full)
@@ -705,7 +758,8 @@ test "an outdated file is removed if there's no room to replace it" with scenari
 test "an edit withdraws a translation even if there's no room to record it" with scenarios {
   in_studio(() => {
     write_lines("inn", ["Hej", "Öl"])
-    worker = start_with_order(["Hej", "Halt"])
+    write_lines("gate", ["Hej", "Halt"])
+    worker = start_and_order()
     Peers.deliver_all()
     wait(a_moment)
     for name in ["gate", "inn"] { write_lines(name, ["Hej", "Nej"]) }
@@ -723,23 +777,12 @@ test "an edit withdraws a translation even if there's no room to record it" with
   })
 }
 
-// Starts the worker, and lets it publish "Hej" in each of these conversations.
-fn start_with_translations(names: [Text]) -> HostProcess {
-  for name in names { write_lines(name, ["Hej"]) }
-  worker = start_worker()
-  wait(a_while)
-  Peers.deliver_all()
-  wait(a_moment)
-  for name in names { expect published("de", name) == "de:Hej" }
-  worker
-}
-
 // More conversations than the watcher refreshes at once.
 fn many_names() -> List<Text> { List.filled_by(40, number => "{number}") }
 
 test "on a full disk, an edit to many conversations withdraws them all" with scenarios {
   in_studio(() => {
-    _ = start_with_translations(many_names())
+    _ = start_and_publish(many_names())
     for name in many_names() { write_lines(name, ["Nej"]) }
     set_disk_fault(:full)
     wait(a_moment)
@@ -751,7 +794,7 @@ test "however a save fails, just the edited conversations are withdrawn" with sc
   set_time_limit(120s)
   in_studio(() => {
     change = each("reworded", "removed", "broken")
-    worker = start_with_translations(many_names() + ["gate"])
+    worker = start_and_publish(many_names() + ["gate"])
     for name in many_names() {
       match change {
         "reworded" => write_lines(name, ["Nej"])
@@ -776,14 +819,6 @@ fn write_limited(name: Str, max_length: MaxLength?, text: Str = "Köp", id: Str 
   wait(3s)
 }
 
-// Starts the worker, and lets it order a conversation called shop.
-fn start_with_limit(max_length: MaxLength?, text: Str = "Köp") -> HostProcess {
-  write_limited("shop", max_length, text)
-  worker = start_worker()
-  wait(a_while)
-  worker
-}
-
 fn hand_in(translation: Str, text: Str = "Köp") {
   Peers.deliver("de", text, translation)
   wait(a_moment)
@@ -796,7 +831,8 @@ fn rejection(attempt: Int, reason: Str) -> Text {
 test "a raised limit lets the next attempt pass, but not the one that was sent back"
     with scenarios {
   in_studio(() => {
-    _ = start_with_limit(4)
+    write_limited("shop", 4)
+    _ = start_and_order()
     hand_in("Kaufen")
     write_limited("shop", 10)
     expect consistently(a_while, () => published("de", "shop") == "-")
@@ -809,7 +845,8 @@ test "a raised limit lets the next attempt pass, but not the one that was sent b
 
 test "a limit that was removed while the worker was stopped no longer counts" with scenarios {
   in_studio(() => {
-    start_with_limit(4).signal(:term)
+    write_limited("shop", 4)
+    start_and_order().signal(:term)
     write_limited("shop", none)
     _ = start_worker()
     wait(a_moment)
@@ -825,7 +862,8 @@ test "a delivery is sent back with the current limit, whether it rose or fell" w
       (10, 4, "Kaufen", "it has 6 characters, but the limit is 4", "Kauf"),
     )
 
-    _ = start_with_limit(ordered)
+    write_limited("shop", ordered)
+    _ = start_and_order()
     write_limited("shop", current)
     hand_in(long)
     hand_in(short)
@@ -836,7 +874,8 @@ test "a delivery is sent back with the current limit, whether it rose or fell" w
 test "a lowered limit has a line ordered again only if its translation no longer fits"
     with scenarios {
   in_studio(() => {
-    _ = start_with_limit(none)
+    write_limited("shop", none)
+    _ = start_and_order()
     hand_in("Kaufen")
     write_limited("shop", 6)
     wait(a_while)
@@ -852,7 +891,8 @@ test "a lowered limit has a line ordered again only if its translation no longer
 test "a limit that no delivery could meet can be mended on the same order" with scenarios {
   in_studio(() => {
     text = `{player_name}!`
-    _ = start_with_limit(10, text)
+    write_limited("shop", 10, text)
+    _ = start_and_order()
     write_limited("shop", 20, text)
     hand_in("Hallo!", text)
     hand_in(text, text)
@@ -864,7 +904,8 @@ test "a limit that no delivery could meet can be mended on the same order" with 
 test "lines that share an item each have to make room" with scenarios {
   in_studio(() => {
     write_limited("inn", 5)
-    _ = start_with_limit(4)
+    write_limited("shop", 4)
+    _ = start_and_order()
     write_limited("shop", 10)
     hand_in("Kaufen")
     write_limited("inn", 10)
@@ -878,7 +919,8 @@ test "a reworded line keeps its limit, across a restart, so that editing it back
     with scenarios {
   in_studio(() => {
     write_limited("inn", 10)
-    worker = start_with_limit(4)
+    write_limited("shop", 4)
+    worker = start_and_order()
     write_limited("shop", 4, "Sälj")
     if each(false, true) {
       worker.signal(:kill)
@@ -898,7 +940,8 @@ test "a reworded line keeps its limit, across a restart, so that editing it back
 test "a delivery that waited for a restart is held to the limit that was saved meanwhile"
     with scenarios {
   in_studio(() => {
-    start_with_limit(4).signal(:term)
+    write_limited("shop", 4)
+    start_and_order().signal(:term)
     write_limited("shop", 10)
     hand_in("Kaufen")
     for number in 0..100 { write_lines("{number}", ["Hej"]) }  // The first scan takes a while.
@@ -910,7 +953,8 @@ test "a delivery that waited for a restart is held to the limit that was saved m
 
 test "a typo in the file doesn't bring back a limit that was raised" with scenarios {
   in_studio(() => {
-    _ = start_with_limit(4)
+    write_limited("shop", 4)
+    _ = start_and_order()
     write_limited("shop", 10)
     write_file("dialogue/shop.json", `{"lines": [`)
     wait(3s)
@@ -928,7 +972,8 @@ test "whatever hides an edit for a while, a delivery is held to the edited limit
   in_studio(() => {
     outage = each(Outage.all)
     current: MaxLength? = each(3, 4, 5, 6, none)
-    var worker = start_with_limit(4)
+    write_limited("shop", 4)
+    var worker = start_and_order()
     if outage is :broken_file | :broken_file_and_restart {
       write_file("dialogue/shop.json", `{"lines": [`)
       wait(3s)
@@ -962,7 +1007,8 @@ test "whatever hides an edit for a while, a delivery is held to the edited limit
 test "a broken file holds up only a rejection for its limit, and only until it's removed"
     with scenarios {
   in_studio(() => {
-    _ = start_with_limit(4)
+    write_limited("shop", 4)
+    _ = start_and_order()
     write_file("dialogue/shop.json", "")
     wait(3s)
     hand_in("")
@@ -978,7 +1024,8 @@ test "a broken file holds up only a rejection for its limit, and only until it's
 test "a broken file holds up no rejection for a limit that another line still has" with scenarios {
   in_studio(() => {
     write_limited("inn", 4)
-    _ = start_with_limit(4)
+    write_limited("shop", 4)
+    _ = start_and_order()
     write_file("dialogue/inn.json", "")
     wait(3s)
     hand_in("Kaufen")
@@ -989,7 +1036,8 @@ test "a broken file holds up no rejection for a limit that another line still ha
 test "a delivery that waits for a broken file outlasts its order's cancellation" with scenarios {
   in_studio(() => {
     write_lines("gate", ["Hej"])
-    worker = start_with_limit(4)
+    write_limited("shop", 4)
+    worker = start_and_order()
     write_file("dialogue/shop.json", `{"lines": [`)
     wait(3s)
     hand_in("Kaufen")
@@ -1006,7 +1054,8 @@ test "a delivery that waits for a broken file outlasts its order's cancellation"
 
 test "a typo in the file doesn't hide a limit that was lowered" with scenarios {
   in_studio(() => {
-    _ = start_with_limit(none)
+    write_limited("shop", none)
+    _ = start_and_order()
     write_limited("shop", 4)
     write_file("dialogue/shop.json", `{"lines": [`)
     wait(3s)
@@ -1022,7 +1071,8 @@ fn reminders_to_anna() -> List<Text> { Peers.reminders.filter(it => it.starts_wi
 
 test "an overdue order is chased even if a line of it can't be sent back" with scenarios {
   in_studio(() => {
-    _ = start_with_order(["Hej", "Halt"])
+    write_lines("gate", ["Hej", "Halt"])
+    _ = start_and_order()
     Peers.refuse_rejections()
     hand_in("", "Hej")
     wait(2m)
@@ -1032,7 +1082,8 @@ test "an overdue order is chased even if a line of it can't be sent back" with s
 
 test "a translator isn't chased for a delivery that waits for a broken file" with scenarios {
   in_studio(() => {
-    _ = start_with_limit(4)
+    write_limited("shop", 4)
+    _ = start_and_order()
     write_file("dialogue/shop.json", "")
     wait(3s)
     hand_in("Kaufen")
@@ -1049,7 +1100,8 @@ test "whatever holds up a delivery, a translator is chased for just what they ow
     holdup: Holdup? = if each(true, false) { each(Holdup.all) } else { none }
     has_delivered_all = each(true, false)
     write_lines("gate", ["Hej"])
-    _ = start_with_limit(4)
+    write_limited("shop", 4)
+    _ = start_and_order()
     match holdup {
       some(:broken_file) => write_file("dialogue/shop.json", "")
       some(:folder_out_of_reach) => FolderLoss.denied.begin()
@@ -1069,7 +1121,7 @@ test "whatever holds up a delivery, a translator is chased for just what they ow
 
 test "a power cut doesn't bring back a translation that was withdrawn" with scenarios {
   in_studio(() => {
-    _ = start_with_translations(["gate"])
+    _ = start_and_publish(["gate"])
     main_host().run_function(() => {
       io.sync_tree(".") catch e { panic("{e}") }
     })
@@ -1089,7 +1141,7 @@ fn replace_without_trace(path: Str, text: Str, replacement: Str) {
 
 test "an edit is seen within a minute, even if the disk shows no sign of it" with scenarios {
   in_studio(() => {
-    _ = start_with_translations(["gate"])
+    _ = start_and_publish(["gate"])
     replace_without_trace("dialogue/gate.json", "Hej", "Nej")
     wait(1m)
     expect published("de", "gate") == "-"
@@ -1103,7 +1155,7 @@ test "whatever puts a published file out of step, it's right within a minute" (m
   set_time_limit(120s)
   in_studio(() => {
     path = "out/de/gate.json"
-    _ = start_with_translations(["gate"])
+    _ = start_and_publish(["gate"])
     first_file = read_file(path) else panic("it's published")
     var text = "Hej", other_text = "Nej"
     for mishap in mishaps {
@@ -1176,7 +1228,8 @@ test "however the clock is set, just the drafts that were left alone are ordered
 test "an invisible translation is sent back, and one with a visible part is published as it came"
     with scenarios {
   in_studio(() => {
-    _ = start_with_order(["Hej"])
+    write_lines("gate", ["Hej"])
+    _ = start_and_order()
     for text in ["\u{200b}", "\u{0}", " \u{feff}\u{2060} ", "Hal\u{200b}lo"] {
       hand_in(text, "Hej")
     }
@@ -1189,7 +1242,8 @@ test "an invisible translation is sent back, and one with a visible part is publ
 
 test "a writer's invisible line is left out, and never ordered" with scenarios {
   in_studio(() => {
-    _ = start_with_order(["Hej", "\u{200b}"])
+    write_lines("gate", ["Hej", "\u{200b}"])
+    _ = start_and_order()
     expect published("de", "gate") == "-" and Peers.billed_in("de") == ["Hej"]
   })
 }
@@ -1202,7 +1256,8 @@ test "a nested placeholder has to come back whole" with scenarios {
       (`:-{ Hej {name}`, `{name}, hallo`, `{name}, hallo :-{`),
     )
 
-    _ = start_with_order([text])
+    write_lines("gate", [text])
+    _ = start_and_order()
     hand_in(wrong, text)
     expect published("de", "gate") == "-"
     hand_in(right, text)
@@ -1212,7 +1267,8 @@ test "a nested placeholder has to come back whole" with scenarios {
 
 test "a reworded line keeps a limit that was lowered while it was on order" with scenarios {
   in_studio(() => {
-    worker = start_with_limit(10)
+    write_limited("shop", 10)
+    worker = start_and_order()
     write_limited("shop", 4)
     write_limited("shop", 4, "Sälj")
     worker.signal(:kill)
@@ -1231,7 +1287,8 @@ test "a line whose id is changed keeps a limit that was raised while it was on o
     with scenarios {
   in_studio(() => {
     text = `{player_name}!`
-    _ = start_with_limit(10, text)
+    write_limited("shop", 10, text)
+    _ = start_and_order()
     write_limited("shop", 20, text)
     write_limited("shop", 20, text, id: "new")
     hand_in(text, text)
@@ -1259,7 +1316,8 @@ test "a refused order goes to someone else" with scenarios {
   in_studio(() => {
     hire([("anna", 100), ("bo", 50)])
     Peers.refuse_orders_for("anna")
-    _ = start_with_order(["Hej"])
+    write_lines("gate", ["Hej"])
+    _ = start_and_order()
     wait(a_while)
     expect Peers.refused.size == 1 and ordered_from() == "bo"
   })
@@ -1269,7 +1327,8 @@ test "canceled orders go round the team, across restarts, until the conversation
     with scenarios {
   in_studio(() => {
     hire([("anna", 100), ("bo", 50), ("cia", 20)])
-    var worker = start_with_order(["Hej"])
+    write_lines("gate", ["Hej"])
+    var worker = start_and_order()
     for _ in 0..4 {
       Peers.cancel_all()
       wait(5s)
@@ -1290,7 +1349,8 @@ test "canceled orders go round the team, across restarts, until the conversation
 test "a canceled conversation waits for someone else, if they could ever take it" with scenarios {
   in_studio(() => {
     hire([("anna", 100), ("bo", 50)])
-    _ = start_with_order(["ord ".repeat(60)])
+    write_lines("gate", ["ord ".repeat(60)])
+    _ = start_and_order()
     Peers.cancel_all()
     wait(a_while)
     expect ordered_from() == "anna anna"
@@ -1315,40 +1375,42 @@ fn packing_of(documents: [OrderDocument]) -> Text {
   documents.map(it => it.conversations.map(script => copy script.name).sorted().join("+")).join(" ")
 }
 
-// Saves conversations of one line while the worker is stopped, so that they settle together.
-fn start_with_settled(conversations: [(Str, Str)]) -> HostProcess {
+// Saves conversations of one line, and lets them settle with no order made. So the next worker has
+// them all in its first batch.
+fn settle_together(conversations: [(Str, Str)]) {
   for (name, text) in conversations { write_lines(name, [text]) }
-  first = start_command(arguments.replace("--settle 20s", "--settle 1h"))
+  worker = start_worker(Setup { settle: 1h })
   wait(a_while)
-  first.signal(:kill)
-  worker = start_worker()
-  wait(a_while)
-  worker
+  worker.signal(:kill)
 }
 
 test "a conversation that's always refused is ordered alone, and holds up no other" with scenarios {
   in_studio(() => {
     hire([("anna", 100)])
     Peers.refuse_orders_with("Fult")
-    var worker = start_with_settled([("a", "Hej"), ("b", "Fult"), ("c", "Nej")])
+    settle_together([("a", "Hej"), ("b", "Fult"), ("c", "Nej")])
+    var worker = start_and_order()
     expect packing_of(orders_in("de")) == "a c"
     expect worker.stderr().count("it had a, b, c in de") == 1
     hand_in_owed("Ja")
     expect published("de", "a") == "Ja" and published("de", "c") == "Ja"
 
     worker.signal(:kill)
-    worker = start_with_settled([("d", "Ett"), ("e", "Två")])
+    settle_together([("d", "Ett"), ("e", "Två")])
+    worker = start_and_order()
     expect packing_of(orders_in("de")) == "a c d+e"
     expect packing_of(Peers.refused) == "a+b+c" + " b".repeat(Peers.refused.size - 1)
     expect Peers.refused.size > 10
 
     worker.signal(:kill)
-    worker = start_with_settled([("b", "Fint"), ("f", "Tre")])
+    settle_together([("b", "Fint"), ("f", "Tre")])
+    worker = start_and_order()
     hand_in_owed("Ja")
     expect published("de", "b") == "Ja"
 
     worker.signal(:kill)
-    _ = start_with_settled([("a", "Fyra"), ("b", "Fem")])
+    settle_together([("a", "Fyra"), ("b", "Fem")])
+    _ = start_and_order()
     expect packing_of(orders_in("de")) == "a c d+e b f a+b"
   })
 }
@@ -1358,15 +1420,14 @@ test "a refused order's conversations go on alone, and a canceled one's together
     hire([("anna", 100), ("bo", 50)])
     is_refused = each(true, false)
     if is_refused { Peers.refuse_orders_for("anna") }
-    _ = start_with_settled([("a", "Hej"), ("c", "Nej")])
+    settle_together([("a", "Hej"), ("c", "Nej")])
+    _ = start_and_order()
     if not is_refused { Peers.cancel_all() }
     wait(a_while)
     expect ordered_from() == if is_refused { "bo bo" } else { "anna bo" }
     expect packing_of(orders_in("de")) == if is_refused { "a c" } else { "a+c a+c" }
   })
 }
-
-const with_reviews = arguments + " --reviews reviews"
 
 // Saves a German review of Liv's line, and gives a running worker time to see it.
 fn write_review(name: Str, entries: [Review], text: Str = "Hej") {
@@ -1379,27 +1440,10 @@ fn remove_review(name: Str) {
   wait(3s)
 }
 
-// Starts the worker with a reviewers' folder, and lets it order what has been written.
-fn start_with_reviews() -> HostProcess {
-  write_file("reviews/notes.txt", "not a language")
-  worker = start_command(with_reviews)
-  wait(a_while)
-  worker
-}
-
 // Every item that's still owed gets this translation, or "Salut" if it's French.
 fn hand_in_owed(german: Str) {
   Peers.deliver_each((language, _) => if language == "de" { german } else { "Salut" })
   wait(a_moment)
-}
-
-// Starts the worker, and lets it publish gate's "Hej" as "Halo".
-fn start_with_typo() -> HostProcess {
-  write_lines("gate", ["Hej"])
-  worker = start_with_reviews()
-  hand_in_owed("Halo")
-  expect published("de", "gate") == "Halo"
-  worker
 }
 
 test "a correction is published for just its source and language, until it's removed"
@@ -1407,7 +1451,7 @@ test "a correction is published for just its source and language, until it's rem
   in_studio(() => {
     write_lines("inn", ["Hej"])
     write_file("dialogue/mill.json", `{"lines": [{"id": "0", "speaker": "Vakt", "text": "Hej"}]}`)
-    _ = start_with_typo()
+    _ = start_and_publish(["gate"], with_reviews, german: "Halo")
     names = ["gate", "inn", "mill"]
     write_review("1", [correction("Hallo")])
     expect names.map(name => published("de", name)) == ["Hallo", "Hallo", "Halo"]
@@ -1425,7 +1469,7 @@ test "each line gets the last correction that it can have, and the others are lo
     text = `Köp {n}`
     write_limited("a", 8, text)
     write_limited("b", none, text)
-    worker = start_with_reviews()
+    worker = start_and_order(with_reviews)
     hand_in(`Kauf {n}`, text)
     write_review("1", [correction(`Hol {n}`)], text)
     write_review("2", [correction(`Kaufe {n}`), correction("Kaufe")], text)
@@ -1444,7 +1488,7 @@ test "each line gets the last correction that it can have, and the others are lo
 test "an order runs its course under a correction, and its delivery is kept" with scenarios {
   in_studio(() => {
     write_lines("gate", ["Hej"])
-    _ = start_with_reviews()
+    _ = start_and_order(with_reviews)
     write_review("1", [correction("Hallo")])
     expect published("de", "gate") == "Hallo"
     hand_in_owed("Guten Tag")
@@ -1465,7 +1509,7 @@ test "an order runs its course under a correction, and its delivery is kept" wit
 test "a broken review stands across restarts, and holds just its own language" with scenarios {
   in_studio(() => {
     hire([("anna", 100)], languages: `"de", "fr"`)
-    var worker = start_with_typo()
+    var worker = start_and_publish(["gate"], with_reviews, german: "Halo")
     review = Review { ..correction("Hallo"), wrong: "Halo" }
     write_review("1", [review])
     write_file("reviews/de/1.json", `{`)
@@ -1474,7 +1518,7 @@ test "a broken review stands across restarts, and holds just its own language" w
     worker.signal(:kill)
 
     write_lines("gate", ["Hej", "Nej"])
-    worker = start_with_reviews()
+    worker = start_and_order(with_reviews)
     expect published("de", "gate") == "Hallo / -"
     expect Peers.billed_in("de") == ["Hej"] and Peers.billed_in("fr") == ["Hej", "Nej"]
 
@@ -1486,7 +1530,8 @@ test "a broken review stands across restarts, and holds just its own language" w
     write_file("reviews/de/1.json", `{`)
     wait(3s)
     worker.signal(:kill)
-    _ = start_with_order(["Hej", "Halt"])
+    write_lines("gate", ["Hej", "Halt"])
+    _ = start_and_order()
     expect published("de", "gate") == "Hallo / -" and Peers.billed_in("de").has("Halt")
   })
 }
@@ -1502,7 +1547,7 @@ test "reviews that are out of reach stand, and hold orders but not deliveries" w
     denied: Text? = each("reviews/de/1.json", "reviews/de", "reviews", none)
     write_lines("gate", ["Hej", "Halt"])
     write_review("1", [correction("Hallo")])
-    worker = start_with_reviews()
+    worker = start_and_order(with_reviews)
     if denied is some(path) { deny([path]) } else { rename("reviews", "unmounted") }
     write_lines("inn", ["Öl"])
     hand_in_owed("Stopp")
@@ -1523,18 +1568,20 @@ test "hidden files, other names and other languages aren't reviews" with scenari
       write_file("reviews/{file}", `{`)
     }
 
-    expect not start_with_typo().stderr().contains("reviews")
+    worker = start_and_publish(["gate"], with_reviews, german: "Halo")
+    expect not worker.stderr().contains("reviews")
   })
 }
 
 test "a delivery that waited for a start is judged by the reviews that were saved meanwhile"
     with scenarios {
   in_studio(() => {
-    start_with_order(["Hej"]).signal(:term)
+    write_lines("gate", ["Hej"])
+    start_and_order().signal(:term)
     write_review("1", [mark("Halo")])
     hand_in("Halo", "Hej")
     set_disk_fault(:stalled("reviews/de/1.json"))
-    _ = start_command(with_reviews)
+    _ = start_worker(with_reviews)
     wait(a_moment)
     set_disk_fault(:ok)
     wait(a_moment)
@@ -1544,7 +1591,8 @@ test "a delivery that waited for a start is judged by the reviews that were save
 
 test "the reviews can't overlap the dialogue or what's published" with scenarios {
   in_studio(() => {
-    ended = run_command("{arguments} --reviews {each("dialogue", "dialogue/new", "out/de", ".")}")
+    setup = Setup { reviews: each("dialogue", "dialogue/new", "out/de", ".") }
+    ended = run_command(setup.arguments())
     expect ended.exit_code == 2 and ended.stderr.contains("overlap")
   })
 }
@@ -1557,7 +1605,7 @@ test "a translation that we already own isn't ordered, and translators see it" w
   in_studio(() => {
     write_review("old", [correction("Hallo")])
     write_lines("gate", ["Hej", "Hej du"])
-    _ = start_with_reviews()
+    _ = start_and_order(with_reviews)
     expect published("de", "gate") == "Hallo / -"
 
     [order] = orders_in("de") else panic("there's one order")
@@ -1571,7 +1619,7 @@ test "a translation that we already own isn't ordered, and translators see it" w
 test "a marked translation is revised, and clearing out the review doesn't bring it back"
     with scenarios {
   in_studio(() => {
-    worker = start_with_typo()
+    worker = start_and_publish(["gate"], with_reviews, german: "Halo")
     write_review("1", [mark("Halo", "Typo")])
     expect published("de", "gate") == "-"
     wait(10s)  // This is less than the conversation would take to settle again.
@@ -1585,14 +1633,14 @@ test "a marked translation is revised, and clearing out the review doesn't bring
 
     remove_review("1")
     worker.signal(:kill)
-    _ = start_with_reviews()
+    _ = start_and_order(with_reviews)
     expect published("de", "gate") == "Hallo" and orders_in("de").size == 2
   })
 }
 
 test "a translation whose mark is removed is back until its revision comes" with scenarios {
   in_studio(() => {
-    _ = start_with_typo()
+    _ = start_and_publish(["gate"], with_reviews, german: "Halo")
     write_review("1", [mark("Halo")])
     wait(a_while)
     expect json.encode(orders_in("de")[1]).contains(`"revise":[{"wrong":"Halo"}]`)
@@ -1608,7 +1656,7 @@ test "a mark counts while the writers' folder is out of reach, even after a setb
     with scenarios {
   in_studio(() => {
     setback = each("none", "failed write", "failed write and restart")
-    worker = start_with_typo()
+    worker = start_and_publish(["gate"], with_reviews, german: "Halo")
     if setback == "none" { FolderLoss.renamed.begin() } else { deny(["out/de/gate.json"]) }
     write_review("1", [mark("Halo")])
     if setback == "failed write and restart" { worker.signal(:kill) }
@@ -1623,7 +1671,7 @@ test "a mark counts while the writers' folder is out of reach, even after a setb
 test "a review doesn't bring back what was withdrawn for an edit that couldn't be saved"
     with scenarios {
   in_studio(() => {
-    _ = start_with_typo()
+    _ = start_and_publish(["gate"], with_reviews, german: "Halo")
     write_lines("gate", ["Nej"])
     set_disk_fault(:full)
     wait(a_moment)
@@ -1631,7 +1679,7 @@ test "a review doesn't bring back what was withdrawn for an edit that couldn't b
 
     FolderLoss.renamed.begin()
     write_review("1", [correction("Hallo")])
-    expect start_with_reviews().exit_code() is none and published("de", "gate") is none
+    expect start_and_order(with_reviews).exit_code() is none and published("de", "gate") is none
   })
 }
 
@@ -1639,7 +1687,7 @@ test "if a mark can't be saved, just the marked and the edited files are withdra
   in_studio(() => {
     write_lines("inn", ["Öl"])
     write_lines("mill", ["Mjöl"])
-    worker = start_with_typo()
+    worker = start_and_publish(["gate"], with_reviews, german: "Halo")
     write_lines("inn", ["Mjöd"])
     write_file("reviews/de/1.json", review_file([(said("Hej").source, mark("Halo"))]))
     set_disk_fault(each(:full, :error))
@@ -1649,7 +1697,7 @@ test "if a mark can't be saved, just the marked and the edited files are withdra
     expect published("fr", "inn") is none and published("de", "mill") == "Halo"
 
     set_disk_fault(:ok)
-    _ = start_with_reviews()
+    _ = start_and_order(with_reviews)
     expect published("de", "gate") == "-"
   })
 }
@@ -1659,7 +1707,7 @@ test "whatever fails, a mark has its line ordered once more, and a correction ne
   set_time_limit(120s)
   in_studio(() => {
     hire([("anna", 100)])
-    worker = start_with_typo()
+    worker = start_and_publish(["gate"], with_reviews, german: "Halo")
     write_review("old", [correction("Bier")], "Öl")
     write_lines("inn", ["Öl"])
     wait(a_while)
@@ -1669,7 +1717,7 @@ test "whatever fails, a mark has its line ordered once more, and a correction ne
     simulate(() => wait(12s))
 
     worker.signal(:kill)
-    _ = start_with_reviews()
+    _ = start_and_order(with_reviews)
     expect published("de", "gate") == "-" and published("de", "inn") == "Bier"
     hand_in_owed("Hallo")
     expect published("de", "gate") == "Hallo" and Peers.billed_in("de") == ["Hej", "Hej"]
@@ -1686,7 +1734,7 @@ fn follow_model(text: Str, edit model: review_model.Model, events: [review_model
       :deliver(wording) => hand_in_owed(wording.text)
       :power_cut => {
         power_loss()
-        _ = start_command(with_reviews)
+        _ = start_worker(with_reviews)
       }
     }
 
@@ -1707,7 +1755,7 @@ test "through any history of reviews, the worker does as a plain model does" (
   in_studio(() => {
     hire([("anna", 100)])
     write_limited("inn", review_model.tight_limit, "Hej")
-    _ = start_with_typo()
+    _ = start_and_publish(["gate"], with_reviews, german: "Halo")
     var model = review_model.Model { accepted: [:typo], revisions: [[]] }
     follow_model("Hej", edit model, events)
   })
@@ -1724,12 +1772,12 @@ test "lines with nothing to translate are published at once, and never ordered" 
     hire([("anna", 100)], both_languages)
     texts: List<Str> = ["…", `{name}!`, `{n} / {max}`, `{count:{w} st}`, "♪ ♪"]
     write_lines("gate", texts)
-    first = start_command(arguments.replace("--settle 20s", "--settle 1h"))
+    first = start_worker(Setup { settle: 1h })
     wait(5s)
     expect shows_in_both("gate", texts.join(" / "))
 
     first.signal(:kill)
-    second = start_command(arguments.replace("--settle 20s", "--settle 1s"))
+    second = start_worker(Setup { settle: 1s })
     expect consistently(a_while, () => shows_in_both("gate", texts.join(" / ")))
     expect second.exit_code() is none and Peers.orders.is_empty()
   })
@@ -1738,7 +1786,8 @@ test "lines with nothing to translate are published at once, and never ordered" 
 test "one letter or number outside the placeholders has a line ordered" with scenarios {
   in_studio(() => {
     hire([("anna", 100)], both_languages)
-    _ = start_with_order([`{n} kr`, "3…", "Å!", "½", `{namn`, `{a}x{b}`])
+    write_lines("gate", [`{n} kr`, "3…", "Å!", "½", `{namn`, `{a}x{b}`])
+    _ = start_and_order()
     expect shows_in_both("gate", "- / - / - / - / - / -")
     for language in ["de", "fr"] {
       expect orders_in(language).map(it => it.words) == [7] and Peers.billed_in(language).size == 6
@@ -1749,7 +1798,8 @@ test "one letter or number outside the placeholders has a line ordered" with sce
 test "a line's own text takes no room and gives no hint, but translators see it" with scenarios {
   in_studio(() => {
     hire([("anna", 2)])
-    _ = start_with_order([`Hej {name}`, ". . .", `{name}!`])
+    write_lines("gate", [`Hej {name}`, ". . .", `{name}!`])
+    _ = start_and_order()
     [order] = orders_in("de") else panic("there's one order")
     [greeting, pause, call] = order.conversations[0].lines else panic("it shows every line")
     expect order.words == 2 and greeting.item == 1 and greeting.hints is some([])
@@ -1763,7 +1813,7 @@ test "a correction takes the place of a line's own text, until it's removed" wit
     hire([("anna", 100)], both_languages)
     text = `{name}!`
     write_lines("gate", [text])
-    _ = start_with_reviews()
+    _ = start_and_order(with_reviews)
     expect shows_in_both("gate", text)
 
     write_file("reviews/fr/1.json", review_file([(said(text).source, correction(`{name} !`))]))
@@ -1779,7 +1829,8 @@ test "a correction takes the place of a line's own text, until it's removed" wit
 test "a line shows its own text only while it has nothing to translate" with scenarios {
   in_studio(() => {
     hire([("anna", 100)], both_languages)
-    _ = start_with_limit(none, "…")
+    write_limited("shop", none, "…")
+    _ = start_and_order()
     expect shows_in_both("shop", "…")
     write_limited("shop", none, "Nej…")
     expect consistently(a_while, () => shows_in_both("shop", "-"))
@@ -1799,7 +1850,7 @@ test "a line shows its own text only while it has nothing to translate" with sce
 test "a line whose own text is marked wrong is ordered, in just that language" with scenarios {
   in_studio(() => {
     write_lines("gate", ["?!"])
-    _ = start_with_reviews()
+    _ = start_and_order(with_reviews)
     write_review("1", [mark("?!")], "?!")
     expect published("de", "gate") == "-" and published("fr", "gate") == "?!"
     wait(10s)
@@ -1817,7 +1868,8 @@ test "a line whose own text is marked wrong is ordered, in just that language" w
 test "a line whose own text is too long is ordered, unlike others with its source" with scenarios {
   in_studio(() => {
     write_limited("inn", 3, "...")
-    _ = start_with_limit(2, "...")
+    write_limited("shop", 2, "...")
+    _ = start_and_order()
     expect shows_in_both("inn", "...") and shows_in_both("shop", "-")
     expect orders_in("de").flat_map(it => it.conversations.map(script => copy script.name))
       == ["shop"]
@@ -1835,13 +1887,13 @@ test "earlier work on lines with nothing to translate is kept, and their orders 
     write_review("1", [mark("…")], "…")
     write_review("2", [mark("?!")], "?!")
     write_lines("gate", ["…", "?!"])
-    earlier = start_with_reviews()
+    earlier = start_and_order(with_reviews)
     hand_in("...", "…")
     earlier.signal(:kill)
     for name in ["1", "2"] { remove_review(name) }
 
     write_lines("inn", ["God dag"])  // This has to wait for the room that "?!" takes up.
-    _ = start_with_reviews()
+    _ = start_and_order(with_reviews)
     expect published("de", "gate") == "... / ?!" and Peers.orders.size == 1
     hand_in("!?", "?!")
     expect consistently(a_while, () => published("de", "gate") == "... / !?")
@@ -1876,7 +1928,8 @@ test "a conversation starts afresh if all that an earlier build had left to orde
     hire([("anna", 100), ("bo", 50)])
     (left, chosen) = each(("?!", "anna"), ("Nej", "bo"))
     save_canceled_order([said("…"), said(left)])
-    _ = start_with_order(["…", left, "Hej"])
+    write_lines("gate", ["…", left, "Hej"])
+    _ = start_and_order()
     expect ordered_from() == chosen
   })
 }
@@ -1891,7 +1944,7 @@ test "through any history of reviews, a line with nothing to translate is as the
     hire([("anna", 100)])
     write_limited("inn", review_model.tight_limit, own.text)
     write_lines("gate", [own.text])
-    _ = start_with_reviews()
+    _ = start_and_order(with_reviews)
     var model = review_model.Model { own }
     model.order_if_needed()
     follow_model(own.text, edit model, events)
@@ -1901,10 +1954,10 @@ test "through any history of reviews, a line with nothing to translate is as the
 test "the writers' folder going out of reach in the middle of a scan removes nothing"
     with scenarios {
   in_studio(() => {
-    start_with_translations(many_names()).signal(:term)
+    start_and_publish(many_names()).signal(:term)
     write_lines("0", ["Nej"])
     set_disk_fault(:stalled("dialogue/2.json"))
-    worker = start_command(arguments.replace("--settle 20s", "--settle 1h"))
+    worker = start_worker(Setup { settle: 1h })
     wait(3s)
     FolderLoss.renamed.begin()
     set_disk_fault(:ok)
@@ -1923,7 +1976,7 @@ test "a file that's removed while its folder is away is withdrawn once that's ba
   in_studio(() => {
     write_lines("b", ["Nej"])
     remove_file("dialogue/notes.txt")
-    _ = start_with_translations(["a"])
+    _ = start_and_publish(["a"])
     FolderLoss.renamed.begin()
     remove_file("unmounted/a.json")
     wait(1m)
@@ -1974,11 +2027,11 @@ test "however and whenever the writers' folder goes, no conversation is the wors
       file_details.make_symlink(".draft.json", "dialogue/e.json") catch e { panic("{e}") }
     })
 
-    start_with_translations(names).signal(:term)
+    start_and_publish(names).signal(:term)
     write_lines("b", ["Nej"])
     write_lines("inn", ["Öl"])
     set_disk_fault(:stalled("dialogue/{each(names)}.json"))
-    worker = start_command(arguments.replace("--settle 20s", "--settle 1s"))
+    worker = start_worker(Setup { settle: 1s })
     wait(3s)
     loss.begin()
     set_disk_fault(:ok)
@@ -2000,7 +2053,7 @@ test "the last look of a worker that can't save a review removes nothing if the 
   in_studio(() => {
     loss = each(FolderLoss.all)
     write_lines("inn", ["Öl"])
-    worker = start_with_typo()
+    worker = start_and_publish(["gate"], with_reviews, german: "Halo")
     write_file("reviews/de/1.json", review_file([(said("Mjöd").source, mark("Met"))]))
     set_disk_fault(:full)
     expect main_host().edit_disk(disk => disk.stall("dialogue/gate.json"))
@@ -2030,11 +2083,11 @@ test "after a backup is restored, removed and broken conversations are withdrawn
   in_studio(() => {
     hire([("anna", 100)])
     write_lines("k", ["Kvar"])
-    start_with_translations(["gate"]).signal(:term)
+    start_and_publish(["gate"]).signal(:term)
     wait(1s)
     backup = back_up_data()
     write_lines("b", ["Nej"])
-    start_with_translations(["a"]).signal(:term)
+    start_and_publish(["a"]).signal(:term)
     wait(1s)
     expect published("de", "b") == "de:Nej"
 
@@ -2054,7 +2107,7 @@ test "after a backup is restored, removed and broken conversations are withdrawn
 test "a removed conversation's file goes again if it's copied back, and no other file does"
     with scenarios {
   in_studio(() => {
-    worker = start_with_translations(["a"])
+    worker = start_and_publish(["a"])
     old_file = read_file("out/de/a.json") else panic("it's published")
     remove_file("dialogue/a.json")
     wait(a_moment)
