@@ -3,50 +3,35 @@ import file_details
 import io
 import json
 import server/scenarios {
-  HostProcess, Peers, consistently, main_host, move_clock, peer_address, power_loss, read_file,
-  remove_file, run_command, set_disk_fault, set_peer, start_command, wait, write_file,
+  Peers, consistently, main_host, move_clock, peer_address, power_loss, read_file, remove_file,
+  run_command, set_disk_fault, set_peer, wait, write_file,
 }
 import ./dialogue { Line, MaxLength }
-import ./fake_portal { FakePortal }
 import ./orders { Item, Order }
 import ./portal { OrderDocument }
-import ./publication { Publication }
-import ./review_model
 import ./reviews { Review }
 import ./samples { conversation_file, correction, mark, review_file, said }
-import ./studio { Edit, Limit, Phrase, Place, Quality, Studio }
+import ./scenarios/helpers/disk_changes { FolderLoss, deny, rename, replace_without_trace }
+import ./scenarios/helpers/fake_portal { FakePortal }
+import ./scenarios/helpers/game_files {
+  many_names, published, remove_review, write_limited, write_lines, write_review,
+}
+import ./scenarios/helpers/review_model
+import ./scenarios/helpers/starts {
+  Setup, a_moment, a_while, start_and_order, start_and_publish, start_worker, with_reviews,
+}
+import ./scenarios/helpers/studio { Edit, Limit, Phrase, Place, Quality, Studio }
+import ./scenarios/helpers/translators {
+  both_languages, hand_in, hand_in_owed, hire, ordered_from, orders_in, rejection,
+}
 
 with Peers = FakePortal {}
 
-// The options that tests vary.
-data Setup {
-  dialogue: Text = "dialogue",
-  published: Text = "out",
-  reviews: Text? = none,
-  settle: Duration = 20s,
-  batch_every: Duration = 4s,
-}
-
-const with_reviews = Setup { reviews: "reviews" }
-
-fn Setup.arguments(self) -> Text {
-  "--dialogue {@dialogue} --translators team.json --published {@published} --data data"
-    + " --settle {@settle} --batch-every {@batch_every}"
-    + " --poll-every 4s --turnaround 2m --remind-every 1m"
-    + if @reviews is some(folder) { " --reviews {folder}" } else { "" }
-}
-
-// Long enough for an edit to settle, and for its order to be sent.
-const a_while = 35s
-
-// Long enough for a delivery to be fetched and published.
-const a_moment = 7s
-
-const team_file = `{"translators": [`
+pub const team_file = `{"translators": [`
   + `{"name": "anna", "languages": ["de"], "capacity": 10},`
   + `{"name": "luc", "languages": ["fr"], "capacity": 10}]}`
 
-fn in_studio(story: fn()) {
+pub fn in_studio(story: fn()) {
   scenarios.run(
     main,
     autostart: false,
@@ -58,46 +43,6 @@ fn in_studio(story: fn()) {
     ],
     story,
   )
-}
-
-fn start_worker(setup: Setup = Setup {}) -> HostProcess { start_command(setup.arguments()) }
-
-// Starts the worker, and lets it order what has been written.
-fn start_and_order(setup: Setup = Setup {}) -> HostProcess {
-  worker = start_worker(setup)
-  wait(a_while)
-  worker
-}
-
-// Adds these conversations, which each say "Hej", and has all that has been written ordered and
-// published. The translations are those of `hand_in_owed(german)`, or else like "de:Hej".
-fn start_and_publish(names: [Text], setup: Setup = Setup {}, german: Str? = none) -> HostProcess {
-  for name in names { write_lines(name, ["Hej"]) }
-  worker = start_and_order(setup)
-  if german is some(text) {
-    hand_in_owed(text)
-  } else {
-    Peers.deliver_all()
-    wait(a_moment)
-  }
-
-  for name in names { expect published("de", name) == (german else "de:Hej") }
-  worker
-}
-
-// Saves a conversation in which Liv says each of these.
-fn write_lines(name: Str, texts: [Str]) {
-  lines = List.filled_by(texts.size, at => Line { ..said(texts[at]), id: "{at}" })
-  write_file("dialogue/{name}.json", conversation_file(lines))
-}
-
-// Returns a conversation's published translations, with "-" for a line that has none.
-fn published(language: Str, name: Str) -> Text? {
-  file = json.decode<Publication>(try read_file("out/{language}/{name}.json")) catch e {
-    panic("{e}")
-  }
-
-  file.lines.map(line => copy (line.translation else "-")).join(" / ")
 }
 
 test "an edit or a removal is a change, but saving again or restarting isn't" with scenarios {
@@ -660,10 +605,6 @@ test "an edit during a slow scan isn't taken for quiet time" with scenarios {
   })
 }
 
-fn deny(paths: [Text]) {
-  main_host().edit_disk(disk => { disk.denied = paths })
-}
-
 test "a delivery waits if the writers' folder goes out of reach while the worker runs"
     with scenarios {
   in_studio(() => {
@@ -777,9 +718,6 @@ test "an edit withdraws a translation even if there's no room to record it" with
   })
 }
 
-// More conversations than the watcher refreshes at once.
-fn many_names() -> List<Text> { List.filled_by(40, number => "{number}") }
-
 test "on a full disk, an edit to many conversations withdraws them all" with scenarios {
   in_studio(() => {
     _ = start_and_publish(many_names())
@@ -811,21 +749,6 @@ test "however a save fails, just the edited conversations are withdrawn" with sc
       expect published(language, "gate") == "{language}:Hej"
     }
   })
-}
-
-// Saves a conversation of one line, and gives a running worker time to see it.
-fn write_limited(name: Str, max_length: MaxLength?, text: Str = "Köp", id: Str = "0") {
-  write_file("dialogue/{name}.json", conversation_file([Line { ..said(text, max_length), id }]))
-  wait(3s)
-}
-
-fn hand_in(translation: Str, text: Str = "Köp") {
-  Peers.deliver("de", text, translation)
-  wait(a_moment)
-}
-
-fn rejection(attempt: Int, reason: Str) -> Text {
-  `{"rejections":[{"item":1,"attempt":` + "{attempt}" + `,"reasons":["` + reason + `"]}]}`
 }
 
 test "a raised limit lets the next attempt pass, but not the one that was sent back"
@@ -1133,12 +1056,6 @@ test "a power cut doesn't bring back a translation that was withdrawn" with scen
   })
 }
 
-// Edits a file and keeps its size and all its times, as may happen on a disk that has no ctime.
-fn replace_without_trace(path: Str, text: Str, replacement: Str) {
-  edited = (read_file(path) else panic("the file exists")).replace(text, replacement)
-  main_host().edit_disk(disk => { disk.files[path] = edited.bytes })
-}
-
 test "an edit is seen within a minute, even if the disk shows no sign of it" with scenarios {
   in_studio(() => {
     _ = start_and_publish(["gate"])
@@ -1298,20 +1215,6 @@ test "a line whose id is changed keeps a limit that was raised while it was on o
   })
 }
 
-// Makes these the translators, each with that capacity.
-fn hire(team: [(Str, Int)], languages: Str = `"de"`) {
-  for (name, capacity) in team { Peers.set_capacity(name, capacity) }
-  listed = team.map(((name, capacity)) => {
-    "\{\"name\": \"{name}\", \"languages\": [{languages}], \"capacity\": {capacity}}"
-  })
-
-  write_file("team.json", "\{\"translators\": [{listed.join(",")}]}")
-}
-
-fn ordered_from() -> Text {
-  Peers.orders.values().map(it => copy it.translator).join(" ")
-}
-
 test "a refused order goes to someone else" with scenarios {
   in_studio(() => {
     hire([("anna", 100), ("bo", 50)])
@@ -1429,23 +1332,6 @@ test "a refused order's conversations go on alone, and a canceled one's together
   })
 }
 
-// Saves a German review of Liv's line, and gives a running worker time to see it.
-fn write_review(name: Str, entries: [Review], text: Str = "Hej") {
-  write_file("reviews/de/{name}.json", review_file(entries.map(it => (said(text).source, copy it))))
-  wait(3s)
-}
-
-fn remove_review(name: Str) {
-  remove_file("reviews/de/{name}.json")
-  wait(3s)
-}
-
-// Every item that's still owed gets this translation, or "Salut" if it's French.
-fn hand_in_owed(german: Str) {
-  Peers.deliver_each((language, _) => if language == "de" { german } else { "Salut" })
-  wait(a_moment)
-}
-
 test "a correction is published for just its source and language, until it's removed"
     with scenarios {
   in_studio(() => {
@@ -1536,12 +1422,6 @@ test "a broken review stands across restarts, and holds just its own language" w
   })
 }
 
-fn rename(from: Path, to: Path) {
-  main_host().run_function(() => {
-    io.rename(from, to) catch e { panic("{e}") }
-  })
-}
-
 test "reviews that are out of reach stand, and hold orders but not deliveries" with scenarios {
   in_studio(() => {
     denied: Text? = each("reviews/de/1.json", "reviews/de", "reviews", none)
@@ -1595,10 +1475,6 @@ test "the reviews can't overlap the dialogue or what's published" with scenarios
     ended = run_command(setup.arguments())
     expect ended.exit_code == 2 and ended.stderr.contains("overlap")
   })
-}
-
-fn orders_in(language: Str) -> List<OrderDocument> {
-  Peers.orders.values().map(it => copy it.document).filter(it => it.language == language)
 }
 
 test "a translation that we already own isn't ordered, and translators see it" with scenarios {
@@ -1760,8 +1636,6 @@ test "through any history of reviews, the worker does as a plain model does" (
     follow_model("Hej", edit model, events)
   })
 }
-
-const both_languages = `"de", "fr"`
 
 fn shows_in_both(name: Str, translations: Str) -> Bool {
   ["de", "fr"].all(language => published(language, name) == translations)
@@ -1991,29 +1865,6 @@ test "a file that's removed while its folder is away is withdrawn once that's ba
     expect published("de", "b") is none
     expect consistently(a_while, () => Peers.billed_in("de") == ["Hej", "Nej"])
   })
-}
-
-// The ways that the dialogue folder can go out of reach. Renaming it moves it to unmounted/.
-type FolderLoss = renamed | replaced_by_a_file | denied | locked
-
-fn set_mode(path: Path, mode: u8) {
-  main_host().run_function(() => {
-    file_details.chmod(path, Int(mode) << 6) catch e { panic("{e}") }
-  })
-}
-
-fn FolderLoss.begin(self) {
-  if self is :renamed | :replaced_by_a_file { rename("dialogue", "unmounted") }
-  if self is :replaced_by_a_file { write_file("dialogue", "") }
-  if self is :denied { deny(["dialogue"]) }
-  if self is :locked { set_mode("dialogue", 0) }
-}
-
-fn FolderLoss.end(self) {
-  if self is :replaced_by_a_file { remove_file("dialogue") }
-  if self is :renamed | :replaced_by_a_file { rename("unmounted", "dialogue") }
-  if self is :denied { deny([]) }
-  if self is :locked { set_mode("dialogue", 7) }
 }
 
 test "however and whenever the writers' folder goes, no conversation is the worse for it"

@@ -1,9 +1,9 @@
 // The portal on a good day. It fails the test as soon as the worker breaks a rule about orders.
 import json { Json }
 import server/scenarios { FakeResponse, PeerRequest, Peers }
-import ./dialogue { MaxLength, Source }
-import ./orders { Delivery, Rejection }
-import ./portal { OrderDocument, ScriptLine }
+import /src/dialogue { MaxLength, Source }
+import /src/orders { Delivery, Rejection }
+import /src/portal { OrderDocument, ScriptLine }
 
 // A translator's capacity, unless a test sets another.
 const usual_capacity = 10

@@ -2,10 +2,10 @@
 // rules by what they can see: the published files, and the portal's records.
 import json
 import server/scenarios { Peers, read_file, remove_file, wait, write_file }
-import ./dialogue { Line, MaxLength, Source }
+import /src/dialogue { Line, MaxLength, Source }
 import ./fake_portal { TakenOrder, fits, is_sound }
-import ./publication { Publication }
-import ./samples { conversation_file }
+import /src/publication { Publication }
+import /src/samples { conversation_file }
 
 // Two translators share a language, and one of them shares her room between two.
 pub const team_file = `{"translators": [`
@@ -206,7 +206,7 @@ pub fn Studio.check_verdicts(self, earlier: TakenOrder, order: TakenOrder) {
   }
 }
 
-// Such a line's limit may still count. state.tests checks exactly when.
+// Such a line's limit may still count. state/delivery_limits.tests checks exactly when.
 fn Studio.has_lost_a_tight_line(self, source: Source) -> Bool {
   @versions.any(version => version.lines.any(line => {
     is_kept = @current().any(now => {

@@ -1,7 +1,7 @@
 // A plain model of what reviews do to the German for a text that two of Liv's lines have. One of
 // them has a limit, and the other has none.
-import ./portal { Mark }
-import ./reviews { Review }
+import /src/portal { Mark }
+import /src/reviews { Review }
 
 pub const tight_limit = 4
 
