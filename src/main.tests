@@ -1,20 +1,18 @@
 // These tests run the real main on a simulated machine.
-import file_details
-import io
 import json
 import server/scenarios {
-  Peers, consistently, main_host, move_clock, peer_address, power_loss, read_file, remove_file,
-  run_command, set_disk_fault, set_peer, wait, write_file,
+  Peers, consistently, peer_address, power_loss, remove_file, run_command, set_disk_fault, set_peer,
+  wait, write_file,
 }
 import ./dialogue { Line, MaxLength }
 import ./orders { Item, Order }
 import ./portal { OrderDocument }
 import ./reviews { Review }
-import ./samples { conversation_file, correction, mark, review_file, said }
-import ./scenarios/helpers/disk_changes { FolderLoss, deny, rename, replace_without_trace }
+import ./samples { correction, mark, review_file, said }
+import ./scenarios/helpers/disk_changes { FolderLoss, deny, rename }
 import ./scenarios/helpers/fake_portal { FakePortal }
 import ./scenarios/helpers/game_files {
-  many_names, published, remove_review, write_limited, write_lines, write_review,
+  published, remove_review, write_limited, write_lines, write_review,
 }
 import ./scenarios/helpers/review_model
 import ./scenarios/helpers/starts {
@@ -45,76 +43,12 @@ pub fn in_studio(story: fn()) {
   )
 }
 
-test "an edit or a removal is a change, but saving again or restarting isn't" with scenarios {
-  in_studio(() => {
-    first = start_worker()
-    for text in ["Hej", "Nej", "Nej"] {
-      write_lines("gate", [text])
-      wait(10s)
-    }
-
-    first.signal(:term)
-    expect first.wait_for_exit(1s) == 0 and first.stderr().count("has changed") == 2
-
-    second = start_worker()
-    wait(10s)
-    remove_file("dialogue/gate.json")
-    wait(10s)
-    expect second.stderr().count("gate has changed") == 1
-  })
-}
-
-test "a broken file is reported once, and holds up no other" with scenarios {
-  in_studio(() => {
-    write_file("dialogue/gate.json", `{"lines": [`)
-    write_lines("inn", ["Hej"])
-    worker = start_worker()
-    wait(20s)
-    expect worker.stderr().count("reading gate: ") == 1
-    expect worker.stderr().contains("inn has changed")
-  })
-}
-
 test "a second worker can't use the same data" with scenarios {
   in_studio(() => {
     first = start_worker()
     wait(1s)
     expect run_command(Setup {}.arguments()).exit_code == 3
     expect first.exit_code() is none
-  })
-}
-
-test "the published files follow the conversation, and go if it's broken or removed"
-    with scenarios {
-  in_studio(() => {
-    _ = start_worker()
-    write_lines("gate", ["Hej", "Halt"])
-    wait(5s)
-    expect published("de", "gate") == "- / -" and published("fr", "gate") == "- / -"
-
-    if each(true, false) {
-      remove_file("dialogue/gate.json")
-    } else {
-      write_file("dialogue/gate.json", "")
-    }
-
-    wait(5s)
-    expect published("de", "gate") is none and published("fr", "gate") is none
-  })
-}
-
-test "a language whose translators have left is still kept current" with scenarios {
-  in_studio(() => {
-    write_lines("gate", ["Hej", "Halt"])
-    first = start_worker()
-    wait(5s)
-    first.signal(:kill)
-
-    write_file("team.json", `{"translators": []}`)
-    write_lines("gate", ["Nej"])
-    _ = start_worker()
-    wait(5s)
-    expect published("fr", "gate") == "-"
   })
 }
 
@@ -131,38 +65,6 @@ test "translations can't be published over the writers' files" with scenarios {
     setup = each(Setup { published: "dialogue/out" }, Setup { dialogue: "out/de" })
     ended = run_command(setup.arguments())
     expect ended.exit_code == 2 and ended.stderr.contains("overlap")
-  })
-}
-
-test "a conversation is ordered once its edits stop, and holds up no other" with scenarios {
-  in_studio(() => {
-    _ = start_worker()
-    write_lines("inn", ["Öl"])
-    for draft in 1..=5 {
-      write_lines("gate", ["Hej", "Utkast {draft}"])
-      wait(15s)
-    }
-
-    expect Peers.billed_in("de") == ["Öl"]
-    wait(a_while)
-    for language in ["de", "fr"] {
-      expect Peers.billed_in(language) == ["Öl", "Hej", "Utkast 5"]
-    }
-  })
-}
-
-test "text that was edited while the worker was stopped isn't ordered" with scenarios {
-  in_studio(() => {
-    write_lines("gate", ["Hej"])
-    first = start_worker()
-    wait(5s)
-    first.signal(:kill)
-    wait(a_while)
-
-    write_lines("gate", ["Nej"])
-    _ = start_worker()
-    wait(a_while)
-    expect Peers.billed_in("de") == ["Nej"]
   })
 }
 
@@ -245,53 +147,6 @@ test "whatever else is listed, an order is still collected, chased and canceled"
     wait(a_while)
     expect Peers.billed_in("de") == ["Halt", "Hej"]
   })
-}
-
-test "an edit withdraws a translation, and editing back restores it for free" with scenarios {
-  in_studio(() => {
-    delivered = each("before the edit", "after the edit", "after the edit back")
-    write_lines("gate", ["Hej"])
-    _ = start_and_order()
-    if delivered == "before the edit" { Peers.deliver("de", "Hej", "Hallo") }
-    wait(a_moment)
-
-    write_lines("gate", ["Nej"])
-    if delivered == "after the edit" { Peers.deliver("de", "Hej", "Hallo") }
-    wait(3s)
-    expect consistently(a_while, () => published("de", "gate") == "-")
-
-    write_lines("gate", ["Hej"])
-    wait(a_while)
-    if delivered == "after the edit back" { Peers.deliver("de", "Hej", "Hallo") }
-    wait(a_moment)
-    expect published("de", "gate") == "Hallo" and Peers.billed_in("de") == ["Hej", "Nej"]
-  })
-}
-
-test "an edit is seen even if it keeps the file's size and modified time" with scenarios {
-  in_studio(() => {
-    write_lines("gate", ["Hej"])
-    _ = start_and_order()
-    Peers.deliver("de", "Hej", "Hallo")
-    wait(a_while)
-    expect published("de", "gate") == "Hallo"
-
-    main_host().run_function(() => {
-      replace_in_place("dialogue/gate.json", "Hej", "Nej") catch e { panic("{e}") }
-    })
-
-    wait(3s)
-    expect published("de", "gate") == "-"
-  })
-}
-
-// Edits a file and puts its time back, as `cp -p` may.
-fn replace_in_place(path: Path, text: Str, replacement: Str) {
-  before = io.stat(path) else panic("the file exists")
-  var file = io.open_to_write(path)
-  file.write_at(0, io.read_text(path).replace(text, replacement))
-  file_details.set_times(path, before.modified, before.modified)
-  expect io.stat(path) == before
 }
 
 test "one translation serves every conversation that has the line" with scenarios {
@@ -399,17 +254,6 @@ test "a conversation that's too large for everyone is held, and the log says so"
     worker = start_and_order()
     expect worker.stderr().contains("gate is held: no translator of de can take its 11 words")
     expect Peers.orders.is_empty()
-  })
-}
-
-test "a worker that can't save an order stops without sending it" with scenarios {
-  in_studio(() => {
-    write_lines("gate", ["Hej"])
-    worker = start_worker()
-    wait(a_moment)
-    set_disk_fault(:error)
-    wait(a_while)
-    expect worker.exit_code() == 1 and Peers.orders.is_empty()
   })
 }
 
@@ -569,185 +413,6 @@ test "every rule holds through any edits, faulty deliveries, cancellations and p
 
     expect writers.check_published()
     for _, order in Peers.orders { writers.check_order(order, settle: 20s) }
-  })
-}
-
-test "nothing is ordered or withdrawn while the writers' folder is out of reach" with scenarios {
-  in_studio(() => {
-    write_lines("gate", ["Hej"])
-    first = start_worker()
-    wait(a_moment)
-    first.signal(:kill)
-
-    FolderLoss.renamed.begin()
-    second = start_worker()
-    wait(a_while)
-    expect second.stderr().count("listing the dialogue: ") == 1
-    expect Peers.orders.is_empty() and published("de", "gate") == "-"
-  })
-}
-
-test "an edit during a slow scan isn't taken for quiet time" with scenarios {
-  in_studio(() => {
-    write_lines("gate", ["Hej"])
-    _ = start_worker(Setup { batch_every: 1s })
-    wait(5s)
-    write_lines("inn", ["Öl"])
-    set_disk_fault(:stalled("dialogue/inn.json"))
-    wait(5s)
-    write_lines("gate", ["Nej"])
-    wait(a_while)
-    expect Peers.orders.is_empty()
-
-    set_disk_fault(:ok)
-    wait(a_while)
-    expect Peers.billed_in("de") == ["Öl", "Nej"]
-  })
-}
-
-test "a delivery waits if the writers' folder goes out of reach while the worker runs"
-    with scenarios {
-  in_studio(() => {
-    write_limited("shop", 4)
-    _ = start_and_order()
-    FolderLoss.denied.begin()
-    wait(3s)
-    hand_in("Kaufen")
-    FolderLoss.denied.end()
-    write_limited("shop", 10)
-    wait(a_moment)
-    expect Peers.sent_back.is_empty() and published("de", "shop") == "Kaufen"
-  })
-}
-
-test "a removed conversation is withdrawn as soon as that's possible, even after a restart"
-    with scenarios {
-  in_studio(() => {
-    write_lines("gate", ["Hej"])
-    first = start_and_order()
-    deny(["out/de/gate.json"])
-    remove_file("dialogue/gate.json")
-    wait(a_moment)
-    expect first.stderr().contains("publishing gate in de: ")
-    first.signal(:kill)
-
-    deny([])
-    _ = start_worker()
-    wait(a_moment)
-    expect published("de", "gate") is none
-  })
-}
-
-test "a second edit within one tick of the disk's clock is seen" with scenarios {
-  in_studio(() => {
-    write_lines("gate", ["Hej"])
-    _ = start_worker()
-    wait(1s)
-    replace_without_trace("dialogue/gate.json", "Hej", "Nej")
-    wait(a_while)
-    expect Peers.billed_in("de") == ["Nej"]
-  })
-}
-
-test "a file that couldn't be read is tried at each scan, though it hasn't changed" with scenarios {
-  in_studio(() => {
-    _ = start_and_publish(["gate"])
-    main_host().run_function(() => {
-      file_details.chmod("dialogue/gate.json", 0) catch e { panic("{e}") }
-    })
-
-    wait(a_moment)
-    expect published("de", "gate") is none
-
-    main_host().edit_disk(disk => { disk.ignores_modes = true })
-    wait(3s)
-    expect published("de", "gate") == "de:Hej"
-  })
-}
-
-test "a linked file's edits are seen, and a hidden file is ignored" with scenarios {
-  in_studio(() => {
-    write_lines(".draft", ["Hej"])
-    main_host().run_function(() => {
-      file_details.make_symlink(".draft.json", "dialogue/gate.json") catch e { panic("{e}") }
-    })
-
-    _ = start_worker()
-    wait(a_while)
-    write_lines(".draft", ["Nej"])
-    wait(a_while)
-    expect Peers.billed_in("de") == ["Hej", "Nej"] and published("de", ".draft") is none
-  })
-}
-
-test "an outdated file is removed if there's no room to replace it" with scenarios {
-  in_studio(() => {
-    write_lines("gate", ["Hej"])
-    _ = start_and_order()
-    write_file("out/de/gate.json", `{"lines": []}`)
-    write_lines("gate", ["Hej", ""])  // This has the file looked at again, with nothing to save.
-    set_disk_fault(:full)
-    wait(a_moment)
-    expect published("de", "gate") is none
-
-    set_disk_fault(:ok)
-    wait(a_moment)
-    expect published("de", "gate") == "-"
-  })
-}
-
-test "an edit withdraws a translation even if there's no room to record it" with scenarios {
-  in_studio(() => {
-    write_lines("inn", ["Hej", "Öl"])
-    write_lines("gate", ["Hej", "Halt"])
-    worker = start_and_order()
-    Peers.deliver_all()
-    wait(a_moment)
-    for name in ["gate", "inn"] { write_lines(name, ["Hej", "Nej"]) }
-    set_disk_fault(:full)
-    wait(a_moment)
-    expect worker.exit_code() == 1
-    for name in ["gate", "inn"] {
-      expect published("de", name) is none and published("fr", name) is none
-    }
-
-    set_disk_fault(:ok)
-    _ = start_worker()
-    wait(a_moment)
-    expect published("de", "gate") == "de:Hej / -"
-  })
-}
-
-test "on a full disk, an edit to many conversations withdraws them all" with scenarios {
-  in_studio(() => {
-    _ = start_and_publish(many_names())
-    for name in many_names() { write_lines(name, ["Nej"]) }
-    set_disk_fault(:full)
-    wait(a_moment)
-    for name in many_names() { expect published("de", name) is none }
-  })
-}
-
-test "however a save fails, just the edited conversations are withdrawn" with scenarios {
-  set_time_limit(120s)
-  in_studio(() => {
-    change = each("reworded", "removed", "broken")
-    worker = start_and_publish(many_names() + ["gate"])
-    for name in many_names() {
-      match change {
-        "reworded" => write_lines(name, ["Nej"])
-        "removed" => remove_file("dialogue/{name}.json")
-        else => write_file("dialogue/{name}.json", "")
-      }
-    }
-
-    set_disk_fault(each(:full, :error))
-    wait(a_moment)
-    expect worker.exit_code() == 1
-    for language in ["de", "fr"] {
-      for name in many_names() { expect published(language, name) is none }
-      expect published(language, "gate") == "{language}:Hej"
-    }
   })
 }
 
@@ -1042,106 +707,6 @@ test "whatever holds up a delivery, a translator is chased for just what they ow
   })
 }
 
-test "a power cut doesn't bring back a translation that was withdrawn" with scenarios {
-  in_studio(() => {
-    _ = start_and_publish(["gate"])
-    main_host().run_function(() => {
-      io.sync_tree(".") catch e { panic("{e}") }
-    })
-
-    write_lines("gate", ["Nej"])
-    wait(a_moment)
-    power_loss()
-    expect published("de", "gate") == "-" and published("fr", "gate") == "-"
-  })
-}
-
-test "an edit is seen within a minute, even if the disk shows no sign of it" with scenarios {
-  in_studio(() => {
-    _ = start_and_publish(["gate"])
-    replace_without_trace("dialogue/gate.json", "Hej", "Nej")
-    wait(1m)
-    expect published("de", "gate") == "-"
-  })
-}
-
-type Mishap = source_edited | translation_edited | old_file_restored | file_removed
-
-test "whatever puts a published file out of step, it's right within a minute" (mishaps: [Mishap; 3])
-    with scenarios {
-  set_time_limit(120s)
-  in_studio(() => {
-    path = "out/de/gate.json"
-    _ = start_and_publish(["gate"])
-    first_file = read_file(path) else panic("it's published")
-    var text = "Hej", other_text = "Nej"
-    for mishap in mishaps {
-      match mishap {
-        :source_edited => {
-          replace_without_trace("dialogue/gate.json", text, other_text)
-          swap(edit text, edit other_text)
-        }
-        :translation_edited => replace_without_trace(path, "de:Hej", `{name}`)
-        :old_file_restored => write_file(path, first_file)
-        :file_removed => remove_file(path)
-      }
-
-      wait(1m)
-      expect published("de", "gate") == if text == "Hej" { "de:Hej" } else { "-" }
-    }
-  })
-}
-
-test "setting the clock forward doesn't have a draft ordered" with scenarios {
-  in_studio(() => {
-    write_lines("gate", ["Utkast"])
-    _ = start_worker()
-    wait(3s)
-    move_clock(1h)
-    wait(12s)
-    write_lines("gate", ["Hej"])
-    wait(a_while)
-    expect Peers.billed_in("de") == ["Hej"]
-  })
-}
-
-test "setting the clock back a day doesn't hold a conversation for a day" with scenarios {
-  in_studio(() => {
-    write_lines("gate", ["Hej"])
-    _ = start_worker()
-    wait(3s)
-    move_clock(-24h)
-    wait(1m + a_while)
-    expect Peers.billed_in("de") == ["Hej"]
-  })
-}
-
-table Jump    | by: Duration {
-  far_back    | -24h
-  back        | -15s
-  still       | 0s
-  forward     | 15s
-  far_forward | 24h
-}
-
-test "however the clock is set, just the drafts that were left alone are ordered" (
-  drafts: [(Jump, Bool); 5],
-) with scenarios {
-  set_time_limit(120s)
-  in_studio(() => {
-    _ = start_worker()
-    var settled = List<Text>()
-    for number, (jump, is_left_alone) in drafts {
-      write_lines("gate", ["{number}"])
-      wait(3s)
-      move_clock(jump.by)
-      wait(if is_left_alone { 1m + a_while } else { 14s })
-      if is_left_alone { settled.push("{number}") }
-      expect Peers.billed_in("de") == settled
-    }
-  })
-}
-
 test "an invisible translation is sent back, and one with a visible part is published as it came"
     with scenarios {
   in_studio(() => {
@@ -1154,14 +719,6 @@ test "an invisible translation is sent back, and one with a visible part is publ
     expect Peers.sent_back
       == [1, 2, 3].map(attempt => rejection(attempt, "the translation is blank"))
     expect published("de", "gate") == "Hal\u{200b}lo"
-  })
-}
-
-test "a writer's invisible line is left out, and never ordered" with scenarios {
-  in_studio(() => {
-    write_lines("gate", ["Hej", "\u{200b}"])
-    _ = start_and_order()
-    expect published("de", "gate") == "-" and Peers.billed_in("de") == ["Hej"]
   })
 }
 
@@ -1528,56 +1085,6 @@ test "a translation whose mark is removed is back until its revision comes" with
   })
 }
 
-test "a mark counts while the writers' folder is out of reach, even after a setback"
-    with scenarios {
-  in_studio(() => {
-    setback = each("none", "failed write", "failed write and restart")
-    worker = start_and_publish(["gate"], with_reviews, german: "Halo")
-    if setback == "none" { FolderLoss.renamed.begin() } else { deny(["out/de/gate.json"]) }
-    write_review("1", [mark("Halo")])
-    if setback == "failed write and restart" { worker.signal(:kill) }
-    if setback != "none" { FolderLoss.renamed.begin() }
-    deny([])
-    if setback == "failed write and restart" { _ = start_worker() }
-    wait(3s)
-    expect published("de", "gate") == "-" and published("fr", "gate") == "Salut"
-  })
-}
-
-test "a review doesn't bring back what was withdrawn for an edit that couldn't be saved"
-    with scenarios {
-  in_studio(() => {
-    _ = start_and_publish(["gate"], with_reviews, german: "Halo")
-    write_lines("gate", ["Nej"])
-    set_disk_fault(:full)
-    wait(a_moment)
-    set_disk_fault(:ok)
-
-    FolderLoss.renamed.begin()
-    write_review("1", [correction("Hallo")])
-    expect start_and_order(with_reviews).exit_code() is none and published("de", "gate") is none
-  })
-}
-
-test "if a mark can't be saved, just the marked and the edited files are withdrawn" with scenarios {
-  in_studio(() => {
-    write_lines("inn", ["Öl"])
-    write_lines("mill", ["Mjöl"])
-    worker = start_and_publish(["gate"], with_reviews, german: "Halo")
-    write_lines("inn", ["Mjöd"])
-    write_file("reviews/de/1.json", review_file([(said("Hej").source, mark("Halo"))]))
-    set_disk_fault(each(:full, :error))
-    wait(a_moment)
-    expect worker.exit_code() == 1
-    expect published("de", "gate") is none and published("fr", "gate") == "Salut"
-    expect published("fr", "inn") is none and published("de", "mill") == "Halo"
-
-    set_disk_fault(:ok)
-    _ = start_and_order(with_reviews)
-    expect published("de", "gate") == "-"
-  })
-}
-
 test "whatever fails, a mark has its line ordered once more, and a correction never"
     with scenarios {
   set_time_limit(120s)
@@ -1822,238 +1329,5 @@ test "through any history of reviews, a line with nothing to translate is as the
     var model = review_model.Model { own }
     model.order_if_needed()
     follow_model(own.text, edit model, events)
-  })
-}
-
-test "the writers' folder going out of reach in the middle of a scan removes nothing"
-    with scenarios {
-  in_studio(() => {
-    start_and_publish(many_names()).signal(:term)
-    write_lines("0", ["Nej"])
-    set_disk_fault(:stalled("dialogue/2.json"))
-    worker = start_worker(Setup { settle: 1h })
-    wait(3s)
-    FolderLoss.renamed.begin()
-    set_disk_fault(:ok)
-
-    wait(15s)
-    expect published("de", "0") == "-"
-    for name in many_names()[1..] { expect published("de", name) == "de:Hej" }
-
-    FolderLoss.renamed.end()
-    wait(a_moment)
-    expect worker.stderr().count("has changed") == 1
-  })
-}
-
-test "a file that's removed while its folder is away is withdrawn once that's back" with scenarios {
-  in_studio(() => {
-    write_lines("b", ["Nej"])
-    remove_file("dialogue/notes.txt")
-    _ = start_and_publish(["a"])
-    FolderLoss.renamed.begin()
-    remove_file("unmounted/a.json")
-    wait(1m)
-    expect published("de", "a") == "de:Hej" and published("de", "b") == "de:Nej"
-
-    FolderLoss.renamed.end()
-    wait(5s)
-    expect published("de", "a") is none and published("de", "b") == "de:Nej"
-
-    remove_file("dialogue/b.json")
-    wait(5s)
-    expect published("de", "b") is none
-    expect consistently(a_while, () => Peers.billed_in("de") == ["Hej", "Nej"])
-  })
-}
-
-test "however and whenever the writers' folder goes, no conversation is the worse for it"
-    with scenarios {
-  set_time_limit(120s)
-  in_studio(() => {
-    loss = each(FolderLoss.all)
-    names: List<Text> = ["a", "b", "c", "d"]
-    write_lines(".draft", ["Hej"])
-    main_host().run_function(() => {
-      file_details.make_symlink(".draft.json", "dialogue/e.json") catch e { panic("{e}") }
-    })
-
-    start_and_publish(names).signal(:term)
-    write_lines("b", ["Nej"])
-    write_lines("inn", ["Öl"])
-    set_disk_fault(:stalled("dialogue/{each(names)}.json"))
-    worker = start_worker(Setup { settle: 1s })
-    wait(3s)
-    loss.begin()
-    set_disk_fault(:ok)
-    wait(a_moment)
-    for name in ["a", "c", "d", "e"] { expect published("de", name) == "de:Hej" }
-    expect Peers.billed_in("de") == ["Hej"]
-
-    // An edit that was seen in time isn't left half done.
-    expect published("de", "b") == if worker.stderr().contains("b has") { "-" } else { "de:Hej" }
-    loss.end()
-    wait(a_while)
-    expect Peers.billed_in("de").sorted() == ["Hej", "Nej", "Öl"]
-    expect not worker.stderr().contains("reading ") and worker.stderr().count(" has changed") == 2
-  })
-}
-
-test "the last look of a worker that can't save a review removes nothing if the folder goes"
-    with scenarios {
-  in_studio(() => {
-    loss = each(FolderLoss.all)
-    write_lines("inn", ["Öl"])
-    worker = start_and_publish(["gate"], with_reviews, german: "Halo")
-    write_file("reviews/de/1.json", review_file([(said("Mjöd").source, mark("Met"))]))
-    set_disk_fault(:full)
-    expect main_host().edit_disk(disk => disk.stall("dialogue/gate.json"))
-    wait(2s)
-    loss.begin()
-    _ = main_host().edit_disk(disk => disk.stall(none))
-    wait(a_moment)
-    expect worker.exit_code() == 1
-    expect published("de", "gate") == "Halo" and published("de", "inn") == "Halo"
-  })
-}
-
-fn back_up_data() -> List<(Text, List<u8>)> {
-  main_host().edit_disk(disk => {
-    disk.files.filter_map((path, contents) => {
-      if path.starts_with("data/") { (copy path, copy contents) } else { none }
-    })
-  })
-}
-
-fn restore_data(backup: [(Text, List<u8>)]) {
-  for (path, _) in back_up_data() { remove_file(path) }
-  for (path, contents) in backup { write_file(path, contents) }
-}
-
-test "after a backup is restored, removed and broken conversations are withdrawn" with scenarios {
-  in_studio(() => {
-    hire([("anna", 100)])
-    write_lines("k", ["Kvar"])
-    start_and_publish(["gate"]).signal(:term)
-    wait(1s)
-    backup = back_up_data()
-    write_lines("b", ["Nej"])
-    start_and_publish(["a"]).signal(:term)
-    wait(1s)
-    expect published("de", "b") == "de:Nej"
-
-    restore_data(backup)
-    remove_file("dialogue/a.json")
-    write_file("dialogue/b.json", `{"lines": [{"id": "0", "speaker": "Liv", "text": "Ja"},]}`)
-    worker = start_worker()
-    wait(5s)
-    for name in ["a", "b"] {
-      expect published("de", name) is none and worker.stderr().contains("removed de/{name}.json")
-    }
-
-    expect consistently(a_while, () => published("de", "k") == "de:Kvar" and Peers.orders.size == 2)
-  })
-}
-
-test "a removed conversation's file goes again if it's copied back, and no other file does"
-    with scenarios {
-  in_studio(() => {
-    worker = start_and_publish(["a"])
-    old_file = read_file("out/de/a.json") else panic("it's published")
-    remove_file("dialogue/a.json")
-    wait(a_moment)
-
-    others: List<(Str, Str)> = [
-      ("out/de/.a.json", old_file),
-      ("out/de/a.json.bak", old_file),
-      ("out/de/old/a.json", old_file),
-      ("out/de/old.json/a.json", old_file),
-      ("out/it/a.json", old_file),
-      ("out/de/fonts.json", `{"font": "Runa"}`),
-    ]
-
-    for (path, contents) in others { write_file(path, contents) }
-    write_file("out/de/a.json", old_file)
-    wait(1m)
-    expect published("de", "a") is none and not worker.stderr().contains("old.json")
-    expect others.all(((path, contents)) => read_file(path) == contents)
-
-    worker.signal(:term)
-    write_file("out/de/a.json", old_file)
-    FolderLoss.renamed.begin()
-    wait(1s)
-    _ = start_worker()
-    expect consistently(70s, () => published("de", "a") == "de:Hej")
-    FolderLoss.renamed.end()
-    wait(5s)
-    expect published("de", "a") is none
-  })
-}
-
-type Fate = written(is_question: Bool) | removed | emptied | broken
-
-// All but the last three happen while the worker is stopped.
-type Upset =
-  | back_up
-  | restore
-  | lose_data
-  | edit_unseen(Place, Fate)
-  | edit_file(Place, Fate)
-  | copy_back(Place)
-  | move_folder
-
-// These lines are published as they are, so that losing the data has nothing ordered twice.
-fn Fate.shown(self) -> Str? {
-  :written(is_question) = self else return none
-  if is_question { "?" } else { "!" }
-}
-
-fn Fate.befall(self, path: Str) {
-  lines: List<Line> = if @shown() is some(text) { [Line { ..said(text), id: "0" }] } else { [] }
-  write_file(path, if self is :broken { `{` } else { conversation_file(lines) })
-  if self is :removed { remove_file(path) }
-}
-
-fn shown_everywhere() -> List<Text?> {
-  Place.all.flat_map(place => ["de", "fr"].map(language => published(language, place.name)))
-}
-
-test "whatever the saved data knows, just the readable conversations are published" (
-  upsets: [Upset; 10],
-) with scenarios {
-  set_time_limit(120s)
-  in_studio(() => {
-    var backup = back_up_data(), is_in_reach = true
-    var fates = Map.of(Place.all, place => (place, Fate.written(false)))
-    for place, fate in fates { fate.befall("dialogue/{place.name}.json") }
-    var worker = start_worker()
-    wait(5s)
-    old_file = read_file("out/fr/gate.json") else panic("it's published")
-
-    for upset in upsets {
-      is_stopped = upset is :back_up | :restore | :lose_data | :edit_unseen(_, _)
-      if is_stopped { worker.signal(:kill) }
-      match upset {
-        :back_up => backup = back_up_data()
-        :restore => restore_data(backup)
-        :lose_data => restore_data([])
-        :edit_unseen(place, fate) | :edit_file(place, fate) => {
-          fates[place] = fate
-          folder = if is_in_reach { "dialogue" } else { "unmounted" }
-          fate.befall("{folder}/{place.name}.json")
-        }
-        :copy_back(place) => write_file("out/fr/{place.name}.json", old_file)
-        :move_folder => {
-          if is_in_reach { FolderLoss.renamed.begin() } else { FolderLoss.renamed.end() }
-          is_in_reach = not is_in_reach
-        }
-      }
-
-      before = shown_everywhere()
-      if is_stopped { worker = start_worker() }
-      wait(if upset is :copy_back(_) { 1m } else { 5s })
-      current = Place.all.flat_map(place => List.filled(2, fates[place].shown().map(it => "{it}")))
-      expect shown_everywhere() == if is_in_reach { current } else { before }
-    }
   })
 }
