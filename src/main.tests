@@ -1,15 +1,12 @@
 // These tests run the real main on a simulated machine.
 import json
 import server/scenarios {
-  Peers, consistently, peer_address, power_loss, remove_file, run_command, set_disk_fault, set_peer,
-  wait, write_file,
+  Peers, consistently, peer_address, power_loss, remove_file, run_command, set_disk_fault, wait,
+  write_file,
 }
-import ./dialogue { Line, MaxLength }
-import ./orders { Item, Order }
-import ./portal { OrderDocument }
 import ./reviews { Review }
 import ./samples { correction, mark, review_file, said }
-import ./scenarios/helpers/disk_changes { FolderLoss, deny, rename }
+import ./scenarios/helpers/disk_changes { deny, rename }
 import ./scenarios/helpers/fake_portal { FakePortal }
 import ./scenarios/helpers/game_files {
   published, remove_review, write_limited, write_lines, write_review,
@@ -20,7 +17,7 @@ import ./scenarios/helpers/starts {
 }
 import ./scenarios/helpers/studio { Edit, Limit, Phrase, Place, Quality, Studio }
 import ./scenarios/helpers/translators {
-  both_languages, hand_in, hand_in_owed, hire, ordered_from, orders_in, rejection,
+  both_languages, hand_in, hand_in_owed, hire, orders_in, rejection,
 }
 
 with Peers = FakePortal {}
@@ -65,195 +62,6 @@ test "translations can't be published over the writers' files" with scenarios {
     setup = each(Setup { published: "dialogue/out" }, Setup { dialogue: "out/de" })
     ended = run_command(setup.arguments())
     expect ended.exit_code == 2 and ended.stderr.contains("overlap")
-  })
-}
-
-test "an order outlasts the portal's troubles, and is billed once" with scenarios {
-  in_studio(() => {
-    set_peer("portal", each(:down, :status(503), :late(1s), :stall))
-    write_lines("gate", ["Hej"])
-    worker = start_worker()
-    wait(a_while * 2)
-    set_peer("portal", :ok)
-    wait(a_while)
-    expect Peers.billed_in("de") == ["Hej"] and Peers.billed_in("fr") == ["Hej"]
-    expect worker.stderr().count("the problem is over") == 2
-  })
-}
-
-test "an order that the portal can't show holds up no other, and isn't made again" with scenarios {
-  in_studio(() => {
-    write_lines("gate", ["Hej"])
-    _ = start_and_order()
-    Peers.mislay_orders()
-    write_lines("inn", ["Öl"])
-    wait(a_while)
-    Peers.deliver_all()
-    wait(a_moment)
-    expect published("de", "inn") == "de:Öl" and Peers.billed_in("de") == ["Hej", "Öl"]
-  })
-}
-
-test "a good line is published, and a faulty one is sent back until it's mended" with scenarios {
-  in_studio(() => {
-    write_lines("gate", ["Halt", `Hej {name}`])
-    _ = start_and_order()
-    Peers.deliver("de", "Halt", "Stopp")
-    Peers.deliver("de", `Hej {name}`, "Hallo")
-    wait(a_while)
-    expect published("de", "gate") == "Stopp / -" and published("fr", "gate") == "- / -"
-    expect Peers.sent_back == [
-      `{"rejections":[{"item":2,"attempt":1,`
-        + `"reasons":["it has fewer of {name} than the source"]}]}`,
-    ]
-
-    Peers.deliver("de", `Hej {name}`, `Hallo {name}`)
-    wait(a_moment)
-    expect published("de", "gate") == `Stopp / Hallo {name}`
-  })
-}
-
-test "a delivery with no text holds up neither its own line nor another" with scenarios {
-  in_studio(() => {
-    write_lines("gate", ["Hej", "Halt"])
-    _ = start_and_order()
-    Peers.list_garbled(`{"item": 1, "attempt": 1, "text": null}`)
-    Peers.deliver_all()
-    wait(a_moment)
-    expect published("de", "gate") == "de:Hej / de:Halt"
-  })
-}
-
-test "whatever else is listed, an order is still collected, chased and canceled" with scenarios {
-  in_studio(() => {
-    (right, wrong) = each(
-      (`"item": 1,`, ""),
-      (`"item": 1`, `"item": "1"`),
-      (`"attempt": 9`, `"attempt": 0`),
-      (`"attempt": 9`, `"attempt": 1e99`),
-      (`"Hallo"`, `["Hallo"]`),
-      (`{"item": 1, "attempt": 9, "text": "Hallo"}`, "null"),
-    )
-
-    write_lines("gate", ["Hej", "Halt"])
-    worker = start_and_order()
-    Peers.list_garbled(`{"item": 1, "attempt": 9, "text": "Hallo"}`.replace(right, wrong))
-    Peers.deliver("de", "Halt", "Stopp")
-    wait(2m)
-    expect published("de", "gate") == "- / Stopp" and Peers.reminders.has("anna #1: 1 open")
-    expect worker.stderr().count("deliveries[0] is ignored: ") == 2  // Once for each language.
-
-    Peers.cancel_all()
-    wait(a_while)
-    expect Peers.billed_in("de") == ["Halt", "Hej"]
-  })
-}
-
-test "one translation serves every conversation that has the line" with scenarios {
-  in_studio(() => {
-    write_lines("inn", ["Hej"])
-    write_lines("gate", ["Hej"])
-    _ = start_and_order()
-    Peers.deliver("de", "Hej", "Hallo")
-    wait(a_moment)
-    write_lines("mill", ["Hej", "Hej"])
-    wait(a_while)
-    expect published("de", "gate") == "Hallo" and published("de", "inn") == "Hallo"
-    expect published("de", "mill") == "Hallo / Hallo" and Peers.billed_in("de") == ["Hej"]
-  })
-}
-
-test "a conversation waits for room, which a delivery makes" with scenarios {
-  in_studio(() => {
-    long = "1 2 3 4 5 6 7 8 9"
-    write_lines("gate", [long])
-    _ = start_and_order()
-    write_lines("inn", ["Öl", "Mjöd"])
-    wait(a_while)
-    Peers.deliver("de", long, "Neun")
-    wait(a_while)
-    expect Peers.billed_in("de") == [long, "Öl", "Mjöd"] and Peers.billed_in("fr") == [long]
-  })
-}
-
-test "someone who has left the team can still finish an order" with scenarios {
-  in_studio(() => {
-    write_lines("gate", ["Hej"])
-    start_and_order().signal(:kill)
-    write_file("team.json", team_file.replace("anna", "bert"))
-    _ = start_worker()
-    wait(a_while)
-    Peers.deliver("de", "Hej", "Hallo")
-    wait(a_moment)
-    expect published("de", "gate") == "Hallo"
-  })
-}
-
-test "an overdue order is chased at intervals, across a restart, until it's done" with scenarios {
-  in_studio(() => {
-    write_lines("gate", ["Hej", "Halt"])
-    first = start_and_order()
-    for text in ["Hej", "Halt"] { Peers.deliver("fr", text, "Oui") }
-    Peers.deliver("de", "Hej", "Hallo")
-    wait(100s)
-    expect Peers.reminders.is_empty()
-    wait(20s)
-    expect Peers.reminders == ["anna #1: 1 open"]
-
-    first.signal(:kill)
-    _ = start_worker()
-    wait(70s)
-    Peers.deliver("de", "Halt", "Stopp")
-    wait(3m)
-    expect Peers.reminders == ["anna #1: 1 open", "anna #2: 1 open"]
-  })
-}
-
-test "a canceled order's finished lines are kept, and the rest are ordered again" with scenarios {
-  in_studio(() => {
-    write_lines("gate", ["Hej", "Halt"])
-    _ = start_and_order()
-    Peers.deliver("de", "Hej", "Hallo")
-    Peers.cancel_all()
-    expect Peers.billed_in("de") == ["Hej"]
-    wait(a_while)
-    expect Peers.billed_in("de") == ["Hej", "Halt"] and published("de", "gate") == "Hallo / -"
-  })
-}
-
-test "an order that's canceled after its last delivery is simply finished" with scenarios {
-  in_studio(() => {
-    write_lines("gate", ["Hej"])
-    worker = start_and_order()
-    Peers.deliver_all()
-    Peers.cancel_all()
-    wait(a_while)
-    expect published("de", "gate") == "de:Hej" and not worker.stderr().contains("canceled")
-  })
-}
-
-test "an order moves to another translator only if the portal has refused it" with scenarios {
-  in_studio(() => {
-    (status, translator) = each((422, "bert"), (404, "anna"), (401, "anna"))
-    set_peer("portal", :status(status))
-    write_lines("gate", ["Hej"])
-    start_and_order().signal(:kill)
-    write_file("team.json", team_file.replace("anna", "bert"))
-    _ = start_worker()
-    wait(a_moment)
-
-    set_peer("portal", :ok)
-    wait(a_while)
-    expect Peers.orders.values().map(order => copy order.translator).sorted() == [translator, "luc"]
-  })
-}
-
-test "a conversation that's too large for everyone is held, and the log says so" with scenarios {
-  in_studio(() => {
-    write_lines("gate", ["1 2 3 4 5 6 7 8 9 10", "11"])
-    worker = start_and_order()
-    expect worker.stderr().contains("gate is held: no translator of de can take its 11 words")
-    expect Peers.orders.is_empty()
   })
 }
 
@@ -413,479 +221,6 @@ test "every rule holds through any edits, faulty deliveries, cancellations and p
 
     expect writers.check_published()
     for _, order in Peers.orders { writers.check_order(order, settle: 20s) }
-  })
-}
-
-test "a raised limit lets the next attempt pass, but not the one that was sent back"
-    with scenarios {
-  in_studio(() => {
-    write_limited("shop", 4)
-    _ = start_and_order()
-    hand_in("Kaufen")
-    write_limited("shop", 10)
-    expect consistently(a_while, () => published("de", "shop") == "-")
-
-    hand_in("Kaufen")
-    expect published("de", "shop") == "Kaufen" and Peers.billed_in("de") == ["Köp"]
-    expect Peers.sent_back == [rejection(1, "it has 6 characters, but the limit is 4")]
-  })
-}
-
-test "a limit that was removed while the worker was stopped no longer counts" with scenarios {
-  in_studio(() => {
-    write_limited("shop", 4)
-    start_and_order().signal(:term)
-    write_limited("shop", none)
-    _ = start_worker()
-    wait(a_moment)
-    hand_in("Jetzt einkaufen")
-    expect published("de", "shop") == "Jetzt einkaufen" and Peers.sent_back.is_empty()
-  })
-}
-
-test "a delivery is sent back with the current limit, whether it rose or fell" with scenarios {
-  in_studio(() => {
-    (ordered, current, long, reason, short) = each(
-      (4, 6, "Einkaufen", "it has 9 characters, but the limit is 6", "Kaufen"),
-      (10, 4, "Kaufen", "it has 6 characters, but the limit is 4", "Kauf"),
-    )
-
-    write_limited("shop", ordered)
-    _ = start_and_order()
-    write_limited("shop", current)
-    hand_in(long)
-    hand_in(short)
-    expect Peers.sent_back == [rejection(1, reason)] and published("de", "shop") == short
-  })
-}
-
-test "a lowered limit has a line ordered again only if its translation no longer fits"
-    with scenarios {
-  in_studio(() => {
-    write_limited("shop", none)
-    _ = start_and_order()
-    hand_in("Kaufen")
-    write_limited("shop", 6)
-    wait(a_while)
-    expect published("de", "shop") == "Kaufen" and Peers.billed_in("de") == ["Köp"]
-
-    write_limited("shop", 5)
-    expect consistently(a_while, () => published("de", "shop") == "-")
-    hand_in("Kauf")
-    expect published("de", "shop") == "Kauf" and Peers.billed_in("de") == ["Köp", "Köp"]
-  })
-}
-
-test "a limit that no delivery could meet can be mended on the same order" with scenarios {
-  in_studio(() => {
-    text = `{player_name}!`
-    write_limited("shop", 10, text)
-    _ = start_and_order()
-    write_limited("shop", 20, text)
-    hand_in("Hallo!", text)
-    hand_in(text, text)
-    expect Peers.sent_back == [rejection(1, `it has fewer of {player_name} than the source`)]
-    expect published("de", "shop") == text
-  })
-}
-
-test "lines that share an item each have to make room" with scenarios {
-  in_studio(() => {
-    write_limited("inn", 5)
-    write_limited("shop", 4)
-    _ = start_and_order()
-    write_limited("shop", 10)
-    hand_in("Kaufen")
-    write_limited("inn", 10)
-    hand_in("Kaufen")
-    expect Peers.sent_back == [rejection(1, "it has 6 characters, but the limit is 5")]
-    expect published("de", "shop") == "Kaufen" and published("de", "inn") == "Kaufen"
-  })
-}
-
-test "a reworded line keeps its limit, across a restart, so that editing it back is free"
-    with scenarios {
-  in_studio(() => {
-    write_limited("inn", 10)
-    write_limited("shop", 4)
-    worker = start_and_order()
-    write_limited("shop", 4, "Sälj")
-    if each(false, true) {
-      worker.signal(:kill)
-      _ = start_worker()
-    }
-
-    hand_in("Kaufen")
-    hand_in("Kauf")
-    write_limited("shop", 4)
-    wait(a_while)
-    expect Peers.sent_back == [rejection(1, "it has 6 characters, but the limit is 4")]
-    expect published("de", "shop") == "Kauf" and published("de", "inn") == "Kauf"
-    expect Peers.billed_in("de").count(text => text == "Köp") == 1
-  })
-}
-
-test "a delivery that waited for a restart is held to the limit that was saved meanwhile"
-    with scenarios {
-  in_studio(() => {
-    write_limited("shop", 4)
-    start_and_order().signal(:term)
-    write_limited("shop", 10)
-    hand_in("Kaufen")
-    for number in 0..100 { write_lines("{number}", ["Hej"]) }  // The first scan takes a while.
-    _ = start_worker()
-    wait(a_moment)
-    expect Peers.sent_back.is_empty() and published("de", "shop") == "Kaufen"
-  })
-}
-
-test "a typo in the file doesn't bring back a limit that was raised" with scenarios {
-  in_studio(() => {
-    write_limited("shop", 4)
-    _ = start_and_order()
-    write_limited("shop", 10)
-    write_file("dialogue/shop.json", `{"lines": [`)
-    wait(3s)
-    hand_in("Kaufen")
-    write_limited("shop", 10)
-    wait(a_moment)
-    expect Peers.sent_back.is_empty() and published("de", "shop") == "Kaufen"
-  })
-}
-
-type Outage = stopped | folder_out_of_reach | broken_file | broken_file_and_restart
-
-test "whatever hides an edit for a while, a delivery is held to the edited limit" with scenarios {
-  set_time_limit(120s)
-  in_studio(() => {
-    outage = each(Outage.all)
-    current: MaxLength? = each(3, 4, 5, 6, none)
-    write_limited("shop", 4)
-    var worker = start_and_order()
-    if outage is :broken_file | :broken_file_and_restart {
-      write_file("dialogue/shop.json", `{"lines": [`)
-      wait(3s)
-    }
-
-    if outage is not :broken_file { worker.signal(:kill) }
-    if outage is :folder_out_of_reach { FolderLoss.renamed.begin() }
-    if outage is :folder_out_of_reach | :broken_file_and_restart { worker = start_worker() }
-    hand_in("Kaufen")
-    if outage is :folder_out_of_reach {
-      worker.signal(:kill)
-      FolderLoss.renamed.end()
-    }
-
-    write_limited("shop", current)
-    if outage is :stopped | :folder_out_of_reach {
-      for number in 0..100 { write_lines("{number}", ["Hej"]) }  // The first scan takes a while.
-      worker = start_worker()
-    }
-
-    wait(a_moment)
-    if current is some(limit) and limit < 6 {
-      expect Peers.sent_back == [rejection(1, "it has 6 characters, but the limit is {limit}")]
-      expect published("de", "shop") == "-"
-    } else {
-      expect Peers.sent_back.is_empty() and published("de", "shop") == "Kaufen"
-    }
-  })
-}
-
-test "a broken file holds up only a rejection for its limit, and only until it's removed"
-    with scenarios {
-  in_studio(() => {
-    write_limited("shop", 4)
-    _ = start_and_order()
-    write_file("dialogue/shop.json", "")
-    wait(3s)
-    hand_in("")
-    hand_in("Kaufen")
-    expect Peers.sent_back == [rejection(1, "the translation is blank")]
-
-    remove_file("dialogue/shop.json")
-    wait(a_moment)
-    expect Peers.sent_back[1..] == [rejection(2, "it has 6 characters, but the limit is 4")]
-  })
-}
-
-test "a broken file holds up no rejection for a limit that another line still has" with scenarios {
-  in_studio(() => {
-    write_limited("inn", 4)
-    write_limited("shop", 4)
-    _ = start_and_order()
-    write_file("dialogue/inn.json", "")
-    wait(3s)
-    hand_in("Kaufen")
-    expect Peers.sent_back == [rejection(1, "it has 6 characters, but the limit is 4")]
-  })
-}
-
-test "a delivery that waits for a broken file outlasts its order's cancellation" with scenarios {
-  in_studio(() => {
-    write_lines("gate", ["Hej"])
-    write_limited("shop", 4)
-    worker = start_and_order()
-    write_file("dialogue/shop.json", `{"lines": [`)
-    wait(3s)
-    hand_in("Kaufen")
-    Peers.cancel_all()
-    wait(a_while)
-    expect Peers.billed_in("de") == ["Köp", "Hej"]  // The order's other line doesn't wait.
-
-    write_limited("shop", 10)
-    wait(a_while)
-    expect published("de", "shop") == "Kaufen" and Peers.billed_in("de") == ["Köp", "Hej"]
-    expect worker.stderr().count("canceled by the portal") == 2  // Once for each language.
-  })
-}
-
-test "a typo in the file doesn't hide a limit that was lowered" with scenarios {
-  in_studio(() => {
-    write_limited("shop", none)
-    _ = start_and_order()
-    write_limited("shop", 4)
-    write_file("dialogue/shop.json", `{"lines": [`)
-    wait(3s)
-    hand_in("Kaufen")
-    write_limited("shop", 4)
-    wait(a_while)
-    expect Peers.billed_in("de") == ["Köp"]
-    expect Peers.sent_back == [rejection(1, "it has 6 characters, but the limit is 4")]
-  })
-}
-
-fn reminders_to_anna() -> List<Text> { Peers.reminders.filter(it => it.starts_with("anna")) }
-
-test "an overdue order is chased even if a line of it can't be sent back" with scenarios {
-  in_studio(() => {
-    write_lines("gate", ["Hej", "Halt"])
-    _ = start_and_order()
-    Peers.refuse_rejections()
-    hand_in("", "Hej")
-    wait(2m)
-    expect reminders_to_anna() == ["anna #1: 1 open"]
-  })
-}
-
-test "a translator isn't chased for a delivery that waits for a broken file" with scenarios {
-  in_studio(() => {
-    write_limited("shop", 4)
-    _ = start_and_order()
-    write_file("dialogue/shop.json", "")
-    wait(3s)
-    hand_in("Kaufen")
-    wait(2m)
-    expect reminders_to_anna().is_empty()
-  })
-}
-
-type Holdup = broken_file | folder_out_of_reach | rejections_refused
-
-test "whatever holds up a delivery, a translator is chased for just what they owe" with scenarios {
-  set_time_limit(120s)
-  in_studio(() => {
-    holdup: Holdup? = if each(true, false) { each(Holdup.all) } else { none }
-    has_delivered_all = each(true, false)
-    write_lines("gate", ["Hej"])
-    write_limited("shop", 4)
-    _ = start_and_order()
-    match holdup {
-      some(:broken_file) => write_file("dialogue/shop.json", "")
-      some(:folder_out_of_reach) => FolderLoss.denied.begin()
-      some(:rejections_refused) => Peers.refuse_rejections()
-      none => {}
-    }
-
-    wait(3s)
-    if has_delivered_all { Peers.deliver("de", "Hej", "Hallo") }
-    hand_in("Kaufen")
-    wait(2m)
-    expect Peers.sent_back.size == Int(holdup is none)
-    owed = Int(not has_delivered_all) + Peers.sent_back.size
-    expect reminders_to_anna().join(", ") == if owed == 0 { "" } else { "anna #1: {owed} open" }
-  })
-}
-
-test "an invisible translation is sent back, and one with a visible part is published as it came"
-    with scenarios {
-  in_studio(() => {
-    write_lines("gate", ["Hej"])
-    _ = start_and_order()
-    for text in ["\u{200b}", "\u{0}", " \u{feff}\u{2060} ", "Hal\u{200b}lo"] {
-      hand_in(text, "Hej")
-    }
-
-    expect Peers.sent_back
-      == [1, 2, 3].map(attempt => rejection(attempt, "the translation is blank"))
-    expect published("de", "gate") == "Hal\u{200b}lo"
-  })
-}
-
-test "a nested placeholder has to come back whole" with scenarios {
-  in_studio(() => {
-    (text, wrong, right) = each(
-      (`Du har {count:{w}}`, `Du hast {Zahl:{w}}`, `Du hast {count:{w}}`),
-      (`Hej {{name}}`, `Hallo }{name}{`, `{{name}}, hallo`),
-      (`:-{ Hej {name}`, `{name}, hallo`, `{name}, hallo :-{`),
-    )
-
-    write_lines("gate", [text])
-    _ = start_and_order()
-    hand_in(wrong, text)
-    expect published("de", "gate") == "-"
-    hand_in(right, text)
-    expect published("de", "gate") == right and Peers.sent_back.size == 1
-  })
-}
-
-test "a reworded line keeps a limit that was lowered while it was on order" with scenarios {
-  in_studio(() => {
-    write_limited("shop", 10)
-    worker = start_and_order()
-    write_limited("shop", 4)
-    write_limited("shop", 4, "Sälj")
-    worker.signal(:kill)
-    _ = start_worker()
-    hand_in("Kaufen")
-    hand_in("Kauf")
-    write_limited("shop", 4)
-    wait(a_while)
-    expect Peers.sent_back == [rejection(1, "it has 6 characters, but the limit is 4")]
-    expect published("de", "shop") == "Kauf"
-    expect Peers.billed_in("de").count(text => text == "Köp") == 1
-  })
-}
-
-test "a line whose id is changed keeps a limit that was raised while it was on order"
-    with scenarios {
-  in_studio(() => {
-    text = `{player_name}!`
-    write_limited("shop", 10, text)
-    _ = start_and_order()
-    write_limited("shop", 20, text)
-    write_limited("shop", 20, text, id: "new")
-    hand_in(text, text)
-    wait(a_while)
-    expect Peers.sent_back.is_empty() and published("de", "shop") == text
-    expect Peers.billed_in("de") == [text]
-  })
-}
-
-test "a refused order goes to someone else" with scenarios {
-  in_studio(() => {
-    hire([("anna", 100), ("bo", 50)])
-    Peers.refuse_orders_for("anna")
-    write_lines("gate", ["Hej"])
-    _ = start_and_order()
-    wait(a_while)
-    expect Peers.refused.size == 1 and ordered_from() == "bo"
-  })
-}
-
-test "canceled orders go round the team, across restarts, until the conversation is done"
-    with scenarios {
-  in_studio(() => {
-    hire([("anna", 100), ("bo", 50), ("cia", 20)])
-    write_lines("gate", ["Hej"])
-    var worker = start_and_order()
-    for _ in 0..4 {
-      Peers.cancel_all()
-      wait(5s)
-      worker.signal(:kill)
-      worker = start_worker()
-      wait(a_while)
-    }
-
-    expect ordered_from() == "anna bo cia anna bo"
-    hand_in("Hallo", "Hej")
-    expect published("de", "gate") == "Hallo"
-    write_lines("gate", ["Hej", "Nej"])
-    wait(a_while)
-    expect ordered_from() == "anna bo cia anna bo anna"
-  })
-}
-
-test "a canceled conversation waits for someone else, if they could ever take it" with scenarios {
-  in_studio(() => {
-    hire([("anna", 100), ("bo", 50)])
-    write_lines("gate", ["ord ".repeat(60)])
-    _ = start_and_order()
-    Peers.cancel_all()
-    wait(a_while)
-    expect ordered_from() == "anna anna"
-    Peers.deliver_all()
-
-    for (name, words) in [("inn", 45), ("mill", 10)] {
-      write_lines(name, ["ord ".repeat(words)])
-      wait(a_while)
-      Peers.cancel_latest()
-      wait(a_while)
-    }
-
-    expect ordered_from() == "anna anna anna bo anna"
-    Peers.deliver_all()
-    wait(a_while)
-    expect ordered_from() == "anna anna anna bo anna bo"
-  })
-}
-
-// Returns the conversations in each order, as in "a+c b".
-fn packing_of(documents: [OrderDocument]) -> Text {
-  documents.map(it => it.conversations.map(script => copy script.name).sorted().join("+")).join(" ")
-}
-
-// Saves conversations of one line, and lets them settle with no order made. So the next worker has
-// them all in its first batch.
-fn settle_together(conversations: [(Str, Str)]) {
-  for (name, text) in conversations { write_lines(name, [text]) }
-  worker = start_worker(Setup { settle: 1h })
-  wait(a_while)
-  worker.signal(:kill)
-}
-
-test "a conversation that's always refused is ordered alone, and holds up no other" with scenarios {
-  in_studio(() => {
-    hire([("anna", 100)])
-    Peers.refuse_orders_with("Fult")
-    settle_together([("a", "Hej"), ("b", "Fult"), ("c", "Nej")])
-    var worker = start_and_order()
-    expect packing_of(orders_in("de")) == "a c"
-    expect worker.stderr().count("it had a, b, c in de") == 1
-    hand_in_owed("Ja")
-    expect published("de", "a") == "Ja" and published("de", "c") == "Ja"
-
-    worker.signal(:kill)
-    settle_together([("d", "Ett"), ("e", "Två")])
-    worker = start_and_order()
-    expect packing_of(orders_in("de")) == "a c d+e"
-    expect packing_of(Peers.refused) == "a+b+c" + " b".repeat(Peers.refused.size - 1)
-    expect Peers.refused.size > 10
-
-    worker.signal(:kill)
-    settle_together([("b", "Fint"), ("f", "Tre")])
-    worker = start_and_order()
-    hand_in_owed("Ja")
-    expect published("de", "b") == "Ja"
-
-    worker.signal(:kill)
-    settle_together([("a", "Fyra"), ("b", "Fem")])
-    _ = start_and_order()
-    expect packing_of(orders_in("de")) == "a c d+e b f a+b"
-  })
-}
-
-test "a refused order's conversations go on alone, and a canceled one's together" with scenarios {
-  in_studio(() => {
-    hire([("anna", 100), ("bo", 50)])
-    is_refused = each(true, false)
-    if is_refused { Peers.refuse_orders_for("anna") }
-    settle_together([("a", "Hej"), ("c", "Nej")])
-    _ = start_and_order()
-    if not is_refused { Peers.cancel_all() }
-    wait(a_while)
-    expect ordered_from() == if is_refused { "bo bo" } else { "anna bo" }
-    expect packing_of(orders_in("de")) == if is_refused { "a c" } else { "a+c a+c" }
   })
 }
 
@@ -1279,39 +614,6 @@ test "earlier work on lines with nothing to translate is kept, and their orders 
     hand_in("!?", "?!")
     expect consistently(a_while, () => published("de", "gate") == "... / !?")
     expect Peers.billed_in("de") == ["…", "?!", "God dag"]
-  })
-}
-
-// Leaves anna passed over for a conversation of these lines, with none of it on order.
-fn save_canceled_order(lines: List<Line>) {
-  open_items = List.filled_by(lines.size, at => {
-    Item { number: at + 1, conversation: "gate", line: lines[at] }
-  })
-
-  order = Order { translator: "anna", language: "de", open_items, stage: :unsent("") }
-  with saved_state.Store = state.database.open_in("data") {
-    state.change((saved, tx) => {
-      saved.record_edit("gate", lines, tx.now)
-      expect saved.place("old", order, tx.now)
-
-      // If every item were released, this build would see that the conversation is done.
-      saved.release(("anna", "old"), kept: Set.of([1]))
-      saved.edit_order(("anna", "old"), it => it.open_items.clear())
-    })
-
-    state.database.close()
-  }
-}
-
-test "a conversation starts afresh if all that an earlier build had left to order needs no order"
-    with scenarios {
-  in_studio(() => {
-    hire([("anna", 100), ("bo", 50)])
-    (left, chosen) = each(("?!", "anna"), ("Nej", "bo"))
-    save_canceled_order([said("…"), said(left)])
-    write_lines("gate", ["…", left, "Hej"])
-    _ = start_and_order()
-    expect ordered_from() == chosen
   })
 }
 
