@@ -309,6 +309,22 @@ test "the conversations on each side of one that's ordered alone still share an 
   expect drafts(saved).map(texts) == [["Fult"], ["gate", "mill"]]
 }
 
+test "orders come by translator, then by language, and then with those that are alone first" {
+  var saved = State.new()
+  saved.suffer_refusal("mill", said("Fult"))
+  for name in ["gate", "inn"] { saved.record_edit(name, [said(name)], at_minute(0)) }
+  agency = Roster {
+    translators: [
+      Translator { name: "cia", languages: ["it"], capacity: 9 },
+      Translator { name: "bo", languages: ["fr", "de"], capacity: 9 },
+    ],
+  }
+
+  batch = draft_batch(saved, agency, at_minute(0), 48h)
+  expect batch.orders.map(it => "{it.translator} {it.language}: {texts(it).join(" ")}")
+    == ["cia it: gate inn Fult", "bo fr: gate inn Fult", "bo de: Fult", "bo de: gate inn"]
+}
+
 test "a shared draft is dropped if part of one of its conversations is refused before it's placed" {
   var saved = State.new()
   saved.record_edit("gate", [said("Fult")], at_minute(0))

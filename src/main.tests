@@ -1,8 +1,11 @@
 // `in_studio` runs the real main on a simulated machine. The tests here are of how it starts and
 // stops, and those of its work are in scenarios/, by subject.
 import server/scenarios { Peers, peer_address, run_command, wait, write_file }
+import ./scenarios/helpers/disk_changes { files_in, rename }
 import ./scenarios/helpers/fake_portal { FakePortal }
-import ./scenarios/helpers/starts { Setup, start_worker }
+import ./scenarios/helpers/game_files { published, write_lines }
+import ./scenarios/helpers/starts { Setup, start_and_publish, start_worker }
+import ./scenarios/helpers/translators { hire }
 
 with Peers = FakePortal {}
 
@@ -54,5 +57,27 @@ test "the reviews can't overlap the dialogue or what's published" with scenarios
     setup = Setup { reviews: each("dialogue", "dialogue/new", "out/de", ".") }
     ended = run_command(setup.arguments())
     expect ended.exit_code == 2 and ended.stderr.contains("overlap")
+  })
+}
+
+test "a wait of no time stops the start" with scenarios {
+  in_studio(() => {
+    write_lines("a", ["Hej"])
+    expect run_command(Setup { settle: 0s }.arguments()).exit_code == 2
+    expect files_in("out").is_empty()
+  })
+}
+
+test "Ctrl-C stops the worker, and with DATA_THERE=1 it doesn't start without its data"
+    with scenarios {
+  in_studio(() => {
+    hire([("anna", 100)])
+    worker = start_and_publish(["a"])
+    worker.signal(:int)
+    expect worker.wait_for_exit(1s) == 0
+
+    rename("data", "mislaid")
+    expect run_command("DATA_THERE=1 " + Setup {}.arguments()).exit_code == 2
+    expect published("de", "a") == "de:Hej" and Peers.orders.size == 1
   })
 }

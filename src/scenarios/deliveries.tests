@@ -1,10 +1,10 @@
 // Checking what translators deliver. Length limits are in delivery_limits.tests.
-import server/scenarios { Peers, wait }
+import server/scenarios { Peers, consistently, wait }
 import /src/main { in_studio }
 import ./helpers/fake_portal { FakePortal }
 import ./helpers/game_files { published, write_lines }
 import ./helpers/starts { a_moment, a_while, start_and_order }
-import ./helpers/translators { hand_in, rejection }
+import ./helpers/translators { hand_in, hire, rejection }
 
 with Peers = FakePortal {}
 
@@ -24,6 +24,21 @@ test "a good line is published, and a faulty one is sent back until it's mended"
     Peers.deliver("de", `Hej {name}`, `Hallo {name}`)
     wait(a_moment)
     expect published("de", "gate") == `Stopp / Hallo {name}`
+  })
+}
+
+test "an attempt that follows an accepted one is ignored" with scenarios {
+  in_studio(() => {
+    hire([("anna", 100)])
+    write_lines("a", ["Hej", "Nej"])
+    _ = start_and_order()
+    hand_in("Halo", "Hej")
+    expect published("de", "a") == "Halo / -"
+
+    Peers.deliver("de", "Hej", "Hallo")
+    hand_in("Nein", "Nej")
+    expect consistently(a_while, () => published("de", "a") == "Halo / Nein")
+    expect Peers.sent_back.is_empty() and Peers.orders.size == 1
   })
 }
 

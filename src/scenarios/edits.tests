@@ -3,10 +3,12 @@ import file_details
 import io
 import server/scenarios { Peers, consistently, main_host, remove_file, wait, write_file }
 import /src/main { in_studio }
-import ./helpers/disk_changes { replace_without_trace }
+import /src/samples { conversation_file, said }
+import ./helpers/disk_changes { files_in, replace_without_trace }
 import ./helpers/fake_portal { FakePortal }
-import ./helpers/game_files { published, write_lines }
+import ./helpers/game_files { published, write_limited, write_lines }
 import ./helpers/starts { a_moment, a_while, start_and_order, start_and_publish, start_worker }
+import ./helpers/translators { hand_in_owed, hire }
 
 with Peers = FakePortal {}
 
@@ -135,6 +137,22 @@ test "a linked file's edits are seen, and a hidden file is ignored" with scenari
     write_lines(".draft", ["Nej"])
     wait(a_while)
     expect Peers.billed_in("de") == ["Hej", "Nej"] and published("de", ".draft") is none
+  })
+}
+
+test "a line's id may be very long, and subfolders and other endings are ignored" with scenarios {
+  in_studio(() => {
+    hire([("anna", 100)])
+    id = "x".repeat(9000)
+    write_limited("a", none, "Hej", id)
+    write_file("dialogue/act1/gate.json", conversation_file([said("Nej")]))
+    write_file("dialogue/B.JSON", conversation_file([said("Ja")]))
+    _ = start_and_order()
+    hand_in_owed("Hallo")
+    expect Peers.billed_in("de") == ["Hej"] and published("de", "a") == "Hallo"
+
+    [(path, contents)] = files_in("out") else panic("one file is published")
+    expect path == "out/de/a.json" and contents.contains("\"id\":\"{id}\"")
   })
 }
 

@@ -7,7 +7,7 @@ import server/scenarios {
 import /src/dialogue { Line }
 import /src/main { in_studio }
 import /src/samples { conversation_file, said }
-import ./helpers/disk_changes { FolderLoss, deny, replace_without_trace }
+import ./helpers/disk_changes { FolderLoss, deny, files_in, replace_without_trace }
 import ./helpers/fake_portal { FakePortal }
 import ./helpers/game_files { published, write_lines }
 import ./helpers/starts { a_moment, a_while, start_and_order, start_and_publish, start_worker }
@@ -125,16 +125,8 @@ test "whatever puts a published file out of step, it's right within a minute" (m
   })
 }
 
-fn back_up_data() -> List<(Text, List<u8>)> {
-  main_host().edit_disk(disk => {
-    disk.files.filter_map((path, contents) => {
-      if path.starts_with("data/") { (copy path, copy contents) } else { none }
-    })
-  })
-}
-
 fn restore_data(backup: [(Text, List<u8>)]) {
-  for (path, _) in back_up_data() { remove_file(path) }
+  for (path, _) in files_in("data") { remove_file(path) }
   for (path, contents) in backup { write_file(path, contents) }
 }
 
@@ -144,7 +136,7 @@ test "after a backup is restored, removed and broken conversations are withdrawn
     write_lines("k", ["Kvar"])
     start_and_publish(["gate"]).signal(:term)
     wait(1s)
-    backup = back_up_data()
+    backup = files_in("data")
     write_lines("b", ["Nej"])
     start_and_publish(["a"]).signal(:term)
     wait(1s)
@@ -198,6 +190,32 @@ test "a removed conversation's file goes again if it's copied back, and no other
   })
 }
 
+test "a file that's copied to the name of an empty or a blank conversation is removed"
+    with scenarios {
+  in_studio(() => {
+    hire([("anna", 100)])
+    write_lines("k", ["Kvar"])
+    start_and_publish([]).signal(:term)
+    wait(1s)
+    expect published("de", "k") == "de:Kvar"
+    kept = read_file("out/de/k.json") else panic("it's published")
+    write_lines("empty", [])
+    write_lines("blank", [" "])
+    for name in ["empty", "blank"] { write_file("out/de/{name}.json", kept) }
+    write_file("out/de/other.json", `{"lines": []}`)
+
+    worker = start_worker()
+    wait(5s)
+    for name in ["empty", "blank"] {
+      expect published("de", name) is none and worker.stderr().contains("removed de/{name}.json")
+    }
+
+    wait(a_while)
+    expect read_file("out/de/other.json") == `{"lines": []}` and read_file("out/de/k.json") == kept
+    expect Peers.orders.size == 1
+  })
+}
+
 type Fate = written(is_question: Bool) | removed | emptied | broken
 
 // These lines are published as they are, so that losing the data has nothing ordered twice.
@@ -231,7 +249,7 @@ test "whatever the saved data knows, just the readable conversations are publish
 ) with scenarios {
   set_time_limit(120s)
   in_studio(() => {
-    var backup = back_up_data(), is_in_reach = true
+    var backup = files_in("data"), is_in_reach = true
     var fates = Map.of(Place.all, place => (place, Fate.written(false)))
     for place, fate in fates { fate.befall("dialogue/{place.name}.json") }
     var worker = start_worker()
@@ -242,7 +260,7 @@ test "whatever the saved data knows, just the readable conversations are publish
       is_stopped = upset is :back_up | :restore | :lose_data | :edit_unseen(_, _)
       if is_stopped { worker.signal(:kill) }
       match upset {
-        :back_up => backup = back_up_data()
+        :back_up => backup = files_in("data")
         :restore => restore_data(backup)
         :lose_data => restore_data([])
         :edit_unseen(place, fate) | :edit_file(place, fate) => {

@@ -1,23 +1,17 @@
 // What follows when an order is refused or canceled.
 import server/saved_state
-import server/scenarios { Peers, set_peer, wait, write_file }
+import server/scenarios { Peers, remove_file, set_peer, wait, write_file }
 import /src/dialogue { Line }
 import /src/main { in_studio, team_file }
 import /src/orders { Item, Order }
-import /src/portal { OrderDocument }
 import /src/samples { said }
 import /src/state
 import ./helpers/fake_portal { FakePortal }
 import ./helpers/game_files { published, write_lines }
 import ./helpers/starts { Setup, a_moment, a_while, start_and_order, start_worker }
-import ./helpers/translators { hand_in, hand_in_owed, hire, ordered_from, orders_in }
+import ./helpers/translators { hand_in, hand_in_owed, hire, ordered_from, orders_in, packing_of }
 
 with Peers = FakePortal {}
-
-// Returns the conversations in each order, as in "a+c b".
-fn packing_of(documents: [OrderDocument]) -> Text {
-  documents.map(it => it.conversations.map(script => copy script.name).sorted().join("+")).join(" ")
-}
 
 // Saves conversations of one line, and lets them settle with no order made. So the next worker has
 // them all in its first batch.
@@ -153,6 +147,47 @@ test "a conversation that's always refused is ordered alone, and holds up no oth
     settle_together([("a", "Fyra"), ("b", "Fem")])
     _ = start_and_order()
     expect packing_of(orders_in("de")) == "a c d+e b f a+b"
+  })
+}
+
+test "a conversation that's always refused keeps its turn, until it's removed" with scenarios {
+  in_studio(() => {
+    hire([("anna", 3)])
+    Peers.refuse_orders_with("Fult ord")
+    write_lines("a", ["Fult ord"])
+    _ = start_and_order()
+    write_lines("b", ["God dag"])
+    wait(a_while)
+    earlier_refusals = Peers.refused.size
+    wait(20s)
+    expect Peers.refused.size > earlier_refusals + 1 and Peers.orders.is_empty()
+    expect not packing_of(Peers.refused).contains("b")
+
+    remove_file("dialogue/a.json")
+    wait(a_while)
+    hand_in_owed("Guten Tag")
+    expect published("de", "b") == "Guten Tag" and Peers.billed_in("de") == ["God dag"]
+  })
+}
+
+test "a shared order that was saved before a refusal is still sent" with scenarios {
+  in_studio(() => {
+    hire([("anna", 100)])
+    set_peer("portal", :status(503))
+    write_lines("a", ["Hej"])
+    _ = start_and_order()
+    write_lines("a", ["Hej", "Nej"])
+    write_lines("b", ["Ja"])
+    wait(a_while)
+
+    Peers.refuse_next_order()
+    set_peer("portal", :ok)
+    wait(a_while)
+    expect packing_of(Peers.refused) == "a" and packing_of(orders_in("de")) == "a+b a"
+    Peers.deliver_all()
+    wait(a_moment)
+    expect published("de", "a") == "de:Hej / de:Nej" and published("de", "b") == "de:Ja"
+    expect Peers.billed_in("de") == ["Nej", "Ja", "Hej"]
   })
 }
 

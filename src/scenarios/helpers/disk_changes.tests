@@ -3,6 +3,15 @@ import file_details
 import io
 import server/scenarios { main_host, read_file, remove_file, write_file }
 
+// Returns the path and the contents of each file in the folder, or below it.
+pub fn files_in(folder: Str) -> List<(Text, List<u8>)> {
+  main_host().edit_disk(disk => {
+    disk.files.filter_map((path, contents) => {
+      if path.starts_with("{folder}/") { (copy path, copy contents) } else { none }
+    })
+  })
+}
+
 pub fn deny(paths: [Text]) {
   main_host().edit_disk(disk => { disk.denied = paths })
 }

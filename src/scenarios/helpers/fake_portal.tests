@@ -32,6 +32,7 @@ pub shared type FakePortal {
   pub capacities: Map<Text, Int> = Map(),
   pub barred_translators: Set<Text> = Set(),
   pub barred_texts: Set<Text> = Set(),
+  pub refuses_next: Bool = false,
   pub refused: List<OrderDocument> = [],  // This has each refusal, whatever its cause.
 }
 
@@ -42,6 +43,7 @@ pub FakePortal is Peers {
       ["PUT", "translators", translator, "orders", id] => {
         document = json.try_decode<OrderDocument>(request.body) else panic("that isn't an order")
         if @refuses(translator, document) {
+          @refuses_next = false
           @refused.push(document)
           return FakeResponse { status: 422 }
         }
@@ -120,11 +122,12 @@ pub fn is_sound(translation: Str, source: Source) -> Bool {
 }
 
 fn FakePortal.refuses(self, translator: Str, document: OrderDocument) -> Bool {
-  @barred_translators.has(translator)
+  @refuses_next
+    or @barred_translators.has(translator)
     or document.conversations.any(it => it.lines.any(line => @barred_texts.has(line.source.text)))
 }
 
-fn FakePortal.take_order(edit self, id: Str, order: TakenOrder) {
+pub fn FakePortal.take_order(edit self, id: Str, order: TakenOrder) {
   if @orders.get(id) is some(earlier) {
     expect earlier.translator == order.translator and earlier.document == order.document
     return
@@ -178,6 +181,8 @@ pub fn FakePortal.refuse_orders_for(edit self, translator: Str) {
 }
 
 pub fn FakePortal.refuse_orders_with(edit self, text: Str) { @barred_texts.add(text) }
+
+pub fn FakePortal.refuse_next_order(edit self) { @refuses_next = true }
 
 pub fn FakePortal.refuse_rejections(edit self) { @takes_rejections = false }
 

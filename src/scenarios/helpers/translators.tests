@@ -38,6 +38,11 @@ pub fn orders_in(language: Str) -> List<OrderDocument> {
   Peers.orders.values().map(it => copy it.document).filter(it => it.language == language)
 }
 
+// Returns the conversations in each order, as in "a+c b".
+pub fn packing_of(documents: [OrderDocument]) -> Text {
+  documents.map(it => it.conversations.map(script => copy script.name).sorted().join("+")).join(" ")
+}
+
 pub fn rejection(attempt: Int, reason: Str) -> Text {
   `{"rejections":[{"item":1,"attempt":` + "{attempt}" + `,"reasons":["` + reason + `"]}]}`
 }
