@@ -6,6 +6,7 @@ import system
 import tasks
 import server/saved_state
 import ./courier
+import ./dialogue_folder { DialogueFolder }
 import ./dispatcher
 import ./portal { Portal }
 import ./roster { Roster }
@@ -69,16 +70,19 @@ fn main() -> u8 {
   Options { settle, batch_every, poll_every, turnaround, remind_every, .. } = options
   times = Timing { settle, batch_every, poll_every, turnaround, remind_every }
   folders = watcher.Folders {
-    dialogue: options.dialogue.path(),
+    dialogue: DialogueFolder(options.dialogue.path()),
     published: options.published.path(),
     reviews: options.reviews?.path(),
   }
 
-  if overlap(folders.dialogue, folders.published) {
+  if overlap(folders.dialogue.path, folders.published) {
     return cli.report(cli.invalid("dispatcher", "--dialogue and --published overlap"))
   }
 
-  for (option, other) in [("--dialogue", folders.dialogue), ("--published", folders.published)] {
+  for (option, other) in [
+    ("--dialogue", folders.dialogue.path),
+    ("--published", folders.published),
+  ] {
     // Reviews that can't be looked up don't stop the start. The watcher logs that, and holds
     // orders.
     if folders.reviews is some(reviews) and (overlap(reviews, other) catch _ { false }) {

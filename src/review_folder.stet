@@ -2,6 +2,7 @@
 import io
 import tasks
 import ./alerts
+import ./json_files
 import ./reviews { Findings, Reviews }
 import ./sightings { Sighting }
 import ./state { database }
@@ -47,8 +48,7 @@ pub fn ReviewFolder.look(edit self, language: Str) -> Findings {
 // whole folder may have gone out of reach meanwhile.
 fn ReviewFolder.list_files(self, language: Str) -> List<Text> {
   if not io.list_names(@path).has(language) { return [] }
-  io.list_names("{@path}/{language}")
-    .filter(it => it.ends_with(".json") and not it.starts_with("."))
+  json_files.list("{@path}/{language}")
 }
 
 fn ReviewFolder.visit(self, language: Str, file: Str) -> Outcome {

@@ -4,6 +4,8 @@ import io
 import tasks
 import ./alerts
 import ./dialogue { Line }
+import ./dialogue_folder { DialogueFolder, OutOfReach }
+import ./json_files
 import ./memory { Entry }
 import ./progress { Instant, Progress }
 import ./publication
@@ -17,12 +19,9 @@ const scan_interval = 2s
 // A scan that sweeps also looks for published files that the saved data doesn't know.
 const sweep_interval = 30s
 
-// The writers' folder can't be opened or listed, which says nothing of the files in it.
-type OutOfReach { cause: io.Error }
-
 type Outcome = visited(Text, Sighting?) | unreached(OutOfReach) | unsaved(error.Error)
 
-pub data Folders { dialogue: Path, published: Path, reviews: Path? }
+pub data Folders { dialogue: DialogueFolder, published: Path, reviews: Path? }
 
 pub fn run(folders: Folders) {
   // A power cut mustn't bring back a translation that has been withdrawn.
@@ -95,7 +94,7 @@ fn withdraw_unsaved(folders: Folders, news: [Findings], lagging: Set<Text>) {
 
 fn withdraw_edited(folders: Folders) {
   for name in database.state().conversations.all().keys() {
-    found = read_lines(folders, name) catch OutOfReach { .. } { continue }
+    found = folders.dialogue.read_lines(name) catch OutOfReach { .. } { continue }
     if not database.state().has_recorded(name, found) { withdraw(folders, name) }
   }
 }
@@ -103,14 +102,14 @@ fn withdraw_edited(folders: Folders) {
 // Returns the files that have been dealt with. The next scan tries any other again.
 fn scan(folders: Folders, seen: Map<Text, Sighting>, sweeps: Bool) -> Map<Text, Sighting> {
   started_at = Instant.now()
-  files = io.list_names(folders.dialogue) catch cause { fail OutOfReach { cause } }
+  written = folders.dialogue.list_conversations()
   var names = Set.of(database.state().conversations.all().keys())
-  names.extend(conversation_names(files))
-  if sweeps { names.extend(conversation_names(published_files(folders))) }
+  names.extend(written)
+  if sweeps { names.extend(published_conversations(folders)) }
 
   // A failed save stops the worker, but only once every edited conversation has been withdrawn.
   outcomes = tasks.map(names.keys(), max_tasks: sightings.visits_at_once, name => {
-    file = folders.source_file(name)
+    file = folders.dialogue.file(name)
     sighting = sightings.visit(file, seen.get(name), () => refresh(folders, name)) catch e {
       return match e {
         OutOfReach(it) => Outcome.unreached(it)
@@ -134,22 +133,18 @@ fn scan(folders: Folders, seen: Map<Text, Sighting>, sweeps: Bool) -> Map<Text, 
   visited
 }
 
-fn conversation_names(files: [Text]) -> List<Text> {
-  files.filter(it => not it.starts_with(".")).filter_map(it => copy it.strip_suffix(".json"))
-}
-
 // Returns the names of all that's in the published languages' folders.
-fn published_files(folders: Folders) -> List<Text> {
+fn published_conversations(folders: Folders) -> List<Text> {
   languages = copy database.state().published_languages
   languages.flat_map(language => {
     subject = "listing what's published in {language}"
-    files = io.list_names("{folders.published}/{language}") catch e {
+    names = json_files.list_stems("{folders.published}/{language}") catch e {
       if e.reason is not :missing { alerts.raise(subject, e.unquoted()) }
       return List<Text>()
     }
 
     alerts.clear(subject)
-    files
+    names
   })
 }
 
@@ -158,7 +153,7 @@ fn published_files(folders: Folders) -> List<Text> {
 fn refresh(folders: Folders, name: Str) -> Bool {
   var is_edit_saved = false
   loop {
-    found = read_lines(folders, name) catch e {
+    found = folders.dialogue.read_lines(name) catch e {
       if is_edit_saved { _ = republish(folders, name) }  // Its files are known to be outdated.
       fail e
     }
@@ -284,36 +279,6 @@ fn take_down(file: Path, shown_as: Str) {
   }
 }
 
-fn Folders.source_file(self, name: Str) -> Path { "{@dialogue}/{name}.json" }
-
 fn Folders.published_file(self, language: Str, name: Str) -> Path {
   "{@published}/{language}/{name}.json"
-}
-
-fn Folders.open_dialogue(self) -> io.Folder {
-  io.Folder.open_to_read(@dialogue) catch cause { fail OutOfReach { cause } }
-}
-
-// An open folder keeps its files even if it's moved away and back. But it follows no link.
-fn read_source(folders: Folders, writers: io.Folder, name: Str) -> List<u8> {
-  writers.read("{name}.json") catch io.Error { reason: :link, .. } {
-    io.read(folders.source_file(name))
-  }
-}
-
-// Returns none if the file is there, but nobody can tell what it says.
-fn read_lines(folders: Folders, name: Str) -> List<Line>? {
-  writers = folders.open_dialogue()
-  lines = dialogue.parse(read_source(folders, writers, name)) catch e {
-    _ = folders.open_dialogue()  // The file is only at fault if its folder is still in reach.
-    if e is not io.Error { reason: :missing, .. } {
-      alerts.raise("reading {name}", "{e}")
-      return none
-    }
-
-    List<Line>()
-  }
-
-  alerts.clear("reading {name}")
-  lines
 }
