@@ -5,5 +5,6 @@ limits src/main.stet
   may read $--dialogue, $--reviews, $--translators, $BACKUP_SENT
   may edit $--data, $--published
   may connect to $PORTAL_URL with PORTAL_TOKEN
-  only src/watcher may use io.save
+  only src/published_folder may use io.save
+  only src/watcher may use src/published_folder.stet except src/published_folder.PublishedFolder.new
   only src/portal may use network

@@ -4,7 +4,7 @@ import ./alerts
 import ./dialogue { Line }
 import ./json_files
 
-pub type DialogueFolder { pub readonly path: Path }
+pub type DialogueFolder { path: Path }
 
 pub fn DialogueFolder.new(path: Path) -> DialogueFolder { DialogueFolder { path } }
 

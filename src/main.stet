@@ -9,6 +9,7 @@ import ./courier
 import ./dialogue_folder { DialogueFolder }
 import ./dispatcher
 import ./portal { Portal }
+import ./published_folder { PublishedFolder }
 import ./roster { Roster }
 import ./state { database }
 import ./timing { Timing }
@@ -69,23 +70,17 @@ fn main() -> u8 {
   agency = Portal.from_env()
   Options { settle, batch_every, poll_every, turnaround, remind_every, .. } = options
   times = Timing { settle, batch_every, poll_every, turnaround, remind_every }
-  folders = watcher.Folders {
-    dialogue: DialogueFolder(options.dialogue.path()),
-    published: options.published.path(),
-    reviews: options.reviews?.path(),
-  }
+  (dialogue, published) = (options.dialogue.path(), options.published.path())
+  reviews = options.reviews?.path()
 
-  if overlap(folders.dialogue.path, folders.published) {
+  if overlap(dialogue, published) {
     return cli.report(cli.invalid("dispatcher", "--dialogue and --published overlap"))
   }
 
-  for (option, other) in [
-    ("--dialogue", folders.dialogue.path),
-    ("--published", folders.published),
-  ] {
+  for (option, other) in [("--dialogue", dialogue), ("--published", published)] {
     // Reviews that can't be looked up don't stop the start. The watcher logs that, and holds
     // orders.
-    if folders.reviews is some(reviews) and (overlap(reviews, other) catch _ { false }) {
+    if reviews is some(folder) and (overlap(folder, other) catch _ { false }) {
       return cli.report(cli.invalid("dispatcher", "--reviews and {option} overlap"))
     }
   }
@@ -93,9 +88,17 @@ fn main() -> u8 {
   // A language's reviews are saved in one change, and may have a whole game's translations.
   storage = saved_state.Options { max_change_bytes: system.no_limit }
   with saved_state.Store = database.open_in(options.data.path(), storage) {
-    state.change((saved, _) => saved.publish_in(team.languages()))
+    state.change((saved, _) => saved.add_published_languages(team.languages()))
     state.change((saved, _) => saved.start_afresh_where_done())
-    if folders.reviews is none { state.change((saved, _) => saved.lift_holds()) }
+    if reviews is none { state.change((saved, _) => saved.lift_holds()) }
+
+    // The published languages stay as they are from here on.
+    folders = watcher.Folders {
+      dialogue: DialogueFolder(dialogue),
+      published: PublishedFolder(published, database.state().published_languages),
+      reviews,
+    }
+
     database.upkeep().run(() => until_stopped(() => run_tasks(folders, team, agency, times)))
   }
 

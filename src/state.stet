@@ -93,7 +93,7 @@ pub fn change<T: Copy + Owned>(edits: saved_state.Edit<State, T>) -> T {
   database.change(rules.no_caller(), edits)
 }
 
-pub fn State.publish_in(edit self, languages: [Text]) {
+pub fn State.add_published_languages(edit self, languages: [Text]) {
   for language in languages { @published_languages.push_unique(language) }
 }
 

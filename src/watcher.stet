@@ -3,12 +3,9 @@ import error
 import io
 import tasks
 import ./alerts
-import ./dialogue { Line }
 import ./dialogue_folder { DialogueFolder, OutOfReach }
-import ./json_files
-import ./memory { Entry }
 import ./progress { Instant, Progress }
-import ./publication
+import ./published_folder { PublishedFolder }
 import ./review_folder { ReviewFolder }
 import ./reviews { Findings }
 import ./sightings { Sighting }
@@ -21,7 +18,7 @@ const sweep_interval = 30s
 
 type Outcome = visited(Text, Sighting?) | unreached(OutOfReach) | unsaved(error.Error)
 
-pub data Folders { dialogue: DialogueFolder, published: Path, reviews: Path? }
+pub data Folders { dialogue: DialogueFolder, published: PublishedFolder, reviews: Path? }
 
 pub fn run(folders: Folders) {
   // A power cut mustn't bring back a translation that has been withdrawn.
@@ -49,7 +46,7 @@ pub fn run(folders: Folders) {
       if sweeps { next_sweep = Clock.monotonic() + sweep_interval }
       lagging.retain(name => not seen.has(name) and database.state().conversations.has(name))
     } else {
-      lagging.retain(name => not republish(folders, name))
+      lagging.retain(name => not folders.published.update_existing_files(name))
     }
 
     if tasks.sleep(scan_interval) is not :woke { return }
@@ -58,8 +55,7 @@ pub fn run(folders: Folders) {
 
 // Saves the reviews that have changed, and adds their conversations to `lagging`.
 fn follow_reviews(folders: Folders, edit folder: ReviewFolder, edit lagging: Set<Text>) {
-  languages = copy database.state().published_languages
-  news = languages.map(language => folder.look(language)).filter(is_news)
+  news = folders.published.languages.map(language => folder.look(language)).filter(is_news)
   if tasks.is_canceled() { return }
 
   for findings in news {
@@ -84,12 +80,12 @@ fn is_news(findings: Findings) -> Bool {
 fn withdraw_unsaved(folders: Folders, news: [Findings], lagging: Set<Text>) {
   for findings in news {
     for name in database.state().newly_marked(findings) {
-      withdraw_in(folders, name, findings.language)
+      folders.published.remove_outdated_file(name, findings.language)
     }
   }
 
   withdraw_edited(folders)
-  for name in lagging { _ = republish(folders, name) }
+  for name in lagging { _ = folders.published.update_existing_files(name) }
 }
 
 fn withdraw_edited(folders: Folders) {
@@ -105,7 +101,7 @@ fn scan(folders: Folders, seen: Map<Text, Sighting>, sweeps: Bool) -> Map<Text, 
   written = folders.dialogue.list_conversations()
   var names = Set.of(database.state().conversations.all().keys())
   names.extend(written)
-  if sweeps { names.extend(published_conversations(folders)) }
+  if sweeps { names.extend(folders.published.list_conversations()) }
 
   // A failed save stops the worker, but only once every edited conversation has been withdrawn.
   outcomes = tasks.map(names.keys(), max_tasks: sightings.visits_at_once, name => {
@@ -133,28 +129,14 @@ fn scan(folders: Folders, seen: Map<Text, Sighting>, sweeps: Bool) -> Map<Text, 
   visited
 }
 
-// Returns the names of all that's in the published languages' folders.
-fn published_conversations(folders: Folders) -> List<Text> {
-  languages = copy database.state().published_languages
-  languages.flat_map(language => {
-    subject = "listing what's published in {language}"
-    names = json_files.list_stems("{folders.published}/{language}") catch e {
-      if e.reason is not :missing { alerts.raise(subject, e.unquoted()) }
-      return List<Text>()
-    }
-
-    alerts.clear(subject)
-    names
-  })
-}
-
 // Brings a conversation and its published files up to date. Returns false if it has to be tried
 // again.
 fn refresh(folders: Folders, name: Str) -> Bool {
   var is_edit_saved = false
   loop {
     found = folders.dialogue.read_lines(name) catch e {
-      if is_edit_saved { _ = republish(folders, name) }  // Its files are known to be outdated.
+      // Its files are known to be outdated.
+      if is_edit_saved { _ = folders.published.update_existing_files(name) }
       fail e
     }
 
@@ -166,7 +148,9 @@ fn refresh(folders: Folders, name: Str) -> Bool {
     has_changed = not database.state().has_recorded(name, found)
 
     // If the file can't be read, no translation is known to be current, so all are withdrawn.
-    if not (has_changed or is_postdated) { return publish(folders, name) and found is not none }
+    if not (has_changed or is_postdated) {
+      return publish(folders.published, name) and found is not none
+    }
 
     // The file may be edited again while this waits for the disk, so it's read once more.
     Progress.report_edit(name, now)
@@ -182,103 +166,18 @@ fn refresh(folders: Folders, name: Str) -> Bool {
 
 // The worker stops if it can't save an edit, and mustn't leave behind what it knows to be outdated.
 fn withdraw(folders: Folders, name: Str) {
-  languages = copy database.state().published_languages
-  for language in languages { withdraw_in(folders, name, language) }
-}
-
-fn withdraw_in(folders: Folders, name: Str, language: Str) {
-  io.remove(folders.published_file(language, name)) catch e {
-    alerts.note("withdrawing {name} in {language}: {e.unquoted()}")
+  for language in folders.published.languages {
+    folders.published.remove_outdated_file(name, language)
   }
 }
 
 // A conversation is known for as long as it may have published files, so a crash orphans none.
 // It stays known while its file can't be read, which tells that from a file that was removed.
-fn publish(folders: Folders, name: Str) -> Bool {
-  conversation = database.state().conversations.get(name) else return remove_strays(folders, name)
-  languages = copy database.state().published_languages
-  is_done = publish_in(folders, name, conversation.lines, languages)
+fn publish(published: PublishedFolder, name: Str) -> Bool {
+  conversation =
+    database.state().conversations.get(name) else return published.remove_unknown_conversation(name)
+  is_done = published.update_all_files(name, conversation.lines)
   is_gone = conversation.lines.is_empty() and not conversation.is_unreadable
   if is_done and is_gone { state.change((saved, _) => saved.forget(name)) }
   is_done
-}
-
-// A restored backup or a copied file can leave a conversation published that isn't known. But the
-// file may be someone else's, so it has to look like ours.
-fn remove_strays(folders: Folders, name: Str) -> Bool {
-  var languages = copy database.state().published_languages
-  languages.retain(language => {
-    subject = "checking {language}/{name}.json"
-    is_ours = is_publication(folders.published_file(language, name)) catch e {
-      alerts.raise(subject, e.unquoted())
-      return false
-    }
-
-    alerts.clear(subject)
-    is_ours
-  })
-
-  publish_in(folders, name, [], languages)
-}
-
-fn is_publication(file: Path) -> Bool {
-  io.stat(file)?.kind == :file and publication.has_its_form(io.read(file))
-}
-
-// Applies what's saved without a look at the writers' file. So it doesn't bring back a published
-// file that's missing, which may have been withdrawn for an edit that couldn't be saved.
-fn republish(folders: Folders, name: Str) -> Bool {
-  conversation = database.state().conversations.get(name) else return true
-  var languages = copy database.state().published_languages
-  languages.retain(language => io.exists(folders.published_file(language, name)) catch _ { true })
-  publish_in(folders, name, conversation.lines, languages)
-}
-
-fn publish_in(folders: Folders, name: Str, written: [Line], languages: [Text]) -> Bool {
-  lines = database.state().with_entries(written)
-  var is_done = true
-  for language in languages {
-    refused = lines.flat_map(((line, entry)) => entry.refused_corrections(line, language))
-    alerts.report("correcting {name} in {language}", refused)
-
-    subject = "publishing {name} in {language}"
-    write_publication("{folders.published}/{language}", name, lines, language) catch e {
-      alerts.raise(subject, e.unquoted())
-      is_done = false
-      continue
-    }
-
-    alerts.clear(subject)
-  }
-
-  is_done
-}
-
-fn write_publication(folder: Path, name: Str, lines: [(Line, Entry)], language: Str) {
-  claim before io.save(_, contents, _) { contents == publication.render(lines, language).bytes }
-
-  file: Path = "{folder}/{name}.json"
-  if lines.is_empty() { return take_down(file, "{language}/{name}.json") }
-
-  rendered = publication.render(lines, language)
-  is_current = (io.read(file) == rendered.bytes) catch _ { false }
-  if is_current { return }
-
-  io.make_folders(folder, durable: false)
-  io.save(file, rendered) catch e {
-    io.remove(file)  // On a full disk, no file is better than an outdated one.
-    fail e
-  }
-}
-
-fn take_down(file: Path, shown_as: Str) {
-  was_there = io.exists(file) catch _ { true }
-  io.remove(file)
-  if was_there {
-    alerts.note("removed {shown_as}, since its conversation is missing, empty or unreadable")
-  }
-}
-
-fn Folders.published_file(self, language: Str, name: Str) -> Path {
-  "{@published}/{language}/{name}.json"
 }
