@@ -9,32 +9,29 @@ import time
 from pathlib import Path
 
 sys.path.append(str(Path(__file__).resolve().parent.parent / "test"))
-from studio import open_studio, published, save, wait_until, worker, write
+from studio import open_portal, open_studio, published, review, save, wait_until, worker, write
 
 REPEATS = int(sys.argv[1]) if len(sys.argv) > 1 else 2000
 LANGUAGES = ["de", "en", "es", "fr"]
 NAMES = range(2000)
 
 
-def entry(text, **said):
-    return {"source": {"speaker": "Liv", "text": text}} | said
-
-
 def all_show(names, languages, text):
     return all(published(name, language) == [text] for language in languages for name in names)
 
 
-open_studio(LANGUAGES)
+open_studio({"anna": LANGUAGES})
+open_portal()
 for name in NAMES:
     write(name, ["Hej då."])
 write("z", ["Halt!"])
 for language in LANGUAGES:
-    entries = [entry("Hej då.", right="Tschüs.")] * REPEATS + [entry("Halt!", right="Stopp!")]
+    entries = [review("Hej då.", right="Tschüs.")] * REPEATS + [review("Halt!", right="Stopp!")]
     save(f"reviews/{language}/import.json", {"lines": entries})
 
 with worker("--reviews reviews --settle 1h --batch-every 1s --poll-every 500ms"):
     wait_until("published", 120, lambda: all_show(NAMES, LANGUAGES, "Tschüs."))
-    save("reviews/de/typo.json", {"lines": [entry("Hej då.", wrong="Tschüs.")]})
+    save("reviews/de/typo.json", {"lines": [review("Hej då.", wrong="Tschüs.")]})
     wait_until("marked", 10, lambda: all_show(NAMES, ["de"], None))
     assert all_show(NAMES, LANGUAGES[1:], "Tschüs.")
 

@@ -5,13 +5,14 @@ Every line has to be published in every language, and billed once if it has some
 To try a larger game, pass the number of conversations.
 """
 import itertools
-import json
 import os
 import random
+import signal
 import subprocess
 import sys
-import time
 from pathlib import Path
+
+from studio import QUICKLY, open_studio, published, wait_for_each, wait_until, worker, write
 
 CONVERSATIONS = int(sys.argv[1]) if len(sys.argv) > 1 else 500
 LINES_EACH = 20
@@ -26,62 +27,42 @@ def translation(language, text):
     return f"[{language}] {text}" if has_something_to_translate(text) else text
 
 
-def write_game():
-    """Returns the number of words that each language should be billed for."""
+def draw_game():
+    """Returns each conversation's texts."""
     random.seed(1)
     words = ["{name}"] + [f"ord{n}" for n in range(10_000)]
     weights = list(itertools.accumulate(1 / (rank + 3) for rank in range(len(words))))
-    texts = set()
-    os.mkdir("dialogue")
-    for number in range(CONVERSATIONS):
-        lines = []
-        for line in range(LINES_EACH):
-            text = " ".join(random.choices(words, cum_weights=weights, k=random.randint(1, 20)))
-            lines.append({"id": str(line), "speaker": "Liv", "text": text})
-            texts.add(text)
-        Path(f"dialogue/{number}.json").write_text(json.dumps({"lines": lines}))
 
-    team = [{"name": it, "languages": [it], "capacity": 50_000} for it in LANGUAGES]
-    Path("team.json").write_text(json.dumps({"translators": team}))
-    return sum(len(text.split()) for text in texts if has_something_to_translate(text))
+    def draw_text():
+        return " ".join(random.choices(words, cum_weights=weights, k=random.randint(1, 20)))
+
+    return {name: [draw_text() for _ in range(LINES_EACH)] for name in range(CONVERSATIONS)}
 
 
-def start_worker():
-    options = "--dialogue dialogue --translators team.json --published published --data data"
-    timing = "--settle 1s --batch-every 1s --poll-every 500ms"
-    settings = {"PORTAL_URL": os.environ["URL"], "PORTAL_TOKEN": "demo"}
-    command = [os.environ["PROGRAM"], *options.split(), *timing.split()]
-    return subprocess.Popen(command, env=os.environ | settings)
+def is_published(name, language):
+    return published(name, language) == [translation(language, text) for text in game[name]]
 
 
-def wait_until_published(language, number):
-    file = Path(f"published/{language}/{number}.json")
-    deadline = time.monotonic() + 240
-    while worker.poll() is None and time.monotonic() < deadline:
-        lines = json.loads(file.read_text())["lines"] if file.exists() else []
-        done = sum(it["translation"] == translation(language, it["source"]["text"]) for it in lines)
-        if done == LINES_EACH:
-            return
-        time.sleep(0.1)
-    sys.exit(f"{file} was never finished")
+open_studio({language: [language] for language in LANGUAGES}, capacity=50_000)
+game = draw_game()
+for name, texts in game.items():
+    write(name, texts)
 
-
-expected_words = write_game()
+# The demo's portal prints its bills, and has lines sent back.
 portal_file = Path(__file__).resolve().parent.parent / "demo/portal.py"
 portal = subprocess.Popen(["python3", portal_file, os.environ["PORT"]], stdout=open("bills", "w"))
-worker = start_worker()
 try:
-    wait_until_published("de", 0)
-    worker.kill()
-    worker.wait()
-    worker = start_worker()
-    for language, number in itertools.product(LANGUAGES, range(CONVERSATIONS)):
-        wait_until_published(language, number)
+    with worker(QUICKLY):
+        wait_until("begun", 240, lambda: is_published(0, "de"))
+    with worker(QUICKLY, stop=signal.SIGTERM) as second:
+        for language in LANGUAGES:
+            wait_for_each(f"{language} done", 240, game, lambda name: is_published(name, language))
 finally:
-    for process in (worker, portal):
-        process.terminate()
-        process.wait()
+    portal.terminate()
+    portal.wait()
 
+ordered = {text for texts in game.values() for text in texts if has_something_to_translate(text)}
+expected_words = sum(len(text.split()) for text in ordered)
 billed = sum(int(bill.split()[1]) for bill in open("bills"))
 assert billed == expected_words * len(LANGUAGES), (billed, expected_words)
-assert worker.returncode == 0, worker.returncode
+assert second.returncode == 0, second.returncode

@@ -7,8 +7,8 @@ import sys
 import time
 
 from studio import (
-    QUICKLY, log, open_studio, orders, published, rejections, translations, wait_until, worker,
-    write,
+    QUICKLY, log, open_portal, open_studio, orders, published, rejections, translations, wait_until,
+    worker, write,
 )
 
 NAMES = range(int(sys.argv[1]) if len(sys.argv) > 1 else 3000)
@@ -29,7 +29,8 @@ def items_on_order():
     return sum(len(items) for items in list(orders.values()))
 
 
-open_studio(LANGUAGES)
+open_studio({"anna": LANGUAGES})
+open_portal()
 translations["Halt!"] = "Stopp!"
 write("z", ["Halt!"])
 with worker(QUICKLY):

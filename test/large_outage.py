@@ -4,7 +4,7 @@ import os
 import time
 
 from studio import (
-    QUICKLY, log, open_studio, published, translations, wait_until, worker, write,
+    QUICKLY, log, open_portal, open_studio, published, translations, wait_until, worker, write,
 )
 
 GAME = {f"{name:04}": [f"Rad{name}x{line}" for line in range(20)] for name in range(1000)}
@@ -15,7 +15,8 @@ def are_translated(names):
     return all(published(name) == [translations[text] for text in GAME[name]] for name in names)
 
 
-open_studio(["de"])
+open_studio({"anna": ["de"]})
+open_portal()
 for name, texts in GAME.items():
     write(name, texts)
     translations.update({text: f"de:{text}" for text in texts})

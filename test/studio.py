@@ -1,10 +1,12 @@
-"""What the scripts that time the built program share. It isn't a test itself."""
+"""What the scripts that run the built program at full size share. It isn't a test itself."""
 import json
 import os
+import signal
 import subprocess
 import sys
 import threading
 import time
+from collections import deque
 from contextlib import contextmanager
 from http.server import BaseHTTPRequestHandler, ThreadingHTTPServer
 from pathlib import Path
@@ -14,6 +16,7 @@ QUICKLY = "--settle 1s --batch-every 1s --poll-every 500ms"
 orders = {}  # The items of each order that the portal has taken, by its address.
 translations = {}  # What translators deliver for each text.
 rejections = []
+running = None  # The worker's process, while there is one.
 
 
 class Portal(BaseHTTPRequestHandler):
@@ -23,10 +26,11 @@ class Portal(BaseHTTPRequestHandler):
         self.reply({})
 
     def do_GET(self):
+        ready = translations.copy()  # What a script adds at once is delivered at once.
         deliveries = [
-            {"item": line["item"], "attempt": 1, "text": translations[line["source"]["text"]]}
+            {"item": line["item"], "attempt": 1, "text": ready[line["source"]["text"]]}
             for line in orders[self.path]
-            if line["source"]["text"] in translations
+            if line["source"]["text"] in ready
         ]
         self.reply({"deliveries": deliveries})
 
@@ -55,10 +59,13 @@ def save(path, value):
     os.rename("draft", path)
 
 
-def open_studio(languages):
-    """Starts the portal, and hires anna, who has room for everything."""
-    anna = {"name": "anna", "languages": languages, "capacity": 10**9}
-    save("team.json", {"translators": [anna]})
+def open_studio(team, capacity=10**9):
+    """Makes these the translators, given the languages of each."""
+    listed = [{"name": name, "languages": team[name], "capacity": capacity} for name in team]
+    save("team.json", {"translators": listed})
+
+
+def open_portal():
     portal = ThreadingHTTPServer(("127.0.0.1", int(os.environ["PORT"])), Portal)
     threading.Thread(target=portal.serve_forever, daemon=True).start()
 
@@ -69,6 +76,11 @@ def write(name, texts, limits={}):
         for number, text in enumerate(texts)
     ]
     save(f"dialogue/{name}.json", {"lines": lines})
+
+
+def review(text, **said):
+    """Returns a reviewer's entry for Liv's line with that text."""
+    return {"source": {"speaker": "Liv", "text": text}} | said
 
 
 def published(name, language="de"):
@@ -85,25 +97,40 @@ def log():
 
 
 @contextmanager
-def worker(options):
+def worker(options, stop=signal.SIGKILL):
+    """Runs the worker, which has to last until the block ends, and then sends it `stop`."""
+    global running
     folders = "--dialogue dialogue --translators team.json --published published --data data"
-    process = subprocess.Popen(
+    running = subprocess.Popen(
         [os.environ["PROGRAM"], *folders.split(), *options.split()],
         env=os.environ | {"PORTAL_URL": os.environ["URL"], "PORTAL_TOKEN": "demo"},
         stderr=open("log", "w"),
     )
     try:
-        yield
-        assert process.poll() is None, log()[-2000:]
+        yield running
+        assert running.poll() is None, log()[-2000:]
     finally:
-        process.kill()
-        process.wait()
+        running.send_signal(stop)
+        running.wait()
+        running = None
 
 
 def wait_until(what, seconds, is_done, pause=0.1):
     start = time.monotonic()
     while not is_done():
-        if time.monotonic() > start + seconds:
+        if running.poll() is not None or time.monotonic() > start + seconds:
             sys.exit(f"not {what} within {seconds} s\n{log()[-2000:]}")
         time.sleep(pause)
     print(f"{what} in {time.monotonic() - start:.1f} s")
+
+
+def wait_for_each(what, seconds, subjects, is_done):
+    """The same, for many subjects. One that's done isn't looked at again."""
+    left = deque(subjects)
+
+    def are_done():
+        while left and is_done(left[0]):
+            left.popleft()
+        return not left
+
+    wait_until(what, seconds, are_done)
