@@ -1,8 +1,8 @@
 #!/usr/bin/env python3
 """An import repeats one correction for each of 2,000 conversations, and a mark still shows at once.
 
-This takes over a minute, so the gate doesn't run it. Run it in an empty folder, with PROGRAM, PORT
-and URL set as `stet test --scripts` sets them. To try more repeats, pass their number.
+This takes over a minute, so the gate doesn't run it. Run it by hand, after `stet build`.
+To try more repeats, pass their number.
 """
 import sys
 import time

@@ -5,14 +5,14 @@ Every line has to be published in every language, and billed once if it has some
 To try a larger game, pass the number of conversations.
 """
 import itertools
-import os
 import random
 import signal
 import subprocess
 import sys
-from pathlib import Path
 
-from studio import QUICKLY, open_studio, published, wait_for_each, wait_until, worker, write
+from studio import (
+    PORT, PROJECT, QUICKLY, open_studio, published, wait_for_each, wait_until, worker, write,
+)
 
 CONVERSATIONS = int(sys.argv[1]) if len(sys.argv) > 1 else 500
 LINES_EACH = 20
@@ -49,8 +49,8 @@ for name, texts in game.items():
     write(name, texts)
 
 # The demo's portal prints its bills, and has lines sent back.
-portal_file = Path(__file__).resolve().parent.parent / "demo/portal.py"
-portal = subprocess.Popen(["python3", portal_file, os.environ["PORT"]], stdout=open("bills", "w"))
+portal_file = PROJECT / "demo/portal.py"
+portal = subprocess.Popen(["python3", portal_file, str(PORT)], stdout=open("bills", "w"))
 try:
     with worker(QUICKLY):
         wait_until("begun", 240, lambda: is_published(0, "de"))

@@ -1,9 +1,17 @@
-"""What the scripts that run the built program at full size share. It isn't a test itself."""
+"""What the scripts that run the built program at full size share. It isn't a test itself.
+
+`stet test --scripts` sets PROGRAM and PORT. A script that's run by hand uses the tmp/main that
+`stet build` writes, and any free port.
+"""
+import atexit
 import json
 import os
+import shutil
 import signal
+import socket
 import subprocess
 import sys
+import tempfile
 import threading
 import time
 from collections import deque
@@ -11,6 +19,15 @@ from contextlib import contextmanager
 from http.server import BaseHTTPRequestHandler, ThreadingHTTPServer
 from pathlib import Path
 
+
+def free_port():
+    with socket.create_server(("127.0.0.1", 0)) as listener:
+        return listener.getsockname()[1]
+
+
+PROJECT = Path(__file__).resolve().parent.parent
+PROGRAM = Path(os.environ.get("PROGRAM", PROJECT / "tmp/main")).absolute()
+PORT = int(os.environ.get("PORT") or free_port())
 QUICKLY = "--settle 1s --batch-every 1s --poll-every 500ms"
 
 orders = {}  # The items of each order that the portal has taken, by its address.
@@ -60,13 +77,19 @@ def save(path, value):
 
 
 def open_studio(team, capacity=10**9):
-    """Makes these the translators, given the languages of each."""
+    """Moves to a temporary folder, and hires these translators, given the languages of each."""
+    if not PROGRAM.exists():
+        sys.exit(f"{PROGRAM} is missing. Run `stet build` first, or set PROGRAM.")
+    folder = tempfile.mkdtemp()
+    atexit.register(shutil.rmtree, folder)
+    os.chdir(folder)
+
     listed = [{"name": name, "languages": team[name], "capacity": capacity} for name in team]
     save("team.json", {"translators": listed})
 
 
 def open_portal():
-    portal = ThreadingHTTPServer(("127.0.0.1", int(os.environ["PORT"])), Portal)
+    portal = ThreadingHTTPServer(("127.0.0.1", PORT), Portal)
     threading.Thread(target=portal.serve_forever, daemon=True).start()
 
 
@@ -102,8 +125,8 @@ def worker(options, stop=signal.SIGKILL):
     global running
     folders = "--dialogue dialogue --translators team.json --published published --data data"
     running = subprocess.Popen(
-        [os.environ["PROGRAM"], *folders.split(), *options.split()],
-        env=os.environ | {"PORTAL_URL": os.environ["URL"], "PORTAL_TOKEN": "demo"},
+        [PROGRAM, *folders.split(), *options.split()],
+        env=os.environ | {"PORTAL_URL": f"http://127.0.0.1:{PORT}", "PORTAL_TOKEN": "demo"},
         stderr=open("log", "w"),
     )
     try:
