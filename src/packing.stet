@@ -41,7 +41,6 @@ pub fn pack(
   languages: [Text],
   turnaround: Duration,
 ) -> List<Order> {
-  proved require roster.has_no_repeats(languages)
   proved require every it in assignments {
     it.desk < team.translators.size
       and it.words == it.job.word_count()
@@ -68,140 +67,37 @@ pub fn pack(
     orders.words_with(result, translator.name) == batching.words_given(assignments, desk)
   }
 
-  var drafted = List<Order>()
-  for desk, translator in team.translators {
-    invariant every it in assignments {
-      it.desk >= desk or any order in drafted {
+  queue = line_up(saved, assignments, languages)
+  var drafted = List<Order>(), finders = Map<Text, Finder>(), start = 0
+  while start < queue.size {
+    invariant every order in drafted {
+      is_made_of(order, assignments) and saved.is_kept_apart(order)
+    }
+
+    invariant every it in queue[..start] {
+      any order in drafted {
         order.translator == team.translators[it.desk].name and has_job(order, it.job)
       }
     }
 
-    invariant every at, other in team.translators {
-      orders.words_with(drafted, other.name)
-        == if at < desk { batching.words_given(assignments, at) } else { 0 }
+    invariant every desk, translator in team.translators {
+      orders.words_with(drafted, translator.name) == batching.words_given(queue[..start], desk)
     }
 
-    theirs = assignments.filter(it => it.desk == desk)
-    prove theirs.sum(it => it.job.word_count()) == batching.words_given(assignments, desk)
-    more = orders_for(saved, translator.name, theirs, languages, turnaround)
-    prove every order in more { is_made_of(order, assignments) }
-
-    drafted += more
-  }
-
-  drafted
-}
-
-// Returns one translator's orders.
-fn orders_for(
-  saved: State,
-  translator: Str,
-  assignments: [Assignment],
-  languages: [Text],
-  turnaround: Duration,
-) -> List<Order> {
-  proved require roster.has_no_repeats(languages)
-  proved require every it in assignments { languages.has(it.job.language) }
-  claim every order in result {
-    order.translator == translator and is_made_of(order, assignments) and saved.is_kept_apart(order)
-  }
-
-  claim every it in assignments {
-    any order in result { has_job(order, it.job) }
-  }
-
-  claim result.sum(order => order.word_count()) == assignments.sum(it => it.job.word_count())
-
-  var drafted = List<Order>()
-  for at, language in languages {
-    invariant every it in assignments {
-      if languages[..at].has(it.job.language) {
-        any order in drafted { has_job(order, it.job) }
-      }
+    end = end_of_order(saved, queue, start)
+    first = queue[start]
+    language = first.job.language
+    finder = finders.get_or_insert_by(language, () => documents.hint_finder(saved, language))
+    translator = team.translators[first.desk].name
+    portion = queue[start..end]
+    prove every it in portion {
+      it.desk == first.desk and assignments.has(it) and it.words == it.job.word_count()
     }
 
-    invariant drafted.sum(order => order.word_count())
-      == assignments.sum(it => if languages[..at].has(it.job.language) {
-        it.job.word_count()
-      } else {
-        0
-      })
-
-    these = assignments.filter(it => it.job.language == language)
-    drafted += orders_in(saved, translator, language, these, turnaround)
-  }
-
-  drafted
-}
-
-// Returns one translator's orders in one language.
-fn orders_in(
-  saved: State,
-  translator: Str,
-  language: Str,
-  assignments: [Assignment],
-  turnaround: Duration,
-) -> List<Order> {
-  proved require every it in assignments { it.job.language == language }
-  claim every order in result {
-    order.translator == translator and is_made_of(order, assignments) and saved.is_kept_apart(order)
-  }
-
-  claim every it in assignments {
-    any order in result { has_job(order, it.job) }
-  }
-
-  claim result.sum(order => order.word_count()) == assignments.sum(it => it.job.word_count())
-
-  if assignments.is_empty() { return [] }
-
-  finder = documents.hint_finder(saved, language)
-  alone = assignments.filter(it => saved.is_ordered_alone(it.job.conversation, language))
-  others = assignments.filter(it => not saved.is_ordered_alone(it.job.conversation, language))
-  orders_of(saved, finder, translator, language, alone, 1, turnaround)
-    + orders_of(saved, finder, translator, language, others, conversations_per_order, turnaround)
-}
-
-// The same, with that many conversations in each order but the last.
-fn orders_of(
-  saved: State,
-  finder: Finder,
-  translator: Str,
-  language: Str,
-  assignments: [Assignment],
-  per_order: Size,
-  turnaround: Duration,
-) -> List<Order> {
-  proved require per_order >= 1 and every it in assignments {
-    it.job.language == language
-      and (per_order == 1 or not saved.is_ordered_alone(it.job.conversation, language))
-  }
-
-  claim every order in result {
-    order.translator == translator and is_made_of(order, assignments) and saved.is_kept_apart(order)
-  }
-
-  claim every it in assignments {
-    any order in result { has_job(order, it.job) }
-  }
-
-  claim result.sum(order => order.word_count()) == assignments.sum(it => it.job.word_count())
-
-  var drafted = List<Order>(), start = 0
-  while start < assignments.size {
-    invariant drafted.sum(order => order.word_count())
-      == assignments[..start].sum(it => it.job.word_count())
-
-    end = min(start + per_order, assignments.size)
-    portion = assignments[start..end]
-    items = draft_items(saved, portion)
-    document = documents.render(saved, finder, language, portion, items, turnaround)
-    order = Order {
-      translator,
-      language,
-      open_items: items,
-      stage: :unsent(document),
-      review_edition: saved.review_edition(language),
+    order = draft_order(saved, finder, translator, language, portion, turnaround)
+    prove is_made_of(order, assignments)
+    prove every desk in 0..team.translators.size {
+      batching.words_given(portion, desk) == if desk == first.desk { order.word_count() } else { 0 }
     }
 
     drafted.push(order)
@@ -209,6 +105,73 @@ fn orders_of(
   }
 
   drafted
+}
+
+// Puts those that may share an order next to each other, still in their turns.
+fn line_up(saved: State, assignments: [Assignment], languages: [Text]) -> List<Assignment> {
+  claim is_permutation(result, assignments)
+  claim every desk: Int {
+    batching.words_given(result, desk) == batching.words_given(assignments, desk)
+  }
+
+  assignments.sorted_by(it => {
+    language = languages.find(it.job.language) else panic("every job's language is listed")
+    (it.desk, language, not is_alone(saved, it.job))
+  })
+}
+
+fn is_alone(saved: State, job: Job) -> Bool {
+  saved.is_ordered_alone(job.conversation, job.language)
+}
+
+fn may_share_an_order(saved: State, one: Assignment, other: Assignment) -> Bool {
+  one.desk == other.desk
+    and one.job.language == other.job.language
+    and not is_alone(saved, one.job)
+    and not is_alone(saved, other.job)
+}
+
+// An order takes the assignment at `start`, and as many of the next as may share it.
+fn end_of_order(saved: State, queue: [Assignment], start: Size) -> Size {
+  proved require start < queue.size
+  claim start < result <= queue.size
+  claim result == start + 1
+    or every it in queue[start..result] { may_share_an_order(saved, queue[start], it) }
+
+  limit = min(start + conversations_per_order, queue.size)
+  for at in start + 1..limit {
+    if not may_share_an_order(saved, queue[start], queue[at]) { return at }
+  }
+
+  limit
+}
+
+fn draft_order(
+  saved: State,
+  finder: Finder,
+  translator: Str,
+  language: Str,
+  assignments: [Assignment],
+  turnaround: Duration,
+) -> Order {
+  proved require not assignments.is_empty() and every it in assignments {
+    it.job.language == language and (assignments.size == 1 or not is_alone(saved, it.job))
+  }
+
+  claim result.translator == translator and result.language == language
+  claim is_made_of(result, assignments) and saved.is_kept_apart(result)
+  claim every it in assignments { has_job(result, it.job) }
+  claim result.word_count() == assignments.sum(it => it.job.word_count())
+
+  items = draft_items(saved, assignments)
+  document = documents.render(saved, finder, language, assignments, items, turnaround)
+  Order {
+    translator,
+    language,
+    open_items: items,
+    stage: :unsent(document),
+    review_edition: saved.review_edition(language),
+  }
 }
 
 // Returns an item for each line.
@@ -224,8 +187,8 @@ fn draft_items(saved: State, assignments: [Assignment]) -> List<Item> {
   // A delivery names only its item's number, so no two may have the same one.
   claim every at, item in result { item.number == at + 1 }
 
-  sharing =
-    saved.current_limits_of(assignments.flat_map(it => it.job.lines.map(line => copy line.source)))
+  sources = assignments.flat_map(it => it.job.lines.map(line => copy line.source))
+  sharing = saved.current_limits_of(sources)
   var items = List<Item>()
   for it in assignments { add_items(it.job, sharing, edit items) }
 
