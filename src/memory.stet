@@ -5,7 +5,7 @@ import unicode
 import server/store
 import ./checks
 import ./dialogue { Line, MaxLength, Source }
-import ./remarks { Remarks }
+import ./source_reviews { SourceReviews }
 import ./reviews { Review }
 
 pub type Key = [u8; 32]
@@ -26,7 +26,7 @@ pub type Entry {
   languages_on_order: List<Text> = [],
 
   // What the reviewers' files say now, in the order of their names, and then of their entries.
-  pub readonly reviews: Remarks = Remarks([]),
+  pub readonly reviews: SourceReviews = SourceReviews([]),
 
   // The translations that have ever been marked wrong, which rank last even once the mark is gone.
   once_marked: List<Translation> = [],
@@ -237,7 +237,7 @@ pub fn Entry.record_reviews(edit self, language: Str, files: Set<Text>, found: [
   var all = @reviews.all.filter(it => it.language != language or not files.has(it.file))
   all.extend(found)
   all.sort_by(it => it.file[..])
-  @reviews = Remarks(all)
+  @reviews = SourceReviews(all)
   for translation in @translations {
     if not @reviews.marks_on(translation.language, translation.text).is_empty() {
       @once_marked.push_unique(translation)

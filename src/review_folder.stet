@@ -3,7 +3,7 @@ import io
 import tasks
 import ./alerts
 import ./json_files
-import ./reviews { Findings, Reviews }
+import ./reviews { Findings, ReviewFile }
 import ./sightings { Sighting }
 import ./state { database }
 
@@ -12,7 +12,7 @@ pub type ReviewFolder { path: Path, seen: Map<(Text, Text), Sighting> = Map() }
 
 pub fn ReviewFolder.new(path: Path) -> ReviewFolder { ReviewFolder { path } }
 
-type Outcome = visited(Sighting?, changed: Reviews?) | unreadable(problem: Text)
+type Outcome = visited(Sighting?, changed: ReviewFile?) | unreadable(problem: Text)
 
 // What can't be listed or read is left out of the changes, so what it last said stands.
 pub fn ReviewFolder.look(edit self, language: Str) -> Findings {
@@ -22,10 +22,10 @@ pub fn ReviewFolder.look(edit self, language: Str) -> Findings {
     return Findings { language, is_broken: true }
   }
 
-  var changed_files = Map<Text, Reviews>(), problems = List<Text>()
+  var changed_files = Map<Text, ReviewFile>(), problems = List<Text>()
   listed = Set.of(files)
   for (_, file) in database.state().review_files.all().under(language).keys() {
-    if not listed.has(file) { changed_files[file] = Reviews() }
+    if not listed.has(file) { changed_files[file] = ReviewFile() }
   }
 
   outcomes = tasks.map(files, max_tasks: sightings.visits_at_once, file => @visit(language, file))
@@ -53,7 +53,7 @@ fn ReviewFolder.list_files(self, language: Str) -> List<Text> {
 
 fn ReviewFolder.visit(self, language: Str, file: Str) -> Outcome {
   path: Path = "{@path}/{language}/{file}"
-  var changed: Reviews? = none
+  var changed: ReviewFile? = none
   sighting = sightings.visit(path, @seen.get((language, file)), () => {
     found = reviews.parse(io.read(path), language, file)
     if not database.state().has_recorded_reviews(language, file, found) { changed = found }

@@ -16,12 +16,12 @@ pub fn Review.marks(self, language: Str, text: Str) -> Bool {
 }
 
 // What one file says of each source, in the order of its entries.
-pub type Reviews = Map<Source, List<Review>>
+pub type ReviewFile = Map<Source, List<Review>>
 
 // What's new in a language's folder. A file that was removed is here with no reviews.
 pub data Findings {
   language: Text,
-  changed_files: Map<Text, Reviews> = Map(),
+  changed_files: Map<Text, ReviewFile> = Map(),
   is_broken: Bool = false,  // The folder can't be listed, or one of its files can't be read.
 }
 
@@ -31,8 +31,8 @@ data WrittenEntry { source: Source, wrong: Text?, right: Text?, comment: Text? }
 data WrittenReviews is Json { lines: List<WrittenEntry> }
 
 // An unknown field is refused, since a misspelled "context" would otherwise review another line.
-pub fn parse(contents: [u8], language: Str, file: Str) -> Reviews {
-  var found = Reviews()
+pub fn parse(contents: [u8], language: Str, file: Str) -> ReviewFile {
+  var found = ReviewFile()
 
   // allow(mass-assignment): a reviewer names a source by all of its fields.
   for written in json.decode_strict<WrittenReviews>(contents).lines {

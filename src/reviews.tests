@@ -11,7 +11,7 @@ const whole = Review {
   comment: "Typo",
 }
 
-fn parse_entries(entries: Str) -> Reviews { parse("\{\"lines\": [{entries}]}", "de", "1.json") }
+fn parse_entries(entries: Str) -> ReviewFile { parse("\{\"lines\": [{entries}]}", "de", "1.json") }
 
 test "an entry may leave out its context, its comment, and one of wrong and right" {
   (left_out, expected) = each(

@@ -1,7 +1,7 @@
 // Values that several modules' tests build.
 import json
 import ./dialogue { Line, MaxLength, Source }
-import ./reviews { Findings, Review, Reviews }
+import ./reviews { Findings, Review, ReviewFile }
 
 // A line of Liv's, whose id is its text.
 pub fn said(text: Str, max_length: MaxLength? = none) -> Line {
@@ -20,7 +20,7 @@ pub fn mark(wrong: Str, comment: Text? = none, file: Str = "1.json") -> Review {
 
 // de/1.json now says just this, of Liv's line with that text.
 pub fn reviewed(text: Str, entries: [Review]) -> Findings {
-  var found = Reviews()
+  var found = ReviewFile()
   if not entries.is_empty() { found[said(text).source] = entries }
   Findings { language: "de", changed_files: Map.of_pairs([("1.json", found)]) }
 }

@@ -11,7 +11,7 @@ import ./dialogue { Line, Source }
 import ./limits { Limits }
 import ./memory { Entry }
 import ./orders { Delivery, Item, Order, OrderKey, Rejection }
-import ./reviews { Findings, Reviews }
+import ./reviews { Findings, ReviewFile }
 
 // A conversation as its file was last read. One whose file couldn't be read has no lines.
 pub data Conversation {
@@ -73,7 +73,7 @@ pub type State {
   pub readonly published_languages: List<Text> = [],
 
   // What each reviewer's file last said, by its language and name. The memory has it by source.
-  pub readonly review_files: store.Table<(Text, Text), Reviews> = store.Table(),
+  pub readonly review_files: store.Table<(Text, Text), ReviewFile> = store.Table(),
 
   // How often each language's reviews have changed, which tells whether a draft is out of date.
   review_editions: store.Table<Text, Int> = store.Table(),

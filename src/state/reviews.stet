@@ -3,7 +3,7 @@ part of state
 
 pub fn State.review_edition(self, language: Str) -> Int { @review_editions.get(language) else 0 }
 
-pub fn State.has_recorded_reviews(self, language: Str, file: Str, found: Reviews) -> Bool {
+pub fn State.has_recorded_reviews(self, language: Str, file: Str, found: ReviewFile) -> Bool {
   @review_files.read((language, file), had => had == found) else found.is_empty()
 }
 
@@ -47,8 +47,13 @@ pub fn State.record_reviews(edit self, findings: Findings) -> List<Text> {
 }
 
 // Returns the sources that the file now says something else of.
-fn State.record_review_file(edit self, language: Str, file: Str, found: Reviews) -> List<Source> {
-  had = @review_files.get((language, file)) else Reviews()
+fn State.record_review_file(
+  edit self,
+  language: Str,
+  file: Str,
+  found: ReviewFile,
+) -> List<Source> {
+  had = @review_files.get((language, file)) else ReviewFile()
   sources = found.keys().filter(it => had.get(it) != found.get(it))
     + had.keys().filter(it => not found.has(it))
   if found.is_empty() {

@@ -20,7 +20,7 @@ test "however an entry is repeated, it's saved at once, and costs no more for ea
   var saved = State.new(), findings = Findings { language: "de" }, line = said("Hej")
   for number in 0..20_000 {
     file = "import{number % files}.json"
-    edit found = findings.changed_files.get_or_insert(file, Reviews())
+    edit found = findings.changed_files.get_or_insert(file, ReviewFile())
     found.get_or_insert(line.source, []).append(repeated.entries(number, file))
   }
 

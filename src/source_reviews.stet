@@ -2,7 +2,7 @@
 // that has the source, so nothing that's done for each line may copy or search the repeats.
 import ./reviews { Review }
 
-pub type Remarks {
+pub type SourceReviews {
   pub readonly all: Frozen<List<Review>>,
 
   // Where each different correction, and each different mark, is last given, from the last
@@ -20,13 +20,13 @@ pub type Remarks {
       }
   }
 
-pub Remarks is StandIn {
+pub SourceReviews is StandIn {
   is_lossless = true
   fn stand_in(self) -> List<Review> { copy @all.value }
-  fn from_stand_in(take all: List<Review>) -> Remarks? { Remarks(all) }
+  fn from_stand_in(take all: List<Review>) -> SourceReviews? { SourceReviews(all) }
 }
 
-pub fn Remarks.new(take all: List<Review>) -> Remarks {
+pub fn SourceReviews.new(take all: List<Review>) -> SourceReviews {
   claim result.all.value == all
 
   corrections = last_of_each(all.map(it => (copy it.language, copy it.right)))
@@ -34,7 +34,7 @@ pub fn Remarks.new(take all: List<Review>) -> Remarks {
     (copy it.language, copy it.wrong, if it.wrong is none { none } else { copy it.comment })
   }))
 
-  Remarks { all: Frozen.of(all), corrections, marks }
+  SourceReviews { all: Frozen.of(all), corrections, marks }
 }
 
 pub spec fn are_backward(positions: [Size], size: Int) -> Bool {
@@ -64,7 +64,7 @@ fn last_of_each<K: Key + Copy>(keys: [K]) -> List<Size> {
 }
 
 // Returns the marks on a text, without repeats.
-pub fn Remarks.marks_on(self, language: Str, text: Str) -> List<Review> {
+pub fn SourceReviews.marks_on(self, language: Str, text: Str) -> List<Review> {
   claim result.is_empty() == every it in @all.value { it.language != language or it.wrong != text }
 
   @marks.filter(at => @all[at].marks(language, text)).reversed().map(at => copy @all[at])
