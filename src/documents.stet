@@ -2,9 +2,8 @@
 import json
 import ./batching { Assignment, Job }
 import ./hints { Finder }
-import ./memory { Entry }
 import ./orders { Item }
-import ./portal { Mark, OrderDocument, Script, ScriptLine }
+import ./portal { OrderDocument, Script, ScriptLine }
 import ./state { State }
 
 pub fn hint_finder(saved: State, language: Str) -> Finder {
@@ -46,7 +45,8 @@ fn draft_script(saved: State, finder: Finder, job: Job, items: [Item]) -> Script
     if ordered.get(line.id) is some(item) {
       (shown.item, shown.max_length) = (item.number, item.line.max_length)
       shown.hints = finder.hints_for(line.source)
-      shown.revise = marks_of(entry, job.language)
+      marks = entry.reviews.marks_in(job.language)
+      if not marks.is_empty() { shown.revise = marks }
     } else {
       shown.translation = entry.reusable(line, job.language)
     }
@@ -55,12 +55,4 @@ fn draft_script(saved: State, finder: Finder, job: Job, items: [Item]) -> Script
   })
 
   Script { name: job.conversation, lines }
-}
-
-fn marks_of(entry: Entry, language: Str) -> List<Mark>? {
-  marks = entry.reviews.all.filter_map(it => {
-    if it.language == language { Mark { wrong: try it.wrong, comment: it.comment } } else { none }
-  })
-
-  if marks.is_empty() { none } else { marks }
 }

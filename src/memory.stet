@@ -5,8 +5,8 @@ import unicode
 import server/store
 import ./checks
 import ./dialogue { Line, MaxLength, Source }
+import ./reviews { Mark, Review }
 import ./source_reviews { SourceReviews }
-import ./reviews { Review }
 
 pub type Key = [u8; 32]
 
@@ -56,17 +56,18 @@ pub spec fn Entry.allows(self, line: Line, language: Str, text: Str) -> Bool {
 pub fn Entry.faults(self, line: Line, language: Str, text: Str) -> List<checks.Fault> {
   claim result.is_empty() == @allows(line, language, text)
 
-  faults_given(@reviews.all.filter(it => it.marks(language, text)), line, text)
+  faults_given(@reviews.marks_on(language, text), line, text)
 }
 
-fn faults_given(marks: [Review], line: Line, text: Str) -> List<checks.Fault> {
+fn faults_given(marks: [Mark], line: Line, text: Str) -> List<checks.Fault> {
   checks.faults(line, text) + marks.map(it => checks.Fault.marked_wrong(it.comment))
 }
 
+// This is asked for every line, so unlike `faults` it mustn't go through repeated marks.
 fn Entry.passes(self, line: Line, language: Str, text: Str) -> Bool {
   claim result == @allows(line, language, text)
 
-  @reviews.marks_on(language, text).is_empty() and checks.faults(line, text).is_empty()
+  @reviews.distinct_marks_on(language, text).is_empty() and checks.faults(line, text).is_empty()
 }
 
 // The review has a correction that can be published for the line.
@@ -124,10 +125,8 @@ fn Entry.correction(self, line: Line, language: Str) -> Text? {
     }
   }
 
-  for at in @reviews.corrections {
-    it = @reviews.all[at]
-    text = it.right else continue
-    if it.language == language and @passes(line, language, text) { return text }
+  for it in @reviews.corrections_in(language) {
+    if @passes(line, language, it.text) { return it.text }
   }
 
   none
@@ -135,14 +134,15 @@ fn Entry.correction(self, line: Line, language: Str) -> Text? {
 
 // Says what's wrong with each correction that this line can't have.
 pub fn Entry.refused_corrections(self, line: Line, language: Str) -> List<Text> {
-  @reviews.corrections.reversed().filter_map(at => {
-    it = @reviews.all[at]
-    if it.language != language { return none }
-    text = try it.right
-    reasons = faults_given(@reviews.marks_on(language, text), line, text).map(why => why.reason())
-    if reasons.is_empty() { return none }
-    "line {line.id} can't have \"{text}\" from {it.file}: {reasons.join("; ")}"
-  })
+  var refused = List<Text>()
+  for it in reverse @reviews.corrections_in(language) {
+    faults = faults_given(@reviews.distinct_marks_on(language, it.text), line, it.text)
+    if faults.is_empty() { continue }
+    reasons = faults.map(fault => fault.reason()).join("; ")
+    refused.push("line {line.id} can't have \"{it.text}\" from {it.file}: {reasons}")
+  }
+
+  refused
 }
 
 // Returns the oldest accepted translation that this line can have, preferring one never marked.
@@ -239,7 +239,7 @@ pub fn Entry.record_reviews(edit self, language: Str, files: Set<Text>, found: [
   all.sort_by(it => it.file[..])
   @reviews = SourceReviews(all)
   for translation in @translations {
-    if not @reviews.marks_on(translation.language, translation.text).is_empty() {
+    if not @reviews.distinct_marks_on(translation.language, translation.text).is_empty() {
       @once_marked.push_unique(translation)
     }
   }

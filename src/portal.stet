@@ -6,9 +6,7 @@ import web
 import ./dialogue { MaxLength, Source }
 import ./hints { Hint }
 import ./orders { Delivery, Item, OrderKey, Rejection, Reminder }
-
-// A text that a reviewer has marked wrong.
-pub data Mark { wrong: Text, comment: Text? = none }
+import ./reviews { Mark }
 
 // A line with an `item` is ordered, and has hints and any marks. The others are there to be read,
 // with any translation they have.

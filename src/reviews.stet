@@ -11,11 +11,19 @@ pub data Review {
   comment: Text? = none,
 }
 
-pub fn Review.marks(self, language: Str, text: Str) -> Bool {
-  @language == language and @wrong == text
+// A text that a reviewer has marked wrong.
+pub data Mark { wrong: Text, comment: Text? = none }
+
+pub fn Review.mark_in(self, language: Str) -> Mark? {
+  if @language == language { Mark { wrong: try @wrong, comment: @comment } } else { none }
 }
 
-// What one file says of each source, in the order of its entries.
+pub fn Review.mark_on(self, language: Str, text: Str) -> Mark? {
+  if @wrong == text { @mark_in(language) } else { none }
+}
+
+// What one file says of each source, in the order of its entries. The memory has the same entries
+// by source, as SourceReviews.
 pub type ReviewFile = Map<Source, List<Review>>
 
 // What's new in a language's folder. A file that was removed is here with no reviews.

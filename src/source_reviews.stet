@@ -1,12 +1,15 @@
 // All that the reviewers' files say of one source. An import may repeat an entry for every line
 // that has the source, so nothing that's done for each line may copy or search the repeats.
-import ./reviews { Review }
+import ./reviews { Mark, Review }
 
+// Only `all` is saved. But `stet accept` takes any change to these fields, even to their `pub`,
+// or to `new`, for one in the saved data, which older builds then refuse.
 pub type SourceReviews {
   pub readonly all: Frozen<List<Review>>,
 
-  // Where each different correction, and each different mark, is last given, from the last
-  // backward.
+  // These positions skip the repeats, and run from the last backward. In each language, they have
+  // the last entry with each value of `right`, and with each value of `wrong` and its comment. None
+  // is a value too, so read them through `corrections_in` and `distinct_marks_on`, which skip it.
   pub readonly corrections: List<Size>,
   marks: List<Size>,
 }
@@ -63,9 +66,57 @@ fn last_of_each<K: Key + Copy>(keys: [K]) -> List<Size> {
   found
 }
 
-// Returns the marks on a text, without repeats.
-pub fn SourceReviews.marks_on(self, language: Str, text: Str) -> List<Review> {
+// `at` is the position of the last entry that gives it, and `file` is that entry's.
+pub data Correction { at: Size, text: Str, file: Str }
+
+// Returns each different correction, from the last backward.
+pub fn SourceReviews.corrections_in(self, language: Str) -> List<Correction> {
+  claim every i, it in result {
+    it.at < @all.size
+      and @all[it.at].language == language
+      and @all[it.at].right == it.text
+      and every j in 0..i { result[j].at > it.at }
+  }
+
+  claim every at, review in @all.value {
+    if review.language == language and review.right is some(text) {
+      any it in result { it.at >= at and it.text == text }
+    }
+  }
+
+  var found = List<Correction>()
+  for done, at in @corrections {
+    invariant every earlier in @corrections[..done] {
+      if @all[earlier].language == language and @all[earlier].right is some(text) {
+        any it in found { it.at == earlier and it.text == text }
+      }
+    }
+
+    review = @all[at]
+    if review.language == language and review.right is some(text) {
+      found.push(Correction { at, text, file: review.file })
+    }
+  }
+
+  found
+}
+
+// Translators are told of a mark each time that it's given, in `revise` and in a rejection. So this
+// goes through every entry, which is fine once for each item that's ordered.
+pub fn SourceReviews.marks_in(self, language: Str) -> List<Mark> {
+  @all.filter_map(it => it.mark_in(language))
+}
+
+// The same, for a text that has been delivered.
+pub fn SourceReviews.marks_on(self, language: Str, text: Str) -> List<Mark> {
   claim result.is_empty() == every it in @all.value { it.language != language or it.wrong != text }
 
-  @marks.filter(at => @all[at].marks(language, text)).reversed().map(at => copy @all[at])
+  @all.filter_map(it => it.mark_on(language, text))
+}
+
+// This skips the repeats, so it's the one for whatever is done for each line, as publishing is.
+pub fn SourceReviews.distinct_marks_on(self, language: Str, text: Str) -> List<Mark> {
+  claim result.is_empty() == every it in @all.value { it.language != language or it.wrong != text }
+
+  @marks.filter_map(at => @all[at].mark_on(language, text)).reversed()
 }

@@ -1,7 +1,6 @@
 // A plain model of what reviews do to the German for a text that two of Liv's lines have. One of
 // them has a limit, and the other has none.
-import /src/portal { Mark }
-import /src/reviews { Review }
+import /src/reviews { Mark, Review }
 
 pub const tight_limit = 4
 
