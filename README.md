@@ -1,17 +1,20 @@
 # Translation batch dispatcher
 
-A worker that turns writers' edits to game dialogue into translation orders. It waits for each
-conversation to settle, reuses exact earlier translations, attaches close ones as hints, and batches
-the rest by language within each translator's capacity. It chases overdue orders, and checks what
-comes back before it's published or sent back with reasons. Reviewers can correct a translation, mark
-one wrong, or bring in those that the studio already owns.
+Writers change a game's dialogue every few minutes, and translators charge by the word. This program
+is a worker that runs between them, so that the game gets current translations and the studio
+doesn't pay for a line twice.
 
-Several tasks run at once: a watcher that follows edits and reviews and publishes, a dispatcher that
-makes orders, and a courier for each translator.
+It watches a folder of conversations, and waits for each to *settle*, which means that nobody has
+edited it for a while. It reuses earlier translations that match exactly, and orders the rest
+through the translators' web portal, with close matches as hints. It keeps within each translator's
+capacity, and chases overdue orders. It checks each line that comes back, and then publishes it for
+the game or sends it back with reasons. Reviewers can correct a translation, mark one wrong, or
+bring in those that the studio already owns.
 
 ## Running it
 
-This uses the files in demo/, and a stand-in portal that "translates" at once.
+Run these commands from the project's top folder. They use the files in demo/, and a stand-in portal
+that "translates" at once and prints what it bills.
 
     stet build
     python3 demo/portal.py 8077 &
@@ -19,15 +22,26 @@ This uses the files in demo/, and a stand-in portal that "translates" at once.
       --dialogue demo/dialogue --translators demo/translators.json --reviews demo/reviews \
       --published tmp/published --data tmp/data --settle 2s --batch-every 1s --poll-every 1s
 
-Edit demo/dialogue/gate.json, and watch tmp/published/de/gate.json. Edit it back, and nothing is
-billed.
+In about ten seconds, tmp/published/de/gate.json has both of the demo's lines translated. While the
+worker runs, you can try these from another terminal:
+- Reword a line in demo/dialogue/gate.json. Its translation is withdrawn, and a new one is ordered.
+  When you edit it back, the first one returns and nothing is billed.
+- Change `right` in demo/reviews/fr/gate.json. The guard's line in tmp/published/fr/gate.json comes
+  from that review, so it follows.
 
-In tmp/published/fr/gate.json, the guard's line comes from the review in demo/reviews/fr/gate.json,
-and isn't ordered. Change its `right`, and watch the published file follow. Remove the review, and
-the line is ordered.
+**To stop it,** press Ctrl-C, and then stop the portal with `kill $!`. The portal also stops by
+itself after ten minutes.
+
+**In real use, set `DATA_THERE=1` for every start but the first.** The worker then refuses to start
+if it can't find its data. Without that, a mistyped `--data` starts with no translations, and orders
+everything again. For the same reason, back up the data folder.
 
 | Option | Default | Meaning |
 |-|-|-|
+| `--dialogue` | required | The writers' folder, with a file for each conversation |
+| `--translators` | required | The file that lists the translators |
+| `--published` | required | The folder where the game gets its translations |
+| `--data` | required | The folder where the worker keeps its orders and all earlier translations |
 | `--reviews` | none | The reviewers' folder, which can't overlap the dialogue or published folder |
 | `--settle` | 15m | How long a conversation has to go unedited before it's ordered |
 | `--batch-every` | 10m | How often orders are made |
@@ -35,9 +49,79 @@ the line is ordered.
 | `--turnaround` | 48h | How long a translator has, from when the portal takes the order |
 | `--remind-every` | 24h | How often an overdue order is chased |
 
-SIGTERM or Ctrl-C stops it with 0, and it's safe to kill. It exits with 1 if it can't save, 2 for a
-bad option or translators' file, and 3 if another worker has the data folder. Back that folder up:
-without it, everything would be ordered again.
+SIGTERM or Ctrl-C stops the worker with exit code 0, and it's safe to kill. It exits with 1 if it
+can't save, and with 2 for a bad option, a bad translators' file or data that `DATA_THERE=1` doesn't
+find. It exits with 3 if another worker has the data folder, and with 4 if the data is damaged.
+
+## What's proved
+
+The proofs cover what the worker decides from its saved data. They take Stet's store and Unicode
+tables on trust, and don't say that a step finishes, or how soon. A line's *source* is its text,
+speaker and context.
+
+- **Publishing.** When a file is written, a line shows a correction or else an accepted translation,
+  for exactly its source and language. Failing those, it shows its own text if it has nothing to
+  translate. It shows null exactly if none of these passes the checks without being marked wrong.
+- **Checks.** A text passes exactly if it has its source's placeholders, fits the line's length
+  limit and has something visible.
+- **Paying once.** A batch orders only lines that aren't on order and have nothing to publish.
+  Raising or removing a limit never makes a line need an order, and no accepted translation is ever
+  lost from the saved data.
+- **Batches.** A batch orders only conversations that have settled. All that a conversation needs in
+  a language goes in one order, apart from lines that are ordered with another conversation. Nobody
+  is given words beyond their capacity, or in a language that they don't offer. Work isn't left
+  waiting while all of its translators are idle, unless it's too large for them all or a review that
+  can't be read holds its language.
+- **Refusals.** A conversation that's recorded as one to order alone shares no new order. Nor is it
+  ordered from a translator who's recorded as passed over for it, unless they have part of it.
+- **Deliveries.** A delivery is only saved for the source and language that it was ordered for.
+- **Reviews.** Once a mark is saved for a source, that text isn't written to a published file,
+  accepted or chosen as a hint for it. Saving a review changes no order, and restarts no wait.
+
+Two more rules are checked at every save. A new order has only lines that need one, with no source
+twice, and a saved order's translator, language, document and lines never change, except that its
+items are closed. `stet prove --list-claims` lists all the claims, with their finer points.
+
+## What's only tested
+
+- Noticing edits and reviews, dating them and filing them under the right source are only tested,
+  and so is then rewriting or removing the right published files. **So it isn't proved that an
+  outdated or marked translation is taken down,** or that files stay when the dialogue folder goes.
+- Tests show that nothing is billed twice through kills, power cuts, disk faults and lost replies,
+  and that the portal is sent what the saved order has.
+- Keeping track of which lines are on order, who's passed over, what's to be ordered alone and which
+  languages are held is only tested.
+- Tests show that every good delivery is saved, that it's held to the right limit when its lines
+  have changed, and that it waits while that limit can't be read.
+- Tests also cover counting words and characters, which of several corrections wins, which
+  conversation goes first, finding hints, `revise`, reminders, rejections and cancellations.
+
+## Running the checks
+
+    stet prove --thorough
+    stet test --thorough --scripts
+
+A module's tests are beside it in src/. Those in src/scenarios/ run the whole worker on a simulated
+machine, and the scripts in test/ run the built program, with up to 20,000 lines.
+
+One more script times a mark on a correction that's given 2,000 times. It takes over a minute, so
+you run it by hand:
+
+    stet build
+    slow/repeated_review.py
+
+## Known limits
+
+- If the worker is stopped just after a reviewer marks a text wrong, that text can stay published
+  until the next start.
+- A language's review folder that's briefly missing counts as having no reviews. Its marked texts
+  are then published again, and its imported lines may be ordered.
+- Subfolders, and reviews that match no line, are ignored with nothing logged.
+- A line that's all one placeholder, such as a plural form, is published in Swedish.
+- If the portal's status of an order can't be read, as when it isn't UTF-8, the whole order waits.
+- While a batch is being drafted, it misses a limit that's lifted from a line which is then
+  reworded, so a delivery can be sent back for the old limit. The batch is also still ordered if the
+  dialogue folder goes meanwhile.
 
 ## Files
 
@@ -122,122 +206,3 @@ An order shows each of its conversations whole. Only the lines with an `item` ar
 
 An item whose source has marks also lists them, in file and entry order, as in
 `"revise": [{"wrong": "Halo", "comment": "Typo"}]`.
-
-## Known limits
-
-- If the worker is stopped just after a reviewer marks a text wrong, that text can stay published
-  until the next start.
-- A language's review folder that's briefly missing counts as having no reviews. Its marked texts
-  are then published again, and its imported lines may be ordered.
-- Subfolders, and reviews that match no line, are ignored with nothing logged.
-- A line that's all one placeholder, such as a plural form, is published in Swedish.
-- If the portal's status of an order can't be read, as when it isn't UTF-8, the whole order waits.
-- While a batch is being drafted, it misses a limit that's lifted from a line which is then
-  reworded, so a delivery can be sent back for the old limit. The batch is also still ordered if the
-  dialogue folder goes meanwhile.
-
-## What's proved, and what's tested
-
-The proofs are about what the worker decides from its saved data. They take Stet's store and Unicode
-tables on trust, and don't say that a step finishes, or how soon. **Noticing and reading edits and
-reviews, and then rewriting or removing the right published files, are only tested.** So it isn't
-proved that an outdated or marked translation is taken down, or that files stay when the dialogue
-folder goes out of reach.
-
-**Proved, about what's published:**
-- When a file is written, a line gets a translation exactly if one of these passes the checks and
-  isn't marked wrong: a correction, an accepted translation, or its own text if it has nothing to
-  translate. They rank in that order. The first two have to be in that language, and for the same
-  text, speaker and context. Which of several corrections wins is only tested.
-- So a line with a letter or a number outside its placeholders shows only what a reviewer or a
-  translator gave.
-- A text passes the checks exactly if it has each placeholder, and each kind of brace, as often as
-  its source does, fits the line's limit and has something visible. That includes finding the
-  placeholders. Counting characters is only tested.
-- Whenever a published file is saved or removed, the disk is asked to make that outlast a power cut.
-
-**Proved, about deliveries:**
-- Among the deliveries that were read, each open item's latest is found, unless it was sent back.
-- A delivery is only ever saved for the source of the item that it names, in its order's language.
-  That every good one is saved, and its item closed, is only tested.
-- No change to the saved data loses an accepted translation.
-- A delivery's limit is the tightest among all the lines that have its source now, and those that
-  had it when it was ordered. Remembering the limit of a line that has lost the source since, and
-  passing the tightest to the checks, are only tested.
-- Saving a writer's edit changes no order.
-
-**Proved, about which lines need an order:**
-- A line needs an order exactly if it isn't on order and has nothing to publish. So it needs none if
-  its correction can be published. That a line counts as on order for just as long as an order has
-  it is only tested.
-- A line with nothing to translate needs no order, unless its own text is too long, marked wrong or
-  blank. That blank lines are left out is only tested.
-- Raising or removing a line's limit never makes it need an order.
-- Checking a delivery, good or bad, never makes its line need a second order, at the limit that it
-  was checked against. A tighter limit later can.
-- A line that's released from a refused or canceled order no longer counts as on order.
-
-**Proved, about the reviews that are saved for a source:**
-- A marked text isn't written to a published file, accepted as a delivery or chosen as the source's
-  hint. Nor is a text that's blank or has the wrong placeholders, whoever wrote it.
-- A source's hint is always a correction or an accepted translation.
-- An accepted translation that has been marked ranks after those that never were, even once the mark
-  is removed, unless it's given as a correction.
-- Saving a review changes no order, and restarts no conversation's wait.
-- An order isn't saved if its language is held, or if it names an older version of that language's
-  reviews. Every change to them makes a new version.
-
-Saving each review under its source, holding a language when a review can't be read, and that an
-order names the version that it was drafted from, are only tested.
-
-**Proved, about the orders that a batch drafts:**
-- They have only lines that need an order, from settled conversations: those whose last recorded
-  edit was at least `--settle` before the last scan. Setting the clock doesn't shorten that wait,
-  for an edit that this run saw. An order is dropped if a later edit is recorded before it's saved.
-  That the wait is no longer than it has to be, and that edits and scans are given the right times,
-  are only tested.
-- An order that has one line of a conversation has all that it needs in that language, but for lines
-  that are ordered with other conversations.
-- Whoever is given words stays within their capacity, counting their open orders, and offers the
-  language. Splitting a text into words is only tested.
-- Settled work isn't left waiting while all of its language's translators have nothing on order,
-  unless its conversation is too large for them all or the language is held. Nothing is ordered in a
-  language that nobody offers.
-
-These rules are about an order as it's saved. That the portal is sent the same lines, item numbers
-and word count is only tested.
-
-**Proved, about who gets a conversation.** A translator is *passed over* for a conversation when
-their order for it has been refused or canceled.
-- A batch assigns no source twice in a language.
-- Of those who offer the language and have a large enough capacity, someone who has part of the
-  conversation on order comes first, and then someone who isn't passed over.
-- A conversation waits only if all who may have it lack the room, or are keeping it for an earlier
-  one. No later one takes the room that it's waiting for. That the conversation which settled first
-  comes first is only tested.
-- An order isn't saved if its translator is passed over for one of its conversations, and has no
-  part of that on order. A batch gives those who are passed over another chance only if nobody else
-  could ever take the conversation. Keeping track of who's passed over, and telling the batch, are
-  only tested.
-- A conversation that's to be ordered alone shares no order that a batch drafts, and an order that
-  it would share isn't saved. Keeping track of which conversations those are is only tested.
-
-**Checked at every save:** a new order has only lines that needed one, and no source twice. A saved
-order's translator, language, document and lines never change, though items are closed.
-
-**Only tested:** finding hints, `revise`, reminders, rejections and cancellations, that a delivery
-waits while its limit can't be read, and that nothing is billed twice through kills, power cuts,
-disk faults and lost replies. src/studio.tests holds the whole worker to its rules through drawn
-histories of texts, speakers, contexts, limits, broken files, faulty deliveries, cancellations and
-power cuts, and src/review_model.tests through drawn histories of reviews.
-
-These scripts run the built program at full size:
-
-| Script | What it tries |
-|-|-|
-| test/large.py | 10,000 lines in four languages, with a kill on the way |
-| test/large_delivery.py | A withdrawal while 20,000 lines of one conversation come back |
-| test/large_review.py | A change to one of 20,000 corrections |
-| test/large_limits.py | A withdrawal after edits to 3,000 conversations that share lines on order |
-| test/large_outage.py | Losing the dialogue folder while 1,000 conversations are being read |
-| slow/repeated_review.py | A mark on a correction that's given 2,000 times. It's run by hand |
