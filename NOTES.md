@@ -136,4 +136,5 @@
   that can't be listed holds its orders as such a review does, and every language is held if the
   reviews' folder is missing or can't be listed. Deliveries are still judged, and held work keeps
   nobody's room.
-- Reviews in languages that aren't published are ignored.
+- A language with no folder has no reviews, and those in languages that aren't published are
+  ignored.

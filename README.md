@@ -72,8 +72,9 @@ speaker and context.
   is given words beyond their capacity, or in a language that they don't offer. Work isn't left
   waiting while all of its translators are idle, unless it's too large for them all or a review that
   can't be read holds its language.
-- **Refusals.** A conversation that's recorded as one to order alone shares no new order. Nor is it
-  ordered from a translator who's recorded as passed over for it, unless they have part of it.
+- **Refusals.** A conversation that's recorded as one to order alone, after a refusal, shares no new
+  order. A translator who's recorded as *passed over* for a conversation, after their order for it
+  was refused or canceled, gets no new order for it unless they still have part of it.
 - **Deliveries.** A delivery is only saved for the source and language that it was ordered for.
 - **Reviews.** Once a mark is saved for a source, that text isn't written to a published file,
   accepted or chosen as a hint for it. Saving a review changes no order, and restarts no wait.
